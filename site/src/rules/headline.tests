@@ -1,0 +1,31 @@
+import ./samples { block_headline, block_metrics }
+
+test "accents stay on their letters, however they were typed" {
+  expect characters("né") == ["n", "é"]
+  expect characters("ne\u{301}e") == ["n", "e\u{301}", "e"]
+  expect characters("Vie\u{323}\u{302}t") == ["V", "i", "e\u{323}\u{302}", "t"]
+}
+
+test "a flag, a skin tone and a family are each one character" {
+  expect characters("🇫🇷🇯🇵👍🏽👨‍👩‍👧!") == ["🇫🇷", "🇯🇵", "👍🏽", "👨‍👩‍👧", "!"]
+}
+
+test "cutting a character at a time agrees with Unicode's graphemes" (text: Text) {
+  expect characters(text) == unicode.graphemes(text).map(it => Text(it))
+}
+
+test "a headline waits for all of its characters to be measured" {
+  only_a = Map.of(["A"], it => (Text(it), block_metrics(it)))
+  expect Headline.of("AA", only_a) is not none
+  expect Headline.of("AB", only_a) is none
+}
+
+fn words_of(text: Str) -> List<Text> {
+  block_headline(text).words().map(word => characters(text)[word.start..word.end].join(""))
+}
+
+test "words take the spaces round them" {
+  expect words_of("I MADE  IT") == ["I ", "MADE  ", "IT"]
+  expect words_of(" OH NO ") == [" OH ", "NO "]
+  expect words_of("") == [] and words_of("  ") == []
+}
