@@ -12,6 +12,7 @@ pub data Glyph { text: Text, metrics: Metrics }
 
 pub type Headline { pub readonly text: Text, pub readonly glyphs: List<Glyph> }
   claim @glyphs.map(glyph => glyph.text) == characters(@text)
+  claim @glyphs.map(glyph => glyph.text).join("") == @text
 
 // It's none until every character has been measured.
 pub fn Headline.of(text: Str, measured: Map<Text, Metrics>) -> Headline? {

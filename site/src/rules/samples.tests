@@ -1,5 +1,10 @@
-// A font that's easy to work out answers for.
+// A font and some paths for which it's easy to work out answers.
+import ./area { Area, X, Y }
+import ./curve { Curve }
 import ./headline { Headline, Ink, Metrics, characters }
+import ./letter { Brief }
+import ./point { Point }
+import ./shape { Shape }
 
 // Every letter is a block 0.5 em wide and 0.7 em high, which takes 0.6 em of the line. A W is
 // wider, a j hangs down and to the left, and a space takes 0.3 em.
@@ -15,4 +20,18 @@ pub fn block_metrics(character: Str) -> Metrics {
 pub fn block_headline(text: Str) -> Headline {
   measured = Map.of(characters(text), character => (character, block_metrics(character)))
   Headline.of(text, measured) else panic("every character was measured")
+}
+
+pub fn brief_along(points: [(F64, F64)], text: Str) -> Brief {
+  Brief {
+    headline: block_headline(text),
+    curve: Curve.through(points.map(((x, y)) => Point { x, y })),
+  }
+}
+
+// The text on a level line, which runs from x = 100 to x = 1100.
+pub fn level_brief(text: Str) -> Brief { brief_along([(100.0, 400.0), (1100.0, 400.0)], text) }
+
+pub fn blocked_box(left: X, top: Y, right: X, bottom: Y) -> Shape {
+  Area { kind: :box, left, top, right, bottom }.shape()
 }

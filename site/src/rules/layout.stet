@@ -1,0 +1,91 @@
+// An accepted layout. The search in fit.stet only proposes, and `accept` alone can make a Layout,
+// so whatever is painted or exported keeps the rules that are claimed here.
+import ./area { is_in_frame }
+import ./headline { characters }
+import ./letter { Brief, Letter }
+import ./shape { are_apart }
+
+pub type Layout {
+  pub readonly brief: Brief,
+  pub readonly size: Int,
+  pub readonly letters: List<Letter>,
+}
+  // Every character is placed once and in order, so nothing of the headline is cut.
+  claim @letters.map(letter => letter.text) == characters(@brief.headline.text)
+  claim @letters.map(letter => letter.text).join("") == @brief.headline.text
+  claim are_in_order(@letters, @brief.curve.length())
+  // Each one stands on the curve, and has the box that goes with its position and angle.
+  claim every i, letter in @letters { identical(letter, @brief.letter(i, @size, letter.along)) }
+  // No box overlaps another or a blocked area, or leaves the frame.
+  claim are_clear(@letters, @brief)
+
+spec fn are_in_order(letters: [Letter], length: F64) -> Bool {
+  (every letter in letters { 0.0 <= letter.along <= length })
+    and (every i in 1..letters.size { letters[i - 1].along < letters[i].along })
+}
+
+spec fn are_clear(letters: [Letter], brief: Brief) -> Bool {
+  every i, letter in letters {
+    if letter.box is some(box) {
+      is_in_frame(box)
+        and (every area in brief.blocked { are_apart(box, area) })
+        and (every j in 0..i {
+          if letters[j].box is some(other) { are_apart(box, other) }
+        })
+    }
+  }
+}
+
+// Sets each character at its distance along the curve. It's refused only if that breaks a rule.
+pub fn accept(brief: Brief, size: Int, distances: [F64]) -> Layout? {
+  require distances.size == brief.headline.glyphs.size
+  spec proposed = set_at(brief, size, distances)
+  claim (result is not none)
+    == (are_in_order(proposed, brief.curve.length()) and are_clear(proposed, brief))
+  claim if result is some(layout) { identical(layout.brief, brief) and layout.size == size }
+
+  letters = set_at(brief, size, distances)
+  if not check_order(letters, brief.curve.length()) or not check_boxes(letters, brief) {
+    return none
+  }
+
+  Layout { brief, size, letters }
+}
+
+fn set_at(brief: Brief, size: Int, distances: [F64]) -> List<Letter> {
+  require distances.size == brief.headline.glyphs.size
+
+  List.filled_by(distances.size, i => brief.letter(i, size, distances[i]))
+}
+
+fn check_order(letters: [Letter], length: F64) -> Bool {
+  claim result == are_in_order(letters, length)
+
+  for i, letter in letters {
+    if not (0.0 <= letter.along <= length) { return false }
+    if i > 0 and not (letters[i - 1].along < letter.along) { return false }
+  }
+
+  true
+}
+
+fn check_boxes(letters: [Letter], brief: Brief) -> Bool {
+  claim result == are_clear(letters, brief)
+
+  for i, letter in letters {
+    if not has_room(letter, brief) or collides(letter, letters[..i]) { return false }
+  }
+
+  true
+}
+
+// Whether a letter is inside the frame and outside every blocked area.
+pub fn has_room(letter: Letter, brief: Brief) -> Bool {
+  box = letter.box else return true
+  is_in_frame(box) and brief.blocked.all(area => are_apart(box, area))
+}
+
+pub fn collides(letter: Letter, others: [Letter]) -> Bool {
+  box = letter.box else return false
+  others.any(other => other.box is some(other_box) and not are_apart(box, other_box))
+}
