@@ -1,0 +1,137 @@
+// Finds where each letter goes at one size. Nothing here is trusted: layout.stet checks the answer.
+import ./headline { Span }
+import ./layout { collides, has_room }
+import ./letter { Brief, Letter }
+
+// These three are in ems. A letter is nudged along until it's clear of the others, but if that
+// would tear its word apart, the whole word is moved on instead.
+const nudge = 0.015
+const max_opening = 0.45
+const word_step = 0.08
+
+// Pixels that keep two boxes from touching, however their corners are rounded.
+const hairline = 0.1
+
+// A brief at one size. `gaps[i]` is how far letter i would be from the one before on a straight
+// line.
+pub type Setter { brief: read Brief, size: Int, pub readonly gaps: List<F64> }
+
+// The letters that were placed, in runs. A run ends where a word had to jump on.
+pub data Draft { letters: List<Letter> = [], runs: List<Span> = [] }
+
+pub fn Setter.new(brief: Brief, size: Int) -> Setter {
+  gaps = List.filled_by(brief.headline.glyphs.size, i => straight_gap(brief, size, i))
+  Setter { brief, size, gaps }
+}
+
+// The first letter's gap is from the start of the curve.
+fn straight_gap(brief: Brief, size: Int, index: Size) -> F64 {
+  glyph = brief.headline.glyphs[index]
+  if index == 0 { return glyph.metrics.advance / 2.0 * F64(size) }
+
+  before = brief.headline.glyphs[index - 1]
+  ems = (before.metrics.advance + glyph.metrics.advance) / 2.0 + brief.tracking
+  gap = max((ems + brief.outline) * F64(size), hairline)
+  match (brief.extent(before, size), brief.extent(glyph, size)) {
+    (some(left), some(right)) => max(gap, left.right - right.left + hairline)
+    else => gap
+  }
+}
+
+// The least length of curve that the letters from `index` on need, after the one before them.
+pub fn Setter.length_from(self, index: Size) -> F64 {
+  last = @brief.headline.glyphs[@gaps.size - 1]
+  @gaps[index..].sum() + last.metrics.advance / 2.0 * F64(@size)
+}
+
+// Places the words as early as they'll go, and stops at the first that has no room. With
+// `needs_all`, it stops as soon as the rest of the headline can't fit, which is much quicker.
+pub fn Setter.draft(self, needs_all: Bool) -> Draft {
+  var draft = Draft {}
+  for word in @unbroken_spans() {
+    needed = if needs_all { @length_from(word.start) } else { @gaps[word.start..word.end].sum() }
+    if not @add_word(edit draft, word, @brief.curve.length() - needed) { break }
+  }
+
+  draft
+}
+
+fn Setter.unbroken_spans(self) -> List<Span> {
+  if @brief.may_jump { @brief.headline.words() } else { [Span { start: 0, end: @gaps.size }] }
+}
+
+fn Setter.add_word(self, edit draft: Draft, word: Span, latest: F64) -> Bool {
+  earliest = draft.letters.last()?.along else 0.0
+  var from = earliest
+  while from <= latest {
+    if @set(word, from, draft.letters) is some(letters) {
+      draft.letters.extend(letters)
+      if from > earliest or draft.runs.is_empty() { draft.runs.push(word) }
+      draft.runs[draft.runs.size - 1].end = word.end
+      return true
+    }
+
+    from += word_step * F64(@size)
+  }
+
+  false
+}
+
+// Sets some letters one after another, as if the one before them were at `from`.
+fn Setter.set(self, span: Span, from: F64, others: [Letter]) -> List<Letter>? {
+  var letters = List<Letter>(), along = from
+  for index in span.start..span.end {
+    letter = try @first_clear(index, along + @gaps[index], letters, others)
+    along = letter.along
+    letters.push(letter)
+  }
+
+  letters
+}
+
+// Opens the spacing before a letter, by as little as will keep it off the others.
+fn Setter.first_clear(
+  self,
+  index: Size,
+  from: F64,
+  neighbors: [Letter],
+  others: [Letter],
+) -> Letter? {
+  latest = min(from + max_opening * F64(@size), @brief.curve.length())
+  var along = from
+  while along <= latest {
+    letter = @brief.letter(index, @size, along)
+    if not has_room(letter, @brief) { return none }
+    if not collides(letter, neighbors) and not collides(letter, others) { return letter }
+    along += nudge * F64(@size)
+  }
+
+  none
+}
+
+// Moves each run of a finished draft to the middle of the room that it has.
+pub fn Setter.center(self, edit draft: Draft) {
+  for run in reverse copy draft.runs {
+    for i, letter in @centered(run, draft.letters) { draft.letters[run.start + i] = letter }
+  }
+}
+
+fn Setter.centered(self, run: Span, letters: [Letter]) -> List<Letter> {
+  others = letters[..run.start] + letters[run.end..]
+  latest = if run.end < letters.size {
+    letters[run.end].along - @gaps[run.end]
+  } else {
+    @brief.curve.length() - @length_from(run.end)
+  }
+
+  var choices: List<List<Letter>> = [letters[run.start..run.end]]
+  var from = letters[run.start].along - @gaps[run.start]
+  loop {
+    from += word_step * F64(@size)
+    moved = @set(run, from, others) else break
+    if moved[moved.size - 1].along > latest { break }
+    choices.push(moved)
+  }
+
+  choices[(choices.size - 1) / 2]
+}
