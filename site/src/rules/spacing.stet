@@ -49,7 +49,7 @@ pub fn Setter.length_from(self, index: Size) -> F64 {
 pub fn Setter.draft(self, needs_all: Bool) -> Draft {
   var draft = Draft {}
   for word in @unbroken_spans() {
-    needed = if needs_all { @length_from(word.start) } else { @gaps[word.start..word.end].sum() }
+    needed = @length_from(word.start) - (if needs_all { 0.0 } else { @gaps[word.end..].sum() })
     if not @add_word(edit draft, word, @brief.curve.length() - needed) { break }
   }
 

@@ -1,0 +1,82 @@
+// Finds a large size at which the whole headline fits, or says what doesn't.
+import ./layout { Layout, accept }
+import ./letter { Brief, Letter }
+import ./spacing { Setter }
+
+// Below this font size, in pixels, a headline can't be read even on a large preview.
+pub const min_size = 28
+
+// The search runs at each move of the pointer, so it has to have a limit.
+pub const max_characters = 150
+
+pub type Fit = blank | fitted(Layout) | no_room(Shortfall) | too_long(characters: Int)
+
+// How far the headline gets at the smallest size. It's only for showing what went wrong.
+pub data Shortfall { letters: List<Letter>, placed: Text, left_over: Text }
+
+pub fn fit(brief: Brief) -> Fit {
+  // A headline is either laid out whole, or reported with nothing missing.
+  claim match result {
+    :blank => brief.headline.glyphs.all(glyph => glyph.metrics.ink is none)
+    :fitted(layout) => identical(layout.brief, brief) and min_size <= layout.size <= brief.max_size
+    :no_room(shortfall) => shortfall.placed + shortfall.left_over == brief.headline.text
+    :too_long(count) => count == brief.headline.glyphs.size and count > max_characters
+  }
+
+  glyphs = brief.headline.glyphs
+  if glyphs.all(glyph => glyph.metrics.ink is none) { return :blank }
+  if glyphs.size > max_characters { return :too_long(glyphs.size) }
+  if largest_layout(brief) is some(layout) { :fitted(layout) } else { :no_room(shortfall(brief)) }
+}
+
+// A size can fit though a smaller one doesn't, so halving the range could miss the large ones. This
+// comes down in steps of 4%, and once a size fits it tries those that it has just stepped over.
+fn largest_layout(brief: Brief) -> Layout? {
+  claim if result is some(layout) {
+    identical(layout.brief, brief) and min_size <= layout.size <= brief.max_size
+  }
+
+  var size = brief.max_size, too_large = brief.max_size + 1
+  while min_size <= size < too_large {
+    if layout_at(brief, size) is some(found) {
+      for larger in reverse size + 1..too_large {
+        if layout_at(brief, larger) is some(better) { return better }
+      }
+
+      return found
+    }
+
+    too_large = size
+    size = max(size - size / 25 - 1, min_size)
+  }
+
+  none
+}
+
+fn layout_at(brief: Brief, size: Int) -> Layout? {
+  claim if result is some(layout) { identical(layout.brief, brief) and layout.size == size }
+
+  setter = Setter(brief, size)
+  var draft = setter.draft(needs_all: true)
+  if draft.letters.size != brief.headline.glyphs.size { return none }
+  setter.center(edit draft)
+  accept(brief, size, draft.letters.map(letter => letter.along))
+}
+
+fn shortfall(brief: Brief) -> Shortfall {
+  claim result.placed + result.left_over == brief.headline.text
+
+  letters = Setter(brief, min_size).draft(needs_all: false).letters
+  placed = letters.map(letter => letter.text).join("")
+  left_over = brief.headline.text.strip_prefix(placed) else panic("letters are placed in order")
+  Shortfall { letters, placed, left_over }
+}
+
+// For each letter, how many pixels further it is from the one before than on a straight line.
+pub fn opened_by(layout: Layout) -> List<F64> {
+  gaps = Setter(layout.brief, layout.size).gaps
+  List.filled_by(layout.letters.size, i => {
+    if i == 0 { return 0.0 }
+    max(layout.letters[i].along - layout.letters[i - 1].along - gaps[i], 0.0)
+  })
+}

@@ -1,0 +1,128 @@
+import ./area { Area, Kind, Pixel }
+import ./point { Point }
+import ./samples { block_metrics, blocked_box, brief_along, level_brief }
+
+fn fitted(brief: Brief) -> Layout {
+  :fitted(layout) = fit(brief) else panic("the headline should fit")
+  layout
+}
+
+test "the size is the largest that the path has room for" {
+  // Eleven letters take 6.6 ems, and 1000 / 6.6 is 151.5.
+  expect fitted(level_brief("ABCDEFGHIKL")).size == 151
+}
+
+test "a short headline stops at the size limit, in the middle of the path" {
+  layout = fitted(Brief { ..level_brief("ABC"), max_size: 100 })
+  expect layout.size == 100
+  expect layout.letters[1].position.x.is_near(600.0, 8.0)
+}
+
+test "a blocked area above the path keeps the letters short" {
+  // There are 80 pixels of room, and a box is 0.7 em and one pixel high.
+  expect fitted(Brief { ..level_brief("AB"), blocked: [blocked_box(0, 0, 1280, 320)] }).size == 112
+}
+
+test "the smallest size is tried before giving up" {
+  expect fitted(level_brief("A".repeat(59))).size == min_size
+  expect fit(level_brief("A".repeat(60))) is :no_room(_)
+}
+
+test "text that won't fit is reported, with the words that are left over" {
+  :no_room(report) = fit(brief_along([(100.0, 400.0), (250.0, 400.0)], "ONE TO THREE 4"))
+    else panic("the path is too short")
+  expect report.placed == "ONE TO " and report.left_over == "THREE 4"
+}
+
+test "a path with no length, or with no room, has all of the text left over" {
+  covered = Brief { ..level_brief("HI YOU"), blocked: [blocked_box(0, 0, 1280, 720)] }
+  for brief in [covered, brief_along([(5.0, 5.0), (5.0, 5.0)], "HI YOU")] {
+    expect fit(brief) is :no_room(report) and report.left_over == "HI YOU"
+  }
+}
+
+test "nothing to set, and too much to set" {
+  expect fit(level_brief("")) is :blank and fit(level_brief("  ")) is :blank
+  expect fit(level_brief("e\u{301}".repeat(151))) is :too_long(151)
+  expect fit(level_brief("e\u{301}".repeat(150))) is :no_room(_)
+}
+
+test "only a bend opens the spacing" {
+  expect opened_by(fitted(level_brief("AB Wj"))).all(pixels => pixels < 0.001)
+  bowl = fitted(brief_along([(400.0, 300.0), (600.0, 500.0), (800.0, 300.0)], "ABCD"))
+  expect opened_by(bowl)[1..].all(pixels => pixels > 10.0)
+}
+
+// The rest of this file judges layouts from their positions and angles, without using their boxes.
+
+// Whether a point is on a letter's ink or outline.
+fn is_inked(layout: Layout, letter: Letter, point: Point) -> Bool {
+  ink = block_metrics(letter.text).ink else return false
+  local = (point - letter.position).turned(Point.toward(-letter.angle)) / F64(layout.size)
+  edge = layout.brief.outline
+  ink.left - edge <= local.x <= ink.right + edge and ink.top - edge <= local.y <= ink.bottom + edge
+}
+
+// A grid of points over a letter's ink and outline.
+fn inked_points(layout: Layout, letter: Letter) -> List<Point> {
+  ink = block_metrics(letter.text).ink else return []
+  edge = layout.brief.outline
+  List.filled_by(25, i => {
+    x = ink.left - edge + (ink.right - ink.left + 2.0 * edge) * F64(i % 5) / 4.0
+    y = ink.top - edge + (ink.bottom - ink.top + 2.0 * edge) * F64(i / 5) / 4.0
+    letter.position + (Point { x, y } * F64(layout.size)).turned(Point.toward(letter.angle))
+  })
+}
+
+fn is_in_area(area: Area, point: Point) -> Bool {
+  x = (point.x - area.center().x) / F64(area.width()) * 2.0
+  y = (point.y - area.center().y) / F64(area.height()) * 2.0
+  if area.kind == :oval { x * x + y * y <= 1.0 } else { x.abs() <= 1.0 and y.abs() <= 1.0 }
+}
+
+table Key | text: Str {
+  a       | "A"
+  w       | "W"
+  j       | "j"
+  accent  | "e\u{301}"
+  space   | " "
+}
+
+// A coarse grid, so that generated paths cross the frame and meet the areas.
+type Cell = Int where 0 <= it <= 8
+type Percent = Int where 0 <= it <= 12
+
+fn pixel_of(cell: (Cell, Cell)) -> Pixel { Pixel { x: 40 + cell.0 * 150, y: 40 + cell.1 * 80 } }
+
+test "no ink lands on other ink, on a blocked area or off the frame" (
+  keys: [Key; 9],
+  path: [(Cell, Cell); 4],
+  boxes: [(Kind, (Cell, Cell), (Cell, Cell)); 2],
+  outline: Percent,
+  may_jump: Bool,
+) {
+  set_time_limit(120s)
+  text = keys.map(key => key.text).join("")
+  areas = boxes.map(((kind, a, b)) => Area.between(kind, pixel_of(a), pixel_of(b)))
+  brief = Brief {
+    ..brief_along(path.map(cell => (F64(pixel_of(cell).x), F64(pixel_of(cell).y))), text),
+    blocked: areas.map(area => area.shape()),
+    outline: F64(outline) / 100.0,
+    may_jump,
+  }
+
+  match fit(brief) {
+    :fitted(layout) => {
+      expect layout.letters.map(letter => letter.text) == keys.map(key => Text(key.text))
+      for i, letter in layout.letters {
+        for point in inked_points(layout, letter) {
+          expect 0.0 <= point.x <= 1280.0 and 0.0 <= point.y <= 720.0
+          expect not areas.any(area => is_in_area(area, point))
+          for j, other in layout.letters { expect i == j or not is_inked(layout, other, point) }
+        }
+      }
+    }
+    :no_room(report) => expect not report.left_over.is_empty()
+    else => expect text.is_blank()
+  }
+}
