@@ -1,0 +1,80 @@
+// Everything that the artist has chosen. It's one value, so it can be saved and undone whole.
+import json { Json }
+import ./area { Area, Pixel }
+import ./curve { Curve }
+import ./headline { Headline }
+import ./letter { Brief }
+import ./point { Point }
+
+pub const max_points = 24
+pub const max_areas = 12
+
+pub type Route = List<Pixel> where 2 <= it.size <= max_points
+pub type Areas = List<Area> where it.size <= max_areas
+
+// The limit on the font size is in pixels, and the other two are percentages of that size.
+pub type SizeLimit = Int where 30 <= it <= 300
+pub type Outline = Int where 0 <= it <= 12
+pub type Tracking = Int where 0 <= it <= 40
+
+// Such as "#ffe23d".
+pub type Color = Text where it.size == 7 and it.starts_with("#") and it.bytes[1..].all(is_hex_digit)
+
+fn is_hex_digit(byte: u8) -> Bool { byte is '0'..='9' | 'a'..='f' }
+
+pub table Face | label: Str | family: Str {
+  poster       | "Poster"   | "DejaVu Sans Condensed"
+  wide         | "Wide"     | "DejaVu Sans"
+  slab         | "Slab"     | "DejaVu Serif Condensed"
+}
+
+pub data Design {
+  text: Text,
+  path: Route,
+  areas: Areas,
+  face: Face = :poster,
+  fill: Color = "#ffe83d",
+  edge: Color = "#1d0b2b",
+  max_size: SizeLimit = 200,
+  outline: Outline = 6,
+  tracking: Tracking = 0,
+  may_jump: Bool = true,
+}
+
+pub Design is Json
+
+// What a first visit shows. The areas fit the cook in public/sample.svg.
+pub const sample = Design {
+  text: "CRÈME BRÛLÉE DISASTER!",
+  path: [
+    Pixel { x: 50, y: 520 },
+    Pixel { x: 290, y: 440 },
+    Pixel { x: 440, y: 235 },
+    Pixel { x: 640, y: 165 },
+    Pixel { x: 840, y: 235 },
+    Pixel { x: 990, y: 440 },
+    Pixel { x: 1230, y: 520 },
+  ],
+  areas: [
+    Area { kind: :oval, left: 460, top: 222, right: 820, bottom: 640 },
+    Area { kind: :box, left: 430, top: 612, right: 850, bottom: 720 },
+    Area { kind: :badge, left: 1104, top: 632, right: 1264, bottom: 704 },
+  ],
+}
+
+pub fn Design.points(self) -> List<Point> { @path.map(pixel => pixel.point()) }
+
+pub fn Design.brief(self, take headline: Headline) -> Brief {
+  claim identical(result.headline, headline)
+  claim result.blocked == @areas.map(area => area.shape())
+
+  Brief {
+    headline,
+    curve: Curve.through(@points()),
+    blocked: @areas.map(area => area.shape()),
+    max_size: @max_size,
+    outline: F64(@outline) / 100.0,
+    tracking: F64(@tracking) / 100.0,
+    may_jump: @may_jump,
+  }
+}

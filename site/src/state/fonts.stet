@@ -1,0 +1,52 @@
+// Loads the chosen font, and has the browser measure the headline's characters in it.
+import browser
+import ../rules/headline { Ink, Metrics, characters }
+import ./studio
+
+// Letters are measured and painted at this one size, and scaled from it, so the two always agree.
+pub const em = 200.0
+
+// `family` is the font's name for people, and `css` is how a canvas asks for it.
+pub data Font { family: Text = "", css: Text = "" }
+
+pub data Measured { font: Font = Font {}, metrics: Map<Text, Metrics> = Map() }
+
+// While another font loads, this stays on the last one, so nothing is painted in a font that it
+// wasn't measured in.
+pub var measured = Measured {}
+
+live chosen = Font {
+  family: studio.design.face.family,
+  css: "bold {em}px face-{studio.design.face.name}, sans-serif",
+}
+
+task measure_headline {
+  restart on @chosen, studio.design.text
+
+  font = @chosen
+  if @measured.font != font {
+    // If it can't be loaded, the browser's fallback is both measured and painted.
+    _ = await document.fonts.load(font.css) catch _ {}
+    @measured = Measured { font }
+  }
+
+  pen = OffscreenCanvas(1, 1).get_context("2d") else panic("a new canvas has a 2D context")
+  pen.font = font.css
+  pen.text_align = :center
+  for character in characters(studio.design.text) {
+    if @measured.metrics.has(character) { continue }
+    @measured.metrics[character] = in_ems(pen.measure_text(character))
+  }
+}
+
+fn in_ems(found: TextMetrics) -> Metrics {
+  ink = Ink {
+    left: -found.actual_bounding_box_left / em,
+    top: -found.actual_bounding_box_ascent / em,
+    right: found.actual_bounding_box_right / em,
+    bottom: found.actual_bounding_box_descent / em,
+  }
+
+  has_ink = ink.left < ink.right and ink.top < ink.bottom
+  Metrics { advance: found.width / em, ink: if has_ink { ink } else { none } }
+}

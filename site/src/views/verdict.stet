@@ -1,0 +1,43 @@
+import icons { Icon }
+import ../rules/fit { Shortfall, max_characters, min_size }
+import ../rules/layout { Layout }
+import ../state/fitting
+
+// Says whether the headline fits, and what to try if it doesn't.
+pub view Verdict() {
+  <div class="verdict" role="status">
+    match fitting.outcome {
+      none => <p class="muted">"Measuring the letters…"</p>
+      some(:blank) => <p class="muted">"Type a headline, and it will follow the path."</p>
+      some(:fitted(layout)) => <Fits layout={layout}/>
+      some(:no_room(shortfall)) => <NoRoom shortfall={shortfall}/>
+      some(:too_long(count)) => <Problem>
+        <strong>"Too long."</strong>
+        " It has {count.with_commas()} characters, and the most that can be set is {max_characters}."
+      </Problem>
+    }
+  </div>
+}
+
+view Fits(layout: Layout) {
+  <p class="fits">
+    <Icon name={icons.circle_check}/>
+    <span>
+      <strong>"Fits at {layout.size} px."</strong>
+      " {layout.letters.size.with_noun("character", "characters")} placed, with no overlaps."
+    </span>
+  </p>
+}
+
+view NoRoom(shortfall: Shortfall) {
+  <Problem>
+    <strong>"Won’t fit."</strong>
+    " Even at {min_size} px there’s no room for "
+    <mark>{shortfall.left_over}</mark>
+    ". Lengthen the path, move it clear of the blocked areas and the edges, or use fewer words."
+  </Problem>
+}
+
+view Problem(children: view()) {
+  <p class="problem"><Icon name={icons.circle_x}/><span>children()</span></p>
+}
