@@ -2,6 +2,7 @@
 import ./point { Point }
 
 const samples_per_piece = 48
+const smoothing_rounds = 30
 
 // A cubic Bézier curve from one of the path's points to the next.
 pub data Piece { from: Point, pull_out: Point, pull_in: Point, to: Point }
@@ -25,38 +26,47 @@ fn Piece.direction_at(self, t: F64) -> Point {
 
 // Points that lie on a circle give very nearly that circle, so three make a clean arch.
 pub fn pieces_through(points: [Point]) -> List<Piece> {
-  var pieces = List<Piece>()
-  for i in 1..points.size {
-    (from, to) = (points[i - 1], points[i])
-    pull_out = from + pull(direction_through(points, i - 1), to - from)
-    pull_in = to - pull(direction_through(points, i), to - from)
-    pieces.push(Piece { from, pull_out, pull_in, to })
-  }
+  require points.size >= 2
 
-  pieces
+  chords = List.filled_by(points.size - 1, i => points[i + 1] - points[i])
+  directions = directions_along(chords)
+  List.filled_by(chords.size, i => Piece {
+    from: points[i],
+    pull_out: points[i] + pull(directions[i], chords[i]),
+    pull_in: points[i + 1] - pull(directions[i + 1], chords[i]),
+    to: points[i + 1],
+  })
 }
 
-// Which way the curve is heading as it passes one of its points.
-fn direction_through(points: [Point], i: Int) -> Point {
-  last = points.size - 1
-  if last == 1 { return (points[1] - points[0]).unit() }
-  if i == 0 {
-    return mirrored(direction_through(points, 1), points[1] - points[0])
+// Which way the curve heads at each point, so that it bends about as much just before the point as
+// just after. These are the equations of John Hobby's splines, solved by going over them
+// repeatedly.
+fn directions_along(chords: [Point]) -> List<Point> {
+  last = chords.size
+  turns = List.filled_by(last + 1, i => {
+    if 0 < i < last { turn(chords[i - 1], chords[i]) } else { 0.0 }
+  })
+
+  // The angle from the chord that leaves each point, or from the last chord, to the curve.
+  var leans = List.filled(last + 1, 0.0)
+  for _ in 0..smoothing_rounds {
+    leans[0] = -turns[1] - leans[1]
+    for i in 1..last {
+      (before, after) = (chords[i - 1].length() + 1.0, chords[i].length() + 1.0)
+      from_before = after * (leans[i - 1] + 2.0 * turns[i])
+      from_after = before * (leans[i + 1] + turns[i + 1])
+      leans[i] = -(from_before + from_after) / (2.0 * (before + after))
+    }
+
+    leans[last] = -leans[last - 1]
   }
 
-  if i == last {
-    return mirrored(direction_through(points, i - 1), points[i] - points[i - 1])
-  }
-
-  // This is the tangent of the circle through the point and its neighbors.
-  (before, after) = (points[i] - points[i - 1], points[i + 1] - points[i])
-  if before.length() == 0.0 or after.length() == 0.0 { return (before + after).unit() }
-  (before.unit() * after.length() + after.unit() * before.length()).unit()
+  List.filled_by(last + 1, i => Point.toward(chords[min(i, last - 1)].degrees() + leans[i]))
 }
 
-// An arc meets its chord at the same angle at both ends.
-fn mirrored(direction: Point, chord: Point) -> Point {
-  chord.unit() * (2.0 * direction.dot(chord.unit())) - direction
+// In degrees, from -180 to 180.
+fn turn(from: Point, to: Point) -> F64 {
+  (to.degrees() - from.degrees() + 180.0).floor_mod(360.0) - 180.0
 }
 
 // How far a control point has to be from its end for the piece to follow an arc.

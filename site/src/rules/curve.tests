@@ -21,6 +21,15 @@ test "three points of a circle make an arc of it" {
   }
 }
 
+test "the curve bends about as much on one side of a point as on the other" {
+  points = [(50.0, 520.0), (290.0, 440.0), (440.0, 235.0), (640.0, 165.0)]
+  curve = curve_through(points)
+  at = curve.stations[samples_per_piece].along
+  before = turn(curve.at(at - 10.0).direction, curve.at(at).direction)
+  after = turn(curve.at(at).direction, curve.at(at + 10.0).direction)
+  expect (before / after).is_near(1.0, 0.15)
+}
+
 test "a distance that's off the curve gives the nearer end" {
   line = curve_through([(0.0, 0.0), (100.0, 0.0)])
   expect line.at(-5.0).position == Point {}

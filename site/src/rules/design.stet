@@ -47,16 +47,14 @@ pub Design is Json
 pub const sample = Design {
   text: "CRÈME BRÛLÉE DISASTER!",
   path: [
-    Pixel { x: 50, y: 520 },
-    Pixel { x: 290, y: 440 },
-    Pixel { x: 440, y: 235 },
-    Pixel { x: 640, y: 165 },
-    Pixel { x: 840, y: 235 },
-    Pixel { x: 990, y: 440 },
-    Pixel { x: 1230, y: 520 },
+    Pixel { x: 50, y: 560 },
+    Pixel { x: 290, y: 400 },
+    Pixel { x: 640, y: 160 },
+    Pixel { x: 990, y: 400 },
+    Pixel { x: 1230, y: 560 },
   ],
   areas: [
-    Area { kind: :oval, left: 460, top: 222, right: 820, bottom: 640 },
+    Area { kind: :oval, left: 440, top: 212, right: 840, bottom: 632 },
     Area { kind: :box, left: 430, top: 612, right: 850, bottom: 720 },
     Area { kind: :badge, left: 1104, top: 632, right: 1264, bottom: 704 },
   ],
