@@ -1,0 +1,104 @@
+// What dragging, nudging and removing the things on the stage does to a design.
+import ./area { Area, Pixel, frame_height, frame_width, min_side }
+import ./curve { pieces_through }
+import ./design { Areas, Design, Route }
+import ./point { Point }
+
+// Something that can be picked up. A midpoint is halfway from point i to the next, and becomes a
+// new point when it's moved. An area's corners are numbered clockwise from the top left.
+pub type Handle = path | point(Size) | midpoint(Size) | area(Size) | corner(area: Size, which: Size)
+
+// A step in whole pixels.
+pub data Step { x: Int, y: Int } where -10_000 <= x <= 10_000 and -10_000 <= y <= 10_000
+
+pub fn Step.between(from: Point, to: Point) -> Step {
+  Step {
+    x: (to.x - from.x).round().to_int_clamped(-10_000, 10_000),
+    y: (to.y - from.y).round().to_int_clamped(-10_000, 10_000),
+  }
+}
+
+// Whatever is moved stops at the frame's edge, so it can always be picked up again.
+pub fn move(edit design: Design, handle: Handle, step: Step) {
+  match handle {
+    :path => design.path = moved_path(design.path, step)
+    :point(i) => design.path[i] = moved_pixel(design.path[i], step)
+    :midpoint(i) => {
+      added = moved_pixel(midpoints(design)[i], step)
+      design.path = Route.of(design.path[..i + 1] + [added] + design.path[i + 1..]) else return
+    }
+    :area(i) => design.areas[i] = moved_area(design.areas[i], step)
+    :corner(i, which) => design.areas[i] = resized_area(design.areas[i], which, step)
+  }
+}
+
+pub fn midpoints(design: Design) -> List<Pixel> {
+  pieces_through(design.points()).map(piece => Pixel.nearest(piece.at(0.5)))
+}
+
+fn moved_pixel(pixel: Pixel, step: Step) -> Pixel {
+  Pixel {
+    x: (pixel.x + step.x).clamp(0, frame_width),
+    y: (pixel.y + step.y).clamp(0, frame_height),
+  }
+}
+
+// The whole path stops as soon as one point meets an edge, so it keeps its shape.
+fn moved_path(path: Route, step: Step) -> Route {
+  var x = step.x, y = step.y
+  for pixel in path {
+    x = x.clamp(-pixel.x, frame_width - pixel.x)
+    y = y.clamp(-pixel.y, frame_height - pixel.y)
+  }
+
+  path.map(pixel => Pixel { x: pixel.x + x, y: pixel.y + y })
+}
+
+fn moved_area(area: Area, step: Step) -> Area {
+  claim result.width() == area.width() and result.height() == area.height()
+
+  x = step.x.clamp(-area.left, frame_width - area.right)
+  y = step.y.clamp(-area.top, frame_height - area.bottom)
+  Area {
+    ..area,
+    left: area.left + x,
+    top: area.top + y,
+    right: area.right + x,
+    bottom: area.bottom + y,
+  }
+}
+
+fn resized_area(area: Area, corner: Size, step: Step) -> Area {
+  to = moved_pixel(area.corners()[corner], step)
+  (is_left, is_top) = (corner is 0 | 3, corner is 0 | 1)
+  Area {
+    kind: area.kind,
+    left: if is_left { min(to.x, area.right - min_side) } else { area.left },
+    top: if is_top { min(to.y, area.bottom - min_side) } else { area.top },
+    right: if is_left { area.right } else { max(to.x, area.left + min_side) },
+    bottom: if is_top { area.bottom } else { max(to.y, area.top + min_side) },
+  }
+}
+
+// Does nothing if there are as many areas as there can be.
+pub fn add_area(edit design: Design, area: Area) {
+  design.areas = Areas.of(design.areas + [area]) else return
+}
+
+// A path needs two points.
+pub fn can_remove(design: Design, handle: Handle) -> Bool {
+  match handle {
+    :point(_) => design.path.size > 2
+    :area(_) | :corner(_, _) => true
+    :path | :midpoint(_) => false
+  }
+}
+
+pub fn remove(edit design: Design, handle: Handle) {
+  if not can_remove(design, handle) { return }
+  match handle {
+    :point(i) => design.path = design.path[..i] + design.path[i + 1..]
+    :area(i) | :corner(i, _) => design.areas = design.areas[..i] + design.areas[i + 1..]
+    :path | :midpoint(_) => {}
+  }
+}
