@@ -1,13 +1,31 @@
+import widgets/shortcuts { Command }
+import widgets/tooltips
 import ./state/painter
 import ./state/studio
+import ./views/masthead { Masthead }
 import ./views/picture { Picture }
 import ./views/verdict { Verdict }
 
+type Shortcut = undo | redo
+
+const commands: List<Command<Shortcut>> = [
+  Command { id: :undo, label: "Undo", keys: "mod+z" },
+  Command { id: :redo, label: "Redo", keys: "mod+shift+z" },
+  Command { id: :redo, label: "Redo", keys: "mod+y" },
+]
+
+fn run(shortcut: Shortcut) {
+  match shortcut {
+    :undo => studio.go_back()
+    :redo => studio.go_forward()
+  }
+}
+
 view Page() {
-  <div class="app dark">
-    <header class="masthead">
-      <h1>"Curved Headline Fitter"</h1>
-    </header>
+  var listener = shortcuts.Listener()
+
+  <div class="app dark" on.keydown={if @listener.press(event, commands) is some(id) { run(id) }}>
+    <Masthead/>
     <main>
       <section class="workbench" aria-label="Thumbnail">
         <input
@@ -16,7 +34,7 @@ view Page() {
           placeholder="Type a headline"
           autocomplete="off"
           value={studio.design.text}
-          on.input={studio.set_text(value)}
+          on.input={studio.change(it => it.text = value, part_of: :typing)}
         />
         <div class="stage">
           <Picture scene={painter.scene} width={1920} height={1080} aria-label="The thumbnail"/>
@@ -24,5 +42,6 @@ view Page() {
         <Verdict/>
       </section>
     </main>
+    <tooltips.Tooltips/>
   </div>
 }

@@ -1,8 +1,70 @@
-import test_tabs { becomes_true, css, open_tab, role }
+import test_tabs { open_tab, wait }
+import ./helpers { level, open_design, saved, verdict, wait_for_font }
 
 with test_tabs
 
-test "the sample headline fits" {
+test "a first visit shows a headline that fits" {
   tab = open_tab("/")
-  expect becomes_true(5s, () => tab.has_text(role(:status), "22 characters placed"))
+  wait_for_font(tab)
+  expect verdict(tab).ends_with("22 characters placed, with no overlaps.")
+}
+
+test "the size follows the headline, and an accent doesn't count as a character" {
+  tab = open_design(level)
+  expect verdict(tab) == "Fits at 132 px. 10 characters placed, with no overlaps."
+  tab.type("Headline", "H\u{302}".repeat(20))
+  expect verdict(tab) == "Fits at 66 px. 20 characters placed, with no overlaps."
+}
+
+test "a headline that's blank, won't fit or is too long says so, and stays in its field" {
+  tab = open_design(level)
+  tab.type("Headline", " ")
+  expect verdict(tab) == "Type a headline, and it will follow the path."
+
+  // At size 28 the path holds 47 of these letters.
+  tab.paste("Headline", "{"H".repeat(44)} NO ROOM")
+  expect verdict(tab).starts_with("Won’t fit. Even at 28 px there’s no room for NO ROOM. ")
+
+  tab.type("Headline", "")
+  tab.paste("Headline", "H".repeat(5000))
+  expect verdict(tab) == "Too long. It has 5,000 characters, and the most that can be set is 150."
+  expect tab.value("Headline").size == 5000
+}
+
+test "a burst of typing is undone and redone as one step" {
+  tab = open_design(level)
+  expect tab.is_disabled("Undo") and tab.is_disabled("Redo")
+  tab.type("Headline", "ONE")
+  wait(2s)
+  tab.type("Headline", "TWO")
+  tab.click("Undo")
+  expect tab.value("Headline") == "ONE" and saved(tab).text == "ONE"
+  tab.press("ctrl+z")
+  expect tab.value("Headline") == level.text and tab.is_disabled("Undo")
+  tab.press("ctrl+shift+z")
+  tab.click("Redo")
+  expect tab.value("Headline") == "TWO" and tab.is_disabled("Redo")
+}
+
+test "the design outlasts a reload, and follows another tab" {
+  tab = open_design(level)
+  tab.type("Headline", "KEPT")
+  other = open_tab("/")
+  expect other.value("Headline") == "KEPT"
+  other.type("Headline", "CHANGED")
+  wait(100ms)
+  expect tab.value("Headline") == "CHANGED" and tab.is_disabled("Undo")
+  tab.reload()
+  expect tab.value("Headline") == "CHANGED"
+}
+
+test "the page still works if what's saved is damaged, or nothing more can be saved" {
+  tab = open_design(level)
+  tab.store(:local, "design", `{"text": "X", "path": [], "areas": []}`)
+  tab.reload()
+  wait_for_font(tab)
+  expect tab.value("Headline") == "CRÈME BRÛLÉE DISASTER!"
+  tab.set_storage_full(true)
+  tab.type("Headline", "HI")
+  expect verdict(tab).ends_with("2 characters placed, with no overlaps.")
 }

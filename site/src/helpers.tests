@@ -1,0 +1,32 @@
+// What the page tests share.
+import json
+import test_tabs { BrowserTab, becomes_true, css, open_blank_tab }
+import ./rules/area { Pixel }
+import ./rules/design { Design }
+
+// In the Poster font, an H takes 0.753 em of the line and is 0.729 em high. So ten of them fill
+// this path of 1,000 pixels at size 132.
+pub const level = Design {
+  text: "HHHHHHHHHH",
+  path: [Pixel { x: 100, y: 400 }, Pixel { x: 1100, y: 400 }],
+  areas: [],
+  outline: 0,
+}
+
+pub fn open_design(design: Design) -> BrowserTab {
+  tab = open_blank_tab()
+  tab.store(:local, "design", json.encode(design))
+  tab.visit("/")
+  wait_for_font(tab)
+  tab
+}
+
+pub fn wait_for_font(tab: BrowserTab) {
+  expect becomes_true(10s, () => verdict(tab) != "Measuring the letters…")
+}
+
+pub fn verdict(tab: BrowserTab) -> Text { tab.texts(css(".verdict")).join("") }
+
+pub fn saved(tab: BrowserTab) -> Design {
+  json.try_decode<Design>(tab.stored(:local, "design") else "") else panic("no design is saved")
+}
