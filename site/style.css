@@ -8,6 +8,7 @@
 
 :root {
   --font-size: 14px;
+  --guide: #45e0ff;
   --good: #5fe0a0;
   --doubtful: #ffc14d;
   --bad: #ff7d86;
@@ -31,9 +32,3 @@
 .workbench { display: grid; grid-template-columns: minmax(0, 1fr); gap: 10px; align-content: start }
 
 .headline { width: 100%; height: 48px; font: bold 22px face-poster, sans-serif }
-
-.stage {
-  position: relative;
-
-  canvas { display: block; width: 100%; border-radius: 6px; background: #26222e }
-}

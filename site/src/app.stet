@@ -1,23 +1,24 @@
 import widgets/shortcuts { Command }
 import widgets/tooltips
-import ./state/painter
 import ./state/studio
 import ./views/masthead { Masthead }
-import ./views/picture { Picture }
+import ./views/stage { Stage }
 import ./views/verdict { Verdict }
 
-type Shortcut = undo | redo
+type Shortcut = undo | redo | let_go
 
 const commands: List<Command<Shortcut>> = [
   Command { id: :undo, label: "Undo", keys: "mod+z" },
   Command { id: :redo, label: "Redo", keys: "mod+shift+z" },
   Command { id: :redo, label: "Redo", keys: "mod+y" },
+  Command { id: :let_go, label: "Cancel the drag", keys: "escape" },
 ]
 
 fn run(shortcut: Shortcut) {
   match shortcut {
     :undo => studio.go_back()
     :redo => studio.go_forward()
+    :let_go => studio.let_go()
   }
 }
 
@@ -36,9 +37,7 @@ view Page() {
           value={studio.design.text}
           on.input={studio.change(it => it.text = value, part_of: :typing)}
         />
-        <div class="stage">
-          <Picture scene={painter.scene} width={1920} height={1080} aria-label="The thumbnail"/>
-        </div>
+        <Stage/>
         <Verdict/>
       </section>
     </main>

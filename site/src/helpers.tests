@@ -30,3 +30,19 @@ pub fn verdict(tab: BrowserTab) -> Text { tab.texts(css(".verdict")).join("") }
 pub fn saved(tab: BrowserTab) -> Design {
   json.try_decode<Design>(tab.stored(:local, "design") else "") else panic("no design is saved")
 }
+
+// Presses at one point of the thumbnail and moves to another, without letting go.
+pub fn hold(tab: BrowserTab, from: (F64, F64), to: (F64, F64)) {
+  tab.point_at(css("#stage"), from.0, from.1)
+  tab.pointer_down()
+  tab.point_at(css("#stage"), to.0, to.1)
+}
+
+pub fn drag(tab: BrowserTab, from: (F64, F64), to: (F64, F64)) {
+  hold(tab, from, to)
+  tab.pointer_up()
+}
+
+pub fn saved_path(tab: BrowserTab) -> List<(Int, Int)> {
+  saved(tab).path.map(pixel => (Int(pixel.x), Int(pixel.y)))
+}

@@ -1,7 +1,7 @@
 // What dragging, nudging and removing the things on the stage does to a design.
 import ./area { Area, Pixel, frame_height, frame_width, min_side }
 import ./curve { pieces_through }
-import ./design { Areas, Design, Route }
+import ./design { Design, Route, max_areas }
 import ./point { Point }
 
 // Something that can be picked up. A midpoint is halfway from point i to the next, and becomes a
@@ -30,6 +30,11 @@ pub fn move(edit design: Design, handle: Handle, step: Step) {
     :area(i) => design.areas[i] = moved_area(design.areas[i], step)
     :corner(i, which) => design.areas[i] = resized_area(design.areas[i], which, step)
   }
+}
+
+// What's selected once a handle has been moved.
+pub fn selection_after(handle: Handle) -> Handle {
+  if handle is :midpoint(i) { :point(i + 1) } else { handle }
 }
 
 pub fn midpoints(design: Design) -> List<Pixel> {
@@ -82,7 +87,7 @@ fn resized_area(area: Area, corner: Size, step: Step) -> Area {
 
 // Does nothing if there are as many areas as there can be.
 pub fn add_area(edit design: Design, area: Area) {
-  design.areas = Areas.of(design.areas + [area]) else return
+  if design.areas.size < max_areas { design.areas.push(area) }
 }
 
 // A path needs two points.

@@ -1,29 +1,47 @@
-// The design that's being worked on, with its history. Every change to it is saved at once.
+// The design that's being worked on, with its history, the drag that's under way and the selection.
+// Every finished change is saved at once.
 import storage
 import extra/undo
 import ../rules/design { Design, sample }
+import ../rules/editing { Handle, Step }
+import ../rules/gesture { Gesture, Intent }
+import ../rules/point { Point }
 
 // Changes of one kind that follow each other quickly are undone together.
-pub type Burst = typing
+pub type Burst = typing | nudging(Handle)
+
+// `pointer` tells the finger that's dragging from any other that touches the stage.
+pub data Drag { pointer: Int, gesture: Gesture }
 
 live saved = storage.slot("design", sample, on.outside_change: take_saved())
 
-pub var design = @saved.value
+var settled = @saved.value
 var history = undo.History<Design>.new(max_steps: 200)
 var burst: Burst? = none
+pub var drag: Drag? = none
+pub var selected: Handle? = none
 
+pub live design = if @drag is some(drag) { drag.gesture.design() } else { @settled }
 pub live can_undo = @history.can_undo()
 pub live can_redo = @history.can_redo()
+pub live can_remove = @selected is some(handle) and editing.can_remove(@design, handle)
 
+// Makes a change to what's on the screen. A drag that's under way ends where it is.
 pub fn change(make_change: fn(edit Design), part_of: Burst? = none) {
-  before = copy @design
-  make_change(edit @design)
-  if @design == before { return }
+  var changed = @design
+  @drag = none
+  make_change(edit changed)
+  if changed == @settled { return }
 
-  if part_of is none or part_of != @burst { @history.record(before) }
+  if part_of is none or part_of != @burst { @history.record(@settled) }
+  if changed.path.size != @settled.path.size or changed.areas.size != @settled.areas.size {
+    @selected = none
+  }
+
+  @settled = changed
+  @saved.set(@settled)
   @burst = part_of
   end_burst_soon()
-  @saved.set(@design)
 }
 
 action end_burst_soon() {
@@ -33,19 +51,62 @@ action end_burst_soon() {
   @burst = none
 }
 
-pub fn go_back() {
+pub fn start_drag(pointer: Int, intent: Intent, at: Point) {
+  @drag = Drag { pointer, gesture: Gesture(intent, @settled, at) }
+  @selected = @drag?.gesture.selection()
+}
+
+pub fn continue_drag(pointer: Int, to: Point) {
+  if edit @drag is some(drag) and drag.pointer == pointer { drag.gesture.follow(to) }
+}
+
+pub fn finish_drag(pointer: Int) {
+  if @drag?.pointer != pointer { return }
+  selection = @drag?.gesture.selection()
+  change(_ => {})
+  @selected = selection
+}
+
+// Drops the drag and the selection, which puts back whatever was being dragged.
+pub fn let_go() {
+  @drag = none
+  @selected = none
   @burst = none
-  if @history.undo(edit @design) { @saved.set(@design) }
+}
+
+pub fn select(handle: Handle) {
+  if @drag is none { @selected = handle }
+}
+
+pub fn nudge(step: Step) {
+  if @drag is not none { return }
+  handle = @selected else return
+  change(it => editing.move(edit it, handle, step), part_of: :nudging(handle))
+  @selected = editing.selection_after(handle)
+}
+
+pub fn remove_selected() {
+  handle = copy @selected else return
+  if not @can_remove { return }
+  change(it => editing.remove(edit it, handle))
+  @selected = none
+}
+
+// In the middle of a drag, the drag is what's undone.
+pub fn go_back() {
+  was_dragging = @drag is not none
+  let_go()
+  if not was_dragging and @history.undo(edit @settled) { @saved.set(@settled) }
 }
 
 pub fn go_forward() {
-  @burst = none
-  if @history.redo(edit @design) { @saved.set(@design) }
+  let_go()
+  if @history.redo(edit @settled) { @saved.set(@settled) }
 }
 
 // Another tab has changed the design. The history goes, or Undo would erase that tab's work.
 fn take_saved() {
-  @design = @saved.value
+  let_go()
+  @settled = @saved.value
   @history.clear()
-  @burst = none
 }

@@ -1,0 +1,115 @@
+// The path and the blocked areas, as they're drawn over the thumbnail.
+import ../rules/area { Area, Pixel }
+import ../rules/curve { pieces_through }
+import ../rules/design { max_points }
+import ../rules/editing { Handle }
+import ../rules/point { Point }
+import ../state/studio
+
+const corner_names = ["Top left", "Top right", "Bottom right", "Bottom left"]
+
+pub view AreaGuides(on.press: Handle) {
+  <defs>
+    <pattern
+      id="hatch"
+      width="14"
+      height="14"
+      patternUnits="userSpaceOnUse"
+      patternTransform="rotate(45)"
+    >
+      <rect class="hatch-ground" width="14" height="14"/>
+      <rect class="hatch-line" width="2" height="14"/>
+    </pattern>
+  </defs>
+  for i, area in studio.design.areas key i {
+    <Grip handle={:area(i)} label="{area.kind.label} {i + 1}" on.press={on.press(value)}>
+      <AreaOutline area={area}/>
+    </Grip>
+    if studio.selected is some(:area(chosen) | :corner(chosen, _)) and chosen == i {
+      for which, corner in area.corners() key which {
+        <Grip
+          handle={:corner(i, which)}
+          label="{corner_names[which]} corner"
+          on.press={on.press(value)}
+        >
+          <Knob at={corner}><rect class="corner" x="-8" y="-8" width="16" height="16"/></Knob>
+        </Grip>
+      }
+    }
+  }
+}
+
+view AreaOutline(area: Area) {
+  (width, height) = (F64(area.width()), F64(area.height()))
+  center = area.center()
+
+  if area.kind == :oval {
+    <ellipse class="area" cx={center.x} cy={center.y} rx={width / 2.0} ry={height / 2.0}/>
+  } else {
+    <rect class="area" x={area.left} y={area.top} width={width} height={height}/>
+  }
+  if area.kind == :badge {
+    <text class="badge-name" x={center.x} y={center.y} font-size={min(width / 4.5, height / 2.5)}>
+      "badge"
+    </text>
+  }
+}
+
+pub view PathGuide(on.press: Handle) {
+  live outline = path_data(studio.design.points())
+
+  <Grip handle={:path} label="Whole path" on.press={on.press(value)}>
+    <path class="reach" d={@outline}/>
+    <path class="casing" d={@outline}/>
+    <path class="line" d={@outline}/>
+  </Grip>
+  if studio.design.path.size < max_points {
+    for i, midpoint in editing.midpoints(studio.design) key i {
+      <Grip
+        handle={:midpoint(i)}
+        label="Add a point after point {i + 1}"
+        on.press={on.press(value)}
+      >
+        <Knob at={midpoint}>
+          <circle class="midpoint" r="9"/>
+          <path class="plus" d="M -5 0 H 5 M 0 -5 V 5"/>
+        </Knob>
+      </Grip>
+    }
+  }
+  for i, point in studio.design.path key i {
+    <Grip handle={:point(i)} label="Point {i + 1}" on.press={on.press(value)}>
+      <Knob at={point}><circle class="point" r="11"/></Knob>
+    </Grip>
+  }
+}
+
+fn path_data(points: [Point]) -> Text {
+  curves =
+    pieces_through(points).map(it => "C {pair(it.pull_out)} {pair(it.pull_in)} {pair(it.to)}")
+  "M {pair(points[0])} {curves.join(" ")}"
+}
+
+fn pair(point: Point) -> Text { "{point.x.round_to(1)},{point.y.round_to(1)}" }
+
+// Lets a handle be picked up with the pointer, or selected with the Tab key.
+view Grip(handle: Handle, label: Str, children: view(), on.press: Handle) {
+  <g
+    class="grip"
+    class.selected={studio.selected == handle}
+    role="button"
+    aria-label={label}
+    tabindex="0"
+    on.pointerdown={on.press(handle)}
+    on.focus={studio.select(handle)}
+  >
+    children()
+  </g>
+}
+
+// A small mark with room round it for a fingertip.
+view Knob(at: Pixel, children: view()) {
+  <g transform="translate({at.x} {at.y})">
+    <g class="knob"><circle class="halo" r="18"/>children()</g>
+  </g>
+}

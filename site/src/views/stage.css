@@ -1,0 +1,17 @@
+.stage { position: relative; container-type: inline-size; user-select: none }
+.stage :global(canvas) { display: block; width: 100%; background: #26222e }
+
+svg {
+  --knob-scale: 1;
+
+  position: absolute;
+  inset: 0;
+  width: 100%;
+  height: 100%;
+  overflow: visible;
+  outline: none;
+  touch-action: none;
+}
+
+@container (width < 760px) { svg { --knob-scale: 1.5 } }
+@container (width < 480px) { svg { --knob-scale: 2.6 } }

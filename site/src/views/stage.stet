@@ -1,0 +1,61 @@
+// The thumbnail at full size, with the guides that are dragged to edit it.
+import ../rules/area { frame_height, frame_width }
+import ../rules/editing { Handle, Step }
+import ../rules/point { Point }
+import ../state/painter
+import ../state/studio
+import ./guides { AreaGuides, PathGuide }
+import ./picture { Picture }
+
+pub view Stage() {
+  // A press reaches its handle first, and then the stage, which knows where it was.
+  var pressed: Handle? = none
+
+  fn press(event: PointerEvent) {
+    handle = @pressed.take()
+    if event.button != 0 or studio.drag is not none { return }
+    match handle {
+      some(held) => studio.start_drag(event.id, :move(held), position_of(event))
+      none => studio.let_go()
+    }
+  }
+
+  <div class="stage">
+    <Picture scene={painter.scene} width={1920} height={1080} aria-label="The thumbnail"/>
+    <svg
+      id="stage"
+      viewBox="0 0 {frame_width} {frame_height}"
+      role="group"
+      aria-label="Path and blocked areas"
+      tabindex="-1"
+      on.pointerdown={press(event)}
+      on.pointermove={studio.continue_drag(event.id, position_of(event))}
+      on.pointerup={studio.finish_drag(event.id)}
+      on.pointercancel={if studio.drag?.pointer == event.id { studio.let_go() }}
+      on.keydown={use_key(event)}
+    >
+      <AreaGuides on.press={@pressed = value}/>
+      <PathGuide on.press={@pressed = value}/>
+    </svg>
+  </div>
+}
+
+fn position_of(event: PointerEvent) -> Point {
+  Point { x: event.x, y: event.y } * (F64(frame_width) / event.width)
+}
+
+fn use_key(event: KeyEvent) {
+  if studio.selected is none or event.ctrl or event.meta or event.alt { return }
+  distance = if event.shift { 20 } else { 2 }
+  match event.key {
+    "ArrowLeft" => studio.nudge(Step { x: -distance, y: 0 })
+    "ArrowRight" => studio.nudge(Step { x: distance, y: 0 })
+    "ArrowUp" => studio.nudge(Step { x: 0, y: -distance })
+    "ArrowDown" => studio.nudge(Step { x: 0, y: distance })
+    "Enter" | " " => studio.nudge(Step { x: 0, y: 0 })
+    "Delete" | "Backspace" => studio.remove_selected()
+    else => return
+  }
+
+  event.prevent_default()
+}

@@ -1,0 +1,103 @@
+import json
+import test_tabs { css }
+import ../helpers { drag, hold, level, open_design, saved, saved_path, verdict }
+import ../rules/area { Area }
+import ../rules/design { Design }
+
+with test_tabs
+
+const box = Area { kind: :box, left: 500, top: 500, right: 700, bottom: 700 }
+const with_box = Design { ..level, areas: [box] }
+
+test "the headline is fitted again while a point is dragged, and the drag is undone as one step" {
+  tab = open_design(level)
+  hold(tab, (1100.0, 400.0), (800.0, 400.0))
+  tab.point_at(css("#stage"), 600.0, 400.0)
+  expect verdict(tab).starts_with("Fits at 66 px.")
+  tab.pointer_up()
+  expect saved_path(tab) == [(100, 400), (600, 400)]
+  expect tab.attribute(css(".line"), "d") == "M 100,400 C 266.7,400 433.3,400 600,400"
+  tab.click("Undo")
+  expect saved(tab) == level and tab.is_disabled("Undo")
+}
+
+test "dragging the line moves the whole path, and dragging a plus adds a point" {
+  tab = open_design(level)
+  drag(tab, (300.0, 400.0), (350.0, 500.0))
+  expect saved_path(tab) == [(150, 500), (1150, 500)]
+  drag(tab, (650.0, 500.0), (650.0, 300.0))
+  expect saved_path(tab) == [(150, 500), (650, 300), (1150, 500)]
+  tab.press("delete")
+  expect saved_path(tab) == [(150, 500), (1150, 500)]
+}
+
+test "an area is moved, resized and removed, and the headline keeps out of it" {
+  tab = open_design(with_box)
+  drag(tab, (600.0, 600.0), (600.0, 400.0))
+  expect saved(tab).areas == [Area { ..box, top: 300, bottom: 500 }]
+
+  // The word has 400 pixels on either side of the box.
+  expect verdict(tab).starts_with("Fits at 53 px.")
+  drag(tab, (700.0, 500.0), (800.0, 600.0))
+  expect saved(tab).areas == [Area { ..box, top: 300, right: 800, bottom: 600 }]
+  tab.press("backspace")
+  expect saved(tab).areas == [] and verdict(tab).starts_with("Fits at 132 px.")
+}
+
+test "a click that moves nothing isn't a step to undo" {
+  tab = open_design(with_box)
+  tab.click("Point 1")
+  tab.click("Box 1")
+  expect tab.is_disabled("Undo")
+}
+
+test "Escape or Undo in the middle of a drag puts things back" {
+  tab = open_design(level)
+  drag(tab, (100.0, 400.0), (600.0, 400.0))
+  hold(tab, (1100.0, 400.0), (900.0, 200.0))
+  tab.press(each("escape", "ctrl+z"))
+  tab.point_at(css("#stage"), 800.0, 200.0)
+  tab.pointer_up()
+  expect saved_path(tab) == [(600, 400), (1100, 400)]
+  expect verdict(tab).starts_with("Fits at 66 px.")
+}
+
+test "a second finger doesn't disturb a drag, and an interrupted touch changes nothing" {
+  tab = open_design(with_box)
+  tab.finger_down(css("#stage"), 1100.0, 400.0)
+  tab.finger_down(css("#stage"), 600.0, 600.0, finger: 2)
+  tab.finger_move(css("#stage"), 300.0, 600.0, finger: 2)
+  tab.finger_up(finger: 2)
+  tab.finger_move(css("#stage"), 600.0, 400.0)
+  tab.finger_up()
+  expect saved_path(tab) == [(100, 400), (600, 400)] and saved(tab).areas == [box]
+
+  tab.finger_down(css("#stage"), 600.0, 400.0)
+  tab.finger_move(css("#stage"), 900.0, 400.0)
+  tab.cancel_touch()
+  expect verdict(tab).starts_with("Fits at 66 px.")
+}
+
+test "another tab's change ends a drag of something that it has removed" {
+  tab = open_design(with_box)
+  hold(tab, (600.0, 600.0), (600.0, 400.0))
+  tab.store(:local, "design", json.encode(level))
+  tab.pointer_up()
+  tab.press("delete")
+  expect saved(tab) == level and tab.count(css(".area")) == 0
+}
+
+test "everything can be moved from the keyboard" {
+  tab = open_design(with_box)
+  tab.press_in("Point 2", "shift+left")
+  tab.press("up")
+  tab.press("delete")
+  expect saved_path(tab) == [(100, 400), (1080, 398)]
+  tab.press_in("Add a point after point 1", "enter")
+  tab.press("down")
+  expect saved_path(tab) == [(100, 400), (590, 401), (1080, 398)]
+  tab.press_in("Box 1", "right")
+  tab.press("tab")
+  tab.press("shift+up")
+  expect saved(tab).areas == [Area { ..box, left: 502, top: 480, right: 702 }]
+}
