@@ -1,9 +1,10 @@
 // A drag on the stage, from the press until the pointer is let go.
 import ./design { Design }
 import ./editing { Handle, Step }
+import ./paths
 import ./point { Point }
 
-pub type Intent = move(Handle)
+pub type Intent = move(Handle) | draw_path
 
 // The design is worked out afresh from how it was at the press, so a drag that's pushed against an
 // edge and brought back leaves no trace.
@@ -22,6 +23,7 @@ pub fn Gesture.design(self) -> Design {
   var design = @before
   match @intent {
     :move(handle) => editing.move(edit design, handle, Step.between(start, end))
+    :draw_path => if paths.from_stroke(@trail) is some(path) { design.path = path }
   }
 
   design
@@ -31,5 +33,6 @@ pub fn Gesture.design(self) -> Design {
 pub fn Gesture.selection(self) -> Handle? {
   match @intent {
     :move(handle) => editing.selection_after(handle)
+    :draw_path => none
   }
 }

@@ -1,0 +1,109 @@
+// Ways to get a whole new path: ready-made, drawn by hand, or wrapped round the subject.
+import ./area { Area, Pixel }
+import ./design { Design, Route }
+import ./fit { fit }
+import ./headline { Headline }
+import ./layout { Layout }
+import ./point { Point }
+
+pub table Preset | label: Str {
+  arch           | "Arch"
+  smile          | "Smile"
+  wave           | "Wave"
+  climb          | "Climb"
+  straight       | "Straight"
+}
+
+pub fn Preset.path(self) -> Route {
+  match self {
+    :arch => [at(190, 640), at(640, 170), at(1090, 640)]
+    :smile => [at(60, 330), at(640, 600), at(1220, 330)]
+    :wave => [at(40, 290), at(330, 170), at(640, 200), at(950, 270), at(1240, 170)]
+    :climb => [at(50, 660), at(420, 250), at(1230, 150)]
+    :straight => [at(40, 180), at(1240, 180)]
+  }
+}
+
+fn at(x: area.X, y: area.Y) -> Pixel { Pixel { x, y } }
+
+// These are in pixels. A shorter stroke is taken for a slip of the hand.
+const shortest_stroke = 40.0
+const stroke_per_point = 190.0
+
+// A few evenly spaced points of a stroke, which leaves out the wobble between them.
+pub fn from_stroke(stroke: [Point]) -> Route? {
+  var distances = List<F64>(), length = 0.0
+  for i, point in stroke {
+    if i > 0 { length += (point - stroke[i - 1]).length() }
+    distances.push(length)
+  }
+
+  if length < shortest_stroke { return none }
+  pieces = (length / stroke_per_point).ceil().to_int_clamped(1, design.max_points - 1)
+  Route.of(List.filled_by(pieces + 1, n => {
+    along = length * F64(n) / F64(pieces)
+    next = distances.partition_point(it => it <= along)
+    if next == stroke.size { return Pixel.nearest(stroke[next - 1]) }
+    share = (along - distances[next - 1]) / (distances[next] - distances[next - 1])
+    Pixel.nearest(stroke[next - 1].mixed(stroke[next], share))
+  }))
+}
+
+// The subject is taken to be the largest area that isn't a badge.
+pub fn subject_of(design: Design) -> Area? {
+  design.areas.filter(area => area.kind != :badge).max_by(area => area.width() * area.height())
+}
+
+// Tries many arcs round the subject, and returns the one on which the headline reads best.
+pub fn around_subject(design: Design, headline: Headline) -> Route? {
+  var best: Route? = none, best_score = 0.0
+  for path in arcs_around(try subject_of(design)) {
+    :fitted(layout) =
+      fit(Design { ..design, path, may_jump: false }.brief(copy headline)) else continue
+    if score(layout) > best_score { (best, best_score) = (path, score(layout)) }
+  }
+
+  best
+}
+
+// Large letters are good, and so are upright ones.
+fn score(layout: Layout) -> F64 {
+  uprightness = layout.letters.map(letter => Point.toward(letter.angle).x)
+  steepest = uprightness.min() else 1.0
+  F64(layout.size) * (2.0 + uprightness.sum() / F64(uprightness.size) + 2.0 * min(steepest, 0.0))
+}
+
+fn arcs_around(subject: Area) -> List<Route> {
+  // A box's corners stick out of the oval that fits inside it.
+  stretch = if subject.kind == :oval { 0.5 } else { 0.71 }
+  radii = Point { x: F64(subject.width()), y: F64(subject.height()) } * stretch
+  var arcs = List<Route>()
+  for margin in [
+    Point { x: 30.0, y: 30.0 },
+    Point { x: 250.0, y: 40.0 },
+    Point { x: 130.0, y: 130.0 },
+    Point { x: 400.0, y: 150.0 },
+  ] {
+    for middle in [-90.0, -120.0, -60.0, -150.0, -30.0, 90.0, 130.0, 50.0] {
+      for sweep in [70.0, 120.0, 180.0] {
+        if arc(subject.center(), radii + margin, middle, sweep) is some(path) { arcs.push(path) }
+      }
+    }
+  }
+
+  arcs
+}
+
+// Part of an oval, running left to right so that the letters aren't upside down. The angles are in
+// degrees. It's none if it leaves the frame.
+fn arc(center: Point, radii: Point, middle: F64, sweep: F64) -> Route? {
+  var path = List<Pixel>()
+  for quarter in -2..=2 {
+    direction = Point.toward(middle - middle.sign() * sweep * F64(quarter) / 4.0)
+    point = center + Point { x: direction.x * radii.x, y: direction.y * radii.y }
+    if (Pixel.nearest(point).point() - point).length() > 1.0 { return none }
+    path.push(Pixel.nearest(point))
+  }
+
+  Route.of(path)
+}

@@ -1,0 +1,36 @@
+import ./samples { block_headline }
+
+test "a wobbly stroke becomes a few even points, from its start to its end" {
+  stroke = List.filled_by(301, i => Point { x: 100.0 + F64(i) * 2.0, y: 300.0 + F64(i % 2) * 0.4 })
+  expect from_stroke(stroke)
+    == some([at(100, 300), at(250, 300), at(400, 300), at(550, 300), at(700, 300)])
+}
+
+test "a tap isn't a path, and a long scribble that leaves the frame still is" {
+  expect from_stroke([Point { x: 5.0 }]) is none
+  expect from_stroke([Point { x: 5.0 }, Point { x: 30.0 }]) is none
+  scribble = List.filled_by(99, i => Point { x: F64(i % 2) * 3000.0 - 500.0, y: F64(i) * 9.0 })
+  expect from_stroke(scribble)?.size == design.max_points
+}
+
+fn with_subject(area: Area) -> Design { Design { ..design.sample, areas: [area] } }
+
+test "a wrapped headline is large and the right way up, wherever the subject is" {
+  subject = each(
+    Area { kind: :oval, left: 440, top: 300, right: 840, bottom: 720 },
+    Area { kind: :oval, left: 800, top: 100, right: 1260, bottom: 700 },
+    Area { kind: :box, left: 500, top: 0, right: 780, bottom: 300 },
+  )
+  headline = block_headline("LOOK AT THIS")
+  path = around_subject(with_subject(subject), headline) else panic("there's room")
+  :fitted(layout) = fit(Design { ..with_subject(subject), path }.brief(headline))
+    else panic("a path is only offered if it fits")
+  expect layout.size >= 70
+  expect layout.letters.all(letter => letter.angle.abs() <= 100.0)
+}
+
+test "there's no wrapping a badge, or a subject that fills the frame" {
+  whole = Area { kind: :box, left: 0, top: 0, right: 1280, bottom: 720 }
+  badge = Area { kind: :badge, left: 600, top: 400, right: 700, bottom: 450 }
+  expect around_subject(with_subject(each(whole, badge)), block_headline("HI")) is none
+}
