@@ -1,8 +1,11 @@
 import widgets/shortcuts { Command }
+import widgets/toasts
 import widgets/tooltips
 import ./state/studio
+import ./state/tools
 import ./views/masthead { Masthead }
 import ./views/stage { Stage }
+import ./views/toolbar { Toolbar }
 import ./views/verdict { Verdict }
 
 type Shortcut = undo | redo | let_go
@@ -18,7 +21,10 @@ fn run(shortcut: Shortcut) {
   match shortcut {
     :undo => studio.go_back()
     :redo => studio.go_forward()
-    :let_go => studio.let_go()
+    :let_go => {
+      studio.let_go()
+      tools.stop_drawing()
+    }
   }
 }
 
@@ -37,10 +43,12 @@ view Page() {
           value={studio.design.text}
           on.input={studio.change(it => it.text = value, part_of: :typing)}
         />
+        <Toolbar/>
         <Stage/>
         <Verdict/>
       </section>
     </main>
+    <toasts.ToastList/>
     <tooltips.Tooltips/>
   </div>
 }

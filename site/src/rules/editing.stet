@@ -1,5 +1,5 @@
 // What dragging, nudging and removing the things on the stage does to a design.
-import ./area { Area, Pixel, frame_height, frame_width, min_side }
+import ./area { Area, Kind, Pixel, frame_height, frame_width, min_side }
 import ./curve { pieces_through }
 import ./design { Design, Route, max_areas }
 import ./point { Point }
@@ -86,8 +86,22 @@ fn resized_area(area: Area, corner: Size, step: Step) -> Area {
 }
 
 // Does nothing if there are as many areas as there can be.
-pub fn add_area(edit design: Design, area: Area) {
-  if design.areas.size < max_areas { design.areas.push(area) }
+pub fn add_area(edit design: Design, kind: Kind) {
+  if design.areas.size >= max_areas { return }
+
+  // One that landed exactly on another would look as if nothing had happened.
+  var area = first_place(kind)
+  for _ in 0..max_areas {
+    if design.areas.has(area) { area = moved_area(area, Step { x: -30, y: -15 }) }
+  }
+
+  design.areas.push(area)
+}
+
+table first_place(kind: Kind) -> Area {
+  :oval  => Area { kind: :oval, left: 490, top: 300, right: 790, bottom: 660 }
+  :box   => Area { kind: :box, left: 490, top: 400, right: 790, bottom: 660 }
+  :badge => Area { kind: :badge, left: 1104, top: 632, right: 1264, bottom: 704 }
 }
 
 // A path needs two points.

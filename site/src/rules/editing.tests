@@ -56,8 +56,8 @@ test "a path keeps its last two points" {
 
 test "areas are added up to the limit, and removed" {
   var design = start
-  for _ in 0..20 { add_area(edit design, Area { ..box, kind: :oval }) }
-  expect design.areas.size == max_areas
+  for _ in 0..20 { add_area(edit design, :oval) }
+  expect design.areas.size == max_areas and Set.of(design.areas).size == max_areas
   remove(edit design, :area(0))
   expect design.areas.size == max_areas - 1 and not design.areas.has(box)
 }

@@ -5,8 +5,8 @@ import ../rules/layout { Layout }
 import ./fonts
 import ./studio
 
-// It's none until the headline has been measured.
-pub live outcome: Fit? = Headline.of(studio.design.text, fonts.measured.metrics)
-  .map(headline => fit(studio.design.brief(headline)))
+// These two are none until the headline has been measured.
+pub live headline = Headline.of(studio.design.text, fonts.measured.metrics)
+pub live outcome: Fit? = @headline.map(headline => fit(studio.design.brief(headline)))
 
 pub live layout: Layout? = if @outcome is some(:fitted(accepted)) { accepted } else { none }

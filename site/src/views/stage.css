@@ -15,3 +15,19 @@ svg {
 
 @container (width < 760px) { svg { --knob-scale: 1.5 } }
 @container (width < 480px) { svg { --knob-scale: 2.6 } }
+
+.drawing { cursor: crosshair }
+.drawing :global(*) { pointer-events: none }
+
+.prompt {
+  position: absolute;
+  inset: auto 12px 12px;
+  width: fit-content;
+  margin: 0 auto;
+  padding: 6px 14px;
+  border-radius: 16px;
+  background: var(--guide);
+  color: #06202b;
+  font-weight: 600;
+  pointer-events: none;
+}

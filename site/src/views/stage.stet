@@ -4,6 +4,7 @@ import ../rules/editing { Handle, Step }
 import ../rules/point { Point }
 import ../state/painter
 import ../state/studio
+import ../state/tools
 import ./guides { AreaGuides, PathGuide }
 import ./picture { Picture }
 
@@ -14,6 +15,10 @@ pub view Stage() {
   fn press(event: PointerEvent) {
     handle = @pressed.take()
     if event.button != 0 or studio.drag is not none { return }
+    if tools.is_drawing {
+      return studio.start_drag(event.id, :draw_path, position_of(event))
+    }
+
     match handle {
       some(held) => studio.start_drag(event.id, :move(held), position_of(event))
       none => studio.let_go()
@@ -24,20 +29,32 @@ pub view Stage() {
     <Picture scene={painter.scene} width={1920} height={1080} aria-label="The thumbnail"/>
     <svg
       id="stage"
+      class.drawing={tools.is_drawing}
       viewBox="0 0 {frame_width} {frame_height}"
       role="group"
       aria-label="Path and blocked areas"
       tabindex="-1"
       on.pointerdown={press(event)}
       on.pointermove={studio.continue_drag(event.id, position_of(event))}
-      on.pointerup={studio.finish_drag(event.id)}
+      on.pointerup={release(event)}
       on.pointercancel={if studio.drag?.pointer == event.id { studio.let_go() }}
       on.keydown={use_key(event)}
     >
       <AreaGuides on.press={@pressed = value}/>
-      <PathGuide on.press={@pressed = value}/>
+      if not tools.is_drawing or studio.drag is not none {
+        <PathGuide on.press={@pressed = value}/>
+      }
     </svg>
+    if tools.is_drawing and studio.drag is none {
+      <p class="prompt">"Drag across the picture, from the first letter to the last."</p>
+    }
   </div>
+}
+
+fn release(event: PointerEvent) {
+  if studio.drag?.pointer != event.id { return }
+  studio.finish_drag(event.id)
+  tools.stop_drawing()
 }
 
 fn position_of(event: PointerEvent) -> Point {

@@ -1,0 +1,48 @@
+// What the buttons above the stage do.
+import widgets/toasts
+import ../rules/area { Kind }
+import ../rules/design { Route, max_areas }
+import ../rules/editing
+import ../rules/paths
+import ./fitting
+import ./studio
+
+// While this is on, the next stroke on the stage becomes the path.
+pub var is_drawing = false
+
+pub live can_add_area = studio.design.areas.size < max_areas
+
+pub fn toggle_drawing() {
+  studio.let_go()
+  @is_drawing = not @is_drawing
+}
+
+pub fn stop_drawing() { @is_drawing = false }
+
+pub fn use_path(path: Route) {
+  stop_drawing()
+  studio.change(it => it.path = path)
+}
+
+pub fn reverse_path() { use_path(studio.design.path.reversed()) }
+
+pub fn wrap_subject() {
+  if paths.subject_of(studio.design) is none {
+    return toasts.show("Block out the subject with an oval or a box first.")
+  }
+
+  headline = fitting.headline else return
+  match paths.around_subject(studio.design, headline) {
+    some(path) => use_path(path)
+    none => toasts.show("No arc round the subject has room for this headline.", kind: :warning)
+  }
+}
+
+pub fn add_area(kind: Kind) {
+  stop_drawing()
+  studio.change(it => editing.add_area(edit it, kind))
+  studio.select(:area(studio.design.areas.size - 1))
+
+  // The arrow keys then move the new area.
+  Window.focus("stage")
+}

@@ -1,0 +1,69 @@
+import test_tabs { css, role }
+import ../helpers { drag, hold, level, open_design, saved, saved_path, verdict }
+import ../rules/design { sample }
+
+with test_tabs
+
+test "a stroke becomes the path, and the next drag moves things again" {
+  tab = open_design(level)
+  tab.click("Draw")
+  expect tab.is_visible(css(".prompt"))
+  drag(tab, (200.0, 200.0), (700.0, 200.0))
+  expect saved_path(tab) == [(200, 200), (367, 200), (533, 200), (700, 200)]
+  expect verdict(tab).starts_with("Fits at 66 px.") and not tab.is_visible(css(".prompt"))
+  drag(tab, (700.0, 200.0), (800.0, 200.0))
+  expect saved_path(tab).last() == (800, 200)
+}
+
+test "a tap or a canceled stroke keeps the old path" {
+  tab = open_design(level)
+  tab.click("Draw")
+  drag(tab, (200.0, 200.0), (205.0, 200.0))
+  tab.click("Draw")
+  hold(tab, (200.0, 200.0), (700.0, 200.0))
+  tab.press("escape")
+  tab.pointer_up()
+  expect saved(tab) == level and tab.attribute("Draw", "aria-pressed") == "false"
+}
+
+test "each ready-made shape fits the sample, and can be reversed" {
+  tab = open_design(sample)
+  for preset in Preset.all {
+    tab.click("Shapes")
+    tab.click(role(:menuitem, preset.label))
+    expect saved(tab).path == preset.path() and verdict(tab).starts_with("Fits")
+  }
+
+  tab.click("Reverse")
+  expect saved_path(tab) == [(1240, 180), (40, 180)]
+}
+
+test "wrapping needs a subject, and then curves the path round it" {
+  tab = open_design(level)
+  tab.click("Wrap subject")
+  expect tab.is_visible("Block out the subject with an oval or a box first.")
+  tab.click("Oval")
+  tab.click("Wrap subject")
+  path = saved_path(tab)
+  expect path[0].0 < 490 and path[2].1 < 300 and path[4].0 > 790
+  expect verdict(tab).starts_with("Fits")
+}
+
+test "a new area is selected, so it can be nudged or removed at once" {
+  tab = open_design(level)
+  expect tab.is_disabled("Remove")
+  tab.click("Badge")
+  tab.click("Box")
+  tab.press("shift+left")
+  expect saved(tab).areas.map(area => (area.kind.name, Int(area.left)))
+    == [("badge", 1104), ("box", 470)]
+  tab.click("Remove")
+  expect saved(tab).areas.size == 1 and tab.is_disabled("Remove")
+}
+
+test "no more than twelve areas can be added" {
+  tab = open_design(level)
+  for _ in 0..12 { tab.click("Badge") }
+  expect tab.count(css(".area")) == 12
+  expect tab.is_disabled("Oval") and tab.is_disabled("Box") and tab.is_disabled("Badge")
+}
