@@ -6,7 +6,7 @@ with test_tabs
 test "a first visit shows a headline that fits" {
   tab = open_tab("/")
   wait_for_font(tab)
-  expect verdict(tab).ends_with("22 characters placed, with no overlaps.")
+  expect verdict(tab).contains("22 characters placed, with no overlaps.")
 }
 
 test "the size follows the headline, and an accent doesn't count as a character" {
@@ -66,5 +66,5 @@ test "the page still works if what's saved is damaged, or nothing more can be sa
   expect tab.value("Headline") == "CRÈME BRÛLÉE DISASTER!"
   tab.set_storage_full(true)
   tab.type("Headline", "HI")
-  expect verdict(tab).ends_with("2 characters placed, with no overlaps.")
+  expect verdict(tab).contains(" 2 characters placed, with no overlaps.")
 }

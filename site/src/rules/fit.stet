@@ -77,6 +77,6 @@ pub fn opened_by(layout: Layout) -> List<F64> {
   gaps = Setter(layout.brief, layout.size).gaps
   List.filled_by(layout.letters.size, i => {
     if i == 0 { return 0.0 }
-    max(layout.letters[i].along - layout.letters[i - 1].along - gaps[i], 0.0)
+    (layout.letters[i].along - layout.letters[i - 1].along - gaps[i]).abs().round_to(1)
   })
 }

@@ -48,7 +48,7 @@ test "nothing to set, and too much to set" {
 }
 
 test "only a bend opens the spacing" {
-  expect opened_by(fitted(level_brief("AB Wj"))).all(pixels => pixels < 0.001)
+  expect opened_by(fitted(level_brief("AB Wj"))).all(pixels => pixels == 0.0)
   bowl = fitted(brief_along([(400.0, 300.0), (600.0, 500.0), (800.0, 300.0)], "ABCD"))
   expect opened_by(bowl)[1..].all(pixels => pixels > 10.0)
 }

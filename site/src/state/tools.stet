@@ -10,11 +10,22 @@ import ./studio
 // While this is on, the next stroke on the stage becomes the path.
 pub var is_drawing = false
 
+pub var shows_guides = true
+
+pub live awaits_stroke = @is_drawing and studio.drag is none
 pub live can_add_area = studio.design.areas.size < max_areas
 
 pub fn toggle_drawing() {
   studio.let_go()
   @is_drawing = not @is_drawing
+  @shows_guides = true
+}
+
+// Something that can't be seen mustn't stay selected, or a key could move or remove it.
+pub fn toggle_guides() {
+  studio.let_go()
+  @is_drawing = false
+  @shows_guides = not @shows_guides
 }
 
 pub fn stop_drawing() { @is_drawing = false }
@@ -40,6 +51,7 @@ pub fn wrap_subject() {
 
 pub fn add_area(kind: Kind) {
   stop_drawing()
+  @shows_guides = true
   studio.change(it => editing.add_area(edit it, kind))
   studio.select(:area(studio.design.areas.size - 1))
 

@@ -31,3 +31,5 @@ svg {
   font-weight: 600;
   pointer-events: none;
 }
+
+.prompt.problem { inset: 12px 12px auto; background: var(--bad); color: #30060c }

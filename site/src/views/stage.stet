@@ -2,9 +2,11 @@
 import ../rules/area { frame_height, frame_width }
 import ../rules/editing { Handle, Step }
 import ../rules/point { Point }
+import ../state/fitting
 import ../state/painter
 import ../state/studio
 import ../state/tools
+import ./boxes { Ghost, LetterBoxes }
 import ./guides { AreaGuides, PathGuide }
 import ./picture { Picture }
 
@@ -40,15 +42,24 @@ pub view Stage() {
       on.pointercancel={if studio.drag?.pointer == event.id { studio.let_go() }}
       on.keydown={use_key(event)}
     >
-      <AreaGuides on.press={@pressed = value}/>
-      if not tools.is_drawing or studio.drag is not none {
-        <PathGuide on.press={@pressed = value}/>
-      }
+      if tools.shows_guides { <Guides on.press={@pressed = value}/> }
     </svg>
-    if tools.is_drawing and studio.drag is none {
+    if tools.awaits_stroke {
       <p class="prompt">"Drag across the picture, from the first letter to the last."</p>
+    } else if fitting.outcome is some(:no_room(_) | :too_long(_)) {
+      <p class="prompt problem">"The headline doesn’t fit"</p>
     }
   </div>
+}
+
+view Guides(on.press: Handle) {
+  <AreaGuides on.press={on.press(value)}/>
+  match fitting.outcome {
+    some(:fitted(layout)) => <LetterBoxes layout={layout}/>
+    some(:no_room(shortfall)) => <Ghost shortfall={shortfall}/>
+    else => {}
+  }
+  if not tools.awaits_stroke { <PathGuide on.press={on.press(value)}/> }
 }
 
 fn release(event: PointerEvent) {

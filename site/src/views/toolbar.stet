@@ -6,7 +6,19 @@ import ../state/studio
 import ../state/tools
 
 pub view Toolbar() {
-  <div class="toolbar"><PathTools/><AreaTools/></div>
+  <div class="toolbar">
+    <PathTools/>
+    <AreaTools/>
+    <label>
+      <input
+        type="checkbox"
+        role="switch"
+        checked={tools.shows_guides}
+        on.change={tools.toggle_guides()}
+      />
+      "Guides"
+    </label>
+  </div>
 }
 
 view PathTools() {

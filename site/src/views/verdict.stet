@@ -1,5 +1,5 @@
 import icons { Icon }
-import ../rules/fit { Shortfall, max_characters, min_size }
+import ../rules/fit { Shortfall, max_characters, min_size, opened_by }
 import ../rules/layout { Layout }
 import ../state/fitting
 
@@ -20,11 +20,16 @@ pub view Verdict() {
 }
 
 view Fits(layout: Layout) {
+  live opened = opened_by(layout).count(pixels => pixels > 0.0)
+
   <p class="fits">
     <Icon name={icons.circle_check}/>
     <span>
       <strong>"Fits at {layout.size} px."</strong>
       " {layout.letters.size.with_noun("character", "characters")} placed, with no overlaps."
+      if @opened > 0 {
+        " {@opened.with_noun("gap", "gaps")} opened to keep letters clear."
+      }
     </span>
   </p>
 }

@@ -1,0 +1,15 @@
+.letter-box { fill: none; stroke: rgb(255 255 255 / 0.6); vector-effect: non-scaling-stroke }
+.opened { fill: rgb(95 224 160 / 0.25); stroke: var(--good); stroke-width: 1.5 }
+
+.ghost-letters {
+  font-family: face-poster, sans-serif;
+  font-weight: bold;
+  text-anchor: middle;
+  fill: #ffd5d8;
+  stroke: #5c1a24;
+  stroke-width: 4;
+  stroke-linejoin: round;
+  paint-order: stroke;
+}
+
+polygon, text { pointer-events: none }

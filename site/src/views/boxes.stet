@@ -1,0 +1,29 @@
+// Shows the boxes that the layout was checked with, or how far a headline got that doesn't fit.
+import ../rules/area { point_at }
+import ../rules/fit { Shortfall, min_size, opened_by }
+import ../rules/layout { Layout }
+import ../rules/shape { Shape }
+
+pub view LetterBoxes(layout: Layout) {
+  live openings = opened_by(layout)
+
+  for i, letter in layout.letters key i {
+    box = letter.box else continue
+    <polygon class="letter-box" class.opened={@openings[i] > 0.0} points={points_of(box)}/>
+  }
+}
+
+fn points_of(shape: Shape) -> Text {
+  shape.corners.map(corner => "{point_at(corner).x},{point_at(corner).y}").join(" ")
+}
+
+// These letters are only a guide. They're never painted on the thumbnail.
+pub view Ghost(shortfall: Shortfall) {
+  <g class="ghost-letters" font-size={min_size} aria-hidden="true">
+    for i, letter in shortfall.letters key i {
+      <text transform="translate({letter.position.x} {letter.position.y}) rotate({letter.angle})">
+        {letter.text}
+      </text>
+    }
+  </g>
+}

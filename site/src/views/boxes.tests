@@ -1,0 +1,36 @@
+import test_tabs { css }
+import ../helpers { level, open_design, verdict }
+import ../rules/area { Pixel }
+import ../rules/design { Design }
+
+with test_tabs
+
+const bowl: List<Pixel> = [
+  Pixel { x: 400, y: 300 },
+  Pixel { x: 600, y: 500 },
+  Pixel { x: 800, y: 300 },
+]
+
+test "each letter has a box, and those that a bend has pushed on are marked and counted" {
+  tab = open_design(Design { ..level, text: "HHHHH", path: bowl })
+  expect tab.count(css(".letter-box")) == 5 and tab.count(css(".opened")) == 4
+  expect verdict(tab).ends_with("4 gaps opened to keep letters clear.")
+  tab.click("Reverse")
+  expect tab.count(css(".letter-box")) == 5 and tab.count(css(".opened")) == 0
+}
+
+test "a headline that doesn't fit is shown only as a guide, as far as it got" {
+  tab = open_design(Design { ..level, text: "HI {"H".repeat(60)}" })
+  expect tab.is_visible("The headline doesn’t fit")
+  expect tab.texts(css(".ghost-letters text")).join("") == "HI"
+  expect tab.count(css(".letter-box")) == 0
+}
+
+test "hiding the guides drops the selection, and adding an area brings them back" {
+  tab = open_design(level)
+  tab.click("Oval")
+  tab.click("Guides")
+  expect tab.count(css("#stage *")) == 0 and tab.is_disabled("Remove")
+  tab.click("Box")
+  expect tab.is_checked("Guides") and tab.count(css(".area")) == 2
+}
