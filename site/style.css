@@ -29,6 +29,24 @@
   h1 { margin: 0 auto 0 0; font: bold 17px face-poster, sans-serif }
 }
 
+main { display: grid; grid-template-columns: minmax(0, 1fr) 360px; gap: 20px 28px }
+aside { display: grid; grid-template-columns: minmax(0, 1fr); gap: 20px 28px; align-content: start }
+
+@media (width < 1020px) {
+  .app { padding-inline: 12px }
+  main { grid-template-columns: minmax(0, 1fr) }
+  aside { grid-template-columns: repeat(auto-fit, minmax(min(100%, 340px), 1fr)) }
+}
+
+.panel {
+  display: grid;
+  grid-template-columns: minmax(0, 1fr);
+  gap: 10px;
+  align-content: start;
+
+  h2 { margin: 0; font-size: 1em }
+}
+
 .workbench { display: grid; grid-template-columns: minmax(0, 1fr); gap: 10px; align-content: start }
 
 .headline { width: 100%; height: 48px; font: bold 22px face-poster, sans-serif }

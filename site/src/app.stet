@@ -4,6 +4,7 @@ import widgets/tooltips
 import ./state/studio
 import ./state/tools
 import ./views/masthead { Masthead }
+import ./views/previews { Previews }
 import ./views/stage { Stage }
 import ./views/toolbar { Toolbar }
 import ./views/verdict { Verdict }
@@ -47,6 +48,7 @@ view Page() {
         <Stage/>
         <Verdict/>
       </section>
+      <aside><Previews/></aside>
     </main>
     <toasts.ToastList/>
     <tooltips.Tooltips/>

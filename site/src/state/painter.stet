@@ -1,6 +1,6 @@
 // Paints the thumbnail on a canvas of any size.
 import browser
-import ../rules/area { frame_height, frame_width }
+import ../rules/area { Area, frame_height, frame_width }
 import ../rules/design { Color }
 import ../rules/layout { Layout }
 import ./backdrop
@@ -9,7 +9,14 @@ import ./fonts { em }
 import ./studio
 
 // All that a picture depends on. Letters can only come from a layout that has been accepted.
-pub data Scene { image: ImageBitmap?, layout: Layout?, font: Text, fill: Color, edge: Color }
+pub data Scene {
+  image: ImageBitmap?,
+  layout: Layout?,
+  font: Text,
+  fill: Color,
+  edge: Color,
+  badges: List<Area> = [],
+}
 
 pub live scene = Scene {
   image: backdrop.image,
@@ -17,6 +24,12 @@ pub live scene = Scene {
   font: fonts.measured.font.css,
   fill: studio.design.fill,
   edge: studio.design.edge,
+}
+
+// A video site adds its own badge, so only the previews have one.
+pub live scene_with_badges = Scene {
+  ..@scene,
+  badges: studio.design.areas.filter(area => area.kind == :badge),
 }
 
 pub fn paint(canvas: HTMLCanvasElement, scene: Scene) {
@@ -29,6 +42,7 @@ pub fn paint(canvas: HTMLCanvasElement, scene: Scene) {
   }
 
   if scene.layout is some(layout) { paint_letters(pen, layout, scene) }
+  for badge in scene.badges { paint_badge(pen, badge) }
 }
 
 fn paint_letters(pen: CanvasRenderingContext2D, layout: Layout, scene: Scene) {
@@ -49,4 +63,16 @@ fn paint_letters(pen: CanvasRenderingContext2D, layout: Layout, scene: Scene) {
     pen.fill_text(letter.text, 0, 0)
     pen.restore()
   }
+}
+
+fn paint_badge(pen: CanvasRenderingContext2D, badge: Area) {
+  size = min(F64(badge.height()) * 0.62, F64(badge.width()) * 0.3)
+  pen.fill_style = "#111"
+  pen.begin_path()
+  pen.round_rect(badge.left, badge.top, badge.width(), badge.height(), size / 4.0)
+  pen.fill()
+  pen.font = "bold {size}px sans-serif"
+  pen.text_align = :center
+  pen.fill_style = "#fff"
+  pen.fill_text("12:34", badge.center().x, badge.center().y + size * 0.36)
 }

@@ -1,5 +1,5 @@
 .letter-box { fill: none; stroke: rgb(255 255 255 / 0.6); vector-effect: non-scaling-stroke }
-.opened { fill: rgb(95 224 160 / 0.25); stroke: var(--good); stroke-width: 1.5 }
+.opened { stroke: var(--good); stroke-width: 2 }
 
 .ghost-letters {
   font-family: face-poster, sans-serif;

@@ -1,0 +1,42 @@
+import ./design { sample }
+import ./fit { fit }
+import ./headline { Headline, Ink, Metrics }
+import ./letter { Brief }
+import ./samples { brief_along, level_brief }
+
+fn at_size_100(brief: Brief) -> Layout {
+  :fitted(layout) = fit(Brief { ..brief, max_size: 100 }) else panic("the headline should fit")
+  layout
+}
+
+test "a letter's height shrinks with the thumbnail" {
+  layout = at_size_100(level_brief("AB"))
+  expect Screen.all.map(screen => letter_height(layout, screen)) == [19.7, 9.2, 6.6]
+}
+
+test "the height is that of a typical letter, whatever else is there" {
+  var measured = Map<Text, Metrics>()
+  for (character, height) in [("N", 0.96), ("o", 0.64), (".", 0.16)] {
+    ink = Ink { left: -0.2, top: -height, right: 0.2, bottom: 0.0 }
+    measured[character] = Metrics { advance: 0.5, ink }
+  }
+
+  for (text, expected) in [("Noo", 6.0), ("NNo", 9.0), ("N....", 9.0), ("...", 1.5)] {
+    headline = Headline.of(text, measured) else panic("it's all measured")
+    expect letter_height(at_size_100(Brief { ..level_brief(""), headline }), :tiny) == expected
+  }
+}
+
+test "the grades change at 8 and 5.5 pixels" {
+  expect [8.0, 7.9, 5.5, 5.4].map(grade) == [Grade.clear, :strained, :strained, :mush]
+}
+
+test "there are warnings for flipped letters, an outline that blurs them, and Hebrew" {
+  plain = at_size_100(level_brief("A B"))
+  flipped = at_size_100(brief_along([(900.0, 300.0), (100.0, 300.0)], "A B"))
+  expect warnings(plain, sample) == []
+  expect warnings(flipped, sample) == [:upside_down(2)]
+  expect warnings(plain, Design { ..sample, edge: "#ffffff" }) == [:low_contrast]
+  expect warnings(plain, Design { ..sample, edge: "#ffffff", outline: 0 }) == []
+  expect warnings(at_size_100(level_brief("שלום")), sample) == [:right_to_left]
+}

@@ -1,0 +1,54 @@
+// The thumbnail at the sizes where people will really meet it.
+import icons { Icon }
+import ../rules/legibility { Screen, Warning }
+import ../state/fitting
+import ../state/painter
+import ../state/studio
+import ./picture { Picture }
+
+pub view Previews() {
+  <section class="panel" aria-labelledby="previews-title">
+    <h2 id="previews-title">"How it reads small"</h2>
+    <div class="previews">
+      for screen in Screen.all { <Preview screen={screen}/> }
+    </div>
+    if fitting.layout is some(layout) {
+      for i, warning in legibility.warnings(layout, studio.design) key i {
+        <p class="advice"><Icon name={icons.triangle_alert}/>{advice(warning)}</p>
+      }
+    }
+  </section>
+}
+
+view Preview(screen: Screen) {
+  <figure class="preview-{screen.name}">
+    <Picture
+      scene={painter.scene_with_badges}
+      width={screen.width}
+      height={screen.height}
+      aria-label="The thumbnail, {screen.width} pixels wide"
+    />
+    <figcaption>
+      <span class="muted">"{screen.label}, {screen.width} px"</span>
+      if fitting.layout is some(layout) {
+        height = legibility.letter_height(layout, screen)
+        grade = legibility.grade(height)
+        <span class="reading">
+          <b class="grade-{grade.name}">{grade.label}</b>
+          " {height.to_fixed(1)} px letters"
+        </span>
+      } else {
+        <span class="reading">"No headline"</span>
+      }
+    </figcaption>
+  </figure>
+}
+
+fn advice(warning: Warning) -> Text {
+  match warning {
+    :upside_down(count) => "{count.with_noun("letter is", "letters are")} upside down. Try reversing or flattening the path."
+    :low_contrast => "The outline is close in tone to the letters, so they’ll blur into it."
+    :right_to_left =>
+      "Letters are set one by one from left to right, so Arabic and Hebrew won’t read properly."
+  }
+}

@@ -1,0 +1,38 @@
+import test_tabs { TestColor, css }
+import ../helpers { drag, level, open_design }
+import ../rules/design { Design }
+
+with test_tabs
+
+test "each preview gives its letters' height, and a grade" {
+  // At size 132 an H is 96.3 pixels high, and at 66 it's half that.
+  tab = open_design(level)
+  expect tab.texts(css(".reading"))
+    == ["Clear 27.1 px letters", "Clear 12.6 px letters", "Clear 9.0 px letters"]
+  drag(tab, (1100.0, 400.0), (600.0, 400.0))
+  expect tab.texts(css(".reading"))
+    == ["Clear 13.6 px letters", "Hard to read 6.3 px letters", "Mush 4.5 px letters"]
+  tab.type("Headline", "")
+  expect tab.texts(css(".reading")) == ["No headline", "No headline", "No headline"]
+}
+
+test "the previews paint the headline and the badge, and follow each change" {
+  yellow = TestColor { r: 0xff, g: 0xe8, b: 0x3d, a: 255 }
+  feed = css(".preview-feed canvas")
+  tab = open_design(Design { ..level, text: "I" })
+
+  // The I stands on (600, 400), which is (169, 112) in this preview.
+  expect tab.color_at(feed, 168.0, 95.0) == yellow
+  tab.click("Badge")
+  expect tab.color_at(feed, 333.0, 180.0) == TestColor { r: 17, g: 17, b: 17, a: 255 }
+  tab.paste("Headline", "I".repeat(120))
+  expect tab.color_at(feed, 168.0, 95.0) != yellow
+}
+
+test "a reversed path gets a warning" {
+  tab = open_design(level)
+  expect tab.count(css(".advice")) == 0
+  tab.click("Reverse")
+  expect tab.texts(css(".advice"))
+    == ["10 letters are upside down. Try reversing or flattening the path."]
+}
