@@ -53,7 +53,14 @@ fn has_gap_beside_an_edge(a: Shape, b: Shape) -> Bool {
 
   for i, from in a.corners {
     to = a.corners[(i + 1) % a.corners.size]
-    if has_gap_along(a, b, Axis { x: to.y - from.y, y: from.x - to.x }) { return true }
+    axis = Axis { x: to.y - from.y, y: from.x - to.x }
+
+    // Two corners from opposite sides of `a` rule out most axes, without a look at all the others.
+    near = reach(from, axis)
+    far = reach(a.corners[(i + 1 + a.corners.size / 2) % a.corners.size], axis)
+    (low, high) = shadow(b, axis)
+    if low <= max(near, far) and min(near, far) <= high { continue }
+    if has_gap_along(a, b, axis) { return true }
   }
 
   false

@@ -2,6 +2,7 @@
 import ../rules/area { frame_height, frame_width }
 import ../rules/editing { Handle, Step }
 import ../rules/point { Point }
+import ../state/backdrop
 import ../state/fitting
 import ../state/painter
 import ../state/studio
@@ -28,7 +29,12 @@ pub view Stage() {
   }
 
   <div class="stage">
-    <Picture scene={painter.scene} width={1920} height={1080} aria-label="The thumbnail"/>
+    <Picture
+      scene={painter.scene}
+      width={backdrop.width}
+      height={backdrop.height}
+      aria-label="The thumbnail"
+    />
     <svg
       id="stage"
       class.drawing={tools.is_drawing}
