@@ -3,6 +3,7 @@ import widgets/toasts
 import widgets/tooltips
 import ./state/studio
 import ./state/tools
+import ./views/lettering { Lettering }
 import ./views/masthead { Masthead }
 import ./views/previews { Previews }
 import ./views/stage { Stage }
@@ -48,7 +49,7 @@ view Page() {
         <Stage/>
         <Verdict/>
       </section>
-      <aside><Previews/></aside>
+      <aside><Previews/><Lettering/></aside>
     </main>
     <toasts.ToastList/>
     <tooltips.Tooltips/>

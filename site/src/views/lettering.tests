@@ -1,0 +1,53 @@
+import test_tabs { TestColor, becomes_true, css }
+import ../helpers { level, open_design, saved, verdict }
+import ../rules/area { Area }
+import ../rules/design { Design }
+
+with test_tabs
+
+test "another font is measured afresh" {
+  // In the Wide font an H takes 0.837 em.
+  tab = open_design(level)
+  tab.click("Wide")
+  expect becomes_true(10s, () => verdict(tab).starts_with("Fits at 119 px."))
+  tab.click("Undo")
+  expect becomes_true(10s, () => verdict(tab).starts_with("Fits at 132 px."))
+}
+
+test "each slider changes the fit, and is undone by itself" {
+  tab = open_design(level)
+
+  // Ten letters and nine gaps take 7.53 + 9 × 0.2 ems, and then 9 × 0.1 more.
+  tab.type("Spacing", "20")
+  expect verdict(tab).starts_with("Fits at 107 px.")
+  tab.type("Outline", "10")
+  expect verdict(tab).starts_with("Fits at 97 px.")
+  tab.type("Largest size", "70")
+  tab.type("Largest size", "60")
+  expect verdict(tab).starts_with("Fits at 60 px.")
+  expect tab.texts(css(".amount")) == ["60 px", "10%", "20%"]
+  tab.click("Undo")
+  expect saved(tab) == Design { ..level, tracking: 20, outline: 10 }
+}
+
+test "words jump over an area only if they may" {
+  box = Area { kind: :box, left: 500, top: 300, right: 700, bottom: 500 }
+  tab = open_design(Design { ..level, text: "HHHH HHHH", areas: [box], max_size: 125 })
+  expect verdict(tab).starts_with("Fits at 125 px.")
+
+  // The whole headline is 6.34 ems, and has to go in 400 pixels.
+  tab.click("Let words jump over blocked areas")
+  expect verdict(tab).starts_with("Fits at 63 px.")
+}
+
+test "the letters are painted in the chosen colors" {
+  feed = css(".preview-feed canvas")
+  tab = open_design(Design { ..level, text: "I", outline: 12 })
+  tab.click("Red on white")
+  expect tab.color_at(feed, 168.0, 95.0) == TestColor { r: 0xe0, g: 0x18, b: 0x2d, a: 255 }
+  tab.type("Edge", "#0000ff")
+  expect tab.color_at(feed, 168.0, 115.0) == TestColor { b: 255, a: 255 }
+  tab.type("Fill", "#000080")
+  expect tab.color_at(feed, 168.0, 95.0) == TestColor { b: 128, a: 255 }
+  expect tab.has_text(css(".advice"), "close in tone")
+}
