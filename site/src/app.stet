@@ -4,6 +4,7 @@ import widgets/tooltips
 import ./state/studio
 import ./state/tools
 import ./views/lettering { Lettering }
+import ./views/letters { Letters }
 import ./views/masthead { Masthead }
 import ./views/previews { Previews }
 import ./views/stage { Stage }
@@ -48,6 +49,7 @@ view Page() {
         <Toolbar/>
         <Stage/>
         <Verdict/>
+        <Letters/>
       </section>
       <aside><Previews/><Lettering/></aside>
     </main>

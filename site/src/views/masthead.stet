@@ -1,4 +1,7 @@
 import icons { Icon }
+import widgets/menus
+import ../state/exports
+import ../state/fitting
 import ../state/studio
 
 pub view Masthead() {
@@ -22,5 +25,16 @@ pub view Masthead() {
     >
       <Icon name={icons.redo_2}/>
     </button>
+    <ExportMenu/>
   </header>
+}
+
+view ExportMenu() {
+  <menus.Menu class="primary" disabled={fitting.layout is none}>
+    view label() { <Icon name={icons.download}/>"Export" }
+    <menus.MenuItem on.click={exports.save_thumbnail()}>"Thumbnail as PNG"</menus.MenuItem>
+    <menus.MenuItem on.click={exports.save_letters()}>"Letters alone as PNG"</menus.MenuItem>
+    <menus.MenuItem on.click={exports.save_json()}>"Positions and angles as JSON"</menus.MenuItem>
+    <menus.MenuItem on.click={exports.save_csv()}>"Positions and angles as CSV"</menus.MenuItem>
+  </menus.Menu>
 }

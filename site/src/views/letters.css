@@ -1,0 +1,2 @@
+button { justify-self: start }
+p { margin: 0 }

@@ -1,0 +1,47 @@
+import test_tabs { css, role }
+import ../helpers { level, open_design }
+import ../rules/area { Pixel }
+import ../rules/design { Design }
+
+with test_tabs
+
+// At size 100 an H takes 75.293 pixels and a space 31.299, so these just fill a path of 182.
+const downward = Design {
+  ..level,
+  text: "H H",
+  path: [Pixel { x: 500, y: 100 }, Pixel { x: 500, y: 282 }],
+}
+
+test "the table lists each character's position and angle, and follows the design" {
+  tab = open_design(downward)
+  tab.click("Every letter’s position and angle")
+  expect tab.texts(css("tbody tr")) == [
+    "1 H 500.00 137.65 90.00° –",
+    "2 space 500.00 190.94 90.00° –",
+    "3 H 500.00 244.24 90.00° –",
+  ]
+  tab.click("Reverse")
+  expect tab.texts(css("tbody tr"))[0] == "1 H 500.00 244.35 -90.00° –"
+  tab.type("Headline", "")
+  expect tab.is_visible("They’ll be listed here once the headline fits.")
+}
+
+test "the CSV has the same figures as the table" {
+  tab = open_design(downward)
+  tab.click("Export")
+  tab.click(role(:menuitem, "Positions and angles as CSV"))
+  expect tab.downloads().map(file => file.name) == ["headline.csv"]
+  expect tab.downloads()[0].text().split_text("\r\n").list()[1..] == [
+    "1,H,500.00,137.65,90.00,100",
+    "2, ,500.00,190.94,90.00,100",
+    "3,H,500.00,244.24,90.00,100",
+    "",
+  ]
+}
+
+test "a headline that doesn't fit can't be exported" {
+  tab = open_design(downward)
+  expect tab.is_enabled("Export")
+  tab.paste("Headline", "H".repeat(20))
+  expect tab.is_disabled("Export")
+}
