@@ -49,4 +49,5 @@ aside { display: grid; grid-template-columns: minmax(0, 1fr); gap: 20px 28px; al
 
 .workbench { display: grid; grid-template-columns: minmax(0, 1fr); gap: 10px; align-content: start }
 
-.headline { width: 100%; height: 48px; font: bold 22px face-poster, sans-serif }
+.drop-zone { padding: 0; border: 0 }
+.drop-zone.dropping { outline: 3px dashed var(--guide) }

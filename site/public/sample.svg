@@ -1,4 +1,4 @@
-<svg xmlns="http://www.w3.org/2000/svg" width="1280" height="720" viewBox="0 0 1280 720">
+<svg xmlns="http://www.w3.org/2000/svg" width="1920" height="1080" viewBox="0 0 1280 720">
   <defs>
     <radialGradient id="glow" cx="640" cy="520" r="800" gradientUnits="userSpaceOnUse">
       <stop stop-color="#ff9a3d"/><stop offset=".42" stop-color="#ec3a5c"/><stop offset="1" stop-color="#4d1478"/>

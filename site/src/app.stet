@@ -1,8 +1,10 @@
+import uploads
 import widgets/shortcuts { Command }
 import widgets/toasts
 import widgets/tooltips
 import ./state/studio
 import ./state/tools
+import ./views/inputs { Inputs, use_picture }
 import ./views/lettering { Lettering }
 import ./views/letters { Letters }
 import ./views/masthead { Masthead }
@@ -38,16 +40,9 @@ view Page() {
     <Masthead/>
     <main>
       <section class="workbench" aria-label="Thumbnail">
-        <input
-          class="headline"
-          aria-label="Headline"
-          placeholder="Type a headline"
-          autocomplete="off"
-          value={studio.design.text}
-          on.input={studio.change(it => it.text = value, part_of: :typing)}
-        />
+        <Inputs/>
         <Toolbar/>
-        <Stage/>
+        <uploads.DropZone on.files={use_picture(value)}><Stage/></uploads.DropZone>
         <Verdict/>
         <Letters/>
       </section>

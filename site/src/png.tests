@@ -37,6 +37,7 @@ fn unfiltered(rows: [u8], stride: Int, height: Int) -> List<u8> {
         3 => (left + up) / 2
         else => [left, up, corner].min_by(it => (left + up - corner - it).abs()) else 0
       }
+
       out.push(u8.wrap(guess + rows[y * (stride + 1) + 1 + x]))
     }
   }
@@ -102,6 +103,7 @@ fn Bits.own_tables(edit self) -> (Codes, Codes) {
       18 => (@next(7) + 11, 0)
       other => (1, other)
     }
+
     lengths.grow_by(count, length)
   }
 

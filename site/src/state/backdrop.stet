@@ -1,23 +1,73 @@
-// The picture behind the headline.
+// The picture behind the headline. The artist's own is kept in the browser, and never sent
+// anywhere.
 import browser
+import widgets/toasts
 
 // The stage has more pixels than the thumbnail, so that it's sharp on a fine screen. The picture is
 // scaled to match once, and not at every repaint.
 pub const width = 1920
 pub const height = 1080
 
-pub var image: ImageBitmap? = none
+const storage_key = "picture"
 
-task load {
-  sample = document.create_element("img")
-  sample.src = "/sample.svg"
-  await sample.decode() catch _ { return }
-  @image = filling_the_frame(sample)
+pub type Source = last_used | chosen(File) | sample
+
+pub var image: ImageBitmap? = none
+pub var is_own = false
+
+task restore { show(:last_used) }
+
+// The calls are queued, so a picture that's slow to load can't replace a later choice.
+pub action show(source: Source) {
+  queue if running
+
+  match source {
+    :last_used => {
+      if await Storage.get_file(storage_key) is :found(file) and await show_file(file) { return }
+      await show_sample()
+    }
+    :chosen(file) => await choose(file)
+    :sample => {
+      await show_sample()
+      _ = await Storage.set_file(storage_key, none)
+    }
+  }
+}
+
+fn choose(file: File) {
+  if not await show_file(file) {
+    return toasts.show("{Files.name(file)} couldn’t be opened as a picture.", kind: :error)
+  }
+
+  if await Storage.set_file(storage_key, file) {
+    toasts.show("Now move the blocked areas over your subject.")
+  } else {
+    toasts.show("The picture couldn’t be saved, so it will be gone after a reload.", kind: :warning)
+  }
+}
+
+fn show_file(file: File) -> Bool {
+  picture = await window.create_image_bitmap(file) catch _ { return false }
+  @image = filling_the_frame(picture)
+  @is_own = true
+  true
+}
+
+fn show_sample() {
+  @image = await sample_picture() catch _ { none }
+  @is_own = false
+}
+
+fn sample_picture() -> ImageBitmap? {
+  element = document.create_element("img")
+  element.src = "/sample.svg"
+  await element.decode()
+  await window.create_image_bitmap(element)
 }
 
 // A picture of another shape is cropped about its middle.
-fn filling_the_frame(picture: HTMLImageElement) -> ImageBitmap {
-  (own_width, own_height) = (F64(picture.natural_width), F64(picture.natural_height))
+fn filling_the_frame(picture: ImageBitmap) -> ImageBitmap {
+  (own_width, own_height) = (F64(picture.width), F64(picture.height))
   scale = max(F64(width) / own_width, F64(height) / own_height)
   canvas = OffscreenCanvas(width, height)
   pen = canvas.get_context("2d") else panic("a new canvas has a 2D context")
@@ -25,5 +75,6 @@ fn filling_the_frame(picture: HTMLImageElement) -> ImageBitmap {
   pen.translate(width / 2, height / 2)
   pen.scale(scale, scale)
   pen.draw_image(picture, -own_width / 2.0, -own_height / 2.0, own_width, own_height)
+  picture.close()
   canvas.transfer_to_image_bitmap()
 }
