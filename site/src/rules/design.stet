@@ -26,6 +26,7 @@ pub table Face | label: Str | family: Str {
   poster       | "Poster"   | "DejaVu Sans Condensed"
   wide         | "Wide"     | "DejaVu Sans"
   slab         | "Slab"     | "DejaVu Serif Condensed"
+  own          | "Yours"    | ""
 }
 
 pub data Design {

@@ -1,6 +1,8 @@
 // Loads the chosen font, and has the browser measure the headline's characters in it.
 import browser
+import ../rules/design { Face }
 import ../rules/headline { Ink, Metrics, characters }
+import ./own_font
 import ./studio
 
 // Letters are measured and painted at this one size, and scaled from it, so the two always agree.
@@ -15,9 +17,17 @@ pub data Measured { font: Font = Font {}, metrics: Map<Text, Metrics> = Map() }
 // wasn't measured in.
 pub var measured = Measured {}
 
-live chosen = Font {
-  family: studio.design.face.family,
-  css: "bold {em}px face-{studio.design.face.name}, sans-serif",
+// A design can outlast the artist's font file, and then it's set in the first of ours.
+pub live face = if studio.design.face == :own and own_font.loaded is none {
+  Face.poster
+} else {
+  studio.design.face
+}
+
+live chosen = if @face == :own and own_font.loaded is some(own) {
+  Font { family: own.file_name, css: "{em}px {own.css_family}, sans-serif" }
+} else {
+  Font { family: @face.family, css: "bold {em}px face-{@face.name}, sans-serif" }
 }
 
 task measure_headline {

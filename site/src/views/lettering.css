@@ -1,3 +1,5 @@
+header { display: flex; align-items: center; justify-content: space-between }
+
 .faces { display: flex; width: 100% }
 .faces button { flex: 1; font-weight: bold }
 .face-poster { font-family: face-poster, sans-serif }

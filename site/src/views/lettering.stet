@@ -1,5 +1,8 @@
 // The controls for how the letters look.
+import uploads
 import ../rules/design { Color, Face, Outline, SizeLimit, Tracking }
+import ../state/fonts
+import ../state/own_font
 import ../state/studio
 
 table Scheme | label: Str        | fill: Literal | edge: Literal {
@@ -12,7 +15,17 @@ table Scheme | label: Str        | fill: Literal | edge: Literal {
 
 pub view Lettering() {
   <section class="panel" aria-labelledby="lettering-title">
-    <h2 id="lettering-title">"Lettering"</h2>
+    <header>
+      <h2 id="lettering-title">"Lettering"</h2>
+      <uploads.FileButton
+        class="link small"
+        accept=".ttf,.otf,.woff,.woff2"
+        multiple={false}
+        on.files={own_font.open(value.first() else return)}
+      >
+        "Use your own font"
+      </uploads.FileButton>
+    </header>
     <Faces/>
     <Colors/>
     <Slider
@@ -54,9 +67,10 @@ pub view Lettering() {
 view Faces() {
   <div class="segmented faces" role="group" aria-label="Font">
     for face in Face.all {
+      if face == :own and own_font.loaded is none { continue }
       <button
         class="face-{face.name}"
-        aria-pressed={studio.design.face == face}
+        aria-pressed={fonts.face == face}
         on.click={studio.change(it => it.face = face)}
       >
         {face.label}

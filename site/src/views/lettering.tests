@@ -51,3 +51,22 @@ test "the letters are painted in the chosen colors" {
   expect tab.color_at(feed, 168.0, 95.0) == TestColor { b: 128, a: 255 }
   expect tab.has_text(css(".advice"), "close in tone")
 }
+
+const wide_font: [u8] = embed "../../fonts/dejavu-sans-bold.woff"
+
+test "the artist's own font is used and kept, and a file that isn't a font is refused" {
+  set_time_limit(120s)
+  tab = open_design(Design { ..level, face: :own })
+  expect verdict(tab).starts_with("Fits at 132 px.") and not tab.is_visible("Yours")
+
+  tab.add_file("mine.woff", "font/woff", wide_font)
+  tab.add_file("broken.ttf", "font/ttf", "not a font")
+  tab.type(css("aside input[type=file]"), "mine.woff")
+  expect becomes_true(10s, () => verdict(tab).starts_with("Fits at 119 px."))
+  tab.type(css("aside input[type=file]"), "broken.ttf")
+  expect becomes_true(10s, () => tab.is_visible("broken.ttf couldn’t be opened as a font."))
+
+  tab.reload()
+  expect becomes_true(10s, () => verdict(tab).starts_with("Fits at 119 px."))
+  expect tab.attribute("Yours", "aria-pressed") == "true"
+}

@@ -1,0 +1,43 @@
+// A font file that the artist has brought, which is kept in the browser.
+import browser
+import widgets/toasts
+import ./studio
+
+const storage_key = "font"
+
+// Each file gets a new `css_family`, so it's never mistaken for one that was measured before.
+pub data OwnFont { file_name: Text, css_family: Text }
+
+pub var loaded: OwnFont? = none
+var files_tried = 0
+
+task restore { open(none) }
+
+// Opens a file, or else the one that was last used. The calls are queued, so the latest wins.
+pub action open(chosen: File?) {
+  queue if running
+
+  file = chosen else {
+    if await Storage.get_file(storage_key) is :found(stored) { _ = await install(stored) }
+    return
+  }
+
+  if not await install(file) {
+    return toasts.show("{Files.name(file)} couldn’t be opened as a font.", kind: :error)
+  }
+
+  studio.change(it => it.face = :own)
+  if not await Storage.set_file(storage_key, file) {
+    toasts.show("The font couldn’t be saved, so it will be gone after a reload.", kind: :warning)
+  }
+}
+
+fn install(file: File) -> Bool {
+  bytes = await Files.read_bytes(file) else return false
+  @files_tried += 1
+  css_family = "own-font-{@files_tried}"
+  face = await FontFace(css_family, Uint8Array(bytes)).load() catch _ { return false }
+  document.fonts.add(face)
+  @loaded = OwnFont { file_name: Files.name(file), css_family }
+  true
+}
