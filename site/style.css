@@ -27,6 +27,13 @@
   height: 56px;
 
   h1 { margin: 0 auto 0 0; font: bold 17px face-poster, sans-serif }
+
+  @media (width < 560px) {
+    gap: 2px;
+
+    img { display: none }
+    h1 { font-size: 14px; line-height: 1.1 }
+  }
 }
 
 main { display: grid; grid-template-columns: minmax(0, 1fr) 360px; gap: 20px 28px }

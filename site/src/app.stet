@@ -5,6 +5,7 @@ import widgets/tooltips
 import ./state/studio
 import ./state/tools
 import ./views/inputs { Inputs, use_picture }
+import ./views/legend { Legend }
 import ./views/lettering { Lettering }
 import ./views/letters { Letters }
 import ./views/masthead { Masthead }
@@ -44,6 +45,7 @@ view Page() {
         <Toolbar/>
         <uploads.DropZone on.files={use_picture(value)}><Stage/></uploads.DropZone>
         <Verdict/>
+        if tools.shows_guides { <Legend/> }
         <Letters/>
       </section>
       <aside><Previews/><Lettering/></aside>

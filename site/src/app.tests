@@ -1,5 +1,6 @@
-import test_tabs { open_tab, wait }
+import test_tabs { css, open_tab, wait }
 import ./helpers { level, open_design, saved, verdict, wait_for_font }
+import ./rules/design { sample }
 
 with test_tabs
 
@@ -67,4 +68,27 @@ test "the page still works if what's saved is damaged, or nothing more can be sa
   tab.set_storage_full(true)
   tab.type("Headline", "HI")
   expect verdict(tab).contains(" 2 characters placed, with no overlaps.")
+}
+
+test "starting over brings back the sample, and can be undone" {
+  tab = open_design(level)
+  tab.click("Start over")
+  expect saved(tab) == sample
+  tab.click("Undo")
+  expect saved(tab) == level
+}
+
+test "the page fits a phone, even with a long word left over and the table open" {
+  tab = open_design(sample)
+  tab.resize(360, 740)
+  tab.click("Every letter’s position and angle")
+  expect not tab.overflows_horizontally(css("html"))
+  tab.type("Headline", "")
+  tab.paste("Headline", "W".repeat(140))
+  expect verdict(tab).starts_with("Won’t fit.") and not tab.overflows_horizontally(css("html"))
+}
+
+test "random use never breaks the page" {
+  set_time_limit(180s)
+  open_design(sample).run_random_steps(60)
 }

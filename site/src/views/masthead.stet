@@ -1,12 +1,22 @@
 import icons { Icon }
 import widgets/menus
+import ../rules/design { sample }
 import ../state/exports
 import ../state/fitting
 import ../state/studio
 
 pub view Masthead() {
   <header class="masthead">
+    <img src="/icon.svg" alt="" width="26" height="26"/>
     <h1>"Curved Headline Fitter"</h1>
+    <button
+      class="ghost icon"
+      aria-label="Start over"
+      data-tip="Start over from the sample design"
+      on.click={start_over()}
+    >
+      <Icon name={icons.eraser}/>
+    </button>
     <button
       class="ghost icon"
       aria-label="Undo"
@@ -27,6 +37,11 @@ pub view Masthead() {
     </button>
     <ExportMenu/>
   </header>
+}
+
+fn start_over() {
+  studio.change(it => it = sample)
+  studio.let_go()
 }
 
 view ExportMenu() {

@@ -1,4 +1,3 @@
-.verdict { min-height: 3em }
 p { display: flex; gap: 8px; margin: 0; overflow-wrap: anywhere }
 p :global(svg) { flex: none; margin-top: 0.2em }
 .fits :global(svg), .fits strong { color: var(--good) }
