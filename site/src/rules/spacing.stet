@@ -9,8 +9,8 @@ const nudge = 0.015
 const max_opening = 0.45
 const word_step = 0.08
 
-// Pixels that keep two boxes from touching, however their corners are rounded.
-const hairline = 0.1
+// The ems that are left between two boxes on a straight line, so that a slight bend needs no nudge.
+const clearance = 0.025
 
 // A brief at one size. `gaps[i]` is how far letter i would be from the one before on a straight
 // line.
@@ -31,9 +31,9 @@ fn straight_gap(brief: Brief, size: Int, index: Size) -> F64 {
 
   before = brief.headline.glyphs[index - 1]
   ems = (before.metrics.advance + glyph.metrics.advance) / 2.0 + brief.tracking
-  gap = max((ems + brief.outline) * F64(size), hairline)
+  gap = max(ems + brief.outline, clearance) * F64(size)
   match (brief.extent(before, size), brief.extent(glyph, size)) {
-    (some(left), some(right)) => max(gap, left.right - right.left + hairline)
+    (some(left), some(right)) => max(gap, left.right - right.left + clearance * F64(size))
     else => gap
   }
 }

@@ -9,8 +9,9 @@ test "on a straight line, letters keep the font's own spacing" {
 }
 
 test "a letter that reaches back under its neighbor is given room" {
-  // The font would put the j 45 pixels on, but the boxes reach 26 and 31 pixels toward each other.
-  expect distances(draft_of(level_brief("Aj"))) == ["30", "87"]
+  // The font would put the j 45 pixels on, but the boxes reach 26 and 31 pixels toward each other,
+  // and keep 2.5 apart.
+  expect distances(draft_of(level_brief("Aj"))) == ["30", "90"]
 }
 
 test "the spacing opens inside a bend, and not outside one" {
