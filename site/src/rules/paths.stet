@@ -1,7 +1,7 @@
 // Ways to get a whole new path: ready-made, drawn by hand, or wrapped round the subject.
 import ./area { Area, Pixel }
 import ./design { Design, Route }
-import ./fit { fit }
+import ./fit { fit, opened_by }
 import ./headline { Headline }
 import ./layout { Layout }
 import ./point { Point }
@@ -56,37 +56,47 @@ pub fn subject_of(design: Design) -> Area? {
 
 // Tries many arcs round the subject, and returns the one on which the headline reads best.
 pub fn around_subject(design: Design, headline: Headline) -> Route? {
+  ems = headline.glyphs.sum(glyph => glyph.metrics.advance)
   var best: Route? = none, best_score = 0.0
   for path in arcs_around(try subject_of(design)) {
-    :fitted(layout) =
-      fit(Design { ..design, path, may_jump: false }.brief(copy headline)) else continue
+    brief = Design { ..design, path }.brief(copy headline)
+
+    // A score is never more than the size, so a short arc needn't be tried.
+    if brief.curve.length() < best_score * ems { continue }
+    :fitted(layout) = fit(brief) else continue
     if score(layout) > best_score { (best, best_score) = (path, score(layout)) }
   }
 
   best
 }
 
-// Large letters are good, and so are upright ones.
+// The size, less a third for letters that lie on their sides. A letter that's upside down spoils
+// it, and so does a jump.
 fn score(layout: Layout) -> F64 {
-  uprightness = layout.letters.map(letter => Point.toward(letter.angle).x)
-  steepest = uprightness.min() else 1.0
-  F64(layout.size) * (2.0 + uprightness.sum() / F64(uprightness.size) + 2.0 * min(steepest, 0.0))
+  if layout.letters.any(letter => letter.angle.abs() > 100.0) { return 0.0 }
+  if opened_by(layout).any(pixels => pixels > F64(layout.size) / 2.0) { return 0.0 }
+  uprightness =
+    layout.letters.sum(letter => Point.toward(letter.angle).x) / F64(layout.letters.size)
+  F64(layout.size) * (2.0 + uprightness) / 3.0
 }
+
+// The arcs that are tried: how far out from the subject they are, across and down, which way their
+// middle lies from it, and how many degrees they cover.
+const margins = [(30.0, 30.0), (180.0, 40.0), (330.0, 50.0), (130.0, 130.0), (400.0, 150.0)]
+const middles = [-90.0, -120.0, -60.0, -150.0, -30.0, 90.0, 130.0, 50.0]
+const sweeps = [215.0, 170.0, 120.0, 70.0]
 
 fn arcs_around(subject: Area) -> List<Route> {
   // A box's corners stick out of the oval that fits inside it.
   stretch = if subject.kind == :oval { 0.5 } else { 0.71 }
   radii = Point { x: F64(subject.width()), y: F64(subject.height()) } * stretch
   var arcs = List<Route>()
-  for margin in [
-    Point { x: 30.0, y: 30.0 },
-    Point { x: 250.0, y: 40.0 },
-    Point { x: 130.0, y: 130.0 },
-    Point { x: 400.0, y: 150.0 },
-  ] {
-    for middle in [-90.0, -120.0, -60.0, -150.0, -30.0, 90.0, 130.0, 50.0] {
-      for sweep in [70.0, 120.0, 180.0] {
-        if arc(subject.center(), radii + margin, middle, sweep) is some(path) { arcs.push(path) }
+  for (x, y) in margins {
+    for middle in middles {
+      for sweep in sweeps {
+        if arc(subject.center(), radii + Point { x, y }, middle, sweep) is some(path) {
+          arcs.push(path)
+        }
       }
     }
   }
