@@ -6,7 +6,7 @@ pub view Legend() {
       "Drag a point to bend the path, a + to add one, or the line to move it all."
     </li>
     <li><i class="blocked"></i>"Letters stay out. Drag it, or click it and pull a corner."</li>
-    <li><i class="opened"></i>"This letter was moved along to avoid a collision."</li>
+    <li><i class="nudged"></i>"This letter was moved along to avoid a collision."</li>
     <li class="keys">
       <span>
         <kbd>"Arrows"</kbd>
