@@ -19,5 +19,5 @@ path, rect, ellipse, circle { vector-effect: non-scaling-stroke }
 .point, .corner { fill: #fff; stroke: #06202b; stroke-width: 2 }
 .midpoint { fill: #06202b; stroke: var(--guide); stroke-width: 1 }
 .plus { stroke: var(--guide); stroke-width: 1.5 }
-.selected .point, .selected .corner { fill: var(--guide) }
+.selected .point { fill: var(--guide) }
 .grip:hover .halo, .selected .halo { fill: rgb(255 255 255 / 0.4) }

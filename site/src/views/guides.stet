@@ -8,6 +8,8 @@ import ../state/studio
 
 const corner_names = ["Top left", "Top right", "Bottom right", "Bottom left"]
 
+live selected_area: Size? = if studio.selected is some(:area(i) | :corner(i, _)) { i } else { none }
+
 pub view AreaGuides(on.press: Handle) {
   <defs>
     <pattern
@@ -25,17 +27,28 @@ pub view AreaGuides(on.press: Handle) {
     <Grip handle={:area(i)} label="{area.kind.label} {i + 1}" on.press={on.press(value)}>
       <AreaOutline area={area}/>
     </Grip>
-    if studio.selected is some(:area(chosen) | :corner(chosen, _)) and chosen == i {
+    if @selected_area == i {
       for which, corner in area.corners() key which {
         <Grip
           handle={:corner(i, which)}
           label="{corner_names[which]} corner"
           on.press={on.press(value)}
         >
-          <Knob at={corner}><rect class="corner" x="-8" y="-8" width="16" height="16"/></Knob>
+          <Knob at={corner}></Knob>
         </Grip>
       }
     }
+  }
+}
+
+// The Tab key reaches an area's corners just after the area. The pointer needs them on top of
+// everything else, so they're drawn here.
+pub view CornerMarks(on.press: Handle) {
+  i = @selected_area else return
+  for which, corner in studio.design.areas[i].corners() key which {
+    <g class="grip" on.pointerdown={on.press(:corner(i, which))}>
+      <Knob at={corner}><rect class="corner" x="-8" y="-8" width="16" height="16"/></Knob>
+    </g>
   }
 }
 

@@ -8,7 +8,7 @@ import ../state/painter
 import ../state/studio
 import ../state/tools
 import ./boxes { Ghost, LetterBoxes }
-import ./guides { AreaGuides, PathGuide }
+import ./guides { AreaGuides, CornerMarks, PathGuide }
 import ./picture { Picture }
 
 pub view Stage() {
@@ -66,6 +66,7 @@ view Guides(on.press: Handle) {
     else => {}
   }
   if not tools.awaits_stroke { <PathGuide on.press={on.press(value)}/> }
+  <CornerMarks on.press={on.press(value)}/>
 }
 
 fn release(event: PointerEvent) {

@@ -101,3 +101,12 @@ test "everything can be moved from the keyboard" {
   tab.press("shift+up")
   expect saved(tab).areas == [Area { ..box, left: 502, top: 480, right: 702 }]
 }
+
+test "a corner can be pulled though another area and the path lie over it" {
+  under = Area { kind: :box, left: 200, top: 400, right: 400, bottom: 600 }
+  over = Area { kind: :box, left: 300, top: 300, right: 500, bottom: 450 }
+  tab = open_design(Design { ..level, areas: [under, over] })
+  tab.click("Box 1")
+  drag(tab, (400.0, 400.0), (450.0, 500.0))
+  expect saved(tab) == Design { ..level, areas: [Area { ..under, top: 500, right: 450 }, over] }
+}
