@@ -22,10 +22,10 @@ pub type Color = Text where it.size == 7 and it.starts_with("#") and it.bytes[1.
 
 fn is_hex_digit(byte: u8) -> Bool { byte is '0'..='9' | 'a'..='f' }
 
-pub table Face | label: Str | family: Str {
-  poster       | "Poster"   | "DejaVu Sans Condensed"
-  wide         | "Wide"     | "DejaVu Sans"
-  slab         | "Slab"     | "DejaVu Serif Condensed"
+pub table Face | label: Str | font_name: Str {
+  poster       | "Poster"   | "DejaVu Sans Condensed Bold"
+  wide         | "Wide"     | "DejaVu Sans Bold"
+  slab         | "Slab"     | "DejaVu Serif Condensed Bold"
   own          | "Yours"    | ""
 }
 

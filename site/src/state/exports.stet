@@ -9,7 +9,7 @@ import ./painter { Scene }
 
 pub fn save_json() {
   layout = fitting.layout else return
-  text = report.as_json(layout, fonts.measured.font.family)
+  text = report.as_json(layout, fonts.measured.font.name)
   Files.download(File([text], "headline.json", type: "application/json"))
 }
 

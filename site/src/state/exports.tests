@@ -44,7 +44,7 @@ test "every painted pixel is in one exported box, and each box has ink near all 
   outline = if face == :poster { 12 } else { 0 }
   tab = open_design(Design { ..sample, text: characters.join(""), face, outline })
   exported = json.decode<Exported>(download(tab, "Positions and angles as JSON"))
-  expect exported.font == face.family
+  expect exported.font == face.font_name
   expect exported.letters.map(letter => letter.character) == characters.map(it => Text(it))
 
   boxes = exported.letters.map(letter => letter.box).filter(box => box.size == 4)

@@ -8,8 +8,10 @@ import ./studio
 // Letters are measured and painted at this one size, and scaled from it, so the two always agree.
 pub const em = 200.0
 
-// `family` is the font's name for people, and `css` is how a canvas asks for it.
-pub data Font { family: Text = "", css: Text = "" }
+// `name` is for people, and the rest is for the browser.
+pub data Font { name: Text = "", family: Text = "sans-serif", weight: Int = 400 }
+
+pub fn Font.css(self) -> Text { "{@weight} {em}px {@family}" }
 
 pub data Measured { font: Font = Font {}, metrics: Map<Text, Metrics> = Map() }
 
@@ -25,9 +27,9 @@ pub live face = if studio.design.face == :own and own_font.loaded is none {
 }
 
 live chosen = if @face == :own and own_font.loaded is some(own) {
-  Font { family: own.file_name, css: "{em}px {own.css_family}, sans-serif" }
+  Font { name: own.file_name, family: "{own.css_family}, sans-serif" }
 } else {
-  Font { family: @face.family, css: "bold {em}px face-{@face.name}, sans-serif" }
+  Font { name: @face.font_name, family: "face-{@face.name}, sans-serif", weight: 700 }
 }
 
 task measure_headline {
@@ -36,12 +38,12 @@ task measure_headline {
   font = @chosen
   if @measured.font != font {
     // If it can't be loaded, the browser's fallback is both measured and painted.
-    _ = await document.fonts.load(font.css) catch _ {}
+    _ = await document.fonts.load(font.css()) catch _ {}
     @measured = Measured { font }
   }
 
   pen = OffscreenCanvas(1, 1).get_context("2d") else panic("a new canvas has a 2D context")
-  pen.font = font.css
+  pen.font = font.css()
   pen.text_align = :center
   for character in characters(studio.design.text) {
     if @measured.metrics.has(character) { continue }

@@ -21,7 +21,7 @@ pub data Scene {
 pub live scene = Scene {
   image: backdrop.image,
   layout: fitting.layout,
-  font: fonts.measured.font.css,
+  font: fonts.measured.font.css(),
   fill: studio.design.fill,
   edge: studio.design.edge,
 }

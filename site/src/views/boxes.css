@@ -2,8 +2,6 @@
 .opened { stroke: var(--good); stroke-width: 2 }
 
 .ghost-letters {
-  font-family: face-poster, sans-serif;
-  font-weight: bold;
   text-anchor: middle;
   fill: #ffd5d8;
   stroke: #5c1a24;

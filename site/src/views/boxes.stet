@@ -3,6 +3,7 @@ import ../rules/area { point_at }
 import ../rules/fit { Shortfall, min_size, opened_by }
 import ../rules/layout { Layout }
 import ../rules/shape { Shape }
+import ../state/fonts
 
 pub view LetterBoxes(layout: Layout) {
   live openings = opened_by(layout)
@@ -19,7 +20,13 @@ fn points_of(shape: Shape) -> Text {
 
 // These letters are only a guide. They're never painted on the thumbnail.
 pub view Ghost(shortfall: Shortfall) {
-  <g class="ghost-letters" font-size={min_size} aria-hidden="true">
+  <g
+    class="ghost-letters"
+    font-family={fonts.measured.font.family}
+    font-weight={fonts.measured.font.weight}
+    font-size={min_size}
+    aria-hidden="true"
+  >
     for i, letter in shortfall.letters key i {
       <text transform="translate({letter.position.x} {letter.position.y}) rotate({letter.angle})">
         {letter.text}

@@ -45,6 +45,7 @@ pub view AreaGuides(on.press: Handle) {
 // everything else, so they're drawn here.
 pub view CornerMarks(on.press: Handle) {
   i = @selected_area else return
+
   for which, corner in studio.design.areas[i].corners() key which {
     <g class="grip" on.pointerdown={on.press(:corner(i, which))}>
       <Knob at={corner}><rect class="corner" x="-8" y="-8" width="16" height="16"/></Knob>
