@@ -34,3 +34,13 @@ test "hiding the guides drops the selection, and adding an area brings them back
   tab.click("Box")
   expect tab.is_checked("Guides") and tab.count(css(".area")) == 2
 }
+
+test "a box is drawn round its letter" {
+  // At size 200 the I's ink is 34 pixels wide and 146 high, and the box is a pixel more all round.
+  tab = open_design(Design { ..level, text: "I" })
+  points = tab.attribute(css(".letter-box"), "points") else ""
+  numbers = points.replace(" ", ",").split(',').list().filter_map(it => it.to_float())
+  [left, top, right, _, _, bottom, _, _] = numbers else panic("a box has four corners")
+  expect ((left + right) / 2.0).is_near(600.0, 8.0) and (right - left).is_near(36.0, 2.0)
+  expect top.is_near(253.0, 1.0) and bottom == 401.0
+}

@@ -110,3 +110,12 @@ test "a corner can be pulled though another area and the path lie over it" {
   drag(tab, (400.0, 400.0), (450.0, 500.0))
   expect saved(tab) == Design { ..level, areas: [Area { ..under, top: 500, right: 450 }, over] }
 }
+
+test "each area is drawn where it blocks" {
+  oval = Area { kind: :oval, left: 100, top: 50, right: 400, bottom: 150 }
+  tab = open_design(Design { ..level, areas: [oval, Area { ..box, left: 440 }] })
+  expect ["cx", "cy", "rx", "ry"].map(name => tab.attribute(css("ellipse.area"), name) else "")
+    == ["250", "100", "150", "50"]
+  expect ["x", "y", "width", "height"].map(name => tab.attribute(css("rect.area"), name) else "")
+    == ["440", "500", "260", "200"]
+}
