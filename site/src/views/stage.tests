@@ -67,6 +67,7 @@ test "a second finger doesn't disturb a drag, and an interrupted touch changes n
   tab.finger_down(css("#stage"), 1100.0, 400.0)
   tab.finger_down(css("#stage"), 600.0, 600.0, finger: 2)
   tab.finger_move(css("#stage"), 300.0, 600.0, finger: 2)
+  expect verdict(tab).starts_with("Fits at 132 px.")
   tab.finger_up(finger: 2)
   tab.finger_move(css("#stage"), 600.0, 400.0)
   tab.finger_up()
