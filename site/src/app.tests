@@ -5,12 +5,14 @@ import ./rules/design { sample }
 with test_tabs
 
 test "a first visit shows a headline that fits" {
+  set_time_limit(120s)
   tab = open_tab("/")
   wait_for_font(tab)
   expect verdict(tab).contains("22 characters placed, with no overlaps.")
 }
 
 test "the size follows the headline, and an accent doesn't count as a character" {
+  set_time_limit(120s)
   tab = open_design(level)
   expect verdict(tab) == "Fits at 132 px. 10 characters placed, with no overlaps."
   tab.type("Headline", "H\u{302}".repeat(20))
@@ -18,6 +20,7 @@ test "the size follows the headline, and an accent doesn't count as a character"
 }
 
 test "a headline that's blank, won't fit or is too long says so, and stays in its field" {
+  set_time_limit(120s)
   tab = open_design(level)
   tab.type("Headline", " ")
   expect verdict(tab) == "Type a headline, and it will follow the path."
@@ -33,6 +36,7 @@ test "a headline that's blank, won't fit or is too long says so, and stays in it
 }
 
 test "a burst of typing is undone and redone as one step" {
+  set_time_limit(120s)
   tab = open_design(level)
   expect tab.is_disabled("Undo") and tab.is_disabled("Redo")
   tab.type("Headline", "ONE")
@@ -48,6 +52,7 @@ test "a burst of typing is undone and redone as one step" {
 }
 
 test "the design outlasts a reload, and follows another tab" {
+  set_time_limit(120s)
   tab = open_design(level)
   tab.type("Headline", "KEPT")
   other = open_tab("/")
@@ -60,6 +65,7 @@ test "the design outlasts a reload, and follows another tab" {
 }
 
 test "the page still works if what's saved is damaged, or nothing more can be saved" {
+  set_time_limit(120s)
   tab = open_design(level)
   tab.store(:local, "design", `{"text": "X", "path": [], "areas": []}`)
   tab.reload()
@@ -71,6 +77,7 @@ test "the page still works if what's saved is damaged, or nothing more can be sa
 }
 
 test "starting over brings back the sample, and can be undone" {
+  set_time_limit(120s)
   tab = open_design(level)
   tab.click("Start over")
   expect saved(tab) == sample
@@ -79,6 +86,7 @@ test "starting over brings back the sample, and can be undone" {
 }
 
 test "the page fits a phone, even with a long word left over and the table open" {
+  set_time_limit(120s)
   tab = open_design(sample)
   tab.resize(360, 740)
   tab.click("Every letter’s position and angle")

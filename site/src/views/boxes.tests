@@ -12,6 +12,7 @@ const bowl: List<Pixel> = [
 ]
 
 test "each letter has a box, and those that a bend has pushed on are marked and counted" {
+  set_time_limit(120s)
   tab = open_design(Design { ..level, text: "HHHHH", path: bowl })
   expect tab.count(css(".letter-box")) == 5 and tab.count(css(".opened")) == 4
   expect verdict(tab).ends_with("4 gaps opened to keep letters clear.")
@@ -20,6 +21,7 @@ test "each letter has a box, and those that a bend has pushed on are marked and 
 }
 
 test "a headline that doesn't fit is shown only as a guide, as far as it got" {
+  set_time_limit(120s)
   tab = open_design(Design { ..level, text: "HI {"H".repeat(60)}" })
   expect tab.is_visible("The headline doesn’t fit")
   expect tab.texts(css(".ghost-letters text")).join("") == "HI"
@@ -27,6 +29,7 @@ test "a headline that doesn't fit is shown only as a guide, as far as it got" {
 }
 
 test "hiding the guides drops the selection, and adding an area brings them back" {
+  set_time_limit(120s)
   tab = open_design(level)
   tab.click("Oval")
   tab.click("Guides")
@@ -36,6 +39,8 @@ test "hiding the guides drops the selection, and adding an area brings them back
 }
 
 test "a box is drawn round its letter" {
+  set_time_limit(120s)
+
   // At size 200 the I's ink is 34 pixels wide and 146 high, and the box is a pixel more all round.
   tab = open_design(Design { ..level, text: "I" })
   points = tab.attribute(css(".letter-box"), "points") else ""

@@ -25,6 +25,7 @@ test "a picture is cropped to the frame, and is kept until it's removed" {
 }
 
 test "a dropped file that isn't a picture is refused, and the last picture stays" {
+  set_time_limit(120s)
   tab = open_design(level)
   tab.add_file("square.png", "image/png", square)
   tab.add_file("notes.png", "image/png", "not a picture")

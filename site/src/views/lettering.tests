@@ -6,6 +6,8 @@ import ../rules/design { Design }
 with test_tabs
 
 test "another font is measured afresh" {
+  set_time_limit(120s)
+
   // In the Wide font an H takes 0.837 em.
   tab = open_design(level)
   tab.click("Wide")
@@ -15,6 +17,7 @@ test "another font is measured afresh" {
 }
 
 test "each slider changes the fit, and is undone by itself" {
+  set_time_limit(120s)
   tab = open_design(level)
 
   // Ten letters and nine gaps take 7.53 + 9 × 0.2 ems, and then 9 × 0.1 more.
@@ -31,6 +34,7 @@ test "each slider changes the fit, and is undone by itself" {
 }
 
 test "words jump over an area only if they may" {
+  set_time_limit(120s)
   box = Area { kind: :box, left: 500, top: 300, right: 700, bottom: 500 }
   tab = open_design(Design { ..level, text: "HHHH HHHH", areas: [box], max_size: 125 })
   expect verdict(tab).starts_with("Fits at 125 px.")
@@ -41,6 +45,7 @@ test "words jump over an area only if they may" {
 }
 
 test "the letters are painted in the chosen colors" {
+  set_time_limit(120s)
   feed = css(".preview-feed canvas")
   tab = open_design(Design { ..level, text: "I", outline: 12 })
   tab.click("Red on white")

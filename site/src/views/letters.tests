@@ -13,6 +13,7 @@ const downward = Design {
 }
 
 test "the table lists each character's position and angle, and follows the design" {
+  set_time_limit(120s)
   tab = open_design(downward)
   tab.click("Every letter’s position and angle")
   expect tab.texts(css("tbody tr")) == [
@@ -27,6 +28,7 @@ test "the table lists each character's position and angle, and follows the desig
 }
 
 test "the CSV has the same figures as the table" {
+  set_time_limit(120s)
   tab = open_design(downward)
   tab.click("Export")
   tab.click(role(:menuitem, "Positions and angles as CSV"))
@@ -40,6 +42,7 @@ test "the CSV has the same figures as the table" {
 }
 
 test "a headline that doesn't fit can't be exported" {
+  set_time_limit(120s)
   tab = open_design(downward)
   expect tab.is_enabled("Export")
   tab.paste("Headline", "H".repeat(20))

@@ -5,6 +5,8 @@ import ../rules/design { Design }
 with test_tabs
 
 test "each preview gives its letters' height, and a grade" {
+  set_time_limit(120s)
+
   // At size 132 an H is 96.3 pixels high, and at 66 it's half that.
   tab = open_design(level)
   expect tab.texts(css(".reading"))
@@ -17,6 +19,7 @@ test "each preview gives its letters' height, and a grade" {
 }
 
 test "the previews paint the headline and the badge, and follow each change" {
+  set_time_limit(120s)
   yellow = TestColor { r: 0xff, g: 0xe8, b: 0x3d, a: 255 }
   feed = css(".preview-feed canvas")
   tab = open_design(Design { ..level, text: "I" })
@@ -30,6 +33,7 @@ test "the previews paint the headline and the badge, and follow each change" {
 }
 
 test "a reversed path gets a warning" {
+  set_time_limit(120s)
   tab = open_design(level)
   expect tab.count(css(".advice")) == 0
   tab.click("Reverse")

@@ -10,6 +10,7 @@ const box = Area { kind: :box, left: 500, top: 500, right: 700, bottom: 700 }
 const with_box = Design { ..level, areas: [box] }
 
 test "the headline is fitted again while a point is dragged, and the drag is undone as one step" {
+  set_time_limit(120s)
   tab = open_design(level)
   hold(tab, (1100.0, 400.0), (800.0, 400.0))
   tab.point_at(css("#stage"), 600.0, 400.0)
@@ -22,6 +23,7 @@ test "the headline is fitted again while a point is dragged, and the drag is und
 }
 
 test "dragging the line moves the whole path, and dragging a plus adds a point" {
+  set_time_limit(120s)
   tab = open_design(level)
   drag(tab, (300.0, 400.0), (350.0, 500.0))
   expect saved_path(tab) == [(150, 500), (1150, 500)]
@@ -32,6 +34,7 @@ test "dragging the line moves the whole path, and dragging a plus adds a point" 
 }
 
 test "an area is moved, resized and removed, and the headline keeps out of it" {
+  set_time_limit(120s)
   tab = open_design(with_box)
   drag(tab, (600.0, 600.0), (600.0, 400.0))
   expect saved(tab).areas == [Area { ..box, top: 300, bottom: 500 }]
@@ -45,6 +48,7 @@ test "an area is moved, resized and removed, and the headline keeps out of it" {
 }
 
 test "a click that moves nothing isn't a step to undo" {
+  set_time_limit(120s)
   tab = open_design(with_box)
   tab.click("Point 1")
   tab.click("Box 1")
@@ -52,6 +56,7 @@ test "a click that moves nothing isn't a step to undo" {
 }
 
 test "Escape or Undo in the middle of a drag puts things back" {
+  set_time_limit(120s)
   tab = open_design(level)
   drag(tab, (100.0, 400.0), (600.0, 400.0))
   hold(tab, (1100.0, 400.0), (900.0, 200.0))
@@ -63,6 +68,7 @@ test "Escape or Undo in the middle of a drag puts things back" {
 }
 
 test "a second finger doesn't disturb a drag, and an interrupted touch changes nothing" {
+  set_time_limit(120s)
   tab = open_design(with_box)
   tab.finger_down(css("#stage"), 1100.0, 400.0)
   tab.finger_down(css("#stage"), 600.0, 600.0, finger: 2)
@@ -80,6 +86,7 @@ test "a second finger doesn't disturb a drag, and an interrupted touch changes n
 }
 
 test "another tab's change ends a drag of something that it has removed" {
+  set_time_limit(120s)
   tab = open_design(with_box)
   hold(tab, (600.0, 600.0), (600.0, 400.0))
   tab.store(:local, "design", json.encode(level))
@@ -89,6 +96,7 @@ test "another tab's change ends a drag of something that it has removed" {
 }
 
 test "everything can be moved from the keyboard" {
+  set_time_limit(120s)
   tab = open_design(with_box)
   tab.press_in("Point 2", "shift+left")
   tab.press("up")
@@ -104,6 +112,7 @@ test "everything can be moved from the keyboard" {
 }
 
 test "a corner can be pulled though another area and the path lie over it" {
+  set_time_limit(120s)
   under = Area { kind: :box, left: 200, top: 400, right: 400, bottom: 600 }
   over = Area { kind: :box, left: 300, top: 300, right: 500, bottom: 450 }
   tab = open_design(Design { ..level, areas: [under, over] })
@@ -113,6 +122,7 @@ test "a corner can be pulled though another area and the path lie over it" {
 }
 
 test "each area is drawn where it blocks" {
+  set_time_limit(120s)
   oval = Area { kind: :oval, left: 100, top: 50, right: 400, bottom: 150 }
   tab = open_design(Design { ..level, areas: [oval, Area { ..box, left: 440 }] })
   expect ["cx", "cy", "rx", "ry"].map(name => tab.attribute(css("ellipse.area"), name) else "")

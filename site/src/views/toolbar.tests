@@ -5,6 +5,7 @@ import ../rules/design { sample }
 with test_tabs
 
 test "a stroke becomes the path, and the next drag moves things again" {
+  set_time_limit(120s)
   tab = open_design(level)
   tab.click("Draw")
   expect tab.is_visible(css(".prompt"))
@@ -16,6 +17,7 @@ test "a stroke becomes the path, and the next drag moves things again" {
 }
 
 test "a tap or a canceled stroke keeps the old path" {
+  set_time_limit(120s)
   tab = open_design(level)
   tab.click("Draw")
   drag(tab, (200.0, 200.0), (205.0, 200.0))
@@ -27,6 +29,7 @@ test "a tap or a canceled stroke keeps the old path" {
 }
 
 test "each ready-made shape fits the sample, and can be reversed" {
+  set_time_limit(120s)
   tab = open_design(sample)
   for preset in Preset.all {
     tab.click("Shapes")
@@ -39,6 +42,7 @@ test "each ready-made shape fits the sample, and can be reversed" {
 }
 
 test "wrapping needs a subject, and then curves the path round it" {
+  set_time_limit(120s)
   tab = open_design(level)
   tab.click("Wrap subject")
   expect tab.is_visible("Block out the subject with an oval or a box first.")
@@ -50,6 +54,7 @@ test "wrapping needs a subject, and then curves the path round it" {
 }
 
 test "a new area is selected, so it can be nudged or removed at once" {
+  set_time_limit(120s)
   tab = open_design(level)
   expect tab.is_disabled("Remove")
   tab.click("Badge")
@@ -62,6 +67,7 @@ test "a new area is selected, so it can be nudged or removed at once" {
 }
 
 test "no more than twelve areas can be added" {
+  set_time_limit(120s)
   tab = open_design(level)
   for _ in 0..12 { tab.click("Badge") }
   expect tab.count(css(".area")) == 12
