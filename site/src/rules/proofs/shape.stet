@@ -34,10 +34,7 @@ proof fn average_is_at_most(corners: [Corner], weights: [Size], axis: Axis, limi
   require every corner in corners { reach(corner, axis) <= limit }
   claim weighted_reach(corners, weights, axis) <= limit * weights.sum()
 
-  if corners.size > 0 {
-    average_is_at_most(corners[1..], weights[1..], axis, limit)
-    prove reach(corners[0], axis) * weights[0] <= limit * weights[0]
-  }
+  if corners.size > 0 { average_is_at_most(corners[1..], weights[1..], axis, limit) }
 }
 
 proof fn average_is_at_least(corners: [Corner], weights: [Size], axis: Axis, limit: Int) {
@@ -45,8 +42,5 @@ proof fn average_is_at_least(corners: [Corner], weights: [Size], axis: Axis, lim
   require every corner in corners { reach(corner, axis) >= limit }
   claim weighted_reach(corners, weights, axis) >= limit * weights.sum()
 
-  if corners.size > 0 {
-    average_is_at_least(corners[1..], weights[1..], axis, limit)
-    prove reach(corners[0], axis) * weights[0] >= limit * weights[0]
-  }
+  if corners.size > 0 { average_is_at_least(corners[1..], weights[1..], axis, limit) }
 }
