@@ -56,6 +56,7 @@ it. Only a layout that has passed can be painted or exported.
   a position but no box, so it may lie over a blocked area.
 - Spacing opens by at most 0.45 em inside a word. Past that, the whole word moves on, which is also
   how it gets over a blocked area. A switch keeps the headline in one piece instead.
+- A headline that won't fit is shown as far as it got, among the guides, and isn't painted.
 - The smallest size is 28 px. A headline can have 150 characters, a path 24 points, and a design 12
   areas. The fit is redone at each move of the pointer, which takes milliseconds for an ordinary
   design, but seconds with all three at their limits.

@@ -102,11 +102,28 @@ fn Setter.first_clear(
   while along <= latest {
     letter = @brief.letter(index, @size, along)
     if not has_room(letter, @brief) { return none }
-    if not collides(letter, neighbors) and not collides(letter, others) { return letter }
+    is_clear = not collides(letter, neighbors) and not collides(letter, others)
+    if is_clear and @keeps_its_space(index, along, neighbors, others) { return letter }
     along += nudge * F64(@size)
   }
 
   none
+}
+
+// The inside of a bend would squeeze a space shut, and run two words together. So a word's first
+// letter has to be clear even if it's slid back over most of the space before it.
+fn Setter.keeps_its_space(
+  self,
+  index: Size,
+  along: F64,
+  neighbors: [Letter],
+  others: [Letter],
+) -> Bool {
+  if index == 0 { return true }
+  before = @brief.headline.glyphs[index - 1].metrics
+  if before.ink is not none { return true }
+  slid_back = @brief.letter(index, @size, along - 0.8 * before.advance * F64(@size))
+  not collides(slid_back, neighbors) and not collides(slid_back, others)
 }
 
 // Moves each run of a finished draft to the middle of the room that it has.

@@ -24,6 +24,12 @@ test "the spacing opens inside a bend, and not outside one" {
   expect 79.5 < bowl.letters[1].along - bowl.letters[0].along < 81.2
 }
 
+test "a space doesn't close up inside a bend" {
+  // Without the space the letters need 79.6 pixels, as above, and 24 of the space's 30 are kept.
+  bowl = draft_of(brief_along([(400.0, 300.0), (600.0, 500.0), (800.0, 300.0)], "A B"))
+  expect 103.5 < bowl.letters[2].along - bowl.letters[0].along < 105.2
+}
+
 test "a word jumps over a blocked area in one piece" {
   brief = Brief { ..level_brief("AB CD"), blocked: [blocked_box(320, 300, 500, 500)] }
   draft = draft_of(brief)
