@@ -1,13 +1,31 @@
 // The thumbnail's frame, and the areas in it that letters have to stay out of.
 import json { Json }
 import ./point { Point }
-import ./shape { Corner, Shape, max_coordinate, units_per_pixel }
+import ./shape {
+  Axis, Corner, Shape, Spot, are_apart, max_coordinate, reaches_past, units_per_pixel,
+}
+
+part proofs/area
 
 pub const frame_width = 1280
 pub const frame_height = 720
 pub const min_side = 24
 
-const oval_sides = 32
+// A quarter of a polygon with 32 sides, which is drawn round a circle of this radius and not in it.
+const rim_radius = 10_000
+
+const rim: [(RimOffset, RimOffset); 8] = [
+  (10_010, 986),
+  (9_625, 2_920),
+  (8_871, 4_742),
+  (7_775, 6_381),
+  (6_381, 7_775),
+  (4_742, 8_871),
+  (2_920, 9_625),
+  (986, 10_010),
+]
+
+type RimOffset = Int where 0 <= it <= 10_010
 
 pub type X = Int where 0 <= it <= frame_width
 pub type Y = Int where 0 <= it <= frame_height
@@ -63,21 +81,74 @@ pub fn Area.corners(self) -> List<Pixel> {
   ]
 }
 
+// Whether a spot is in the oval or the box that's drawn for the area, or on its edge.
+pub spec fn Area.holds(self, spot: Spot) -> Bool {
+  // These are all in hundredths of a pixel, and x and y are from the middle.
+  (x, y) =
+    (spot.x - 50 * (@left + @right) * spot.scale, spot.y - 50 * (@top + @bottom) * spot.scale)
+  (x_radius, y_radius) = (50 * (@right - @left), 50 * (@bottom - @top))
+  if @kind == :oval {
+    squared(x * y_radius) + squared(y * x_radius) <= squared(x_radius * y_radius * spot.scale)
+  } else {
+    x.abs() <= x_radius * spot.scale and y.abs() <= y_radius * spot.scale
+  }
+}
+
+spec fn squared(n: Int) -> Int { n * n }
+
 // A shape that covers all of the area.
 pub fn Area.shape(self) -> Shape {
-  if @kind != :oval {
-    return Shape { corners: @corners().map(pixel => corner_at(pixel.point())) }
+  claim every spot: Spot {
+    if @holds(spot) { result.surrounds(spot) }
+  } by {
+    covers_area(self, result, spot)
   }
 
-  // The polygon is drawn round the oval and not in it, with a hair to spare for rounding.
-  step = 360.0 / F64(oval_sides)
-  stretch = 1.001 / Point.toward(step / 2.0).x
-  corners = List.filled_by(oval_sides, i => {
-    direction = Point.toward(step * (F64(i) + 0.5)) * (stretch / 2.0)
-    corner_at(@center() + Point { x: direction.x * F64(@width()), y: direction.y * F64(@height()) })
-  })
+  // It blocks no more than the area's own rectangle, or a pixel beyond that for an oval.
+  spec spare = if @kind == :oval { 100 } else { 0 }
+  claim every corner in result.corners {
+    100 * @left - spare <= corner.x <= 100 * @right + spare
+      and 100 * @top - spare <= corner.y <= 100 * @bottom + spare
+  }
 
-  Shape { corners }
+  if @kind != :oval {
+    return Shape {
+      corners: @corners()
+        .map(it => Corner { x: it.x * units_per_pixel, y: it.y * units_per_pixel }),
+    }
+  }
+
+  // Clockwise from the right.
+  Shape {
+    corners: List.filled_by(32, i => match i {
+      0..=7 => @oval_corner(i, is_right: true, is_below: true)
+      8..=15 => @oval_corner(15 - i, is_right: false, is_below: true)
+      16..=23 => @oval_corner(i - 16, is_right: false, is_below: false)
+      else => @oval_corner(31 - i, is_right: true, is_below: false)
+    }),
+  }
+}
+
+// It's rounded away from the middle, so that rounding can't cut into the oval.
+fn Area.oval_corner(self, index: Size, is_right: Bool, is_below: Bool) -> Corner {
+  require index < rim.size
+
+  half = units_per_pixel / 2
+  x = (rim[index].0 * @width() * half).ceil_div(rim_radius)
+  y = (rim[index].1 * @height() * half).ceil_div(rim_radius)
+  Corner {
+    x: (@left + @right) * half + if is_right { x } else { -x },
+    y: (@top + @bottom) * half + if is_below { y } else { -y },
+  }
+}
+
+// What the artist relies on: a box that passes the check has no point in the area that they drew.
+pub proof fn apart_shape_is_off_the_area(box: Shape, area: Area, in_box: [Size]) {
+  require are_apart(box, area.shape())
+  require in_box.size == box.corners.size, in_box.sum() > 0
+  claim not area.holds(box.average(in_box))
+
+  shape.apart_shape_surrounds_no_point(box, area.shape(), in_box)
 }
 
 // A point that's too far away to be a Corner becomes one that's still far outside the frame.

@@ -15,11 +15,11 @@ pub data Corner { x: Coordinate, y: Coordinate }
 // A shape covers its corners and everything between them.
 pub data Shape { corners: List<Corner> } where corners.size > 0
 
-type Offset = Int where -2 * max_coordinate <= it <= 2 * max_coordinate
-type Reach = Int where -(1 << 50) <= it <= 1 << 50
+pub type Offset = Int where -2 * max_coordinate <= it <= 2 * max_coordinate
+pub type Reach = Int where -(1 << 50) <= it <= 1 << 50
 
 // A direction to look along. Its length doesn't matter.
-data Axis { x: Offset, y: Offset }
+pub data Axis { x: Offset, y: Offset }
 
 // Whether there's a gap between two shapes. Shapes that only touch aren't apart.
 pub fn are_apart(a: Shape, b: Shape) -> Bool {
@@ -88,7 +88,7 @@ fn shadow(shape: Shape, axis: Axis) -> (Reach, Reach) {
   (low, high)
 }
 
-fn reach(corner: Corner, axis: Axis) -> Reach { corner.x * axis.x + corner.y * axis.y }
+pub fn reach(corner: Corner, axis: Axis) -> Reach { corner.x * axis.x + corner.y * axis.y }
 
 // A point of a shape is a weighted average of its corners. This says that no point of one shape is
 // a point of the other, and knows nothing of axes. Two averages can always be given the same total.
@@ -110,6 +110,46 @@ pub proof fn apart_shapes_share_no_point(a: Shape, b: Shape, in_a: [Size], in_b:
     } else {
       averages_keep_order(b, a, in_b, in_a, axis)
     }
+  }
+}
+
+// The point (x / scale, y / scale), which may lie between whole coordinates.
+pub spec data Spot { x: Int, y: Int, scale: Int } where scale > 0
+
+// A point of a shape, given by a weight for each of its corners.
+pub spec fn Shape.average(self, weights: [Size]) -> Spot {
+  require weights.sum() > 0
+
+  Spot { x: weighted_x(@corners, weights), y: weighted_y(@corners, weights), scale: weights.sum() }
+}
+
+// Whether a spot is among the shape's corners: whichever way you look, one reaches at least as far.
+pub spec fn Shape.surrounds(self, spot: Spot) -> Bool {
+  every axis: Axis {
+    any corner in @corners { reaches_past(corner, spot, axis) }
+  }
+}
+
+pub spec fn reaches_past(corner: Corner, spot: Spot, axis: Axis) -> Bool {
+  spot.x * axis.x + spot.y * axis.y <= reach(corner, axis) * spot.scale
+}
+
+// If two shapes are apart, no point of the first is among the corners of the second.
+pub proof fn apart_shape_surrounds_no_point(a: Shape, b: Shape, in_a: [Size]) {
+  require are_apart(a, b)
+  require in_a.size == a.corners.size, in_a.sum() > 0
+  claim not b.surrounds(a.average(in_a))
+
+  prove every axis: Axis {
+    if is_before(b, a, axis) { not b.surrounds(a.average(in_a)) }
+  } by {
+    average_is_beyond(a, b, in_a, axis)
+  }
+
+  prove every axis: Axis {
+    if is_before(a, b, axis) { not b.surrounds(a.average(in_a)) }
+  } by {
+    average_is_beyond(a, b, in_a, Axis { x: -axis.x, y: -axis.y })
   }
 }
 

@@ -17,6 +17,16 @@ proof fn averages_keep_order(a: Shape, b: Shape, in_a: [Size], in_b: [Size], axi
   average_is_at_least(b.corners, in_b, axis, edge + 1)
 }
 
+proof fn average_is_beyond(a: Shape, b: Shape, in_a: [Size], axis: Axis) {
+  require is_before(b, a, axis)
+  require in_a.size == a.corners.size, in_a.sum() > 0
+  claim not b.surrounds(a.average(in_a))
+
+  edge = reach(b.corners[farthest(b.corners, axis)], axis)
+  average_is_at_least(a.corners, in_a, axis, edge + 1)
+  prove every corner in b.corners { not reaches_past(corner, a.average(in_a), axis) }
+}
+
 // The position of the corner that reaches farthest.
 spec fn farthest(corners: [Corner], axis: Axis) -> Int {
   require corners.size > 0
