@@ -2,7 +2,7 @@
 import json { Json }
 import ./point { Point }
 import ./shape {
-  Axis, Corner, Shape, Spot, are_apart, max_coordinate, reaches_past, units_per_pixel,
+  Axis, Coordinate, Corner, Shape, Spot, are_apart, max_coordinate, reaches_past, units_per_pixel,
 }
 
 part proofs/area
@@ -153,17 +153,49 @@ pub proof fn apart_shape_is_off_the_area(box: Shape, area: Area, in_box: [Size])
 
 // A point that's too far away to be a Corner becomes one that's still far outside the frame.
 pub fn corner_at(point: Point) -> Corner {
-  scaled = point * F64(units_per_pixel)
-  Corner {
-    x: scaled.x.round().to_int(-max_coordinate, max_coordinate) else max_coordinate,
-    y: scaled.y.round().to_int(-max_coordinate, max_coordinate) else max_coordinate,
+  claim is_corner_at(result, point)
+
+  Corner { x: coordinate_at(point.x), y: coordinate_at(point.y) }
+}
+
+fn coordinate_at(pixels: F64) -> Coordinate {
+  claim is_coordinate_at(result, pixels)
+
+  scaled = (pixels * F64(units_per_pixel)).round()
+  prove if pixels.abs() <= 10_000.0 {
+    (scaled - pixels * 100.0).abs() <= 0.5001 and scaled.abs() <= 1_000_001.0
+  }
+
+  prove if 10_000.0 < pixels.abs() <= 1e9 { scaled.abs() >= 999_999.0 }
+  prove if pixels.abs() > 1e9 { scaled.abs() >= 999_999.0 }
+  prove if pixels.is_nan() { scaled.is_nan() }
+  prove if scaled.to_int(-max_coordinate, max_coordinate) is some(n) { F64(n) == scaled }
+  scaled.to_int(-max_coordinate, max_coordinate) else max_coordinate
+}
+
+// Whether a corner is the point to the nearest hundredth of a pixel, or else is out of the frame as
+// the point is.
+pub spec fn is_corner_at(corner: Corner, point: Point) -> Bool {
+  is_coordinate_at(corner.x, point.x) and is_coordinate_at(corner.y, point.y)
+}
+
+spec fn is_coordinate_at(hundredths: Coordinate, pixels: F64) -> Bool {
+  if pixels.abs() <= 10_000.0 {
+    (F64(hundredths) - pixels * 100.0).abs() <= 0.501
+  } else {
+    hundredths.abs() >= 999_999
   }
 }
 
 pub fn point_at(corner: Corner) -> Point {
+  claim is_corner_at(corner, result)
+
   Point { x: F64(corner.x), y: F64(corner.y) } / F64(units_per_pixel)
 }
 
 pub fn is_in_frame(shape: Shape) -> Bool {
+  claim result
+    == every corner in shape.corners { 0 <= corner.x <= 128_000 and 0 <= corner.y <= 72_000 }
+
   shape.is_within(frame_width * units_per_pixel, frame_height * units_per_pixel)
 }

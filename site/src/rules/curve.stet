@@ -1,7 +1,7 @@
 // The smooth curve through a path's points, and where you are after going some way along it.
 import ./point { Point }
 
-const samples_per_piece = 48
+const samples_per_piece = 128
 const smoothing_rounds = 30
 
 // A cubic Bézier curve from one of the path's points to the next.
@@ -27,6 +27,10 @@ fn Piece.direction_at(self, t: F64) -> Point {
 // Points that lie on a circle give very nearly that circle, so three make a clean arch.
 pub fn pieces_through(points: [Point]) -> List<Piece> {
   require points.size >= 2
+  claim result.size == points.size - 1
+  claim every i, piece in result {
+    identical(piece.from, points[i]) and identical(piece.to, points[i + 1])
+  }
 
   chords = List.filled_by(points.size - 1, i => points[i + 1] - points[i])
   directions = directions_along(chords)
@@ -80,14 +84,52 @@ pub data Station { along: F64, position: Point, direction: Point }
 
 pub type Curve { stations: List<Station> } where stations.size > 0
 
+// Whether the curve starts at the first point, and then has evenly spaced samples of each piece,
+// each as much further along as it's distant from the one before.
+pub spec fn Curve.follows(self, points: [Point]) -> Bool {
+  points.size >= 2
+    and @stations.size == 1 + (points.size - 1) * samples_per_piece
+    and are_samples(@stations, pieces_through(points))
+}
+
+spec fn are_samples(stations: [Station], pieces: [Piece]) -> Bool {
+  0 < stations.size <= 1 + pieces.size * samples_per_piece
+    and pieces.size > 0
+    and stations[0].along == 0.0
+    and identical(stations[0].position, pieces[0].from)
+    and identical(stations[0].direction, pieces[0].direction_at(0.0))
+    and every i in 1..stations.size {
+      is_sample(
+        stations[i],
+        stations[i - 1],
+        pieces[(i - 1) / samples_per_piece],
+        (i - 1) % samples_per_piece + 1,
+      )
+    }
+}
+
+spec fn is_sample(station: Station, before: Station, piece: Piece, step: Size) -> Bool {
+  t = F64(step) / F64(samples_per_piece)
+  identical(station.position, piece.at(t))
+    and identical(station.direction, piece.direction_at(t))
+    and identical(station.along, before.along + (station.position - before.position).length())
+}
+
 pub fn Curve.through(points: [Point]) -> Curve {
   require points.size >= 2
+  claim result.follows(points)
 
   pieces = pieces_through(points)
   var last = Station { along: 0.0, position: points[0], direction: pieces[0].direction_at(0.0) }
   var stations: List<Station> = [last]
-  for piece in pieces {
-    for step in 1..=samples_per_piece {
+  for done, piece in pieces {
+    invariant stations.size == 1 + done * samples_per_piece
+    invariant are_samples(stations, pieces) and identical(last, stations[stations.size - 1])
+
+    for step in 1..samples_per_piece + 1 {
+      invariant stations.size == done * samples_per_piece + step
+      invariant are_samples(stations, pieces) and identical(last, stations[stations.size - 1])
+
       t = F64(step) / F64(samples_per_piece)
       position = piece.at(t)
       along = last.along + (position - last.position).length()
@@ -101,8 +143,31 @@ pub fn Curve.through(points: [Point]) -> Curve {
 
 pub fn Curve.length(self) -> F64 { @stations[@stations.size - 1].along }
 
+// Whether a station is `along` pixels from the start: at an end of the curve if that's not between
+// its ends, or else in proportion between the samples on either side.
+pub spec fn Curve.has_station(self, station: Station, along: F64) -> Bool {
+  (first, last) = (@stations[0], @stations[@stations.size - 1])
+  (not (first.along <= along) and identical(station, first))
+    or (last.along <= along and identical(station, last))
+    or any i in 1..@stations.size { is_between(station, @stations[i - 1], @stations[i], along) }
+}
+
+spec fn is_between(station: Station, before: Station, after: Station, along: F64) -> Bool {
+  share = (along - before.along) / (after.along - before.along)
+  before.along <= along
+    and not (after.along <= along)
+    and identical(station.position, part_way(before.position, after.position, share))
+    and identical(station.direction, part_way(before.direction, after.direction, share).unit())
+}
+
+spec fn part_way(from: Point, to: Point, share: F64) -> Point {
+  Point { x: from.x + (to.x - from.x) * share, y: from.y + (to.y - from.y) * share }
+}
+
 // A distance that's off the curve gives the nearer end.
 pub fn Curve.at(self, along: F64) -> Station {
+  claim @has_station(result, along)
+
   next = @stations.partition_point(station => station.along <= along)
   if next == 0 { return @stations[0] }
   if next == @stations.size { return @stations[next - 1] }

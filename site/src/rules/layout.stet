@@ -16,6 +16,10 @@ pub type Layout {
   claim are_in_order(@letters, @brief.curve.length())
   // Each one stands on the curve, and has the box that goes with its position and angle.
   claim every i, letter in @letters { identical(letter, @brief.letter(i, @size, letter.along)) }
+  claim every letter in @letters { letter.stands_on(@brief.curve) }
+  claim every i, letter in @letters {
+    letter.has_box_round(@brief.headline.glyphs[i].metrics.ink, @size, @brief.outline)
+  }
   // No box overlaps another or a blocked area, or leaves the frame.
   claim are_clear(@letters, @brief)
 

@@ -1,5 +1,5 @@
 // One character set on the curve, and the box that it takes up there.
-import ./area { corner_at }
+import ./area { corner_at, is_corner_at }
 import ./curve { Curve }
 import ./headline { Glyph, Headline, Ink }
 import ./point { Point }
@@ -27,12 +27,50 @@ pub data Letter {
   box: Shape?,      // A space has none.
 }
 
+// Whether the letter is where the curve is at its distance, and is turned the way that the curve
+// heads there, to the nearest hundredth of a pixel and of a degree.
+pub spec fn Letter.stands_on(self, curve: Curve) -> Bool {
+  station = curve.at(@along)
+  curve.has_station(station, @along)
+    and is_rounded(@position.x, station.position.x)
+    and is_rounded(@position.y, station.position.y)
+    and is_rounded(@angle, station.direction.y.atan2(station.direction.x).to_degrees())
+}
+
+// Nothing in the frame is near the limit here.
+spec fn is_rounded(number: F64, exact: F64) -> Bool {
+  if exact.abs() <= 1e6 { (number - exact).abs() <= 0.00501 }
+}
+
+// Whether the letter's box is the rectangle round this ink, its outline and a pixel more, once
+// that's been turned by the letter's angle and moved to its position.
+pub spec fn Letter.has_box_round(self, measured: Ink?, size: Int, outline: F64) -> Bool {
+  ink = measured else return @box is none
+  box = @box else return false
+  margin = outline * F64(size) + 1.0
+  (left, right) = (ink.left * F64(size) - margin, ink.right * F64(size) + margin)
+  (top, bottom) = (ink.top * F64(size) - margin, ink.bottom * F64(size) + margin)
+  box.corners.size == 4
+    and is_corner_at(box.corners[0], @on_picture(left, top))
+    and is_corner_at(box.corners[1], @on_picture(right, top))
+    and is_corner_at(box.corners[2], @on_picture(right, bottom))
+    and is_corner_at(box.corners[3], @on_picture(left, bottom))
+}
+
+// Where a point of the upright letter lands on the picture.
+spec fn Letter.on_picture(self, x: F64, y: F64) -> Point {
+  (cosine, sine) = (@angle.to_radians().cos(), @angle.to_radians().sin())
+  Point { x: @position.x + (x * cosine - y * sine), y: @position.y + (x * sine + y * cosine) }
+}
+
 // Stands a character upright on the curve. Its position and angle are rounded before its box is
 // worked out, so the numbers that are exported are the very ones that were checked.
 pub fn Brief.letter(self, index: Size, size: Int, along: F64) -> Letter {
   require index < @headline.glyphs.size
   claim result.text == @headline.glyphs[index].text
   claim (result.box is none) == (@headline.glyphs[index].metrics.ink is none)
+  claim identical(result.along, along) and result.stands_on(@curve)
+  claim result.has_box_round(@headline.glyphs[index].metrics.ink, size, @outline)
 
   glyph = @headline.glyphs[index]
   station = @curve.at(along)
@@ -67,4 +105,8 @@ fn turned_box(extent: Ink, position: Point, angle: F64) -> Shape {
 }
 
 // Adding zero turns -0 into 0, which would otherwise be printed with its sign.
-fn rounded(number: F64) -> F64 { (number * 100.0).round() / 100.0 + 0.0 }
+fn rounded(number: F64) -> F64 {
+  claim is_rounded(result, number)
+
+  (number * 100.0).round() / 100.0 + 0.0
+}
