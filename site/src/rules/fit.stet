@@ -1,4 +1,5 @@
 // Finds a large size at which the whole headline fits, or says what doesn't.
+import ./headline { is_blank }
 import ./layout { Layout, accept }
 import ./letter { Brief, Letter }
 import ./spacing { Setter }
@@ -9,7 +10,12 @@ pub const min_size = 28
 // The search runs at each move of the pointer, so it has to have a limit.
 pub const max_characters = 150
 
-pub type Fit = blank | fitted(Layout) | no_room(Shortfall) | too_long(characters: Int)
+pub type Fit =
+  | blank
+  | fitted(Layout)
+  | no_room(Shortfall)
+  | too_long(characters: Int)
+  | undrawn(character: Text)
 
 // How far the headline gets at the smallest size. It's only for showing what went wrong.
 pub data Shortfall { letters: List<Letter>, placed: Text, left_over: Text }
@@ -17,13 +23,15 @@ pub data Shortfall { letters: List<Letter>, placed: Text, left_over: Text }
 pub fn fit(brief: Brief) -> Fit {
   // A headline is either laid out whole, or reported with nothing missing.
   claim match result {
-    :blank => brief.headline.glyphs.all(glyph => glyph.metrics.ink is none)
+    :blank => brief.headline.glyphs.all(glyph => glyph.metrics.ink is none and is_blank(glyph.text))
     :fitted(layout) => identical(layout.brief, brief) and min_size <= layout.size <= brief.max_size
     :no_room(shortfall) => shortfall.placed + shortfall.left_over == brief.headline.text
     :too_long(count) => count == brief.headline.glyphs.size and count > max_characters
+    :undrawn(character) => brief.headline.first_undrawn() == character
   }
 
   glyphs = brief.headline.glyphs
+  if brief.headline.first_undrawn() is some(character) { return :undrawn(character) }
   if glyphs.all(glyph => glyph.metrics.ink is none) { return :blank }
   if glyphs.size > max_characters { return :too_long(glyphs.size) }
   if largest_layout(brief) is some(layout) { :fitted(layout) } else { :no_room(shortfall(brief)) }

@@ -47,6 +47,10 @@ test "nothing to set, and too much to set" {
   expect fit(level_brief("e\u{301}".repeat(150))) is :no_room(_)
 }
 
+test "a letter that the font leaves empty is reported, and isn't taken for a space" {
+  expect fit(level_brief("SØS")) is :undrawn("Ø") and fit(level_brief("Ø")) is :undrawn("Ø")
+}
+
 test "only a bend opens the spacing" {
   expect opened_by(fitted(level_brief("AB Wj"))).all(pixels => pixels == 0.0)
   bowl = fitted(brief_along([(400.0, 300.0), (600.0, 500.0), (800.0, 300.0)], "ABCD"))

@@ -14,10 +14,14 @@ pub type Headline { pub readonly text: Text, pub readonly glyphs: List<Glyph> }
   claim @glyphs.map(glyph => glyph.text) == characters(@text)
   claim @glyphs.map(glyph => glyph.text).join("") == @text
 
+pub spec fn Headline.is_measured_by(self, measured: Map<Text, Metrics>) -> Bool {
+  every glyph in @glyphs { identical(measured.get(glyph.text), some(glyph.metrics)) }
+}
+
 // It's none until every character has been measured.
 pub fn Headline.of(text: Str, measured: Map<Text, Metrics>) -> Headline? {
   claim (result is none) == characters(text).any(character => not measured.has(character))
-  claim if result is some(headline) { headline.text == text }
+  claim if result is some(headline) { headline.text == text and headline.is_measured_by(measured) }
 
   var glyphs = List<Glyph>()
   for character in characters(text) {
@@ -25,6 +29,33 @@ pub fn Headline.of(text: Str, measured: Map<Text, Metrics>) -> Headline? {
   }
 
   Headline { text, glyphs }
+}
+
+// Whether a character is meant to show nothing, as a space or a joiner is. The last of these is the
+// blank Braille pattern, which people use as a space.
+pub fn is_blank(character: Str) -> Bool {
+  character.chars.all(c => {
+    c.is_space()
+      or unicode.is_default_ignorable(c)
+      or unicode.category(c) == :control
+      or c == '\u{2800}'
+  })
+}
+
+pub spec fn Headline.is_all_drawn(self) -> Bool {
+  every glyph in @glyphs { glyph.metrics.ink is not none or is_blank(glyph.text) }
+}
+
+// The first character that should show, but has no ink in this font. It would get no box, so it
+// could be neither checked nor painted.
+pub fn Headline.first_undrawn(self) -> Text? {
+  claim (result is none) == @is_all_drawn()
+  claim if result is some(character) {
+    not is_blank(character)
+      and any glyph in @glyphs { glyph.text == character and glyph.metrics.ink is none }
+  }
+
+  @glyphs.first_where(glyph => glyph.metrics.ink is none and not is_blank(glyph.text))?.text
 }
 
 // Cuts text into what a reader would call its characters. A letter with its accents is one of them,

@@ -20,6 +20,21 @@ test "a headline waits for all of its characters to be measured" {
   expect Headline.of("AB", only_a) is none
 }
 
+test "spaces and invisible characters are blank, but a mark on one isn't" {
+  expect [
+    " ",
+    "\t",
+    "\u{a0}",
+    "\u{3000}",
+    "\u{200b}",
+    "\u{ad}",
+    " \u{200d}",
+    "\u{7}",
+    "\u{2800}",
+  ].all(it => is_blank(it))
+  expect not ["A", ".", "\u{301}", " \u{301}", "❤\u{fe0f}", "\u{e000}"].any(it => is_blank(it))
+}
+
 fn words_of(text: Str) -> List<Text> {
   block_headline(text).words().map(word => characters(text)[word.start..word.end].join(""))
 }

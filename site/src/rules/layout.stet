@@ -1,7 +1,7 @@
 // An accepted layout. The search in fit.stet only proposes, and `accept` alone can make a Layout,
 // so whatever is painted or exported keeps the rules that are claimed here.
 import ./area { is_in_frame }
-import ./headline { characters }
+import ./headline { characters, is_blank }
 import ./letter { Brief, Letter }
 import ./shape { are_apart }
 
@@ -20,6 +20,8 @@ pub type Layout {
   claim every i, letter in @letters {
     letter.has_box_round(@brief.headline.glyphs[i].metrics.ink, @size, @brief.outline)
   }
+  // Only a space, or the like, goes without a box.
+  claim every letter in @letters { letter.box is not none or is_blank(letter.text) }
   // No box overlaps another or a blocked area, or leaves the frame.
   claim are_clear(@letters, @brief)
 
@@ -45,9 +47,12 @@ pub fn accept(brief: Brief, size: Int, distances: [F64]) -> Layout? {
   require distances.size == brief.headline.glyphs.size
   spec proposed = set_at(brief, size, distances)
   claim (result is not none)
-    == (are_in_order(proposed, brief.curve.length()) and are_clear(proposed, brief))
+    == (brief.headline.is_all_drawn()
+      and are_in_order(proposed, brief.curve.length())
+      and are_clear(proposed, brief))
   claim if result is some(layout) { identical(layout.brief, brief) and layout.size == size }
 
+  if brief.headline.first_undrawn() is not none { return none }
   letters = set_at(brief, size, distances)
   if not check_order(letters, brief.curve.length()) or not check_boxes(letters, brief) {
     return none

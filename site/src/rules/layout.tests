@@ -30,3 +30,8 @@ test "a letter can't stick out of the frame" {
   expect accept(brief, 100, [100.0]) is not none
   expect accept(brief, 101, [100.0]) is none
 }
+
+test "only a space can go without a box" {
+  expect accept(level_brief("A B"), 100, [100.0, 200.0, 300.0]) is not none
+  expect accept(level_brief("AØB"), 100, [100.0, 200.0, 300.0]) is none
+}

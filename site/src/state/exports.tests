@@ -1,7 +1,9 @@
 import json { Json }
-import test_tabs { BrowserTab, becomes_true, role }
-import ../helpers { level, open_design }
+import test_tabs { BrowserTab, becomes_true, css, role }
+import ../helpers { level, open_design, verdict, wait_for_font }
 import ../png { Picture, read_png }
+import ../truetype { Drawing, bar, font_file }
+import ../rules/area { Pixel }
 import ../rules/design { Design, Face, sample }
 
 with test_tabs
@@ -37,18 +39,14 @@ fn inked_pixels(picture: Picture) -> List<(Int, Int)> {
   inked
 }
 
-test "every painted pixel is in one exported box, and each box has ink near all of its sides" {
-  set_time_limit(120s)
-  characters = ["Ǻ", "j", "f", "e\u{323}\u{302}", " ", "W", "👍🏽", "Ж", "Q\u{303}\u{301}", "ÿ", "!"]
-  face = each(Face.poster, Face.slab)
-  outline = if face == :poster { 12 } else { 0 }
-  tab = open_design(Design { ..sample, text: characters.join(""), face, outline })
+// Expects every painted pixel to be in an exported box. For each box, it returns how far the ink
+// stays from the side that it's farthest from.
+fn slack_in_boxes(tab: BrowserTab, font: Str, characters: [Text]) -> List<F64> {
   exported = json.decode<Exported>(download(tab, "Positions and angles as JSON"))
-  expect exported.font == face.font_name
-  expect exported.letters.map(letter => letter.character) == characters.map(it => Text(it))
+  expect exported.font == font
+  expect exported.letters.map(letter => letter.character) == characters
 
   boxes = exported.letters.map(letter => letter.box).filter(box => box.size == 4)
-  expect boxes.size == 10
   var nearest = List.filled(boxes.size, [999.0; 4])
   for (x, y) in inked_pixels(read_png(download(tab, "Letters alone as PNG"))) {
     owner = boxes.find_where(box => depths(box, x, y).all(depth => depth >= 0.0))
@@ -58,9 +56,105 @@ test "every painted pixel is in one exported box, and each box has ink near all 
     }
   }
 
+  nearest.map(sides => sides.max() else 999.0)
+}
+
+test "every painted pixel is in one exported box, and each box has ink near all of its sides" {
+  set_time_limit(120s)
+  characters: List<Text> = [
+    "Ǻ",
+    "j",
+    "f",
+    "e\u{323}\u{302}",
+    " ",
+    "W",
+    "👍🏽",
+    "Ж",
+    "Q\u{303}\u{301}",
+    "ÿ",
+    "!",
+  ]
+  face = each(Face.poster, Face.wide, Face.slab)
+  outline = if face == :slab { 0 } else { 12 }
+  tab = open_design(Design { ..sample, text: characters.join(""), face, outline })
+  var slack = slack_in_boxes(tab, face.font_name, characters)
+  expect slack.size == 10
+
   // An emoji has no outline, and has a margin of its own.
-  nearest.remove(5)
-  expect nearest.all(sides => sides.all(depth => depth < 4.0))
+  slack.remove(5)
+  expect slack.all(pixels => pixels < 4.0)
+}
+
+// Three long rows, in which the letters lie at every angle.
+const snake: List<Pixel> = [
+  (60, 110), (600, 90), (1100, 120), (1100, 330), (640, 340), (190, 350), (190, 590), (640, 620),
+  (1230, 620),
+].map(((x, y)) => Pixel { x, y })
+
+test "the same goes for all of ASCII, in each of our fonts" {
+  set_time_limit(120s)
+  face = each(Face.poster, Face.wide, Face.slab)
+  first = each(33, 80)
+  characters = List.filled_by(47, i => "{Char(u8(first + i))}")
+  tab = open_design(Design { ..level, text: characters.join(""), path: snake, face, outline: 5 })
+  slack = slack_in_boxes(tab, face.font_name, characters)
+  expect slack.size == 47 and slack.all(pixels => pixels < 4.0)
+}
+
+test "thin marks and lone accents have boxes, and invisible characters paint nothing" {
+  set_time_limit(120s)
+  boxed: List<Text> = [
+    "\u{301}",
+    "_",
+    "—",
+    " \u{308}",
+    "·",
+    "ﬃ",
+    "ǆ",
+    "ع",
+    "Z\u{335}\u{30a}\u{30a}\u{316}",
+  ]
+  blank: List<Text> = ["\u{a0}", "\u{200b}", "\u{ad}", "\u{2003}", "\u{202e}", "\u{feff}"]
+  tab = open_design(Design { ..sample, text: (boxed + blank).join(""), outline: 12 })
+  slack = slack_in_boxes(tab, Face.poster.font_name, boxed + blank)
+  expect slack.size == boxed.size and slack.all(pixels => pixels < 4.0)
+}
+
+// A reaches far over its neighbors, B is a tall spike, and C takes none of the line. E is empty.
+// The last two are hairlines, which a browser measures as empty, and yet outlines.
+fn use_odd_font(tab: BrowserTab) {
+  tab.add_file("odd.ttf", "font/ttf", font_file([
+    Drawing { character: 'A', advance: 500, points: bar(-400, -300, 900, 400) },
+    Drawing { character: 'B', advance: 500, points: [(0, 0), (250, 1400), (30, 0)] },
+    Drawing { character: 'C', advance: 0, points: bar(0, 0, 300, 700) },
+    Drawing { character: 'E', advance: 500 },
+    Drawing { character: ' ', advance: 500, points: [(200, 0), (200, 1200)] },
+    Drawing { character: '-', advance: 500, points: [(0, 300), (400, 300)] },
+  ]))
+  before = verdict(tab)
+  tab.type(css("aside input[type=file]"), "odd.ttf")
+  expect becomes_true(10s, () => verdict(tab) != before)
+  wait_for_font(tab)
+}
+
+test "the boxes hold the ink of the artist's own font, and of a letter that it lacks" {
+  set_time_limit(120s)
+  tab = open_design(Design { ..sample, text: "AB CCAZ", outline: 12 })
+  use_odd_font(tab)
+  slack = slack_in_boxes(tab, "odd.ttf", ["A", "B", " ", "C", "C", "A", "Z"])
+  expect slack.size == 6 and slack.all(pixels => pixels < 4.0)
+}
+
+test "a character that the artist's font leaves empty is reported, and nothing can be exported" {
+  set_time_limit(120s)
+  (character, code) = each(("E", "U+0045"), ("-", "U+002D"))
+  tab = open_design(Design { ..level, text: "A{character}B" })
+  use_odd_font(tab)
+  expect verdict(tab)
+    .starts_with("Missing from the font. It has no shape for {character} ({code}). ")
+  expect tab.is_disabled("Export")
+  tab.type("Headline", "AB")
+  expect tab.is_enabled("Export")
 }
 
 test "the thumbnail has the picture and the letters, and no badge" {

@@ -3,6 +3,7 @@ import browser
 import ../rules/area { Area, frame_height, frame_width }
 import ../rules/design { Color }
 import ../rules/layout { Layout }
+import ../rules/letter { Letter }
 import ./backdrop
 import ./fitting
 import ./fonts { em }
@@ -55,14 +56,21 @@ fn paint_letters(pen: CanvasRenderingContext2D, layout: Layout, scene: Scene) {
   pen.line_width = 2.0 * layout.brief.outline * em
   pen.line_join = :round
   for letter in layout.letters {
-    pen.save()
-    pen.translate(letter.position.x, letter.position.y)
-    pen.rotate(letter.angle.to_radians())
-    pen.scale(F64(layout.size) / em, F64(layout.size) / em)
-    if layout.brief.outline > 0.0 { pen.stroke_text(letter.text, 0, 0) }
-    pen.fill_text(letter.text, 0, 0)
-    pen.restore()
+    if letter.box is not none { paint_letter(pen, letter, layout) }
   }
+}
+
+fn paint_letter(pen: CanvasRenderingContext2D, letter: Letter, layout: Layout) {
+  // A hairline is measured as having no ink, and yet its outline would show.
+  proved require letter.box is not none
+
+  pen.save()
+  pen.translate(letter.position.x, letter.position.y)
+  pen.rotate(letter.angle.to_radians())
+  pen.scale(F64(layout.size) / em, F64(layout.size) / em)
+  if layout.brief.outline > 0.0 { pen.stroke_text(letter.text, 0, 0) }
+  pen.fill_text(letter.text, 0, 0)
+  pen.restore()
 }
 
 fn paint_badge(pen: CanvasRenderingContext2D, badge: Area) {

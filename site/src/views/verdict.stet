@@ -15,8 +15,19 @@ pub view Verdict() {
         <strong>"Too long."</strong>
         " It has {count.with_commas()} characters, and the most that can be set is {max_characters}."
       </Problem>
+      some(:undrawn(character)) => <Problem>
+        <strong>"Missing from the font."</strong>
+        " It has no shape for "
+        <mark>{character}</mark>
+        " ({code_points(character)}). Choose another font, or take that character out."
+      </Problem>
     }
   </div>
+}
+
+// The character may not show in the page's own font either.
+fn code_points(character: Str) -> Text {
+  character.chars.map(c => "U+{Int(c).hex(4).upper_ascii()}").join(" ")
 }
 
 view Fits(layout: Layout) {
