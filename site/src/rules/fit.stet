@@ -1,6 +1,6 @@
 // Finds a large size at which the whole headline fits, or says what doesn't.
 import ./headline { is_blank }
-import ./layout { Layout, accept }
+import ./layout { Layout, accept, is_sound_start }
 import ./letter { Brief, Letter }
 import ./spacing { Setter }
 
@@ -20,12 +20,23 @@ pub type Fit =
 // How far the headline gets at the smallest size. It's only for showing what went wrong.
 pub data Shortfall { letters: List<Letter>, placed: Text, left_over: Text }
 
+// The part that's placed really has room, something is left over, and together they're the
+// headline.
+pub spec fn Shortfall.is_true_of(self, brief: Brief) -> Bool {
+  is_sound_start(@letters, brief, min_size)
+    and @placed == @letters.map(letter => letter.text).join("")
+    and not @left_over.is_empty()
+    and @placed + @left_over == brief.headline.text
+}
+
 pub fn fit(brief: Brief) -> Fit {
+  require brief.max_size >= min_size
+
   // A headline is either laid out whole, or reported with nothing missing.
   claim match result {
     :blank => brief.headline.glyphs.all(glyph => glyph.metrics.ink is none and is_blank(glyph.text))
     :fitted(layout) => identical(layout.brief, brief) and min_size <= layout.size <= brief.max_size
-    :no_room(shortfall) => shortfall.placed + shortfall.left_over == brief.headline.text
+    :no_room(shortfall) => shortfall.is_true_of(brief)
     :too_long(count) => count == brief.headline.glyphs.size and count > max_characters
     :undrawn(character) => brief.headline.first_undrawn() == character
   }
@@ -34,7 +45,12 @@ pub fn fit(brief: Brief) -> Fit {
   if brief.headline.first_undrawn() is some(character) { return :undrawn(character) }
   if glyphs.all(glyph => glyph.metrics.ink is none) { return :blank }
   if glyphs.size > max_characters { return :too_long(glyphs.size) }
-  if largest_layout(brief) is some(layout) { :fitted(layout) } else { :no_room(shortfall(brief)) }
+  if largest_layout(brief) is some(layout) { return :fitted(layout) }
+
+  // This draft gives up less readily than the search's, so it may just get to the end.
+  letters = Setter(brief, min_size).draft(needs_all: false).letters
+  if accept_whole(brief, min_size, letters) is some(layout) { return :fitted(layout) }
+  :no_room(shortfall(brief, letters))
 }
 
 // A size can fit though a smaller one doesn't, so halving the range could miss the large ones. This
@@ -68,15 +84,29 @@ fn layout_at(brief: Brief, size: Int) -> Layout? {
   var draft = setter.draft(needs_all: true)
   if draft.letters.size != brief.headline.glyphs.size { return none }
   setter.center(edit draft)
-  accept(brief, size, draft.letters.map(letter => letter.along))
+  accept_whole(brief, size, draft.letters)
 }
 
-fn shortfall(brief: Brief) -> Shortfall {
-  claim result.placed + result.left_over == brief.headline.text
+fn accept_whole(brief: Brief, size: Int, letters: [Letter]) -> Layout? {
+  claim if result is some(layout) { identical(layout.brief, brief) and layout.size == size }
+  claim if brief.headline.is_all_drawn() and is_sound_start(letters, brief, size) {
+    (result is none) == (letters.size < brief.headline.glyphs.size)
+  }
 
-  letters = Setter(brief, min_size).draft(needs_all: false).letters
-  placed = letters.map(letter => letter.text).join("")
-  left_over = brief.headline.text.strip_prefix(placed) else panic("letters are placed in order")
+  if letters.size != brief.headline.glyphs.size { return none }
+  accept(brief, size, letters.map(letter => letter.along))
+}
+
+fn shortfall(brief: Brief, take letters: List<Letter>) -> Shortfall {
+  proved require letters.size < brief.headline.glyphs.size
+    and is_sound_start(letters, brief, min_size)
+  claim result.is_true_of(brief)
+
+  texts = brief.headline.glyphs.map(glyph => glyph.text)
+  (placed, left_over) = (texts[..letters.size].join(""), texts[letters.size..].join(""))
+  prove letters.map(letter => letter.text) == texts[..letters.size]
+  prove texts == texts[..letters.size] + texts[letters.size..]
+  prove not texts[letters.size].is_empty()
   Shortfall { letters, placed, left_over }
 }
 

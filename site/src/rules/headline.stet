@@ -62,6 +62,7 @@ pub fn Headline.first_undrawn(self) -> Text? {
 // and so is a flag or a joined emoji.
 pub fn characters(text: Str) -> List<Text> {
   claim result.join("") == text
+  claim every character in result { not character.is_empty() }
 
   var found = List<Text>(), rest = text
   while not rest.is_empty() {
@@ -76,10 +77,22 @@ pub fn characters(text: Str) -> List<Text> {
 // The positions of a run of characters, from `start` up to but not including `end`.
 pub data Span { start: Size, end: Size }
 
+// Whether the spans follow one another from the first character, and stay among `count` of them.
+pub spec fn are_consecutive(spans: [Span], count: Int) -> Bool {
+  every i, span in spans {
+    span.start <= span.end <= count and span.start == if i == 0 { 0 } else { spans[i - 1].end }
+  }
+}
+
 // Each word has the spaces after it, and the first also has any before it.
 pub fn Headline.words(self) -> List<Span> {
+  claim are_consecutive(result, @glyphs.size)
+
   var words = List<Span>(), start = 0, has_ink = false
   for i, glyph in @glyphs {
+    invariant are_consecutive(words, @glyphs.size) and start <= i
+    invariant start == (words.last()?.end else 0)
+
     if glyph.metrics.ink is none { continue }
     if has_ink and @glyphs[i - 1].metrics.ink is none {
       words.push(Span { start, end: i })

@@ -42,6 +42,14 @@ spec fn are_clear(letters: [Letter], brief: Brief) -> Bool {
   }
 }
 
+// Whether these are the headline's first letters, set so that they break no rule.
+pub spec fn is_sound_start(letters: [Letter], brief: Brief, size: Int) -> Bool {
+  letters.size <= brief.headline.glyphs.size
+    and (every i, letter in letters { identical(letter, brief.letter(i, size, letter.along)) })
+    and are_in_order(letters, brief.curve.length())
+    and are_clear(letters, brief)
+}
+
 // Sets each character at its distance along the curve. It's refused only if that breaks a rule.
 pub fn accept(brief: Brief, size: Int, distances: [F64]) -> Layout? {
   require distances.size == brief.headline.glyphs.size

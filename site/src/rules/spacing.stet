@@ -1,6 +1,7 @@
-// Finds where each letter goes at one size. Nothing here is trusted: layout.stet checks the answer.
-import ./headline { Span }
-import ./layout { collides, has_room }
+// Finds where each letter goes at one size. layout.stet checks the answer, so the claims here are
+// only for "Won't fit" to be true.
+import ./headline { Span, are_consecutive }
+import ./layout { collides, has_room, is_sound_start }
 import ./letter { Brief, Letter }
 
 // These three are in ems. A letter is nudged along until it's clear of the others, but if that
@@ -14,12 +15,19 @@ const clearance = 0.025
 
 // A brief at one size. `gaps[i]` is how far letter i would be from the one before on a straight
 // line.
-pub type Setter { brief: read Brief, size: Int, pub readonly gaps: List<F64> }
+pub type Setter {
+  pub readonly brief: read Brief,
+  pub readonly size: Int,
+  pub readonly gaps: List<F64>,
+}
+  claim @gaps.size == @brief.headline.glyphs.size
 
 // The letters that were placed, in runs. A run ends where a word had to jump on.
 pub data Draft { letters: List<Letter> = [], runs: List<Span> = [] }
 
 pub fn Setter.new(brief: Brief, size: Int) -> Setter {
+  claim identical(result.brief, brief) and result.size == size
+
   gaps = List.filled_by(brief.headline.glyphs.size, i => straight_gap(brief, size, i))
   Setter { brief, size, gaps }
 }
@@ -47,8 +55,14 @@ pub fn Setter.length_from(self, index: Size) -> F64 {
 // Places the words as early as they'll go, and stops at the first that has no room. With
 // `needs_all`, it stops as soon as the rest of the headline can't fit, which is much quicker.
 pub fn Setter.draft(self, needs_all: Bool) -> Draft {
+  claim is_sound_start(result.letters, @brief, @size)
+
   var draft = Draft {}
-  for word in @unbroken_spans() {
+  spans = @unbroken_spans()
+  for done, word in spans {
+    invariant is_sound_start(draft.letters, @brief, @size)
+    invariant draft.letters.size == if done == 0 { 0 } else { spans[done - 1].end }
+
     needed = @length_from(word.start) - (if needs_all { 0.0 } else { @gaps[word.end..].sum() })
     if not @add_word(edit draft, word, @brief.curve.length() - needed) { break }
   }
@@ -57,13 +71,22 @@ pub fn Setter.draft(self, needs_all: Bool) -> Draft {
 }
 
 fn Setter.unbroken_spans(self) -> List<Span> {
+  claim are_consecutive(result, @gaps.size)
+
   if @brief.may_jump { @brief.headline.words() } else { [Span { start: 0, end: @gaps.size }] }
 }
 
 fn Setter.add_word(self, edit draft: Draft, word: Span, latest: F64) -> Bool {
+  proved require is_sound_start(draft.letters, @brief, @size)
+  proved require draft.letters.size == word.start <= word.end <= @gaps.size
+  claim is_sound_start(draft.letters, @brief, @size)
+  claim if result { draft.letters.size == word.end }
+
   earliest = draft.letters.last()?.along else 0.0
   var from = earliest
   while from <= latest {
+    invariant identical(draft.letters, old draft.letters)
+
     if @set(word, from, draft.letters) is some(letters) {
       draft.letters.extend(letters)
       if from > earliest or draft.runs.is_empty() { draft.runs.push(word) }
@@ -79,8 +102,16 @@ fn Setter.add_word(self, edit draft: Draft, word: Span, latest: F64) -> Bool {
 
 // Sets some letters one after another, as if the one before them were at `from`.
 fn Setter.set(self, span: Span, from: F64, others: [Letter]) -> List<Letter>? {
+  spec is_next = others.size == span.start <= span.end and is_sound_start(others, @brief, @size)
+  claim if result is some(letters) and is_next {
+    letters.size == span.end - span.start and is_sound_start(others + letters, @brief, @size)
+  }
+
   var letters = List<Letter>(), along = from
   for index in span.start..span.end {
+    invariant letters.size == index - span.start
+    invariant if is_next { is_sound_start(others + letters, @brief, @size) }
+
     letter = try @first_clear(index, along + @gaps[index], letters, others)
     along = letter.along
     letters.push(letter)
@@ -97,17 +128,38 @@ fn Setter.first_clear(
   neighbors: [Letter],
   others: [Letter],
 ) -> Letter? {
+  claim if result is some(letter) {
+    index < @gaps.size
+      and identical(letter, @brief.letter(index, @size, letter.along))
+      and letter.along <= @brief.curve.length()
+      and is_in_turn(index, letter.along, neighbors, others)
+      and has_room(letter, @brief)
+      and not collides(letter, neighbors)
+      and not collides(letter, others)
+  }
+
   latest = min(from + max_opening * F64(@size), @brief.curve.length())
   var along = from
   while along <= latest {
     letter = @brief.letter(index, @size, along)
     if not has_room(letter, @brief) { return none }
     is_clear = not collides(letter, neighbors) and not collides(letter, others)
-    if is_clear and @keeps_its_space(index, along, neighbors, others) { return letter }
+    if is_clear
+        and is_in_turn(index, along, neighbors, others)
+        and @keeps_its_space(index, along, neighbors, others) {
+      return letter
+    }
+
     along += nudge * F64(@size)
   }
 
   none
+}
+
+// Whether a letter would be on the curve, and after the one before it.
+fn is_in_turn(index: Size, along: F64, neighbors: [Letter], others: [Letter]) -> Bool {
+  before = neighbors.last() else others.get(index - 1) else return 0.0 <= along
+  before.along < along
 }
 
 // The inside of a bend would squeeze a space shut, and run two words together. So a word's first
