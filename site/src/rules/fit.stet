@@ -2,7 +2,8 @@
 import ./headline { is_blank }
 import ./layout { Layout, accept, is_sound_start }
 import ./letter { Brief, Letter }
-import ./spacing { Setter }
+import ./room { has_plain_room }
+import ./spacing { Setter, max_steps, start_step }
 
 // Below this font size, in pixels, a headline can't be read even on a large preview.
 pub const min_size = 28
@@ -41,6 +42,11 @@ pub fn fit(brief: Brief) -> Fit {
     :undrawn(character) => brief.headline.first_undrawn() == character
   }
 
+  // It never says "Won't fit" of a headline that plainly has room at the smallest size.
+  claim if result is :no_room(_) {
+    every step in 0..max_steps { not has_plain_room(brief, min_size, F64(step * start_step)) }
+  }
+
   glyphs = brief.headline.glyphs
   if brief.headline.first_undrawn() is some(character) { return :undrawn(character) }
   if glyphs.all(glyph => glyph.metrics.ink is none) { return :blank }
@@ -48,8 +54,13 @@ pub fn fit(brief: Brief) -> Fit {
   if largest_layout(brief) is some(layout) { return :fitted(layout) }
 
   // This draft gives up less readily than the search's, so it may just get to the end.
-  letters = Setter(brief, min_size).draft(needs_all: false).letters
+  setter = Setter(brief, min_size)
+  letters = setter.draft(needs_all: false).letters
   if accept_whole(brief, min_size, letters) is some(layout) { return :fitted(layout) }
+  if setter.in_one_piece() is some(whole) and accept_whole(brief, min_size, whole) is some(layout) {
+    return :fitted(layout)
+  }
+
   :no_room(shortfall(brief, letters))
 }
 

@@ -41,6 +41,36 @@ test "a path with no length, or with no room, has all of the text left over" {
   }
 }
 
+test "a first word that's set too early doesn't shut out the rest" {
+  // The path loops, and AB at its very start would be in the way of the second word.
+  loop_path = [(120.0, 160.0), (100.0, 200.0), (100.0, 160.0), (160.0, 220.0)]
+  expect fitted(brief_along(loop_path, "AB CDEFGHIK")).size == min_size
+}
+
+type Bearing = Int where 0 <= it < 360
+type Length = Int where 20 <= it <= 400
+type Count = Int where 1 <= it <= 30
+
+test "on an open, straight path at any angle, the size is what its length allows" (
+  bearing: Bearing,
+  length: Length,
+  count: Count,
+  may_jump: Bool,
+) {
+  set_time_limit(120s)
+  half = Point.toward(F64(bearing)) * (F64(length) + 0.1) / 2.0
+  path = [(640.0 - half.x, 360.0 - half.y), (640.0 + half.x, 360.0 + half.y)]
+  brief = Brief { ..brief_along(path, "A".repeat(count)), may_jump, max_size: 150 }
+
+  // Each letter takes 0.6 em.
+  largest = min((length * 10 + 1) / (count * 6), 150)
+  if largest < min_size {
+    expect fit(brief) is :no_room(_)
+  } else {
+    expect fitted(brief).size == largest
+  }
+}
+
 test "nothing to set, and too much to set" {
   expect fit(level_brief("")) is :blank and fit(level_brief("  ")) is :blank
   expect fit(level_brief("e\u{301}".repeat(151))) is :too_long(151)

@@ -3,12 +3,21 @@
 import ./headline { Span, are_consecutive }
 import ./layout { collides, has_room, is_sound_start }
 import ./letter { Brief, Letter }
+import ./room {
+  far_beyond_any_path, has_plain_room, is_plainly_clear, plain_along, plain_gap, plain_gaps,
+  plain_length,
+}
 
 // These three are in ems. A letter is nudged along until it's clear of the others, but if that
 // would tear its word apart, the whole word is moved on instead.
 const nudge = 0.015
 const max_opening = 0.45
 const word_step = 0.08
+
+// The pixels between the places from which a headline is tried in one piece, as a last resort, and
+// more such places than any path has.
+pub const start_step = 4
+pub const max_steps = 1_000_000
 
 // The ems that are left between two boxes on a straight line, so that a slight bend needs no nudge.
 const clearance = 0.025
@@ -17,15 +26,16 @@ const clearance = 0.025
 // line.
 pub type Setter {
   pub readonly brief: read Brief,
-  pub readonly size: Int,
+  pub readonly size: Size,
   pub readonly gaps: List<F64>,
 }
   claim @gaps.size == @brief.headline.glyphs.size
+  claim every i, gap in @gaps { identical(gap, plain_gap(@brief, @size, i)) }
 
 // The letters that were placed, in runs. A run ends where a word had to jump on.
 pub data Draft { letters: List<Letter> = [], runs: List<Span> = [] }
 
-pub fn Setter.new(brief: Brief, size: Int) -> Setter {
+pub fn Setter.new(brief: Brief, size: Size) -> Setter {
   claim identical(result.brief, brief) and result.size == size
 
   gaps = List.filled_by(brief.headline.glyphs.size, i => straight_gap(brief, size, i))
@@ -33,7 +43,10 @@ pub fn Setter.new(brief: Brief, size: Int) -> Setter {
 }
 
 // The first letter's gap is from the start of the curve.
-fn straight_gap(brief: Brief, size: Int, index: Size) -> F64 {
+fn straight_gap(brief: Brief, size: Size, index: Size) -> F64 {
+  require index < brief.headline.glyphs.size
+  claim identical(result, plain_gap(brief, size, index))
+
   glyph = brief.headline.glyphs[index]
   if index == 0 { return glyph.metrics.advance / 2.0 * F64(size) }
 
@@ -68,6 +81,32 @@ pub fn Setter.draft(self, needs_all: Bool) -> Draft {
   }
 
   draft
+}
+
+// The whole headline in one run, from the first place where it has room. `draft` can miss this,
+// since a word that it sets early may be in the way of a later one.
+pub fn Setter.in_one_piece(self) -> List<Letter>? {
+  require @gaps.size > 0
+  claim if result is some(letters) {
+    letters.size == @gaps.size and is_sound_start(letters, @brief, @size)
+  }
+
+  claim if result is none {
+    every step in 0..max_steps { not has_plain_room(@brief, @size, F64(step * start_step)) }
+  }
+
+  latest = @brief.curve.length() - @length_from(0)
+  prove identical(@gaps[0..], plain_gaps(@brief, @size))
+  prove identical(@length_from(0), plain_length(@brief, @size))
+  for step in 0..max_steps {
+    invariant every tried in 0..step { not has_plain_room(@brief, @size, F64(tried * start_step)) }
+
+    start = F64(step * start_step)
+    if not (start <= latest) { break }
+    if @set(Span { start: 0, end: @gaps.size }, start, []) is some(letters) { return letters }
+  }
+
+  none
 }
 
 fn Setter.unbroken_spans(self) -> List<Span> {
@@ -107,11 +146,29 @@ fn Setter.set(self, span: Span, from: F64, others: [Letter]) -> List<Letter>? {
     letters.size == span.end - span.start and is_sound_start(others + letters, @brief, @size)
   }
 
+  spec is_plain = others.is_empty()
+    and span.start == 0
+    and span.end == @gaps.size
+    and has_plain_room(@brief, @size, from)
+  claim if is_plain { result is not none }
+
   var letters = List<Letter>(), along = from
   for index in span.start..span.end {
     invariant letters.size == index - span.start
     invariant if is_next { is_sound_start(others + letters, @brief, @size) }
+    invariant if is_plain {
+      identical(along, if index == 0 { from } else { plain_along(@brief, @size, from, index - 1) })
+        and every j, placed in letters {
+          identical(placed, @brief.letter(j, @size, plain_along(@brief, @size, from, j)))
+        }
+    }
 
+    prove if is_plain {
+      is_plainly_clear(@brief, @size, from, index)
+        and identical(along + @gaps[index], plain_along(@brief, @size, from, index))
+    }
+
+    prove if is_plain { @is_clear_at(index, along + @gaps[index], letters, others) }
     letter = try @first_clear(index, along + @gaps[index], letters, others)
     along = letter.along
     letters.push(letter)
@@ -138,9 +195,17 @@ fn Setter.first_clear(
       and not collides(letter, others)
   }
 
+  claim if @is_clear_at(index, from, neighbors, others) {
+    result is some(letter) and identical(letter.along, from)
+  }
+
   latest = min(from + max_opening * F64(@size), @brief.curve.length())
+  prove max_opening * F64(@size) >= 0.0
+  prove if 0.0 <= from <= far_beyond_any_path { from <= from + max_opening * F64(@size) }
   var along = from
   while along <= latest {
+    invariant if @is_clear_at(index, from, neighbors, others) { identical(along, from) }
+
     letter = @brief.letter(index, @size, along)
     if not has_room(letter, @brief) { return none }
     is_clear = not collides(letter, neighbors) and not collides(letter, others)
@@ -154,6 +219,24 @@ fn Setter.first_clear(
   }
 
   none
+}
+
+spec fn Setter.is_clear_at(
+  self,
+  index: Size,
+  along: F64,
+  neighbors: [Letter],
+  others: [Letter],
+) -> Bool {
+  if index >= @gaps.size { return false }
+  letter = @brief.letter(index, @size, along)
+  0.0 <= along <= far_beyond_any_path
+    and along <= @brief.curve.length()
+    and has_room(letter, @brief)
+    and not collides(letter, neighbors)
+    and not collides(letter, others)
+    and is_in_turn(index, along, neighbors, others)
+    and @keeps_its_space(index, along, neighbors, others)
 }
 
 // Whether a letter would be on the curve, and after the one before it.

@@ -1,0 +1,78 @@
+// What it means for a headline to have plain room on its path. It's only for claims, and is written
+// apart from the search in spacing.stet, so that a slip there can't change it.
+import ./layout { has_room }
+import ./letter { Brief, Letter }
+import ./shape { are_apart }
+
+// In pixels. A proof about floats needs some limit.
+pub const far_beyond_any_path = 4_000_000.0
+
+// Whether the headline breaks no rule when it's set in one piece, `start` pixels along the path,
+// with the spacing that it would have on a straight line.
+pub spec fn has_plain_room(brief: Brief, size: Size, start: F64) -> Bool {
+  start <= brief.curve.length() - plain_length(brief, size)
+    and every i in 0..brief.headline.glyphs.size { is_plainly_clear(brief, size, start, i) }
+}
+
+pub spec fn is_plainly_clear(brief: Brief, size: Size, start: F64, index: Size) -> Bool {
+  require index < brief.headline.glyphs.size
+
+  along = plain_along(brief, size, start, index)
+  letter = brief.letter(index, size, along)
+  0.0 <= along <= far_beyond_any_path
+    and along <= brief.curve.length()
+    and has_room(letter, brief)
+    and (index == 0 or follows_clearly(brief, size, start, index))
+}
+
+spec fn follows_clearly(brief: Brief, size: Size, start: F64, index: Size) -> Bool {
+  require 0 < index < brief.headline.glyphs.size
+
+  along = plain_along(brief, size, start, index)
+  letter = brief.letter(index, size, along)
+
+  // A bend mustn't squeeze a space to less than four fifths of its width.
+  before = brief.headline.glyphs[index - 1].metrics
+  slid_back = brief.letter(index, size, along - 0.8 * before.advance * F64(size))
+  plain_along(brief, size, start, index - 1) < along and every j in 0..index {
+    other = brief.letter(j, size, plain_along(brief, size, start, j))
+    are_boxes_apart(letter, other) and (before.ink is not none or are_boxes_apart(slid_back, other))
+  }
+}
+
+spec fn are_boxes_apart(a: Letter, b: Letter) -> Bool {
+  if a.box is some(one) and b.box is some(other) { are_apart(one, other) } else { true }
+}
+
+pub spec fn plain_along(brief: Brief, size: Size, start: F64, index: Size) -> F64 {
+  require index < brief.headline.glyphs.size
+
+  before = if index == 0 { start } else { plain_along(brief, size, start, index - 1) }
+  before + plain_gap(brief, size, index)
+}
+
+pub spec fn plain_length(brief: Brief, size: Size) -> F64 {
+  last = brief.headline.glyphs.last() else return 0.0
+  plain_gaps(brief, size).sum() + last.metrics.advance / 2.0 * F64(size)
+}
+
+pub spec fn plain_gaps(brief: Brief, size: Size) -> List<F64> {
+  range_list(0, brief.headline.glyphs.size)
+    .map(i => if 0 <= i < brief.headline.glyphs.size { plain_gap(brief, size, i) } else { 0.0 })
+}
+
+// From the middle of the character before, or else from the start. It's the font's own spacing with
+// the tracking and the outline added, but always leaves a fortieth of an em between two boxes.
+pub spec fn plain_gap(brief: Brief, size: Size, index: Size) -> F64 {
+  require index < brief.headline.glyphs.size
+
+  em = F64(size)
+  this = brief.headline.glyphs[index].metrics
+  if index == 0 { return this.advance / 2.0 * em }
+
+  before = brief.headline.glyphs[index - 1].metrics
+  by_font = max((before.advance + this.advance) / 2.0 + brief.tracking + brief.outline, 0.025) * em
+  (some(left), some(right)) = (before.ink, this.ink) else return by_font
+  margin = brief.outline * em + 1.0
+  max(by_font, (left.right * em + margin) - (right.left * em - margin) + 0.025 * em)
+}
