@@ -1,3 +1,4 @@
+import ./area { Pixel }
 import ./letter { Brief }
 import ./samples { brief_along }
 
@@ -27,4 +28,21 @@ test "the JSON has each character, with its box" {
   // The box reaches 31 pixels to each side, 76 up and 6 down, and is turned by the slope.
   expect read_back.letters[0].box
     == [(109.6, 497.8), (159.2, 460.6), (208.4, 526.2), (158.8, 563.4)]
+}
+
+// The claims don't reach the digits that a number is printed with, or the names of the JSON's
+// fields.
+test "both files give back the very numbers that were checked" (from: Pixel, to: Pixel) {
+  brief = brief_along([(F64(from.x), F64(from.y)), (F64(to.x), F64(to.y))], ",\n=")
+  distances = [0.3, 0.5, 0.7].map(share => share * brief.curve.length())
+  accepted = layout.accept(brief, 30, distances) else return
+  table = csv.rows(as_csv(accepted), ',')
+  document = json.parse(as_json(accepted, "Blocks"))
+  expect document.at("headline").text() == ",\n=" and document.at("font_size").int() == 30
+  for i, letter in accepted.letters {
+    numbers: List<F64> = [letter.position.x, letter.position.y, letter.angle]
+    item = document.at("letters").item(i)
+    expect table[i + 1][2..5].filter_map(cell => cell.to_float()) == numbers
+    expect ["x", "y", "angle"].map(name => item.at(name).float()) == numbers
+  }
 }
