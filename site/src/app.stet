@@ -2,6 +2,7 @@ import uploads
 import widgets/shortcuts { Command }
 import widgets/toasts
 import widgets/tooltips
+import ./state/exports
 import ./state/studio
 import ./state/tools
 import ./views/inputs { Inputs, use_picture }
@@ -13,6 +14,14 @@ import ./views/previews { Previews }
 import ./views/stage { Stage }
 import ./views/toolbar { Toolbar }
 import ./views/verdict { Verdict }
+
+// Nothing is downloaded except by way of the functions that have claims about it.
+claim never uses Files.download except [
+  exports.save_json,
+  exports.save_csv,
+  exports.save_thumbnail,
+  exports.save_letters,
+]
 
 type Shortcut = undo | redo | let_go
 

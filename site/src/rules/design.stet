@@ -61,11 +61,27 @@ pub const sample = Design {
   ],
 }
 
-pub fn Design.points(self) -> List<Point> { @path.map(pixel => pixel.point()) }
+pub fn Design.points(self) -> List<Point> {
+  claim result.size == @path.size
+  claim every i, pixel in @path { result[i].x == F64(pixel.x) and result[i].y == F64(pixel.y) }
+
+  @path.map(pixel => pixel.point())
+}
+
+// Whether a brief has this design's text, path, areas and settings.
+pub spec fn Design.asks_for(self, brief: Brief) -> Bool {
+  brief.headline.text == @text
+    and brief.curve.follows(@points())
+    and brief.blocked == @areas.map(area => area.shape())
+    and brief.max_size == @max_size
+    and identical((brief.outline, brief.tracking), (F64(@outline) / 100.0, F64(@tracking) / 100.0))
+    and brief.may_jump == @may_jump
+}
 
 pub fn Design.brief(self, take headline: Headline) -> Brief {
   claim identical(result.headline, headline)
   claim result.blocked == @areas.map(area => area.shape())
+  claim if headline.text == @text { @asks_for(result) }
 
   Brief {
     headline,

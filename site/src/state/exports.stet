@@ -2,32 +2,73 @@
 import browser
 import widgets/toasts
 import ../rules/area { frame_height, frame_width }
+import ../rules/artwork { Artwork }
+import ../rules/design { Design }
+import ../rules/font { OwnFont }
 import ../rules/report
 import ./fitting
-import ./fonts
+import ./own_font
 import ./painter { Scene }
+import ./studio
+
+// The claims below say that a file is made from the design that's on the screen now, even in the
+// middle of a drag, and in the font that it asks for.
+spec fn belongs_to(artwork: Artwork?, design: Design, own: OwnFont) -> Bool {
+  if artwork is some(it) { it.is_of(design, own) } else { true }
+}
 
 pub fn save_json() {
-  layout = fitting.layout else return
-  text = report.as_json(layout, fonts.measured.font.name)
-  Files.download(File([text], "headline.json", type: "application/json"))
+  claim before save_json_of(artwork) { belongs_to(artwork, studio.design, own_font.status) }
+
+  save_json_of(fitting.artwork)
+}
+
+fn save_json_of(current: Artwork?) {
+  claim before report.as_json(layout, font) {
+    current is some(artwork) and artwork.has_layout(layout) and font == artwork.font.name
+  }
+
+  claim before save_text(text, _, _) { report.as_json returned text }
+
+  artwork = current else return
+  :fitted(layout) = artwork.outcome else return
+  save_text(report.as_json(layout, artwork.font.name), "headline.json", "application/json")
 }
 
 pub fn save_csv() {
-  layout = fitting.layout else return
-  Files.download(File([report.as_csv(layout)], "headline.csv", type: "text/csv"))
+  claim before save_csv_of(artwork) { belongs_to(artwork, studio.design, own_font.status) }
+
+  save_csv_of(fitting.artwork)
 }
 
-pub fn save_thumbnail() { save_png(painter.scene, "thumbnail.png") }
+fn save_csv_of(current: Artwork?) {
+  claim before report.as_csv(layout) { current is some(artwork) and artwork.has_layout(layout) }
+  claim before save_text(text, _, _) { report.as_csv returned text }
+
+  some(:fitted(layout)) = current?.outcome else return
+  save_text(report.as_csv(layout), "headline.csv", "text/csv")
+}
+
+fn save_text(text: Str, name: Str, media_type: Str) {
+  Files.download(File([text], name, type: media_type))
+}
+
+pub fn save_thumbnail() {
+  claim before save_png(scene, _) { belongs_to(scene.artwork, studio.design, own_font.status) }
+
+  save_png(painter.scene, "thumbnail.png")
+}
 
 pub fn save_letters() {
+  claim before save_png(scene, _) { belongs_to(scene.artwork, studio.design, own_font.status) }
+
   save_png(Scene { ..painter.scene, image: none }, "headline.png")
 }
 
 action save_png(scene: Scene, name: Text) {
   queue if running
 
-  if scene.layout is none { return }
+  if scene.artwork?.outcome is not some(:fitted(_)) { return }
   canvas = document.create_element("canvas")
   canvas.width = frame_width
   canvas.height = frame_height

@@ -1,12 +1,12 @@
 // The layout, which follows the design and the font's measurements.
-import ../rules/fit { Fit, fit }
-import ../rules/headline { Headline }
+import ../rules/artwork { Artwork }
+import ../rules/fit { Fit }
 import ../rules/layout { Layout }
 import ./fonts
+import ./own_font
 import ./studio
 
-// These two are none until the headline has been measured.
-pub live headline = Headline.of(studio.design.text, fonts.measured.metrics)
-pub live outcome: Fit? = @headline.map(headline => fit(studio.design.brief(headline)))
-
-pub live layout: Layout? = if @outcome is some(:fitted(accepted)) { accepted } else { none }
+// These are none until the design's font has loaded and the headline has been measured.
+pub live artwork = Artwork.of(studio.design, own_font.status, fonts.measured)
+pub live outcome: Fit? = @artwork?.outcome
+pub live layout: Layout? = @artwork?.layout()

@@ -1,14 +1,12 @@
 // A font file that the artist has brought, which is kept in the browser.
 import browser
 import widgets/toasts
+import ../rules/font { OwnFont }
 import ./studio
 
 const storage_key = "font"
 
-// Each file gets a new `css_family`, so it's never mistaken for one that was measured before.
-pub data OwnFont { file_name: Text, css_family: Text }
-
-pub var loaded: OwnFont? = none
+pub var status = OwnFont.restoring
 var files_tried = 0
 
 task restore { open(none) }
@@ -19,6 +17,7 @@ pub action open(chosen: File?) {
 
   file = chosen else {
     if await Storage.get_file(storage_key) is :found(stored) { _ = await install(stored) }
+    if @status is :restoring { @status = :missing }
     return
   }
 
@@ -38,6 +37,6 @@ fn install(file: File) -> Bool {
   css_family = "own-font-{@files_tried}"
   face = await FontFace(css_family, Uint8Array(bytes)).load() catch _ { return false }
   document.fonts.add(face)
-  @loaded = OwnFont { file_name: Files.name(file), css_family }
+  @status = :loaded(file_name: Files.name(file), css_family: css_family)
   true
 }

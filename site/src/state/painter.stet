@@ -1,31 +1,18 @@
 // Paints the thumbnail on a canvas of any size.
 import browser
 import ../rules/area { Area, frame_height, frame_width }
-import ../rules/design { Color }
+import ../rules/artwork { Artwork }
 import ../rules/layout { Layout }
 import ../rules/letter { Letter }
 import ./backdrop
 import ./fitting
-import ./fonts { em }
+import ./fonts { css_of, em }
 import ./studio
 
 // All that a picture depends on. Letters can only come from a layout that has been accepted.
-pub data Scene {
-  image: ImageBitmap?,
-  layout: Layout?,
-  font: Text,
-  fill: Color,
-  edge: Color,
-  badges: List<Area> = [],
-}
+pub data Scene { image: ImageBitmap?, artwork: Artwork?, badges: List<Area> = [] }
 
-pub live scene = Scene {
-  image: backdrop.image,
-  layout: fitting.layout,
-  font: fonts.measured.font.css(),
-  fill: studio.design.fill,
-  edge: studio.design.edge,
-}
+pub live scene = Scene { image: backdrop.image, artwork: fitting.artwork }
 
 // A video site adds its own badge, so only the previews have one.
 pub live scene_with_badges = Scene {
@@ -42,15 +29,16 @@ pub fn paint(canvas: HTMLCanvasElement, scene: Scene) {
     pen.draw_image(image, 0, 0, frame_width, frame_height)
   }
 
-  if scene.layout is some(layout) { paint_letters(pen, layout, scene) }
+  if scene.artwork is some(artwork) { paint_letters(pen, artwork) }
   for badge in scene.badges { paint_badge(pen, badge) }
 }
 
-fn paint_letters(pen: CanvasRenderingContext2D, layout: Layout, scene: Scene) {
-  pen.font = scene.font
+fn paint_letters(pen: CanvasRenderingContext2D, artwork: Artwork) {
+  :fitted(layout) = artwork.outcome else return
+  pen.font = css_of(artwork.font)
   pen.text_align = :center
-  pen.fill_style = scene.fill
-  pen.stroke_style = scene.edge
+  pen.fill_style = artwork.design.fill
+  pen.stroke_style = artwork.design.edge
 
   // Half of a stroke is under the letter. A mitered corner would poke out of the letter's box.
   pen.line_width = 2.0 * layout.brief.outline * em

@@ -1,10 +1,12 @@
 // What the buttons above the stage do.
 import widgets/toasts
 import ../rules/area { Kind }
+import ../rules/artwork { measured_headline }
 import ../rules/design { Route, max_areas }
 import ../rules/editing
 import ../rules/paths
-import ./fitting
+import ./fonts
+import ./own_font
 import ./studio
 
 // While this is on, the next stroke on the stage becomes the path.
@@ -42,7 +44,7 @@ pub fn wrap_subject() {
     return toasts.show("Block out the subject with an oval or a box first.")
   }
 
-  headline = fitting.headline else return
+  headline = measured_headline(studio.design, own_font.status, fonts.measured) else return
   match paths.around_subject(studio.design, headline) {
     some(path) => use_path(path)
     none => toasts.show("No arc round the subject has room for this headline.", kind: :warning)

@@ -67,7 +67,7 @@ pub view Lettering() {
 view Faces() {
   <div class="segmented faces" role="group" aria-label="Font">
     for face in Face.all {
-      if face == :own and own_font.loaded is none { continue }
+      if face == :own and own_font.status is not :loaded(_, _) { continue }
       <button
         class="face-{face.name}"
         aria-pressed={fonts.face == face}

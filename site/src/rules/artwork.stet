@@ -1,0 +1,47 @@
+// A design, its font and its fit, kept in one value so that they can't be out of step. Whatever is
+// painted or exported comes from one of these.
+import ./design { Design }
+import ./fit { Fit, fit }
+import ./font { Font, Measured, OwnFont, font_for }
+import ./headline { Headline, characters }
+import ./layout { Layout }
+
+pub type Artwork { pub readonly design: Design, pub readonly font: Font, pub readonly outcome: Fit }
+  claim if @outcome is :fitted(layout) {
+    @design.asks_for(layout.brief) and layout.size <= @design.max_size
+  }
+  claim if @outcome is :no_room(shortfall) {
+    shortfall.placed + shortfall.left_over == @design.text
+  }
+
+// Whether this is the artwork of that very design, in the font that it asks for.
+pub spec fn Artwork.is_of(self, design: Design, own: OwnFont) -> Bool {
+  identical(@design, design) and font_for(design.face, own) == @font
+}
+
+// It's none until the design's own font has loaded, and its text has been measured in that.
+pub fn Artwork.of(design: Design, own: OwnFont, measured: Measured) -> Artwork? {
+  claim (result is not none)
+    == (font_for(design.face, own) == measured.font
+      and characters(design.text).all(character => measured.metrics.has(character)))
+  claim if result is some(artwork) { artwork.is_of(design, own) and artwork.font == measured.font }
+  claim if result?.outcome is some(:fitted(layout)) {
+    layout.brief.headline.is_measured_by(measured.metrics)
+  }
+
+  headline = try measured_headline(design, own, measured)
+  Artwork { design, font: measured.font, outcome: fit(design.brief(headline)) }
+}
+
+pub fn measured_headline(design: Design, own: OwnFont, measured: Measured) -> Headline? {
+  if font_for(design.face, own) != measured.font { return none }
+  Headline.of(design.text, measured.metrics)
+}
+
+pub spec fn Artwork.has_layout(self, layout: Layout) -> Bool {
+  @outcome is :fitted(accepted) and identical(accepted, layout)
+}
+
+pub fn Artwork.layout(self) -> Layout? {
+  if @outcome is :fitted(accepted) { accepted } else { none }
+}

@@ -1,0 +1,125 @@
+// What's painted and exported has to belong to the design that's on the screen at that moment.
+import json
+import sim { always }
+import test_tabs { BrowserTab, TestColor, becomes_true, css, role }
+import ../helpers { drag, hold, level, open_design, verdict, wait_for_font }
+import ../rules/area { Area }
+import ../rules/design { Design }
+import ../png { read_png }
+
+with test_tabs
+
+const yellow = TestColor { r: 0xff, g: 0xe8, b: 0x3d, a: 255 }
+
+// It goes by the keyboard, since the pointer may be in the middle of a drag.
+fn download(tab: BrowserTab, item: Str) -> List<u8> {
+  before = tab.downloads().size
+  tab.press_in("Export", "enter")
+  tab.press_in(role(:menuitem, item), "enter")
+  expect becomes_true(10s, () => tab.downloads().size > before)
+  tab.downloads()[before].body
+}
+
+// Whether this point of the thumbnail is in a letter, on the stage and in each preview.
+fn is_painted(tab: BrowserTab, x: F64, y: F64) -> List<Bool> {
+  [".stage", ".preview-feed", ".preview-sidebar", ".preview-tiny"].map(name => {
+    canvas = css("{name} canvas")
+    scale = tab.bounding_box(canvas).width / 1280.0
+    tab.color_at(canvas, x * scale, y * scale) == yellow
+  })
+}
+
+// The headline is one I, which is 34 pixels wide and stands within a few pixels of its path's
+// middle.
+fn expect_letter_only_at(tab: BrowserTab, place: (F64, F64), others: [(F64, F64)]) {
+  letter = json.parse(download(tab, "Positions and angles as JSON")).at("letters").item(0)
+  (x, y) = (letter.at("x").float(), letter.at("y").float())
+  expect x.is_near(place.0, 12.0) and y == place.1
+  expect is_painted(tab, x, y - 70.0).all(it => it)
+  for other in others {
+    expect not is_painted(tab, other.0, other.1 - 70.0).any(it => it)
+  }
+}
+
+test "the picture and the files follow a drag, its canceling, an undo and a redo" {
+  set_time_limit(120s)
+  start = (600.0, 400.0)
+  moved = (750.0, 600.0)
+  tab = open_design(Design { ..level, text: "I" })
+  hold(tab, (300.0, 400.0), (450.0, 600.0))
+  expect_letter_only_at(tab, moved, [start])
+  picture = read_png(download(tab, "Letters alone as PNG"))
+  expect picture.pixel(750, 530)[3] == 255 and picture.pixel(600, 330)[3] == 0
+  tab.press("escape")
+  tab.pointer_up()
+  expect_letter_only_at(tab, start, [moved])
+
+  drag(tab, (300.0, 400.0), (450.0, 600.0))
+  tab.click("Undo")
+  expect_letter_only_at(tab, start, [moved])
+  tab.click("Redo")
+  expect_letter_only_at(tab, moved, [start])
+}
+
+test "they follow an area that's dragged over the letter, and another tab's change" {
+  set_time_limit(120s)
+  start = (600.0, 400.0)
+  pushed = (290.0, 400.0)
+  box = Area { kind: :box, left: 480, top: 500, right: 1200, bottom: 700 }
+  tab = open_design(Design { ..level, text: "I", areas: [box] })
+  hold(tab, (600.0, 600.0), (600.0, 400.0))
+  expect_letter_only_at(tab, pushed, [start])
+  tab.store(:local, "design", json.encode(Design { ..level, text: "I" }))
+  tab.pointer_up()
+  expect_letter_only_at(tab, start, [pushed])
+}
+
+// Ten H's fit at 132 px in the Poster font, and at 119 in the Wide one, which is also the artist's.
+fn is_in_chosen_font(tab: BrowserTab) -> Bool {
+  is_poster = tab.count(css(".face-poster[aria-pressed=true]")) == 1
+  if verdict(tab).starts_with(if is_poster { "Fits at 132 px." } else { "Fits at 119 px." }) {
+    return true
+  }
+
+  verdict(tab) == "Measuring the letters…"
+    and tab.is_disabled("Export")
+    and tab.count(css(".letter-box")) == 0
+}
+
+test "while a font loads, the last font's layout isn't shown or exported" {
+  set_time_limit(120s)
+  tab = open_design(level)
+  always(
+    () => is_in_chosen_font(tab),
+    () => {
+      tab.click("Wide")
+      wait_for_font(tab)
+      tab.click("Undo")
+      tab.click("Redo")
+      wait_for_font(tab)
+    },
+  )
+  expect json.parse(download(tab, "Positions and angles as JSON")).at("font").text()
+    == "DejaVu Sans Bold"
+}
+
+const wide_font: [u8] = embed "../../fonts/dejavu-sans-bold.woff"
+
+test "after a reload, a design waits for the artist's font, and isn't set in ours meanwhile" {
+  set_time_limit(120s)
+  tab = open_design(level)
+  tab.add_file("mine.woff", "font/woff", wide_font)
+  tab.type(css("aside input[type=file]"), "mine.woff")
+  expect becomes_true(
+    10s,
+    () => verdict(tab).starts_with("Fits at 119 px.") and tab.stored_file("font") is not none,
+  )
+  always(
+    () => not verdict(tab).starts_with("Fits at 132 px."),
+    () => {
+      tab.reload()
+      wait_for_font(tab)
+    },
+  )
+  expect json.parse(download(tab, "Positions and angles as JSON")).at("font").text() == "mine.woff"
+}
