@@ -6,7 +6,12 @@ import ./font { Font, Measured, OwnFont, font_for }
 import ./headline { Headline, characters }
 import ./layout { Layout }
 
-pub type Artwork { pub readonly design: Design, pub readonly font: Font, pub readonly outcome: Fit }
+pub type Artwork {
+  pub readonly design: Design,
+  pub readonly font: Font,
+  pub readonly font_name: Text,  // Of the font that was really measured.
+  pub readonly outcome: Fit,
+}
   claim if @outcome is :fitted(layout) {
     @design.asks_for(layout.brief) and layout.size <= @design.max_size
   }
@@ -24,13 +29,18 @@ pub fn Artwork.of(design: Design, own: OwnFont, measured: Measured) -> Artwork? 
   claim (result is not none)
     == (font_for(design.face, own) == measured.font
       and characters(design.text).all(character => measured.metrics.has(character)))
+  claim if result is some(artwork) {
+    artwork.font_name == if measured.is_fallback { "sans-serif" } else { measured.font.name }
+  }
+
   claim if result is some(artwork) { artwork.is_of(design, own) and artwork.font == measured.font }
   claim if result?.outcome is some(:fitted(layout)) {
     layout.brief.headline.is_measured_by(measured.metrics)
   }
 
   headline = try measured_headline(design, own, measured)
-  Artwork { design, font: measured.font, outcome: fit(design.brief(headline)) }
+  font_name = if measured.is_fallback { "sans-serif" } else { measured.font.name }
+  Artwork { design, font: measured.font, font_name, outcome: fit(design.brief(headline)) }
 }
 
 pub fn measured_headline(design: Design, own: OwnFont, measured: Measured) -> Headline? {

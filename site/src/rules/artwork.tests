@@ -28,3 +28,11 @@ test "Poster stands in for the artist's font once that's known to be gone, and n
   expect Artwork.of(design, :restoring, poster) is none
   expect Artwork.of(design, :missing, poster)?.font.name == Face.poster.font_name
 }
+
+test "a font whose file couldn't be loaded isn't named as the one that was measured" {
+  wide = Design { ..short, face: :wide }
+  measured = measured_in(:wide, :missing, "AB")
+  expect Artwork.of(wide, :missing, measured)?.font_name == "DejaVu Sans Bold"
+  expect Artwork.of(wide, :missing, Measured { ..measured, is_fallback: true })?.font_name
+    == "sans-serif"
+}

@@ -25,14 +25,14 @@ pub fn save_json() {
 
 fn save_json_of(current: Artwork?) {
   claim before report.as_json(layout, font) {
-    current is some(artwork) and artwork.has_layout(layout) and font == artwork.font.name
+    current is some(artwork) and artwork.has_layout(layout) and font == artwork.font_name
   }
 
   claim before save_text(text, _, _) { report.as_json returned text }
 
   artwork = current else return
   :fitted(layout) = artwork.outcome else return
-  save_text(report.as_json(layout, artwork.font.name), "headline.json", "application/json")
+  save_text(report.as_json(layout, artwork.font_name), "headline.json", "application/json")
 }
 
 pub fn save_csv() {

@@ -21,9 +21,8 @@ task measure_headline {
 
   font = @chosen else return
   if @measured.font != font {
-    // If it can't be loaded, the browser's fallback is both measured and painted.
-    _ = await document.fonts.load(css_of(font)) catch _ {}
-    @measured = Measured { font }
+    faces = await document.fonts.load(css_of(font)) catch _ { [] }
+    @measured = Measured { font, is_fallback: faces.is_empty() }
   }
 
   pen = OffscreenCanvas(1, 1).get_context("2d") else panic("a new canvas has a 2D context")
