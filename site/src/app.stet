@@ -3,6 +3,7 @@ import widgets/shortcuts { Command }
 import widgets/toasts
 import widgets/tooltips
 import ./state/exports
+import ./state/fonts { BrowserFonts, FontFiles }
 import ./state/studio
 import ./state/tools
 import ./views/inputs { Inputs, use_picture }
@@ -14,6 +15,8 @@ import ./views/previews { Previews }
 import ./views/stage { Stage }
 import ./views/toolbar { Toolbar }
 import ./views/verdict { Verdict }
+
+with FontFiles = BrowserFonts {}
 
 // Nothing is downloaded except by way of the functions that have claims about it.
 claim never uses Files.download except [

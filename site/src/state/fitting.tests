@@ -1,11 +1,11 @@
 // What's painted and exported has to belong to the design that's on the screen at that moment.
 import json
-import sim { always }
-import test_tabs { BrowserTab, TestColor, becomes_true, css, role }
+import test_tabs { BrowserTab, TestColor, becomes_true, css, role, wait }
 import ../helpers { drag, hold, level, open_design, verdict, wait_for_font }
+import ../png { read_png }
 import ../rules/area { Area }
 import ../rules/design { Design }
-import ../png { read_png }
+import ./fonts { FontFiles }
 
 with test_tabs
 
@@ -74,38 +74,55 @@ test "they follow an area that's dragged over the letter, and another tab's chan
   expect_letter_only_at(tab, start, [pushed])
 }
 
-// Ten H's fit at 132 px in the Poster font, and at 119 in the Wide one, which is also the artist's.
-fn is_in_chosen_font(tab: BrowserTab) -> Bool {
-  is_poster = tab.count(css(".face-poster[aria-pressed=true]")) == 1
-  if verdict(tab).starts_with(if is_poster { "Fits at 132 px." } else { "Fits at 119 px." }) {
-    return true
-  }
+// The Wide font doesn't load until the test says so, and the Slab font fails to. A fake's
+// `:timed_out` means that it has no answer yet.
+type PoorConnection { has_sent_wide: Bool = false }
 
-  verdict(tab) == "Measuring the letters…"
-    and tab.is_disabled("Export")
-    and tab.count(css(".letter-box")) == 0
+PoorConnection is FontFiles {
+  fn load(self, css: Text) -> FontFiles.load {
+    if css.contains("face-wide") and not @has_sent_wide { return :timed_out }
+    if css.contains("face-slab") { :failed } else { :loaded }
+  }
 }
 
-test "while a font loads, the last font's layout isn't shown or exported" {
+fn exported_font(tab: BrowserTab) -> Text {
+  json.parse(download(tab, "Positions and angles as JSON")).at("font").text()
+}
+
+test "while a font loads, the last font's layout isn't shown or exported"
+    with FontFiles = PoorConnection {} {
+  set_time_limit(120s)
+  tab = open_design(Design { ..level, text: "I" })
+  expect is_painted(tab, 600.0, 330.0).all(it => it) and tab.is_enabled("Export")
+  tab.click("Wide")
+  wait(1s)
+  expect verdict(tab) == "Measuring the letters…" and tab.is_disabled("Export")
+  expect not is_painted(tab, 600.0, 330.0).any(it => it)
+  FontFiles.has_sent_wide = true
+  wait_for_font(tab)
+  expect exported_font(tab) == "DejaVu Sans Bold"
+}
+
+test "a font that comes after it's been undone isn't used" with FontFiles = PoorConnection {} {
   set_time_limit(120s)
   tab = open_design(level)
-  always(
-    () => is_in_chosen_font(tab),
-    () => {
-      tab.click("Wide")
-      wait_for_font(tab)
-      tab.click("Undo")
-      tab.click("Redo")
-      wait_for_font(tab)
-    },
-  )
-  expect json.parse(download(tab, "Positions and angles as JSON")).at("font").text()
-    == "DejaVu Sans Bold"
+  tab.click("Wide")
+  tab.click("Undo")
+  expect tab.is_enabled("Export")
+  FontFiles.has_sent_wide = true
+  wait(10s)
+  expect exported_font(tab) == "DejaVu Sans Condensed Bold"
+}
+
+test "a font that fails to load isn't named in the file" with FontFiles = PoorConnection {} {
+  set_time_limit(120s)
+  expect exported_font(open_design(Design { ..level, face: :slab })) == "sans-serif"
 }
 
 const wide_font: [u8] = embed "../../fonts/dejavu-sans-bold.woff"
 
-test "after a reload, a design waits for the artist's font, and isn't set in ours meanwhile" {
+test "after a reload, a design waits for the artist's font, and isn't set in ours meanwhile"
+    with FontFiles = PoorConnection {} {
   set_time_limit(120s)
   tab = open_design(level)
   tab.add_file("mine.woff", "font/woff", wide_font)
@@ -114,12 +131,10 @@ test "after a reload, a design waits for the artist's font, and isn't set in our
     10s,
     () => verdict(tab).starts_with("Fits at 119 px.") and tab.stored_file("font") is not none,
   )
-  always(
-    () => not verdict(tab).starts_with("Fits at 132 px."),
-    () => {
-      tab.reload()
-      wait_for_font(tab)
-    },
-  )
-  expect json.parse(download(tab, "Positions and angles as JSON")).at("font").text() == "mine.woff"
+  loads_before = FontFiles.load.calls.size
+  tab.reload()
+  wait_for_font(tab)
+  expect FontFiles.load.calls[loads_before..].map(call => call.args.css.contains("own-font"))
+    == [true]
+  expect exported_font(tab) == "mine.woff"
 }

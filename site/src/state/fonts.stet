@@ -10,6 +10,20 @@ pub const em = 200.0
 
 pub fn css_of(font: Font) -> Text { "{font.weight} {em}px {font.family}" }
 
+// It's a port so that a test can make a font slow to load, or fail to.
+pub port FontFiles {
+  load(css: Text) within forever -> loaded | failed
+}
+
+pub data BrowserFonts {}
+
+pub BrowserFonts is FontFiles {
+  fn load(self, css: Text) -> FontFiles.load {
+    faces = await document.fonts.load(css) catch _ { [] }
+    if faces.is_empty() { :failed } else { :loaded }
+  }
+}
+
 // While another font loads, this stays on the last one, and there's no artwork.
 pub var measured = Measured {}
 
@@ -21,8 +35,8 @@ task measure_headline {
 
   font = @chosen else return
   if @measured.font != font {
-    faces = await document.fonts.load(css_of(font)) catch _ { [] }
-    @measured = Measured { font, is_fallback: faces.is_empty() }
+    answer = await FontFiles.load(css_of(font))
+    @measured = Measured { font, is_fallback: answer is not :loaded }
   }
 
   pen = OffscreenCanvas(1, 1).get_context("2d") else panic("a new canvas has a 2D context")
