@@ -1,5 +1,6 @@
 // A design, its font and its fit, kept in one value so that they can't be out of step. Whatever is
 // painted or exported comes from one of these.
+import ./area { apart_shape_is_off_the_area }
 import ./design { Design }
 import ./fit { Fit, fit }
 import ./font { Font, Measured, OwnFont, font_for }
@@ -54,4 +55,18 @@ pub spec fn Artwork.has_layout(self, layout: Layout) -> Bool {
 
 pub fn Artwork.layout(self) -> Layout? {
   if @outcome is :fitted(accepted) { accepted } else { none }
+}
+
+// The harm that must never happen, in terms of what the artist drew: a point of a letter's box,
+// which is any weighted average of its corners, is in one of their ovals or boxes.
+pub proof fn no_letter_is_on_an_area(artwork: Artwork, letter: Size, area: Size, weights: [Size]) {
+  require area < artwork.design.areas.size, weights.size == 4, weights.sum() > 0
+  claim if artwork.outcome is :fitted(layout) and layout.letters.get(letter)?.box is some(box) {
+    not artwork.design.areas[area].holds(box.average(weights))
+  }
+
+  if artwork.outcome is :fitted(layout) and layout.letters.get(letter)?.box is some(box) {
+    prove identical(layout.brief.blocked[area], artwork.design.areas[area].shape())
+    apart_shape_is_off_the_area(box, artwork.design.areas[area], weights)
+  }
 }

@@ -6,7 +6,11 @@ import ./headline { Metrics }
 pub data Font { name: Text = "", family: Text = "sans-serif", weight: Int = 400 }
 
 // If the font's file couldn't be loaded, it's the browser's fallback that's measured and painted.
-pub data Measured { font: Font = Font {}, is_fallback: Bool = false, metrics: Map<Text, Metrics> = Map() }
+pub data Measured {
+  font: Font = Font {},
+  is_fallback: Bool = false,
+  metrics: Map<Text, Metrics> = Map(),
+}
 
 // The artist's font file. It's `restoring` until the page has looked for the one that was last
 // used. Each file gets a new `css_family`, so it's never mistaken for one that was measured before.
