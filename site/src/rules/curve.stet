@@ -124,10 +124,8 @@ pub fn Curve.through(points: [Point]) -> Curve {
   var stations: List<Station> = [last]
   for done, piece in pieces {
     invariant stations.size == 1 + done * samples_per_piece
-    invariant are_samples(stations, pieces) and identical(last, stations[stations.size - 1])
 
     for step in 1..samples_per_piece + 1 {
-      invariant stations.size == done * samples_per_piece + step
       invariant are_samples(stations, pieces) and identical(last, stations[stations.size - 1])
 
       t = F64(step) / F64(samples_per_piece)

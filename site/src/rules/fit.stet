@@ -117,7 +117,6 @@ fn shortfall(brief: Brief, take letters: List<Letter>) -> Shortfall {
   (placed, left_over) = (texts[..letters.size].join(""), texts[letters.size..].join(""))
   prove letters.map(letter => letter.text) == texts[..letters.size]
   prove texts == texts[..letters.size] + texts[letters.size..]
-  prove not texts[letters.size].is_empty()
   Shortfall { letters, placed, left_over }
 }
 

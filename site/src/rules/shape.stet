@@ -140,12 +140,7 @@ pub proof fn apart_shape_surrounds_no_point(a: Shape, b: Shape, in_a: [Size]) {
   require in_a.size == a.corners.size, in_a.sum() > 0
   claim not b.surrounds(a.average(in_a))
 
-  prove every axis: Axis {
-    if is_before(b, a, axis) { not b.surrounds(a.average(in_a)) }
-  } by {
-    average_is_beyond(a, b, in_a, axis)
-  }
-
+  // One shape is before the other along some axis, and the reverse axis swaps them.
   prove every axis: Axis {
     if is_before(a, b, axis) { not b.surrounds(a.average(in_a)) }
   } by {

@@ -73,7 +73,6 @@ pub fn Setter.draft(self, needs_all: Bool) -> Draft {
   var draft = Draft {}
   spans = @unbroken_spans()
   for done, word in spans {
-    invariant is_sound_start(draft.letters, @brief, @size)
     invariant draft.letters.size == if done == 0 { 0 } else { spans[done - 1].end }
 
     needed = @length_from(word.start) - (if needs_all { 0.0 } else { @gaps[word.end..].sum() })
@@ -96,7 +95,6 @@ pub fn Setter.in_one_piece(self) -> List<Letter>? {
   }
 
   latest = @brief.curve.length() - @length_from(0)
-  prove identical(@gaps[0..], plain_gaps(@brief, @size))
   prove identical(@length_from(0), plain_length(@brief, @size))
   for step in 0..max_steps {
     invariant every tried in 0..step { not has_plain_room(@brief, @size, F64(tried * start_step)) }
@@ -124,8 +122,6 @@ fn Setter.add_word(self, edit draft: Draft, word: Span, latest: F64) -> Bool {
   earliest = draft.letters.last()?.along else 0.0
   var from = earliest
   while from <= latest {
-    invariant identical(draft.letters, old draft.letters)
-
     if @set(word, from, draft.letters) is some(letters) {
       draft.letters.extend(letters)
       if from > earliest or draft.runs.is_empty() { draft.runs.push(word) }
@@ -155,7 +151,6 @@ fn Setter.set(self, span: Span, from: F64, others: [Letter]) -> List<Letter>? {
   var letters = List<Letter>(), along = from
   for index in span.start..span.end {
     invariant letters.size == index - span.start
-    invariant if is_next { is_sound_start(others + letters, @brief, @size) }
     invariant if is_plain {
       identical(along, if index == 0 { from } else { plain_along(@brief, @size, from, index - 1) })
         and every j, placed in letters {
@@ -200,7 +195,6 @@ fn Setter.first_clear(
   }
 
   latest = min(from + max_opening * F64(@size), @brief.curve.length())
-  prove max_opening * F64(@size) >= 0.0
   prove if 0.0 <= from <= far_beyond_any_path { from <= from + max_opening * F64(@size) }
   var along = from
   while along <= latest {

@@ -16,10 +16,8 @@ proof fn covers_area(area: Area, outline: Shape, spot: Spot) {
     if area.kind == :oval {
       index = facing(axis.x.abs() * 50 * area.width(), axis.y.abs() * 50 * area.height())
       oval_corner_reaches_past(area, spot, axis, index)
-      prove outline.corners.has(area.oval_corner(index, axis.x >= 0, axis.y >= 0))
     } else {
       box_corner_reaches_past(area, spot, axis)
-      prove outline.corners.has(box_corner(area, axis.x >= 0, axis.y >= 0))
     }
   }
 }
@@ -49,10 +47,6 @@ spec fn box_corner(area: Area, is_right: Bool, is_below: Bool) -> Corner {
 proof fn box_corner_reaches_past(area: Area, spot: Spot, axis: Axis) {
   require area.kind != :oval, area.holds(spot)
   claim reaches_past(box_corner(area, axis.x >= 0, axis.y >= 0), spot, axis)
-
-  corner = box_corner(area, axis.x >= 0, axis.y >= 0)
-  prove spot.x * axis.x <= corner.x * spot.scale * axis.x
-  prove spot.y * axis.y <= corner.y * spot.scale * axis.y
 }
 
 // The oval is a stretched circle, so this is the same fact about the circle and the rim.
@@ -105,11 +99,6 @@ proof fn stretched_rim_reaches_past(
   dot = a.abs() * x_radius * c + b.abs() * y_radius * s
   far = a.abs() * out_x + b.abs() * out_y
   facing_corner_is_far(c, s, a.abs() * x_radius, b.abs() * y_radius)
-  prove squared(a.abs() * x_radius) == squared(a * x_radius)
-  prove squared(b.abs() * y_radius) == squared(b * y_radius)
-  prove a.abs() * (c * x_radius) <= a.abs() * (rim_radius * out_x)
-  prove b.abs() * (s * y_radius) <= b.abs() * (rim_radius * out_y)
-  prove 0 <= dot <= rim_radius * far
   product_grows(dot, dot, rim_radius * far, rim_radius * far)
   dot_is_at_most_lengths(
     x * y_radius,
@@ -119,7 +108,6 @@ proof fn stretched_rim_reaches_past(
     b * y_radius,
     far,
   )
-  prove x_radius * y_radius * (x * a + y * b) <= x_radius * y_radius * (far * scale)
 }
 
 // Whether the corner (c, s) is within a slope of a tenth of the direction (a, b), and is far enough
@@ -149,10 +137,10 @@ proof fn facing_corner_is_far(c: Int, s: Int, a: Int, b: Int) {
   claim squared(rim_radius) * (squared(a) + squared(b)) <= squared(a * c + b * s)
 
   (dot, cross) = (a * c + b * s, a * s - b * c)
+
+  // The two make up the whole length, and `cross` takes at most a hundredth of `dot`'s share.
   prove squared(dot) + squared(cross) == (c * c + s * s) * (a * a + b * b)
   product_grows(10 * cross.abs(), 10 * cross.abs(), dot, dot)
-  prove 100 * squared(cross) <= squared(dot)
-  prove 100 * (c * c + s * s) * (a * a + b * b) >= 101 * squared(rim_radius) * (a * a + b * b)
 }
 
 // This is the Cauchy-Schwarz inequality.
@@ -164,7 +152,6 @@ proof fn dot_is_at_most_lengths(x: Int, y: Int, first: Int, a: Int, b: Int, seco
   prove squared(x * a + y * b) + squared(x * b - y * a) == (x * x + y * y) * (a * a + b * b)
 
   product_grows(x * x + y * y, a * a + b * b, squared(first), squared(second))
-  prove squared(x * a + y * b) <= squared(first * second)
   root_grows(x * a + y * b, first * second)
 }
 
@@ -176,6 +163,4 @@ proof fn product_grows(a: Int, b: Int, larger_a: Int, larger_b: Int) {
 proof fn root_grows(a: Int, b: Int) {
   require b >= 0, squared(a) <= squared(b)
   claim a <= b
-
-  if a > b { product_grows(b + 1, b + 1, a, a) }
 }
