@@ -42,6 +42,14 @@ pub fn is_blank(character: Str) -> Bool {
   })
 }
 
+// The accents that a font has to draw by themselves, since Unicode has no letter that includes
+// them.
+pub fn loose_accents(character: Str) -> List<Text> {
+  unicode.nfc(character).chars
+    .filter(c => c is '\u{300}'..='\u{36f}' and not unicode.is_default_ignorable(c))
+    .map(c => "{c}")
+}
+
 pub spec fn Headline.is_all_drawn(self) -> Bool {
   every glyph in @glyphs { glyph.metrics.ink is not none or is_blank(glyph.text) }
 }

@@ -35,6 +35,11 @@ test "spaces and invisible characters are blank, but a mark on one isn't" {
   expect not ["A", ".", "\u{301}", " \u{301}", "❤\u{fe0f}", "\u{e000}"].any(it => is_blank(it))
 }
 
+test "an accent is loose unless Unicode has a letter that includes it" {
+  expect loose_accents("é") == [] and loose_accents("e\u{301}") == [] and loose_accents("👍🏽") == []
+  expect loose_accents("Q\u{303}\u{34f}\u{301}") == ["\u{303}", "\u{301}"]
+}
+
 fn words_of(text: Str) -> List<Text> {
   block_headline(text).words().map(word => characters(text)[word.start..word.end].join(""))
 }

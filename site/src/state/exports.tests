@@ -120,14 +120,17 @@ test "thin marks and lone accents have boxes, and invisible characters paint not
   expect slack.size == boxed.size and slack.all(pixels => pixels < 4.0)
 }
 
-// A reaches far over its neighbors, B is a tall spike, and C takes none of the line. E is empty.
-// The last two are hairlines, which a browser measures as empty, and yet outlines.
+// A reaches far over its neighbors, B is a tall spike, and C takes none of the line. E and the
+// grave accent are empty. The last three are hairlines, which a browser measures as empty, and yet
+// outlines.
 fn use_odd_font(tab: BrowserTab) {
   tab.add_file("odd.ttf", "font/ttf", font_file([
     Drawing { character: 'A', advance: 500, points: bar(-400, -300, 900, 400) },
     Drawing { character: 'B', advance: 500, points: [(0, 0), (250, 1400), (30, 0)] },
     Drawing { character: 'C', advance: 0, points: bar(0, 0, 300, 700) },
     Drawing { character: 'E', advance: 500 },
+    Drawing { character: '\u{300}', advance: 0 },
+    Drawing { character: '\u{301}', advance: 0, points: [(-300, 1500), (-300, 1800)] },
     Drawing { character: ' ', advance: 500, points: [(200, 0), (200, 1200)] },
     Drawing { character: '-', advance: 500, points: [(0, 300), (400, 300)] },
   ]))
@@ -147,7 +150,12 @@ test "the boxes hold the ink of the artist's own font, and of a letter that it l
 
 test "a character that the artist's font leaves empty is reported, and nothing can be exported" {
   set_time_limit(120s)
-  (character, code) = each(("E", "U+0045"), ("-", "U+002D"))
+  (character, code) = each(
+    ("E", "U+0045"),
+    ("-", "U+002D"),
+    ("B\u{300}", "U+0042 U+0300"),
+    ("B\u{301}", "U+0042 U+0301"),
+  )
   tab = open_design(Design { ..level, text: "A{character}B" })
   use_odd_font(tab)
   expect verdict(tab)

@@ -1,7 +1,7 @@
 // Loads the chosen font, and has the browser measure the headline's characters in it.
 import browser
 import ../rules/font { Font, Measured, face_in_use, font_for }
-import ../rules/headline { Ink, Metrics, characters }
+import ../rules/headline { Ink, Metrics, characters, loose_accents }
 import ./own_font
 import ./studio
 
@@ -44,8 +44,16 @@ task measure_headline {
   pen.text_align = :center
   for character in characters(studio.design.text) {
     if @measured.metrics.has(character) { continue }
-    @measured.metrics[character] = in_ems(pen.measure_text(character))
+    @measured.metrics[character] = metrics_of(pen, character)
   }
+}
+
+// An accent that's empty would be lost, and one that's a hairline would be outlined outside its
+// letter's box. So its character counts as one that the font doesn't draw.
+fn metrics_of(pen: OffscreenCanvasRenderingContext2D, character: Str) -> Metrics {
+  whole = in_ems(pen.measure_text(character))
+  lacks_accent = loose_accents(character).any(it => in_ems(pen.measure_text(it)).ink is none)
+  if lacks_accent { Metrics { ..whole, ink: none } } else { whole }
 }
 
 fn in_ems(found: TextMetrics) -> Metrics {
