@@ -29,31 +29,32 @@ In an export, x and y are the middle of a letter's baseline, in pixels from the 
 A search proposes a layout, and one small function, `accept` in site/src/rules/layout.stet, checks
 it. Only a layout that has passed can be painted or exported.
 
-**Proved,** for every input on which the code returns:
+Each rule here is proved for every input on which the code returns, as far as its row says. Nothing
+proves that the code never panics.
 
-- An accepted layout has each character of the headline once, in order along the curve.
-- In it, no letter's box touches another's or a blocked area's shape, or leaves the frame. Shapes
-  that the check calls apart really have no point in common.
-- The check refuses a layout only if it breaks one of those rules.
-- A headline is laid out whole, or else it's reported as blank, too long or without room. When there
-  is no room, the part that was placed and the part that's left over make up the whole headline.
-- The rows of the table and the CSV have the accepted layout's characters, positions and angles.
+| Proved | Where the proof stops, and tests take over |
+|-|-|
+| An accepted layout has each character of the headline once, in order along the curve. | Where text is cut into characters, which keeps accents on their letters and flags and emoji whole. That comes from Stet's Unicode library. |
+| Each letter stands on the curve and is turned the way that it heads, to a hundredth of a pixel and of a degree. The curve is 128 samples of each piece between two of the path's points. | The formulas for a piece and its heading, and that the samples stay within a pixel and about a degree of the path that's drawn. |
+| A letter's box is the rectangle round its measured ink and outline, turned by its angle and moved to its position. Only a blank character can go without a box, and one that has none is never painted. | That the browser's measurements hold the ink, and which characters count as blank. Every pixel of an exported PNG is compared with the exported boxes, for ASCII in our three fonts, some accents, emoji and invisible characters, and one odd font as the artist's own. |
+| No box leaves the frame, or has a point in common with another box, or with an oval, a box or a badge of the design. | That each area is drawn on the stage where it blocks. |
+| The check refuses a layout only for one of those reasons. An area blocks no more than its rectangle, or a pixel beyond that for an oval. | That shapes with a gap between them are called apart, and that an oval blocks at most 1% beyond its rim. |
+| A headline is laid out whole, or else it's rightly reported as blank, too long, missing from the font or without room. "Won't fit" always leaves something over, the part that it shows has room, and the two make up the headline. | The words on the page, and noticing that a font's accent is empty. |
+| It never says "Won't fit" if the headline passes the check at 28 px in one piece, with its straight-line spacing and its spaces left open, from some multiple of 4 px along the path. | Finding a layout that needs a jump or opened spacing, and finding a large size. It needn't be the largest, and "Won't fit" doesn't mean that no layout exists. |
+| The table's rows, and the CSV and the JSON as a reader parses them, have each of the layout's characters, in order, with its position and angle. The files also have the size, and the JSON has the boxes. | That the CSV's two decimals give the number back exactly, the names of the JSON's fields, and drawing the table. |
+| Each export starts from the design that the page has at that moment, with its text, path, areas, settings and font, even in the middle of a drag. Until that font has loaded and the text has been measured, there's no layout. Nothing else downloads a file. | Painting the PNG, repainting the stage and the previews after a drag, an undo or a change of font, and that the browser measures and paints in the font that it's asked for. This proof rests on Stet's experimental model of a page. |
 
-**Only tested:**
-
-- Accents stay on their letters, and flags and joined emoji stay whole. Cutting is proved to lose
-  nothing, but where it cuts comes from Stet's Unicode library.
-- A letter stands upright on the curve, and its box holds its ink and outline. The browser measures
-  the ink, and a test compares every pixel of an exported PNG with the exported boxes.
-- A blocked area's shape covers the oval or box that's drawn for it.
-- Shapes with a gap between them are called apart, and the search finds a large size. It needn't be
-  the largest possible, and "Won't fit" means that the search found no layout.
-- The text of the exported files, the previews' figures, and all that the page draws and does.
+Also only tested are editing, undo, saving, the previews' figures and warnings, and all else that
+the page draws and does. The ranges of a design's numbers are checked when a saved one is read.
 
 ## Choices and limits
 
 - A letter's box is the turned rectangle round its ink and outline, and one pixel more. A space has
   a position but no box, so it may lie over a blocked area.
+- If a font leaves a character or its accent empty, or draws it as a level or upright hairline, the
+  page names that character and sets nothing. One that the font lacks comes from the browser's own.
+- While a font loads, no letters are painted and nothing can be exported. If its file can't be
+  loaded, the browser's sans-serif is used, and the JSON says so.
 - Spacing opens by at most 0.45 em inside a word. Past that, the whole word moves on, which is also
   how it gets over a blocked area. A switch keeps the headline in one piece instead.
 - A headline that won't fit is shown as far as it got, among the guides, and isn't painted.
