@@ -42,7 +42,7 @@ proves that the code never panics.
 | A headline is laid out whole, or else it's rightly reported as blank, too long, missing from the font or without room. "Won't fit" always leaves something over, the part that it shows has room, and the two make up the headline. | The words on the page, and noticing that a font's accent is empty. |
 | It never says "Won't fit" if the headline passes the check at 28 px in one piece, with its straight-line spacing and its spaces left open, from some multiple of 4 px along the path. | Finding a layout that needs a jump or opened spacing, and finding a large size. It needn't be the largest, and "Won't fit" doesn't mean that no layout exists. |
 | The table's rows, and the CSV and the JSON as a reader parses them, have each of the layout's characters, in order, with its position and angle. The files also have the size, and the JSON has the boxes. | That the CSV's two decimals give the number back exactly, the names of the JSON's fields, and drawing the table. |
-| Each export starts from the design that the page has at that moment, with its text, path, areas, settings and font, even in the middle of a drag. Until that font has loaded and the text has been measured, there's no layout. Nothing else downloads a file. | Painting the PNG, repainting the stage and the previews after a drag, an undo or a change of font, and that the browser measures and paints in the font that it's asked for. This proof rests on Stet's experimental model of a page. |
+| Each export starts from the design that the page has at that moment, with its text, path, areas, settings and font, even in the middle of a drag. Until that font has loaded and the text has been measured, there's no layout. No other code uses `Files.download`. | Painting the PNG, repainting the stage and the previews after a drag, an undo or a change of font, and that the browser measures and paints in the font that it's asked for. This proof rests on Stet's experimental model of a page. |
 
 Also only tested are editing, undo, saving, the previews' figures and warnings, and all else that
 the page draws and does. The ranges of a design's numbers are checked when a saved one is read.
