@@ -120,11 +120,18 @@ test "thin marks and lone accents have boxes, and invisible characters paint not
   expect slack.size == boxed.size and slack.all(pixels => pixels < 4.0)
 }
 
+fn use_font(tab: BrowserTab, drawings: [Drawing]) {
+  tab.add_file("odd.ttf", "font/ttf", font_file(drawings))
+  tab.type(css("aside input[type=file]"), "odd.ttf")
+  expect becomes_true(10s, () => tab.stored_file("font") is not none)
+  wait_for_font(tab)
+}
+
 // A reaches far over its neighbors, B is a tall spike, and C takes none of the line. E and the
 // grave accent are empty. The last three are hairlines, which a browser measures as empty, and yet
 // outlines.
 fn use_odd_font(tab: BrowserTab) {
-  tab.add_file("odd.ttf", "font/ttf", font_file([
+  use_font(tab, [
     Drawing { character: 'A', advance: 500, points: bar(-400, -300, 900, 400) },
     Drawing { character: 'B', advance: 500, points: [(0, 0), (250, 1400), (30, 0)] },
     Drawing { character: 'C', advance: 0, points: bar(0, 0, 300, 700) },
@@ -133,11 +140,7 @@ fn use_odd_font(tab: BrowserTab) {
     Drawing { character: '\u{301}', advance: 0, points: [(-300, 1500), (-300, 1800)] },
     Drawing { character: ' ', advance: 500, points: [(200, 0), (200, 1200)] },
     Drawing { character: '-', advance: 500, points: [(0, 300), (400, 300)] },
-  ]))
-  before = verdict(tab)
-  tab.type(css("aside input[type=file]"), "odd.ttf")
-  expect becomes_true(10s, () => verdict(tab) != before)
-  wait_for_font(tab)
+  ])
 }
 
 test "the boxes hold the ink of the artist's own font, and of a letter that it lacks" {
@@ -163,6 +166,17 @@ test "a character that the artist's font leaves empty is reported, and nothing c
   expect tab.is_disabled("Export")
   tab.type("Headline", "AB")
   expect tab.is_enabled("Export")
+}
+
+test "a font that has no É and an empty acute doesn't turn CAFÉ into CAFE" {
+  set_time_limit(120s)
+  tab = open_design(Design { ..level, text: "CAFÉ" })
+  use_font(tab, [
+    Drawing { character: 'E', advance: 600, points: bar(50, 0, 550, 700) },
+    Drawing { character: '\u{301}', advance: 0 },
+  ])
+  expect verdict(tab).starts_with("Missing from the font. It has no shape for É (U+00C9). ")
+  expect tab.is_disabled("Export")
 }
 
 test "the thumbnail has the picture and the letters, and no badge" {
