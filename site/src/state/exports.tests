@@ -1,5 +1,6 @@
 import json { Json }
 import test_tabs { BrowserTab, becomes_true, css, role }
+import unicode
 import ../helpers { level, open_design, verdict, wait_for_font }
 import ../png { Picture, read_png }
 import ../truetype { Drawing, bar, font_file }
@@ -177,6 +178,60 @@ test "a font that has no É and an empty acute doesn't turn CAFÉ into CAFE" {
   ])
   expect verdict(tab).starts_with("Missing from the font. It has no shape for É (U+00C9). ")
   expect tab.is_disabled("Export")
+}
+
+// The ways for a font to have a shape for something, and yet show nothing.
+const flaws: List<List<(Int, Int)>> = [[], [(0, 900), (0, 1500)], [(0, 900), (400, 1500)]]
+
+// A font that draws each of a character's parts as a bar in a place of its own.
+fn bars_for(character: Str) -> List<Drawing> {
+  parts = unicode.nfd(character).chars.map(c => c)
+  List.filled_by(parts.size, i => Drawing {
+    character: parts[i],
+    advance: if unicode.mark_category(parts[i]) == :nonspacing_mark { 0 } else { 600 },
+    points: bar(50, 300 * i, 550 - 100 * i, 300 * i + 200),
+  })
+}
+
+fn is_set_in(tab: BrowserTab, drawings: [Drawing]) -> Bool {
+  // A browser refuses a font that has no shapes at all.
+  spare = Drawing { character: '#', advance: 500, points: bar(0, 0, 400, 400) }
+  tab.store_file("font", font_file(drawings + [spare]))
+  tab.reload()
+  wait_for_font(tab)
+  expect tab.attribute("Yours", "aria-pressed") == "true"
+  expect verdict(tab).starts_with("Fits") or verdict(tab).starts_with("Missing from the font.")
+  tab.is_enabled("Export")
+}
+
+test "in any script, a character is set if all of it shows, and reported if any part doesn't" {
+  set_time_limit(180s)
+  character = each("E", "É", "Ệ", "й", "ก\u{e48}", "ב\u{5b8}", "क\u{93f}", "が")
+  tab = open_design(Design { ..level, text: character, face: :own })
+  sound = bars_for(character)
+  expect is_set_in(tab, sound)
+  for part in 0..sound.size {
+    for flaw in flaws {
+      var flawed = copy sound
+      flawed[part].points = flaw
+      expect not is_set_in(tab, flawed)
+    }
+  }
+}
+
+test "a letter is reported if the font draws it as the same letter with fewer accents" {
+  set_time_limit(120s)
+  tab = open_design(Design { ..level, text: "Ệ", face: :own })
+  others = [('E', 700), ('Ê', 800), ('Ẹ', 900)].map(((character, top)) => {
+    Drawing { character, advance: 600, points: bar(50, 0, 550, top) }
+  })
+
+  // Its accents may lie within the plain letter's rectangle.
+  notched = Drawing { character: 'Ệ', advance: 600, points: bar(50, 0, 550, 700) + [(300, 90)] }
+  expect is_set_in(tab, others + [notched])
+  for other in others {
+    expect not is_set_in(tab, others + [Drawing { ..other, character: 'Ệ' }])
+  }
 }
 
 test "the thumbnail has the picture and the letters, and no badge" {
