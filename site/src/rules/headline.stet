@@ -46,9 +46,31 @@ pub fn is_blank(character: Str) -> Bool {
 // them.
 pub fn loose_accents(character: Str) -> List<Text> {
   unicode.nfc(character).chars
-    .filter(c => c is '\u{300}'..='\u{36f}' and not unicode.is_default_ignorable(c))
+    .filter(c => c is '\u{300}'..='\u{36f}' and is_accent(c))
     .map(c => "{c}")
 }
+
+// What a character would be if it were lost, or lost all of its accents, or any one of its letters
+// and marks. The symbols in an emoji don't count, since a font may rightly draw two emoji alike.
+pub fn lesser_forms(character: Str) -> List<Text> {
+  parts = unicode.nfd(character).chars.map(c => c)
+  var forms: List<Text> = ["", without_accents(character)]
+  for lost in Set.of(parts.filter(c => is_accent(c) or unicode.is_letter(c))) {
+    forms.push(text_of(parts.filter(c => c != lost)))
+  }
+
+  forms.filter(form => form != text_of(parts))
+}
+
+pub fn without_accents(character: Str) -> Text {
+  text_of(unicode.nfd(character).chars.filter(c => not is_accent(c)))
+}
+
+fn is_accent(c: Char) -> Bool {
+  unicode.mark_category(c) is not none and not unicode.is_default_ignorable(c)
+}
+
+fn text_of(parts: [Char]) -> Text { parts.map(c => "{c}").join("") }
 
 pub spec fn Headline.is_all_drawn(self) -> Bool {
   every glyph in @glyphs { glyph.metrics.ink is not none or is_blank(glyph.text) }

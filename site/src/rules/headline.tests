@@ -40,6 +40,12 @@ test "an accent is loose unless Unicode has a letter that includes it" {
   expect loose_accents("Q\u{303}\u{34f}\u{301}") == ["\u{303}", "\u{301}"]
 }
 
+test "a character's lesser forms each lack something that should show" {
+  expect lesser_forms("?") == [""] and lesser_forms("👍🏽") == [""]
+  expect lesser_forms("❤\u{fe0f}") == [""]
+  expect lesser_forms("ệ") == ["", "e", "\u{323}\u{302}", "e\u{302}", "e\u{323}"]
+}
+
 fn words_of(text: Str) -> List<Text> {
   block_headline(text).words().map(word => characters(text)[word.start..word.end].join(""))
 }

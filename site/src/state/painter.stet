@@ -6,7 +6,7 @@ import ../rules/layout { Layout }
 import ../rules/letter { Letter }
 import ./backdrop
 import ./fitting
-import ./fonts { css_of, em }
+import ./ruler { css_of, em }
 import ./studio
 
 // All that a picture depends on. Letters can only come from a layout that has been accepted.
