@@ -75,3 +75,12 @@ test "the artist's own font is used and kept, and a file that isn't a font is re
   expect becomes_true(10s, () => verdict(tab).starts_with("Fits at 119 px."))
   expect tab.attribute("Yours", "aria-pressed") == "true"
 }
+
+test "a pasted word isn't torn in two at a soft hyphen" {
+  set_time_limit(120s)
+  box = Area { kind: :box, left: 500, top: 300, right: 700, bottom: 500 }
+  tab = open_design(Design { ..level, text: "HHHH\u{ad}HHHH", areas: [box] })
+
+  // The word is 6.02 ems, and has to go in 400 pixels.
+  expect verdict(tab) == "Fits at 66 px. 9 characters placed, with no overlaps."
+}
