@@ -1,6 +1,6 @@
 import ./area { Area, Kind, Pixel }
 import ./point { Point }
-import ./samples { block_metrics, blocked_box, brief_along, level_brief }
+import ./samples { block_headline, block_metrics, blocked_box, brief_along, level_brief }
 
 fn fitted(brief: Brief) -> Layout {
   :fitted(layout) = fit(brief) else panic("the headline should fit")
@@ -159,4 +159,42 @@ test "no ink lands on other ink, on a blocked area or off the frame" (
     :no_room(report) => expect not report.left_over.is_empty()
     else => expect text.is_blank()
   }
+}
+
+// The size, and where each letter that has ink stands, as far as the headline gets.
+fn seen_of(outcome: Fit) -> (Int, List<Point>) {
+  (size, letters) = match outcome {
+    :fitted(layout) => (layout.size, layout.letters)
+    :no_room(report) => (0, report.letters)
+    else => return (0, [])
+  }
+
+  (size, letters.filter(letter => letter.box is not none).map(letter => letter.position))
+}
+
+test "characters that can't be seen change nothing that can, wherever they are" (
+  keys: [(Key, Bool); 7],
+  starts_unseen: Bool,
+  path: [(Cell, Cell); 3],
+  box: ((Cell, Cell), (Cell, Cell)),
+  outline: Percent,
+  tracking: Percent,
+) {
+  set_time_limit(120s)
+
+  // The points are off the grid, so that no fit is so exact that a rounding error decides it.
+  points = path.map(cell => (F64(pixel_of(cell).x) * 1.00137, F64(pixel_of(cell).y) * 1.00291))
+  plain = Brief {
+    ..brief_along(points, keys.map(it => it.0.text).join("")),
+    blocked: [Area.between(:box, pixel_of(box.0), pixel_of(box.1)).shape()],
+    outline: F64(outline) / 100.0,
+    tracking: F64(tracking) / 30.0,
+  }
+
+  pasted = (if starts_unseen { "\u{ad}" } else { "" })
+    + keys.map(((key, has_unseen)) => key.text + if has_unseen { "\u{ad}" } else { "" }).join("")
+  (size, places) = seen_of(fit(plain))
+  (pasted_size, pasted_places) = seen_of(fit(Brief { ..plain, headline: block_headline(pasted) }))
+  expect pasted_size == size and pasted_places.size == places.size
+  for i, place in places { expect (pasted_places[i] - place).length() < 0.02 }
 }

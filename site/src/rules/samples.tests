@@ -8,9 +8,11 @@ import ./shape { Shape }
 
 // Every letter is a block 0.5 em wide and 0.7 em high, which takes 0.6 em of the line. A W is
 // wider, a j hangs down and to the left, and a space takes 0.3 em. The font has left Ø empty.
+// A soft hyphen takes no room.
 pub fn block_metrics(character: Str) -> Metrics {
   match character {
     " " | "Ø" => Metrics { advance: 0.3, ink: none }
+    "\u{ad}" => Metrics { advance: 0.0, ink: none }
     "W" => Metrics { advance: 1.0, ink: Ink { left: -0.5, top: -0.7, right: 0.5, bottom: 0.0 } }
     "j" => Metrics { advance: 0.3, ink: Ink { left: -0.3, top: -0.7, right: 0.1, bottom: 0.2 } }
     else => Metrics { advance: 0.6, ink: Ink { left: -0.25, top: -0.7, right: 0.25, bottom: 0.0 } }
