@@ -172,6 +172,29 @@ fn seen_of(outcome: Fit) -> (Int, List<Point>) {
   (size, letters.filter(letter => letter.box is not none).map(letter => letter.position))
 }
 
+fn expect_unseen_to_change_nothing(
+  text: Str,
+  path: [(Cell, Cell)],
+  box: ((Cell, Cell), (Cell, Cell)),
+  outline: Percent,
+  tracking: Percent,
+) {
+  // The points are off the grid, so that no fit is so exact that a rounding error decides it.
+  points = path.map(cell => (F64(pixel_of(cell).x) * 1.00137, F64(pixel_of(cell).y) * 1.00291))
+  pasted = Brief {
+    ..brief_along(points, text),
+    blocked: [Area.between(:box, pixel_of(box.0), pixel_of(box.1)).shape()],
+    outline: F64(outline) / 100.0,
+    tracking: F64(tracking) / 30.0,
+  }
+
+  plain = Brief { ..pasted, headline: block_headline(text.replace("\u{ad}", "")) }
+  (size, places) = seen_of(fit(plain))
+  (pasted_size, pasted_places) = seen_of(fit(pasted))
+  expect pasted_size == size and pasted_places.size == places.size
+  for i, place in places { expect (pasted_places[i] - place).length() < 0.02 }
+}
+
 test "characters that can't be seen change nothing that can, wherever they are" (
   keys: [(Key, Bool); 7],
   starts_unseen: Bool,
@@ -181,20 +204,14 @@ test "characters that can't be seen change nothing that can, wherever they are" 
   tracking: Percent,
 ) {
   set_time_limit(120s)
-
-  // The points are off the grid, so that no fit is so exact that a rounding error decides it.
-  points = path.map(cell => (F64(pixel_of(cell).x) * 1.00137, F64(pixel_of(cell).y) * 1.00291))
-  plain = Brief {
-    ..brief_along(points, keys.map(it => it.0.text).join("")),
-    blocked: [Area.between(:box, pixel_of(box.0), pixel_of(box.1)).shape()],
-    outline: F64(outline) / 100.0,
-    tracking: F64(tracking) / 30.0,
-  }
-
-  pasted = (if starts_unseen { "\u{ad}" } else { "" })
+  text = (if starts_unseen { "\u{ad}" } else { "" })
     + keys.map(((key, has_unseen)) => key.text + if has_unseen { "\u{ad}" } else { "" }).join("")
-  (size, places) = seen_of(fit(plain))
-  (pasted_size, pasted_places) = seen_of(fit(Brief { ..plain, headline: block_headline(pasted) }))
-  expect pasted_size == size and pasted_places.size == places.size
-  for i, place in places { expect (pasted_places[i] - place).length() < 0.02 }
+  expect_unseen_to_change_nothing(text, path, box, outline, tracking)
+}
+
+test "nor do they tip a tie in centering, in the last nudge or in rounding a position" {
+  expect_unseen_to_change_nothing("W \u{ad}AAAAA", [(1, 2), (1, 1), (2, 0)], ((1, 1), (1, 1)), 0, 0)
+  expect_unseen_to_change_nothing("\u{ad}AAAAAAA", [(1, 3), (2, 4), (2, 0)], ((3, 0), (3, 0)), 4, 4)
+  several = "A\u{ad}".repeat(4) + "AAA"
+  expect_unseen_to_change_nothing(several, [(1, 2), (4, 7), (3, 2)], ((0, 0), (0, 0)), 2, 3)
 }

@@ -10,6 +10,9 @@ pub data Metrics { advance: F64, ink: Ink? }
 
 pub data Glyph { text: Text, metrics: Metrics }
 
+// A soft hyphen or a direction mark has no ink and takes no room, so unlike a space it isn't seen.
+pub fn Glyph.is_seen(self) -> Bool { @metrics.ink is not none or @metrics.advance > 0.0 }
+
 pub type Headline { pub readonly text: Text, pub readonly glyphs: List<Glyph> }
   claim @glyphs.map(glyph => glyph.text) == characters(@text)
   claim @glyphs.map(glyph => glyph.text).join("") == @text
@@ -29,6 +32,13 @@ pub fn Headline.of(text: Str, measured: Map<Text, Metrics>) -> Headline? {
   }
 
   Headline { text, glyphs }
+}
+
+// The letter or space that a reader sees just before this position.
+pub fn Headline.seen_before(self, index: Size) -> read Glyph? {
+  require index <= @glyphs.size
+
+  @glyphs[..index].last_where(glyph => glyph.is_seen())
 }
 
 // Whether a character is meant to show nothing, as a space or a joiner is. The last of these is the
@@ -124,7 +134,7 @@ pub fn Headline.words(self) -> List<Span> {
     invariant start == (words.last()?.end else 0)
 
     if glyph.metrics.ink is none { continue }
-    if has_ink and @glyphs[i - 1].metrics.ink is none {
+    if has_ink and @seen_before(i)?.metrics.ink is none {
       words.push(Span { start, end: i })
       start = i
     }

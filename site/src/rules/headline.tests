@@ -53,5 +53,6 @@ fn words_of(text: Str) -> List<Text> {
 test "words take the spaces round them" {
   expect words_of("I MADE  IT") == ["I ", "MADE  ", "IT"]
   expect words_of(" OH NO ") == [" OH ", "NO "]
+  expect words_of("DIS\u{ad}ASTER \u{ad}NOW") == ["DIS\u{ad}ASTER \u{ad}", "NOW"]
   expect words_of("") == [] and words_of("  ") == []
 }

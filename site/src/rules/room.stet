@@ -4,9 +4,6 @@ import ./layout { has_room }
 import ./letter { Brief, Letter }
 import ./shape { are_apart }
 
-// In pixels. A proof about floats needs some limit.
-pub const far_beyond_any_path = 4_000_000.0
-
 // Whether the headline breaks no rule when it's set in one piece, `start` pixels along the path,
 // with the spacing that it would have on a straight line.
 pub spec fn has_plain_room(brief: Brief, size: Size, start: F64) -> Bool {
@@ -19,8 +16,7 @@ pub spec fn is_plainly_clear(brief: Brief, size: Size, start: F64, index: Size) 
 
   along = plain_along(brief, size, start, index)
   letter = brief.letter(index, size, along)
-  0.0 <= along <= far_beyond_any_path
-    and along <= brief.curve.length()
+  0.0 <= along <= brief.curve.length()
     and has_room(letter, brief)
     and (index == 0 or follows_clearly(brief, size, start, index))
 }
@@ -32,11 +28,12 @@ spec fn follows_clearly(brief: Brief, size: Size, start: F64, index: Size) -> Bo
   letter = brief.letter(index, size, along)
 
   // A bend mustn't squeeze a space to less than four fifths of its width.
-  before = brief.headline.glyphs[index - 1].metrics
-  slid_back = brief.letter(index, size, along - 0.8 * before.advance * F64(size))
+  before = brief.headline.seen_before(index)?.metrics
+  follows_space = before is some(it) and it.ink is none
+  slid_back = brief.letter(index, size, along - 0.8 * (before?.advance else 0.0) * F64(size))
   plain_along(brief, size, start, index - 1) < along and every j in 0..index {
     other = brief.letter(j, size, plain_along(brief, size, start, j))
-    are_boxes_apart(letter, other) and (before.ink is not none or are_boxes_apart(slid_back, other))
+    are_boxes_apart(letter, other) and (not follows_space or are_boxes_apart(slid_back, other))
   }
 }
 
@@ -52,8 +49,8 @@ pub spec fn plain_along(brief: Brief, size: Size, start: F64, index: Size) -> F6
 }
 
 pub spec fn plain_length(brief: Brief, size: Size) -> F64 {
-  last = brief.headline.glyphs.last() else return 0.0
-  plain_gaps(brief, size).sum() + last.metrics.advance / 2.0 * F64(size)
+  last = brief.headline.seen_before(brief.headline.glyphs.size)
+  plain_gaps(brief, size).sum() + (last?.metrics.advance else 0.0) / 2.0 * F64(size)
 }
 
 pub spec fn plain_gaps(brief: Brief, size: Size) -> List<F64> {
@@ -62,15 +59,16 @@ pub spec fn plain_gaps(brief: Brief, size: Size) -> List<F64> {
 }
 
 // From the middle of the character before, or else from the start. It's the font's own spacing with
-// the tracking and the outline added, but always leaves a fortieth of an em between two boxes.
+// the tracking and the outline added, but always leaves a fortieth of an em between two boxes. A
+// character that isn't seen takes next to no room, and the others are spaced as if it weren't
+// there.
 pub spec fn plain_gap(brief: Brief, size: Size, index: Size) -> F64 {
   require index < brief.headline.glyphs.size
 
   em = F64(size)
   this = brief.headline.glyphs[index].metrics
-  if index == 0 { return this.advance / 2.0 * em }
-
-  before = brief.headline.glyphs[index - 1].metrics
+  if this.ink is none and not (this.advance > 0.0) { return 1e-9 }
+  before = brief.headline.seen_before(index)?.metrics else return this.advance / 2.0 * em
   by_font = max((before.advance + this.advance) / 2.0 + brief.tracking + brief.outline, 0.025) * em
   (some(left), some(right)) = (before.ink, this.ink) else return by_font
   margin = brief.outline * em + 1.0

@@ -3,15 +3,12 @@
 import ./headline { Span, are_consecutive }
 import ./layout { collides, has_room, is_sound_start }
 import ./letter { Brief, Letter }
-import ./room {
-  far_beyond_any_path, has_plain_room, is_plainly_clear, plain_along, plain_gap, plain_gaps,
-  plain_length,
-}
+import ./room { has_plain_room, is_plainly_clear, plain_along, plain_gap, plain_gaps, plain_length }
 
-// These three are in ems. A letter is nudged along until it's clear of the others, but if that
-// would tear its word apart, the whole word is moved on instead.
+// A letter is nudged along until it's clear of the others, but if that would tear its word apart,
+// the whole word is moved on instead. The two steps are in ems.
 const nudge = 0.015
-const max_opening = 0.45
+const max_nudges = 30
 const word_step = 0.08
 
 // The pixels between the places from which a headline is tried in one piece, as a last resort, and
@@ -21,6 +18,9 @@ pub const max_steps = 1_000_000
 
 // The ems that are left between two boxes on a straight line, so that a slight bend needs no nudge.
 const clearance = 0.025
+
+// In pixels. A character that isn't seen goes this far past the one before, just to keep its turn.
+const hair = 1e-9
 
 // A brief at one size. `gaps[i]` is how far letter i would be from the one before on a straight
 // line.
@@ -48,9 +48,8 @@ fn straight_gap(brief: Brief, size: Size, index: Size) -> F64 {
   claim identical(result, plain_gap(brief, size, index))
 
   glyph = brief.headline.glyphs[index]
-  if index == 0 { return glyph.metrics.advance / 2.0 * F64(size) }
-
-  before = brief.headline.glyphs[index - 1]
+  if not glyph.is_seen() { return hair }
+  before = brief.headline.seen_before(index) else return glyph.metrics.advance / 2.0 * F64(size)
   ems = (before.metrics.advance + glyph.metrics.advance) / 2.0 + brief.tracking
   gap = max(ems + brief.outline, clearance) * F64(size)
   match (brief.extent(before, size), brief.extent(glyph, size)) {
@@ -61,8 +60,8 @@ fn straight_gap(brief: Brief, size: Size, index: Size) -> F64 {
 
 // The least length of curve that the letters from `index` on need, after the one before them.
 pub fn Setter.length_from(self, index: Size) -> F64 {
-  last = @brief.headline.glyphs[@gaps.size - 1]
-  @gaps[index..].sum() + last.metrics.advance / 2.0 * F64(@size)
+  last_advance = @brief.headline.seen_before(@gaps.size)?.metrics.advance else 0.0
+  @gaps[index..].sum() + last_advance / 2.0 * F64(@size)
 }
 
 // Places the words as early as they'll go, and stops at the first that has no room. With
@@ -194,12 +193,13 @@ fn Setter.first_clear(
     result is some(letter) and identical(letter.along, from)
   }
 
-  latest = min(from + max_opening * F64(@size), @brief.curve.length())
-  prove if 0.0 <= from <= far_beyond_any_path { from <= from + max_opening * F64(@size) }
   var along = from
-  while along <= latest {
-    invariant if @is_clear_at(index, from, neighbors, others) { identical(along, from) }
+  for nudges in 0..=max_nudges {
+    invariant if @is_clear_at(index, from, neighbors, others) {
+      nudges == 0 and identical(along, from)
+    }
 
+    if not (along <= @brief.curve.length()) { return none }
     letter = @brief.letter(index, @size, along)
     if not has_room(letter, @brief) { return none }
     is_clear = not collides(letter, neighbors) and not collides(letter, others)
@@ -224,8 +224,7 @@ spec fn Setter.is_clear_at(
 ) -> Bool {
   if index >= @gaps.size { return false }
   letter = @brief.letter(index, @size, along)
-  0.0 <= along <= far_beyond_any_path
-    and along <= @brief.curve.length()
+  0.0 <= along <= @brief.curve.length()
     and has_room(letter, @brief)
     and not collides(letter, neighbors)
     and not collides(letter, others)
@@ -248,8 +247,7 @@ fn Setter.keeps_its_space(
   neighbors: [Letter],
   others: [Letter],
 ) -> Bool {
-  if index == 0 { return true }
-  before = @brief.headline.glyphs[index - 1].metrics
+  before = @brief.headline.seen_before(index)?.metrics else return true
   if before.ink is not none { return true }
   slid_back = @brief.letter(index, @size, along - 0.8 * before.advance * F64(@size))
   not collides(slid_back, neighbors) and not collides(slid_back, others)
@@ -275,7 +273,9 @@ fn Setter.centered(self, run: Span, letters: [Letter]) -> List<Letter> {
   loop {
     from += word_step * F64(@size)
     moved = @set(run, from, others) else break
-    if moved[moved.size - 1].along > latest { break }
+
+    // The next run jumped in these same steps, so a tie is common, and rounding mustn't decide it.
+    if moved[moved.size - 1].along > latest + 0.001 { break }
     choices.push(moved)
   }
 

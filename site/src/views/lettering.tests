@@ -81,6 +81,8 @@ test "a pasted word isn't torn in two at a soft hyphen" {
   box = Area { kind: :box, left: 500, top: 300, right: 700, bottom: 500 }
   tab = open_design(Design { ..level, text: "HHHH\u{ad}HHHH", areas: [box] })
 
-  // The word is 6.02 ems, and has to go in 400 pixels.
-  expect verdict(tab) == "Fits at 66 px. 9 characters placed, with no overlaps."
+  // From its start to the end of its ink, the word is 5.94 ems, and has to go in 400 pixels.
+  expect verdict(tab) == "Fits at 67 px. 9 characters placed, with no overlaps."
+  tab.type("Headline", "HHHHHHHH")
+  expect verdict(tab) == "Fits at 67 px. 8 characters placed, with no overlaps."
 }
