@@ -1,4 +1,4 @@
-import test_tabs { BrowserTab, TestColor, becomes_true, css }
+import test_tabs { BrowserTab, TestColor, becomes_true, css, open_tab }
 import ../helpers { level, open_design }
 
 with test_tabs
@@ -33,4 +33,14 @@ test "a dropped file that isn't a picture is refused, and the last picture stays
   tab.drop_files(css("#stage"), ["notes.png"])
   expect becomes_true(10s, () => tab.is_visible("notes.png couldn’t be opened as a picture."))
   expect is_green(tab) and tab.stored_file("picture")?.name == "square.png"
+}
+
+test "a picture that's chosen in one tab is shown in the other" {
+  set_time_limit(120s)
+  tab = open_design(level)
+  other = open_tab("/")
+  other.add_file("square.png", "image/png", square)
+  other.type(css(".inputs input[type=file]"), "square.png")
+  expect becomes_true(10s, () => is_green(other))
+  expect becomes_true(10s, () => is_green(tab))
 }
