@@ -1,6 +1,7 @@
 // The picture behind the headline. The artist's own is kept in the browser, and never sent
 // anywhere.
 import browser
+import storage
 import widgets/toasts
 
 // The stage has more pixels than the thumbnail, so that it's sharp on a fine screen. The picture is
@@ -16,6 +17,7 @@ pub var image: ImageBitmap? = none
 pub var is_own = false
 
 task restore { show(:last_used) }
+live other_tabs = storage.watch(storage_key, on.outside_change: show(:last_used))
 
 // The calls are queued, so a picture that's slow to load can't replace a later choice.
 pub action show(source: Source) {

@@ -1,5 +1,6 @@
 // A font file that the artist has brought, which is kept in the browser.
 import browser
+import storage
 import widgets/toasts
 import ../rules/font { OwnFont }
 import ./studio
@@ -10,6 +11,7 @@ pub var status = OwnFont.restoring
 var files_tried = 0
 
 task restore { open(none) }
+live other_tabs = storage.watch(storage_key, on.outside_change: open(none))
 
 // Opens a file, or else the one that was last used. The calls are queued, so the latest wins.
 pub action open(chosen: File?) {
