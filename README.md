@@ -10,6 +10,25 @@ has been tried only in Chromium.
     stet prove
     stet release        # writes the site to site/dist
 
+## Questions for the owner
+
+The spec doesn't settle these. Each says what the page does today.
+
+1. Should Hebrew and Arabic be refused, or set properly? They come out backwards and unjoined, with
+   a warning, and can be exported.
+2. Should a font that drops an accent be refused, or only warned of? It's refused, even where a
+   font of capitals draws Ά as Α on purpose.
+3. Should the grades look at the picture? They judge only height, so white letters with no outline
+   are called "Clear" on a white hat.
+4. Should Undo bring back a picture or a font that was replaced or removed? It doesn't. And since a
+   browser keeps one design, with no history after a reload, Start over and a reload lose it.
+5. Should the page say when it has fallen back? It says nothing if one of our fonts fails to load,
+   if a saved design is damaged and the sample is shown, or if no font at all has a character, which
+   is then set as an empty rectangle.
+6. Should a huge design be fitted only when a drag ends? With 150 characters kept in one piece on a
+   scribble of 24 points, each move can take 10 seconds.
+7. Should a no-break space hold two words together? They may jump apart, as at any space.
+
 ## Using it
 
 1. Type a headline. Add your own picture if you like, which is cropped about its middle to 16:9.
@@ -19,7 +38,8 @@ has been tried only in Chromium.
 5. Export every letter's position and angle as JSON or CSV, or the picture as a PNG.
 
 Tab reaches each handle, the arrows nudge it (further with Shift), and Delete removes it. Changes to
-the design can be undone. The design, the picture and your own font are kept after a reload.
+the design can be undone. The design, the picture and your own font are kept after a reload, and are
+the same in every tab.
 
 In an export, x and y are the middle of a letter's baseline, in pixels from the top left of a
 1280 × 720 picture. The angle is in degrees, clockwise about that point.
@@ -39,8 +59,8 @@ proves that the code never panics.
 | A letter's box is the rectangle round its measured ink and outline, turned by its angle and moved to its position. Only a blank character can go without a box, and one that has none is never painted. | That the browser's measurements hold the ink, and which characters count as blank. Every pixel of an exported PNG is compared with the exported boxes, for ASCII in our three fonts, some accents, emoji and invisible characters, and one odd font as the artist's own. |
 | No box leaves the frame, or has a point in common with another box, or with an oval, a box or a badge of the design. | That each area is drawn on the stage where it blocks. |
 | The check refuses a layout only for one of those reasons. An area blocks no more than its rectangle, or a pixel beyond that for an oval. | That shapes with a gap between them are called apart, and that an oval blocks at most 1% beyond its rim. |
-| A headline is laid out whole, or else it's rightly reported as blank, too long, missing from the font or without room. "Won't fit" always leaves something over, the part that it shows has room, and the two make up the headline. | The words on the page, and noticing that a font's accent is empty. |
-| It never says "Won't fit" if the headline passes the check at 28 px in one piece, with its straight-line spacing and its spaces left open, from some multiple of 4 px along the path. | Finding a layout that needs a jump or opened spacing, and finding a large size. It needn't be the largest, and "Won't fit" doesn't mean that no layout exists. |
+| A headline is laid out whole, or else it's reported as blank, too long, missing from the font or "Won't fit". That last always leaves something over, the part that it shows has room, and the two make up the headline. | The words on the page, that no more is left over than need be, and noticing that a font doesn't show a letter or an accent. |
+| It never says "Won't fit" if the headline passes the check at 28 px in one piece, with its straight-line spacing and its spaces left open. It has to start at a multiple of 4 px along the path, and end, spaces and all, before the path does. | Finding a layout that needs a jump or opened spacing, keeping words whole, skipping invisible characters, and finding a large size. It needn't be the largest, and "Won't fit" doesn't mean that no layout exists. |
 | The table's rows, and the CSV and the JSON as a reader parses them, have each of the layout's characters, in order, with its position and angle. The files also have the size, and the JSON has the boxes. | That the CSV's two decimals give the number back exactly, the names of the JSON's fields, and drawing the table. |
 | Each export starts from the design that the page has at that moment, with its text, path, areas, settings and font, even in the middle of a drag. Until that font has loaded and the text has been measured, there's no layout. No other code uses `Files.download`. | Painting the PNG, repainting the stage and the previews after a drag, an undo or a change of font, and that the browser measures and paints in the font that it's asked for. This proof rests on Stet's experimental model of a page. |
 
@@ -51,8 +71,11 @@ the page draws and does. The ranges of a design's numbers are checked when a sav
 
 - A letter's box is the turned rectangle round its ink and outline, and one pixel more. A space has
   a position but no box, so it may lie over a blocked area.
-- If a font leaves a character or its accent empty, or draws it as a level or upright hairline, the
-  page names that character and sets nothing. One that the font lacks comes from the browser's own.
+- If a font shows nothing for a letter or its accent, or draws É just as it draws E, the page names
+  that character and sets nothing. It can't tell that a shape is merely the wrong one. A character
+  that the font lacks comes from the browser's own.
+- An invisible character, such as a pasted soft hyphen, takes no room and doesn't end a word. It's
+  still counted and exported, at the position of the character before it.
 - While a font loads, no letters are painted and nothing can be exported. If its file can't be
   loaded, the browser's sans-serif is used, and the JSON says so.
 - Spacing opens by at most 0.45 em inside a word. Past that, the whole word moves on, which is also
