@@ -60,6 +60,13 @@ fn straight_gap(brief: Brief, size: Size, index: Size) -> F64 {
 
 // The least length of curve that the letters from `index` on need, after the one before them.
 pub fn Setter.length_from(self, index: Size) -> F64 {
+  claim if index == 0 { identical(result, plain_length(@brief, @size)) }
+
+  prove identical(@gaps, plain_gaps(@brief, @size))
+  prove if index == 0 {
+    identical(@gaps[index..].sum(), plain_gaps(@brief, @size).sum())
+  }
+
   last_advance = @brief.headline.seen_before(@gaps.size)?.metrics.advance else 0.0
   @gaps[index..].sum() + last_advance / 2.0 * F64(@size)
 }
@@ -94,7 +101,6 @@ pub fn Setter.in_one_piece(self) -> List<Letter>? {
   }
 
   latest = @brief.curve.length() - @length_from(0)
-  prove identical(@length_from(0), plain_length(@brief, @size))
   for step in 0..max_steps {
     invariant every tried in 0..step { not has_plain_room(@brief, @size, F64(tried * start_step)) }
 
