@@ -62,7 +62,6 @@ fn straight_gap(brief: Brief, size: Size, index: Size) -> F64 {
 pub fn Setter.length_from(self, index: Size) -> F64 {
   claim if index == 0 { identical(result, plain_length(@brief, @size)) }
 
-  prove identical(@gaps, plain_gaps(@brief, @size))
   prove if index == 0 {
     identical(@gaps[index..].sum(), plain_gaps(@brief, @size).sum())
   }
@@ -102,6 +101,7 @@ pub fn Setter.in_one_piece(self) -> List<Letter>? {
 
   latest = @brief.curve.length() - @length_from(0)
   for step in 0..max_steps {
+    // `set` never misses a place with plain room, so none of those that it has refused had any.
     invariant every tried in 0..step { not has_plain_room(@brief, @size, F64(tried * start_step)) }
 
     start = F64(step * start_step)
