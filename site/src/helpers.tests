@@ -13,6 +13,11 @@ pub const level = Design {
   outline: 0,
 }
 
+// A path across the whole frame, with every setting at its default.
+pub fn across(text: Str) -> Design {
+  Design { text, path: [Pixel { x: 40, y: 400 }, Pixel { x: 1240, y: 400 }], areas: [] }
+}
+
 pub fn open_design(design: Design) -> BrowserTab {
   tab = open_blank_tab()
   tab.store(:local, "design", json.encode(design))

@@ -1,7 +1,7 @@
 import json { Json }
 import test_tabs { BrowserTab, becomes_true, css, role }
 import unicode
-import ../helpers { level, open_design, verdict, wait_for_font }
+import ../helpers { across, level, open_design, verdict, wait_for_font }
 import ../png { Picture, read_png }
 import ../truetype { Drawing, bar, font_file }
 import ../rules/area { Pixel }
@@ -232,6 +232,16 @@ test "a letter is reported if the font draws it as the same letter with fewer ac
   for other in others {
     expect not is_set_in(tab, others + [Drawing { ..other, character: 'Ệ' }])
   }
+}
+
+test "a character that no font has is reported, and a real rectangle is set" {
+  set_time_limit(120s)
+  face = each(Face.poster, Face.wide, Face.slab)
+  tab = open_design(Design { ..across("GO \u{378} NOW \u{379}"), face })
+  expect verdict(tab).starts_with("Missing from the font. It has no shape for \u{378} (U+0378). ")
+  expect tab.is_disabled("Export") and tab.texts(css(".reading")).all(it => it == "No headline")
+  tab.type("Headline", "A□▯B")
+  expect verdict(tab) == "Fits at 200 px. 4 characters placed, with no overlaps."
 }
 
 test "the thumbnail has the picture and the letters, and no badge" {
