@@ -8,9 +8,10 @@ pub fn bar(left: Int, bottom: Int, right: Int, top: Int) -> List<(Int, Int)> {
   [(left, bottom), (left, top), (right, top), (right, bottom)]
 }
 
-pub fn font_file(unsorted: [Drawing]) -> List<u8> {
-  // The first glyph is the one for a character that the font lacks.
-  drawings = [Drawing { character: '\u{0}', advance: 500 }] + unsorted.sorted_by(it => it.character)
+// `stand_in` is what's drawn for a character that no font has.
+pub fn font_file(unsorted: [Drawing], stand_in: [(Int, Int)] = []) -> List<u8> {
+  drawings = [Drawing { character: '\u{0}', advance: 500, points: stand_in }]
+    + unsorted.sorted_by(it => it.character)
   var outlines = List<u8>(), offsets = longs([0]), widths = List<u8>(), ranges = List<u8>()
   for number, drawing in drawings {
     outlines.extend(outline_of(drawing.points))

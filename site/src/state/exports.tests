@@ -121,8 +121,8 @@ test "thin marks and lone accents have boxes, and invisible characters paint not
   expect slack.size == boxed.size and slack.all(pixels => pixels < 4.0)
 }
 
-fn use_font(tab: BrowserTab, drawings: [Drawing]) {
-  tab.add_file("odd.ttf", "font/ttf", font_file(drawings))
+fn use_font(tab: BrowserTab, drawings: [Drawing], stand_in: [(Int, Int)] = []) {
+  tab.add_file("odd.ttf", "font/ttf", font_file(drawings, stand_in))
   tab.type(css("aside input[type=file]"), "odd.ttf")
   expect becomes_true(10s, () => tab.stored_file("font") is not none)
   wait_for_font(tab)
@@ -242,6 +242,42 @@ test "a character that no font has is reported, and a real rectangle is set" {
   expect tab.is_disabled("Export") and tab.texts(css(".reading")).all(it => it == "No headline")
   tab.type("Headline", "A□▯B")
   expect verdict(tab) == "Fits at 200 px. 4 characters placed, with no overlaps."
+}
+
+const letter_a = Drawing { character: 'A', advance: 600, points: [(0, 0), (300, 700), (600, 0)] }
+
+// Which of these a computer has a font for doesn't matter. A browser may also have a font for each
+// part of a character, and none for the two together.
+const bases = ["A", "Ж", "★", "𝐀", "👍", "東", "ก", "\u{378}", "\u{e000}", "\u{7}", "\u{3164}", " "]
+
+test "whatever the character, the font's stand-in is never exported" {
+  set_time_limit(180s)
+  mark = each("", "\u{301}", "\u{489}", "\u{1ab0}", "\u{3099}", "🏽")
+  tab = open_design(Design { ..level, max_size: 100 })
+
+  // No real character is anywhere near as tall as this stand-in.
+  use_font(tab, [letter_a], stand_in: bar(50, 0, 450, 3000))
+  for base in bases {
+    tab.type("Headline", "A{base}{mark}A")
+    if verdict(tab).starts_with("Missing from the font.") {
+      expect tab.is_disabled("Export")
+      continue
+    }
+
+    exported = json.decode<Exported>(download(tab, "Positions and angles as JSON"))
+    expect exported.letters.all(letter => letter.box.all(corner => corner.1 > 200.0))
+  }
+}
+
+test "whatever some font has is set, even a rectangle that's drawn just as the stand-in is" {
+  set_time_limit(120s)
+  rectangle = Drawing { character: '▯', advance: 500, points: bar(50, 0, 450, 700) }
+  tab = open_design(across("A▯□Ж★👍🏽e\u{301}❤\u{fe0f}\u{3000}A"))
+  use_font(tab, [letter_a, rectangle], stand_in: rectangle.points)
+  expect verdict(tab).ends_with(" 10 characters placed, with no overlaps.")
+  tab.type("Headline", "GO \u{378} NOW")
+  expect verdict(tab).starts_with("Missing from the font. It has no shape for \u{378} (U+0378). ")
+  expect tab.is_disabled("Export")
 }
 
 test "the thumbnail has the picture and the letters, and no badge" {
