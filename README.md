@@ -74,6 +74,11 @@ the page draws and does. The ranges of a design's numbers are checked when a sav
 - If a font shows nothing for a letter or its accent, or draws É just as it draws E, the page names
   that character and sets nothing. It can't tell that a shape is merely the wrong one. A character
   that the font lacks comes from the browser's own.
+- A character that no font has, in whole or in part, is reported in the same way. The rule is that
+  it's missing if the browser paints a font's stand-in for it, which the page finds by swapping the
+  stand-in for another. So a font that claims a character and draws a rectangle for it is believed.
+  A browser that takes its stand-in from elsewhere, or refuses all web fonts, may defeat the check.
+  A blank character that no font has, such as a control character, is left as an unpainted gap.
 - An invisible character, such as a pasted soft hyphen, takes no room and doesn't end a word. It's
   still counted and exported, at the position of the character before it.
 - While a font loads, no letters are painted and nothing can be exported. If its file can't be

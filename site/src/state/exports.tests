@@ -3,9 +3,9 @@ import test_tabs { BrowserTab, becomes_true, css, role }
 import unicode
 import ../helpers { across, level, open_design, verdict, wait_for_font }
 import ../png { Picture, read_png }
-import ../truetype { Drawing, bar, font_file }
 import ../rules/area { Pixel }
 import ../rules/design { Design, Face, sample }
+import ../rules/truetype { Drawing, bar, font_file }
 
 with test_tabs
 

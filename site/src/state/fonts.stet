@@ -31,6 +31,7 @@ task measure_headline {
 
   font = @chosen else return
   if @measured.font != font {
+    await ruler.load_probe()
     answer = await FontFiles.load(css_of(font))
     @measured = Measured { font, is_fallback: answer is not :loaded }
   }
@@ -38,6 +39,6 @@ task measure_headline {
   pen = ruler.pen_for(font)
   for character in characters(studio.design.text) {
     if @measured.metrics.has(character) { continue }
-    @measured.metrics[character] = ruler.metrics_of(pen, character)
+    @measured.metrics[character] = ruler.metrics_of(pen, font, character)
   }
 }

@@ -2,6 +2,7 @@
 import browser
 import ../rules/font { Font }
 import ../rules/headline { Ink, Metrics, is_blank, lesser_forms, loose_accents, without_accents }
+import ../rules/truetype { Drawing, bar, font_file }
 
 // Letters are measured and painted at this one size, and scaled from it, so the two always agree.
 pub const em = 200.0
@@ -21,12 +22,39 @@ pub fn pen_for(font: Font) -> Pen {
   pen
 }
 
+// Where no font has a character, the browser paints the stand-in of the first font in the list.
+// This font has a huge stand-in and no real character, so putting it first changes nothing else.
+const probe_family = "stand-in-probe"
+
+const probe_file =
+  font_file([Drawing { character: '\u{fdd0}', advance: 0 }], stand_in: bar(0, -2000, 2000, 2000))
+
+var has_probe = false
+
+// This comes before any measuring. A browser that refuses every font still gets a working page.
+pub fn load_probe() {
+  if @has_probe { return }
+  face = await FontFace(probe_family, Uint8Array(probe_file)).load() catch _ { return }
+  document.fonts.add(face)
+  @has_probe = true
+}
+
 // A part that's empty would be lost, and one that's a hairline could be outlined outside the box.
 // So unless all of a character shows, it counts as one that the font doesn't draw.
-pub fn metrics_of(pen: Pen, character: Str) -> Metrics {
+pub fn metrics_of(pen: Pen, font: Font, character: Str) -> Metrics {
   whole = measure(pen, character)
-  if whole.ink is some(ink) and shows_whole(pen, character, ink) { return whole }
+  ink = whole.ink else return whole
+  has_stand_in = measure_with_probe(pen, font, character) != whole
+  if not has_stand_in and shows_whole(pen, character, ink) { return whole }
   Metrics { ..whole, ink: none }
+}
+
+fn measure_with_probe(pen: Pen, font: Font, character: Str) -> Metrics {
+  pen.save()
+  pen.font = css_of(Font { ..font, family: "{probe_family}, {font.family}" })
+  metrics = measure(pen, character)
+  pen.restore()
+  metrics
 }
 
 fn shows_whole(pen: Pen, character: Str, ink: Ink) -> Bool {

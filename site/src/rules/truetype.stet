@@ -1,4 +1,4 @@
-// Just enough of a TrueType writer to make an artist's font that has odd letters in it.
+// Just enough of a TrueType writer to make the ruler's probe, and odd fonts for the tests.
 
 // A character that's drawn as one polygon, or not at all. The sizes are in thousandths of an em,
 // with y pointing up.
