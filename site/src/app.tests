@@ -1,5 +1,5 @@
 import test_tabs { css, open_tab, wait }
-import ./helpers { level, open_design, saved, verdict, wait_for_font }
+import ./helpers { across, level, open_design, saved, verdict, wait_for_font }
 import ./rules/design { sample }
 
 with test_tabs
@@ -33,6 +33,17 @@ test "a headline that's blank, won't fit or is too long says so, and stays in it
   tab.paste("Headline", "H".repeat(5000))
   expect verdict(tab) == "Too long. It has 5,000 characters, and the most that can be set is 150."
   expect tab.value("Headline").size == 5000
+}
+
+test "right-to-left text is refused, and a direction mark isn't" {
+  set_time_limit(120s)
+  (text, letter) = each(("TOP 10 שלום", "ש (U+05E9)"), ("مرحبا", "م (U+0645)"))
+  tab = open_design(across(text))
+  expect verdict(tab).starts_with("Can’t set right-to-left text. It has the letter {letter}, ")
+  expect tab.is_disabled("Export") and tab.texts(css(".reading")).all(it => it == "No headline")
+  expect tab.is_visible("The headline doesn’t fit") and tab.count(css(".letter-box")) == 0
+  tab.type("Headline", "A\u{200f}B\u{61c}C")
+  expect verdict(tab) == "Fits at 200 px. 5 characters placed, with no overlaps."
 }
 
 test "a burst of typing is undone and redone as one step" {
