@@ -98,6 +98,18 @@ pub fn Headline.first_undrawn(self) -> Text? {
   @glyphs.first_where(glyph => glyph.metrics.ink is none and not is_blank(glyph.text))?.text
 }
 
+// Unicode keeps these blocks for the scripts that run from right to left. Their digits, marks and
+// punctuation aren't letters.
+pub fn is_right_to_left_letter(c: Char) -> Bool {
+  unicode.is_letter(c)
+    and c is '\u{590}'..='\u{8ff}' | '\u{fb1d}'..='\u{fdff}' | '\u{fe70}'..='\u{feff}'
+      | '\u{10800}'..='\u{10fff}' | '\u{1e800}'..='\u{1efff}'
+}
+
+pub spec fn Headline.is_left_to_right(self) -> Bool {
+  every c in @text.chars { not is_right_to_left_letter(c) }
+}
+
 // Cuts text into what a reader would call its characters. A letter with its accents is one of them,
 // and so is a flag or a joined emoji.
 pub fn characters(text: Str) -> List<Text> {

@@ -56,3 +56,23 @@ test "words take the spaces round them" {
   expect words_of("DIS\u{ad}ASTER \u{ad}NOW") == ["DIS\u{ad}ASTER \u{ad}", "NOW"]
   expect words_of("") == [] and words_of("  ") == []
 }
+
+const right_to_left_scripts: List<unicode.Script> = [
+  :adlam, :arabic, :avestan, :chorasmian, :cypriot, :elymaic, :garay, :hanifi_rohingya, :hatran,
+  :hebrew, :imperial_aramaic, :inscriptional_pahlavi, :inscriptional_parthian, :kharoshthi, :lydian,
+  :mandaic, :manichaean, :mende_kikakui, :meroitic_cursive, :meroitic_hieroglyphs, :nabataean, :nko,
+  :old_hungarian, :old_north_arabian, :old_sogdian, :old_south_arabian, :old_turkic, :old_uyghur,
+  :palmyrene, :phoenician, :psalter_pahlavi, :samaritan, :sidetic, :sogdian, :syriac, :thaana,
+  :yezidi,
+]
+
+test "the right-to-left letters are the letters of those scripts, in all of Unicode" {
+  set_time_limit(120s)
+  for code in 0..=0x10ffff {
+    c = Char.of(code) else continue
+
+    // Several of the scripts share the tatweel, so it belongs to none.
+    is_theirs = unicode.is_letter(c) and right_to_left_scripts.has(unicode.script(c))
+    expect is_right_to_left_letter(c) == (is_theirs or c == '\u{640}')
+  }
+}

@@ -14,6 +14,8 @@ pub type Layout {
   claim @letters.map(letter => letter.text) == characters(@brief.headline.text)
   claim @letters.map(letter => letter.text).join("") == @brief.headline.text
   claim are_in_order(@letters, @brief.curve.length())
+  // They run from left to right, so there's no letter that should run the other way.
+  claim @brief.headline.is_left_to_right()
   // Each one stands on the curve, and has the box that goes with its position and angle.
   claim every i, letter in @letters { identical(letter, @brief.letter(i, @size, letter.along)) }
   claim every letter in @letters { letter.stands_on(@brief.curve) }
