@@ -59,7 +59,8 @@ proves that the code never panics.
 | A letter's box is the rectangle round its measured ink and outline, turned by its angle and moved to its position. Only a blank character can go without a box, and one that has none is never painted. | That the browser's measurements hold the ink, and which characters count as blank. Every pixel of an exported PNG is compared with the exported boxes, for ASCII in our three fonts, some accents, emoji and invisible characters, and one odd font as the artist's own. |
 | No box leaves the frame, or has a point in common with another box, or with an oval, a box or a badge of the design. | That each area is drawn on the stage where it blocks. |
 | The check refuses a layout only for one of those reasons. An area blocks no more than its rectangle, or a pixel beyond that for an oval. | That shapes with a gap between them are called apart, and that an oval blocks at most 1% beyond its rim. |
-| A headline is laid out whole, or else it's reported as blank, too long, missing from the font or "Won't fit". That last always leaves something over, the part that it shows has room, and the two make up the headline. | The words on the page, that no more is left over than need be, and noticing that a font doesn't show a letter or an accent. |
+| No accepted layout has a right-to-left letter. A headline is refused as right-to-left text if it has one, and only then. | Which letters those are, which is compared with their scripts over all of Unicode, and that the one that's named is the first. |
+| A headline is laid out whole, or else it's reported as blank, too long, right-to-left, missing from the font or "Won't fit". That last always leaves something over, the part that it shows has room, and the two make up the headline. | The words on the page, that no more is left over than need be, and noticing that a font doesn't show a letter or an accent, or shows a stand-in. |
 | It never says "Won't fit" if the headline passes the check at 28 px in one piece, with its straight-line spacing and its spaces left open. It has to start at a multiple of 4 px along the path, and end, spaces and all, before the path does. | Finding a layout that needs a jump or opened spacing, keeping words whole, skipping invisible characters, and finding a large size. It needn't be the largest, and "Won't fit" doesn't mean that no layout exists. |
 | The table's rows, and the CSV and the JSON as a reader parses them, have each of the layout's characters, in order, with its position and angle. The files also have the size, and the JSON has the boxes. | That the CSV's two decimals give the number back exactly, the names of the JSON's fields, and drawing the table. |
 | Each export starts from the design that the page has at that moment, with its text, path, areas, settings and font, even in the middle of a drag. Until that font has loaded and the text has been measured, there's no layout. No other code uses `Files.download`. | Painting the PNG, repainting the stage and the previews after a drag, an undo or a change of font, and that the browser measures and paints in the font that it's asked for. This proof rests on Stet's experimental model of a page. |
@@ -89,8 +90,9 @@ the page draws and does. The ranges of a design's numbers are checked when a sav
 - The smallest size is 28 px. A headline can have 150 characters, a path 24 points, and a design 12
   areas. The fit is redone at each move of the pointer, which takes milliseconds for an ordinary
   design, but seconds with all three at their limits.
-- Letters are set one by one from left to right, with no kerning or joining. That doesn't suit
-  Arabic or Hebrew, and the page warns of those.
+- Letters are set one by one from left to right, with no kerning or joining. So a headline with a
+  letter of Hebrew, Arabic or another right-to-left script is refused, and the first such letter is
+  named. Those scripts' digits and punctuation aren't letters, and nor is a direction mark.
 - The grades are a rule of thumb. A typical letter is clear from 8 px high, and mush below 5.5.
 - The badge is drawn in the previews, and left out of the PNG, since a video site adds its own.
 

@@ -17,6 +17,7 @@ pub type Fit =
   | no_room(Shortfall)
   | too_long(characters: Int)
   | undrawn(character: Text)
+  | right_to_left(letter: Char)
 
 // How far the headline gets at the smallest size. It's only for showing what went wrong.
 pub data Shortfall { letters: List<Letter>, placed: Text, left_over: Text }
@@ -40,7 +41,11 @@ pub fn fit(brief: Brief) -> Fit {
     :no_room(shortfall) => shortfall.is_true_of(brief)
     :too_long(count) => count == brief.headline.glyphs.size and count > max_characters
     :undrawn(character) => brief.headline.first_undrawn() == character
+    :right_to_left(letter) => brief.headline.first_right_to_left() == letter
   }
+
+  // Right-to-left text is refused as that, whatever else is wrong with it.
+  claim (result is :right_to_left(_)) == not brief.headline.is_left_to_right()
 
   // It never says "Won't fit" of a headline that plainly has room at the smallest size.
   claim if result is :no_room(_) {
@@ -48,6 +53,7 @@ pub fn fit(brief: Brief) -> Fit {
   }
 
   glyphs = brief.headline.glyphs
+  if brief.headline.first_right_to_left() is some(letter) { return :right_to_left(letter) }
   if brief.headline.first_undrawn() is some(character) { return :undrawn(character) }
   if glyphs.all(glyph => glyph.metrics.ink is none) { return :blank }
   if glyphs.size > max_characters { return :too_long(glyphs.size) }
@@ -100,7 +106,8 @@ fn layout_at(brief: Brief, size: Int) -> Layout? {
 
 fn accept_whole(brief: Brief, size: Int, letters: [Letter]) -> Layout? {
   claim if result is some(layout) { identical(layout.brief, brief) and layout.size == size }
-  claim if brief.headline.is_all_drawn() and is_sound_start(letters, brief, size) {
+  spec can_be_set = brief.headline.is_left_to_right() and brief.headline.is_all_drawn()
+  claim if can_be_set and is_sound_start(letters, brief, size) {
     (result is none) == (letters.size < brief.headline.glyphs.size)
   }
 

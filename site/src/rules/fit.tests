@@ -81,6 +81,12 @@ test "a letter that the font leaves empty is reported, and isn't taken for a spa
   expect fit(level_brief("SØS")) is :undrawn("Ø") and fit(level_brief("Ø")) is :undrawn("Ø")
 }
 
+test "the first right-to-left letter is named, before any other problem" {
+  expect fit(level_brief("Ø ש\u{5b8}ל{"A".repeat(150)}")) is :right_to_left('ש')
+  expect fit(level_brief("A \u{1e900}")) is :right_to_left('\u{1e900}')
+  expect fit(level_brief("١٢؟ ℵ")) is :fitted(_)
+}
+
 test "only a bend opens the spacing" {
   expect opened_by(fitted(level_brief("AB Wj"))).all(pixels => pixels == 0.0)
   bowl = fitted(brief_along([(400.0, 300.0), (600.0, 500.0), (800.0, 300.0)], "ABCD"))

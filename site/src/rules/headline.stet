@@ -107,7 +107,16 @@ pub fn is_right_to_left_letter(c: Char) -> Bool {
 }
 
 pub spec fn Headline.is_left_to_right(self) -> Bool {
-  every c in @text.chars { not is_right_to_left_letter(c) }
+  every c in @text.chars.list() { not is_right_to_left_letter(c) }
+}
+
+pub fn Headline.first_right_to_left(self) -> Char? {
+  claim (result is none) == @is_left_to_right()
+  claim if result is some(letter) {
+    is_right_to_left_letter(letter) and @text.chars.list().has(letter)
+  }
+
+  @text.chars.list().first_where(is_right_to_left_letter)
 }
 
 // Cuts text into what a reader would call its characters. A letter with its accents is one of them,

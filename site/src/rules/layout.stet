@@ -57,11 +57,13 @@ pub fn accept(brief: Brief, size: Int, distances: [F64]) -> Layout? {
   require distances.size == brief.headline.glyphs.size
   spec proposed = set_at(brief, size, distances)
   claim (result is not none)
-    == (brief.headline.is_all_drawn()
+    == (brief.headline.is_left_to_right()
+      and brief.headline.is_all_drawn()
       and are_in_order(proposed, brief.curve.length())
       and are_clear(proposed, brief))
   claim if result is some(layout) { identical(layout.brief, brief) and layout.size == size }
 
+  if brief.headline.first_right_to_left() is not none { return none }
   if brief.headline.first_undrawn() is not none { return none }
   letters = set_at(brief, size, distances)
   if not check_order(letters, brief.curve.length()) or not check_boxes(letters, brief) {

@@ -36,22 +36,16 @@ pub fn letter_height(layout: Layout, screen: Screen) -> F64 {
 }
 
 // What can make a headline hard to read at any size.
-pub type Warning = upside_down(letters: Int) | low_contrast | right_to_left
+pub type Warning = upside_down(letters: Int) | low_contrast
 
 pub fn warnings(layout: Layout, design: Design) -> List<Warning> {
   var found = List<Warning>()
   flipped = layout.letters.count(letter => letter.box is not none and letter.angle.abs() > 110.0)
   if flipped > 0 { found.push(:upside_down(flipped)) }
   if design.outline > 0 and contrast(design.fill, design.edge) < 3.0 { found.push(:low_contrast) }
-  if layout.brief.headline.text.chars.any(is_right_to_left) { found.push(:right_to_left) }
   found
 }
 
 fn contrast(a: Color, b: Color) -> F64 { palette.contrast(parsed(a), parsed(b)) }
 
 fn parsed(color: Color) -> colors.Color { colors.parse(color) else panic("a Color is in hex") }
-
-// These blocks hold Hebrew, Arabic and their neighbors.
-fn is_right_to_left(c: Char) -> Bool {
-  c is '\u{590}'..='\u{8ff}' | '\u{fb1d}'..='\u{fdff}' | '\u{fe70}'..='\u{fefc}'
-}

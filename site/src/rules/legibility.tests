@@ -31,12 +31,11 @@ test "the grades change at 8 and 5.5 pixels" {
   expect [8.0, 7.9, 5.5, 5.4].map(grade) == [Grade.clear, :strained, :strained, :mush]
 }
 
-test "there are warnings for flipped letters, an outline that blurs them, and Hebrew" {
+test "there are warnings for flipped letters, and an outline that blurs them" {
   plain = at_size_100(level_brief("A B"))
   flipped = at_size_100(brief_along([(900.0, 300.0), (100.0, 300.0)], "A B"))
   expect warnings(plain, sample) == []
   expect warnings(flipped, sample) == [:upside_down(2)]
   expect warnings(plain, Design { ..sample, edge: "#ffffff" }) == [:low_contrast]
   expect warnings(plain, Design { ..sample, edge: "#ffffff", outline: 0 }) == []
-  expect warnings(at_size_100(level_brief("שלום")), sample) == [:right_to_left]
 }

@@ -48,7 +48,5 @@ fn advice(warning: Warning) -> Text {
   match warning {
     :upside_down(count) => "{count.with_noun("letter is", "letters are")} upside down. Try reversing or flattening the path."
     :low_contrast => "The outline is close in tone to the letters, so they’ll blur into it."
-    :right_to_left =>
-      "Letters are set one by one from left to right, so Arabic and Hebrew won’t read properly."
   }
 }

@@ -52,7 +52,8 @@ pub view Stage() {
     </svg>
     if tools.awaits_stroke {
       <p class="prompt">"Drag across the picture, from the first letter to the last."</p>
-    } else if fitting.outcome is some(:no_room(_) | :too_long(_) | :undrawn(_)) {
+    } else if fitting.outcome
+        is some(:no_room(_) | :too_long(_) | :undrawn(_) | :right_to_left(_)) {
       <p class="prompt problem">"The headline doesn’t fit"</p>
     }
   </div>

@@ -21,6 +21,12 @@ pub view Verdict() {
         <mark>{character}</mark>
         " ({code_points(character)}). Choose another font, or take that character out."
       </Problem>
+      some(:right_to_left(letter)) => <Problem>
+        <strong>"Can’t set right-to-left text."</strong>
+        " It has the letter "
+        <mark>"{letter}"</mark>
+        " ({code_points("{letter}")}), and its words would come out backwards."
+      </Problem>
     }
   </div>
 }
