@@ -1,3 +1,4 @@
+import csv
 import json { Json }
 import test_tabs { BrowserTab, becomes_true, css, role }
 import unicode
@@ -296,4 +297,26 @@ test "the thumbnail has the picture and the letters, and no badge" {
   // The cook's jacket is white, and the corner is purple.
   expect picture.pixel(500, 700) == [0xff, 0xff, 0xff, 0xff]
   expect picture.pixel(1184, 640)[0] > 80
+}
+
+fn exported_rows(tab: BrowserTab) -> List<List<Text>> {
+  csv.rows(download(tab, "Positions and angles as CSV").utf8_lossy(), ',')[1..]
+}
+
+test "spaces at the ends of a headline move nothing, and are still exported" {
+  set_time_limit(120s)
+  short = Design { ..across("NO WAY"), path: [Pixel { x: 100, y: 400 }, Pixel { x: 700, y: 400 }] }
+  plain = exported_rows(open_design(short))
+  expect (plain[0][2], plain[5][2]) == ("148.19", "653.92")
+
+  text = "   NO WAY{" ".repeat(80)}"
+  tab = open_design(Design { ..short, text })
+  expect verdict(tab) == "Fits at 128 px. 89 characters placed, with no overlaps."
+  rows = exported_rows(tab)
+  for i, row in plain { expect rows[3 + i][1..] == row[1..] }
+  expect rows.map(row => row[1]).join("") == text
+  exported = json.decode<Exported>(download(tab, "Positions and angles as JSON"))
+  expect exported.letters.map(letter => letter.character) == rows.map(row => row[1])
+  tab.type("Headline", "   ")
+  expect verdict(tab) == "Type a headline, and it will follow the path."
 }
