@@ -221,3 +221,49 @@ test "nor do they tip a tie in centering, in the last nudge or in rounding a pos
   several = "A\u{ad}".repeat(4) + "AAA"
   expect_unseen_to_change_nothing(several, [(1, 2), (4, 7), (3, 2)], ((0, 0), (0, 0)), 2, 3)
 }
+
+// The block font has ink for the last of these, as a real one may.
+table Blank   | text: Str {
+  space       | " "
+  no_break    | "\u{a0}"
+  soft_hyphen | "\u{ad}"
+  ogham_space | "\u{1680}"
+}
+
+type Padding = List<Blank> where it.size <= 5
+
+fn expect_padding_to_change_nothing(plain: Brief, before: [Blank], after: [Blank]) {
+  text =
+    before.map(it => it.text).join("") + plain.headline.text + after.map(it => it.text).join("")
+  expect seen_of(fit(Brief { ..plain, headline: block_headline(text) })) == seen_of(fit(plain))
+}
+
+test "blank characters at the ends change neither the size nor where any letter stands" (
+  keys: [Key; 5],
+  before: Padding,
+  after: Padding,
+  path: [(Cell, Cell); 3],
+  box: ((Cell, Cell), (Cell, Cell)),
+  outline: Percent,
+  tracking: Percent,
+  may_jump: Bool,
+) {
+  set_time_limit(120s)
+  points = path.map(cell => (F64(pixel_of(cell).x), F64(pixel_of(cell).y)))
+  plain = Brief {
+    ..brief_along(points, "A{keys.map(key => key.text).join("")}j"),
+    blocked: [Area.between(:box, pixel_of(box.0), pixel_of(box.1)).shape()],
+    outline: F64(outline) / 100.0,
+    tracking: F64(tracking) / 30.0,
+    may_jump,
+  }
+
+  expect_padding_to_change_nothing(plain, before, after)
+}
+
+test "not even when the headline fills its path exactly" {
+  for count in 3..=12 {
+    plain = brief_along([(128.0, 400.0), (128.0 + 60.0 * F64(count), 400.0)], "A".repeat(count))
+    expect_padding_to_change_nothing(plain, [:space, :soft_hyphen], [:soft_hyphen, :space])
+  }
+}

@@ -34,3 +34,11 @@ test "there's no wrapping a badge, or a subject that fills the frame" {
   badge = Area { kind: :badge, left: 600, top: 400, right: 700, bottom: 450 }
   expect around_subject(with_subject(each(whole, badge)), block_headline("HI")) is none
 }
+
+test "spaces at the ends of a headline don't change the arc that it's wrapped on" {
+  set_time_limit(120s)
+  subject = with_subject(Area { kind: :oval, left: 440, top: 300, right: 840, bottom: 720 })
+  padded = each("LOOK AT THIS{" ".repeat(40)}", "{" ".repeat(40)}LOOK AT THIS")
+  expect around_subject(subject, block_headline(padded))
+    == around_subject(subject, block_headline("LOOK AT THIS"))
+}

@@ -11,7 +11,7 @@ import ./shape { Shape }
 // A soft hyphen takes no room.
 pub fn block_metrics(character: Str) -> Metrics {
   match character {
-    " " | "Ø" => Metrics { advance: 0.3, ink: none }
+    " " | "\u{a0}" | "\u{2007}" | "\u{202f}" | "Ø" => Metrics { advance: 0.3, ink: none }
     "\u{ad}" => Metrics { advance: 0.0, ink: none }
     "W" => Metrics { advance: 1.0, ink: Ink { left: -0.5, top: -0.7, right: 0.5, bottom: 0.0 } }
     "j" => Metrics { advance: 0.3, ink: Ink { left: -0.3, top: -0.7, right: 0.1, bottom: 0.2 } }
