@@ -54,7 +54,8 @@ proves that the code never panics.
 
 | Proved | Where the proof stops, and tests take over |
 |-|-|
-| An accepted layout has each character of the headline once, in order along the curve. | Where text is cut into characters, which keeps accents on their letters and flags and emoji whole. That comes from Stet's Unicode library. |
+| An accepted layout has each character of the headline once, in order along the curve. Two share a place only if one takes no room. | Where text is cut into characters, which keeps accents on their letters and flags and emoji whole. That comes from Stet's Unicode library. |
+| Blank characters at the ends of a headline have no ink and no width. | That the size and the letters' places are then exactly as they'd be without them. |
 | Each letter stands on the curve and is turned the way that it heads, to a hundredth of a pixel and of a degree. The curve is 128 samples of each piece between two of the path's points. | The formulas for a piece and its heading, and that the samples stay within a pixel and about a degree of the path that's drawn. |
 | A letter's box is the rectangle round its measured ink and outline, turned by its angle and moved to its position. Only a blank character can go without a box, and one that has none is never painted. | That the browser's measurements hold the ink, and which characters count as blank. Every pixel of an exported PNG is compared with the exported boxes, for ASCII in our three fonts, some accents, emoji and invisible characters, and one odd font as the artist's own. |
 | No box leaves the frame, or has a point in common with another box, or with an oval, a box or a badge of the design. | That each area is drawn on the stage where it blocks. |
@@ -82,6 +83,9 @@ the page draws and does. The ranges of a design's numbers are checked when a sav
   A blank character that no font has, such as a control character, is left as an unpainted gap.
 - An invisible character, such as a pasted soft hyphen, takes no room and doesn't end a word. It's
   still counted and exported, at the position of the character before it.
+- Blank characters before the first visible one, or after the last, take no room and aren't painted,
+  even if the font draws something for them. They're exported where the headline starts or ends, and
+  they count toward the limit on its length.
 - While a font loads, no letters are painted and nothing can be exported. If its file can't be
   loaded, the browser's sans-serif is used, and the JSON says so.
 - Spacing opens by at most 0.45 em inside a word. Past that, the whole word moves on, which is also

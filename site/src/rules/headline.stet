@@ -16,9 +16,25 @@ pub fn Glyph.is_seen(self) -> Bool { @metrics.ink is not none or @metrics.advanc
 pub type Headline { pub readonly text: Text, pub readonly glyphs: List<Glyph> }
   claim @glyphs.map(glyph => glyph.text) == characters(@text)
   claim @glyphs.map(glyph => glyph.text).join("") == @text
+  // Blanks at the ends have no ink and take no room, whatever the font makes of them.
+  claim every i, glyph in @glyphs {
+    if is_padding(characters(@text), i) { not glyph.is_seen() }
+  }
+
+// Whether a character is one of the blanks before the first visible character, or after the last.
+spec fn is_padding(texts: [Text], index: Int) -> Bool {
+  (every i, text in texts {
+    if i <= index { is_blank(text) }
+  })
+    or (every i, text in texts {
+      if i >= index { is_blank(text) }
+    })
+}
 
 pub spec fn Headline.is_measured_by(self, measured: Map<Text, Metrics>) -> Bool {
-  every glyph in @glyphs { identical(measured.get(glyph.text), some(glyph.metrics)) }
+  every i, glyph in @glyphs {
+    is_padding(characters(@text), i) or identical(measured.get(glyph.text), some(glyph.metrics))
+  }
 }
 
 // It's none until every character has been measured.
@@ -26,9 +42,14 @@ pub fn Headline.of(text: Str, measured: Map<Text, Metrics>) -> Headline? {
   claim (result is none) == characters(text).any(character => not measured.has(character))
   claim if result is some(headline) { headline.text == text and headline.is_measured_by(measured) }
 
+  texts = characters(text)
+  first = texts.find_where(it => not is_blank(it)) else texts.size
+  last = texts.find_last_where(it => not is_blank(it)) else 0
   var glyphs = List<Glyph>()
-  for character in characters(text) {
-    glyphs.push(Glyph { text: character, metrics: try measured.get(character) })
+  for i, character in texts {
+    in_font = try measured.get(character)
+    metrics = if first <= i <= last { in_font } else { Metrics { advance: 0.0, ink: none } }
+    glyphs.push(Glyph { text: character, metrics })
   }
 
   Headline { text, glyphs }
@@ -39,6 +60,15 @@ pub fn Headline.seen_before(self, index: Size) -> read Glyph? {
   require index <= @glyphs.size
 
   @glyphs[..index].last_where(glyph => glyph.is_seen())
+}
+
+// Whether a character that's `along` the curve follows the one before it. Each that's seen has to
+// be further on than the last that was, but one that takes no room may share its place.
+pub fn Headline.follows(self, index: Size, before: F64, along: F64) -> Bool {
+  require index < @glyphs.size
+
+  before < along
+    or (before == along and (not @glyphs[index].is_seen() or @seen_before(index) is none))
 }
 
 // Whether a character is meant to show nothing, as a space or a joiner is. The last of these is the

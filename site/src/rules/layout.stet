@@ -13,7 +13,7 @@ pub type Layout {
   // Every character is placed once and in order, so nothing of the headline is cut.
   claim @letters.map(letter => letter.text) == characters(@brief.headline.text)
   claim @letters.map(letter => letter.text).join("") == @brief.headline.text
-  claim are_in_order(@letters, @brief.curve.length())
+  claim are_in_order(@letters, @brief)
   // They run from left to right, so there's no letter that should run the other way.
   claim @brief.headline.is_left_to_right()
   // Each one stands on the curve, and has the box that goes with its position and angle.
@@ -27,9 +27,12 @@ pub type Layout {
   // No box overlaps another or a blocked area, or leaves the frame.
   claim are_clear(@letters, @brief)
 
-spec fn are_in_order(letters: [Letter], length: F64) -> Bool {
-  (every letter in letters { 0.0 <= letter.along <= length })
-    and (every i in 1..letters.size { letters[i - 1].along < letters[i].along })
+spec fn are_in_order(letters: [Letter], brief: Brief) -> Bool {
+  letters.size <= brief.headline.glyphs.size
+    and (every letter in letters { 0.0 <= letter.along <= brief.curve.length() })
+    and (every i in 1..letters.size {
+      brief.headline.follows(i, letters[i - 1].along, letters[i].along)
+    })
 }
 
 spec fn are_clear(letters: [Letter], brief: Brief) -> Bool {
@@ -48,7 +51,7 @@ spec fn are_clear(letters: [Letter], brief: Brief) -> Bool {
 pub spec fn is_sound_start(letters: [Letter], brief: Brief, size: Int) -> Bool {
   letters.size <= brief.headline.glyphs.size
     and (every i, letter in letters { identical(letter, brief.letter(i, size, letter.along)) })
-    and are_in_order(letters, brief.curve.length())
+    and are_in_order(letters, brief)
     and are_clear(letters, brief)
 }
 
@@ -59,16 +62,14 @@ pub fn accept(brief: Brief, size: Int, distances: [F64]) -> Layout? {
   claim (result is not none)
     == (brief.headline.is_left_to_right()
       and brief.headline.is_all_drawn()
-      and are_in_order(proposed, brief.curve.length())
+      and are_in_order(proposed, brief)
       and are_clear(proposed, brief))
   claim if result is some(layout) { identical(layout.brief, brief) and layout.size == size }
 
   if brief.headline.first_right_to_left() is not none { return none }
   if brief.headline.first_undrawn() is not none { return none }
   letters = set_at(brief, size, distances)
-  if not check_order(letters, brief.curve.length()) or not check_boxes(letters, brief) {
-    return none
-  }
+  if not check_order(letters, brief) or not check_boxes(letters, brief) { return none }
 
   Layout { brief, size, letters }
 }
@@ -79,12 +80,13 @@ fn set_at(brief: Brief, size: Int, distances: [F64]) -> List<Letter> {
   List.filled_by(distances.size, i => brief.letter(i, size, distances[i]))
 }
 
-fn check_order(letters: [Letter], length: F64) -> Bool {
-  claim result == are_in_order(letters, length)
+fn check_order(letters: [Letter], brief: Brief) -> Bool {
+  require letters.size <= brief.headline.glyphs.size
+  claim result == are_in_order(letters, brief)
 
   for i, letter in letters {
-    if not (0.0 <= letter.along <= length) { return false }
-    if i > 0 and not (letters[i - 1].along < letter.along) { return false }
+    if not (0.0 <= letter.along <= brief.curve.length()) { return false }
+    if i > 0 and not brief.headline.follows(i, letters[i - 1].along, letter.along) { return false }
   }
 
   true

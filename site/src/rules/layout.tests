@@ -18,6 +18,13 @@ test "letters have to be in order, and on the curve" {
   expect accept(level_brief("AB"), 100, [100.0, F64.nan()]) is none
 }
 
+test "only a character that takes no room can share its neighbor's place" {
+  expect accept(level_brief(" A "), 100, [100.0, 100.0, 100.0]) is not none
+  expect accept(level_brief(" A "), 100, [100.0, 100.0, 99.0]) is none
+  expect accept(level_brief("A B"), 100, [100.0, 100.0, 200.0]) is none
+  expect accept(level_brief("A B"), 100, [100.0, 200.0, 200.0]) is none
+}
+
 test "a letter can't be in a blocked area, but a space can" {
   brief = Brief { ..level_brief("A B"), blocked: [blocked_box(300, 300, 400, 500)] }
   expect accept(brief, 100, [173.0, 250.0, 327.0]) is not none

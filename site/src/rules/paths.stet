@@ -73,10 +73,14 @@ pub fn around_subject(design: Design, headline: Headline) -> Route? {
 // The size, less a third for letters that lie on their sides. A letter that's upside down spoils
 // it, and so does a jump.
 fn score(layout: Layout) -> F64 {
-  if layout.letters.any(letter => letter.angle.abs() > 100.0) { return 0.0 }
+  var angles = List<F64>()
+  for i, glyph in layout.brief.headline.glyphs {
+    if glyph.is_seen() { angles.push(layout.letters[i].angle) }
+  }
+
+  if angles.any(angle => angle.abs() > 100.0) { return 0.0 }
   if opened_by(layout).any(pixels => pixels > F64(layout.size) / 2.0) { return 0.0 }
-  uprightness =
-    layout.letters.sum(letter => Point.toward(letter.angle).x) / F64(layout.letters.size)
+  uprightness = angles.sum(angle => Point.toward(angle).x) / F64(angles.size)
   F64(layout.size) * (2.0 + uprightness) / 3.0
 }
 

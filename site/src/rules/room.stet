@@ -31,7 +31,8 @@ spec fn follows_clearly(brief: Brief, size: Size, start: F64, index: Size) -> Bo
   before = brief.headline.seen_before(index)?.metrics
   follows_space = before is some(it) and it.ink is none
   slid_back = brief.letter(index, size, along - 0.8 * (before?.advance else 0.0) * F64(size))
-  plain_along(brief, size, start, index - 1) < along and every j in 0..index {
+  is_in_turn = brief.headline.follows(index, plain_along(brief, size, start, index - 1), along)
+  is_in_turn and every j in 0..index {
     other = brief.letter(j, size, plain_along(brief, size, start, j))
     are_boxes_apart(letter, other) and (not follows_space or are_boxes_apart(slid_back, other))
   }
@@ -60,14 +61,13 @@ pub spec fn plain_gaps(brief: Brief, size: Size) -> List<F64> {
 
 // From the middle of the character before, or else from the start. It's the font's own spacing with
 // the tracking and the outline added, but always leaves a fortieth of an em between two boxes. A
-// character that isn't seen takes next to no room, and the others are spaced as if it weren't
-// there.
+// character that isn't seen takes no room, and the others are spaced as if it weren't there.
 pub spec fn plain_gap(brief: Brief, size: Size, index: Size) -> F64 {
   require index < brief.headline.glyphs.size
 
   em = F64(size)
   this = brief.headline.glyphs[index].metrics
-  if this.ink is none and not (this.advance > 0.0) { return 1e-9 }
+  if this.ink is none and not (this.advance > 0.0) { return 0.0 }
   before = brief.headline.seen_before(index)?.metrics else return this.advance / 2.0 * em
   by_font = max((before.advance + this.advance) / 2.0 + brief.tracking + brief.outline, 0.025) * em
   (some(left), some(right)) = (before.ink, this.ink) else return by_font

@@ -19,9 +19,6 @@ pub const max_steps = 1_000_000
 // The ems that are left between two boxes on a straight line, so that a slight bend needs no nudge.
 const clearance = 0.025
 
-// In pixels. A character that isn't seen goes this far past the one before, just to keep its turn.
-const hair = 1e-9
-
 // A brief at one size. `gaps[i]` is how far letter i would be from the one before on a straight
 // line.
 pub type Setter {
@@ -48,7 +45,7 @@ fn straight_gap(brief: Brief, size: Size, index: Size) -> F64 {
   claim identical(result, plain_gap(brief, size, index))
 
   glyph = brief.headline.glyphs[index]
-  if not glyph.is_seen() { return hair }
+  if not glyph.is_seen() { return 0.0 }
   before = brief.headline.seen_before(index) else return glyph.metrics.advance / 2.0 * F64(size)
   ems = (before.metrics.advance + glyph.metrics.advance) / 2.0 + brief.tracking
   gap = max(ems + brief.outline, clearance) * F64(size)
@@ -189,7 +186,7 @@ fn Setter.first_clear(
     index < @gaps.size
       and identical(letter, @brief.letter(index, @size, letter.along))
       and letter.along <= @brief.curve.length()
-      and is_in_turn(index, letter.along, neighbors, others)
+      and @is_in_turn(index, letter.along, neighbors, others)
       and has_room(letter, @brief)
       and not collides(letter, neighbors)
       and not collides(letter, others)
@@ -210,7 +207,7 @@ fn Setter.first_clear(
     if not has_room(letter, @brief) { return none }
     is_clear = not collides(letter, neighbors) and not collides(letter, others)
     if is_clear
-        and is_in_turn(index, along, neighbors, others)
+        and @is_in_turn(index, along, neighbors, others)
         and @keeps_its_space(index, along, neighbors, others) {
       return letter
     }
@@ -234,14 +231,16 @@ spec fn Setter.is_clear_at(
     and has_room(letter, @brief)
     and not collides(letter, neighbors)
     and not collides(letter, others)
-    and is_in_turn(index, along, neighbors, others)
+    and @is_in_turn(index, along, neighbors, others)
     and @keeps_its_space(index, along, neighbors, others)
 }
 
 // Whether a letter would be on the curve, and after the one before it.
-fn is_in_turn(index: Size, along: F64, neighbors: [Letter], others: [Letter]) -> Bool {
+fn Setter.is_in_turn(self, index: Size, along: F64, neighbors: [Letter], others: [Letter]) -> Bool {
+  require index < @gaps.size
+
   before = neighbors.last() else others.get(index - 1) else return 0.0 <= along
-  before.along < along
+  @brief.headline.follows(index, before.along, along)
 }
 
 // The inside of a bend would squeeze a space shut, and run two words together. So a word's first
@@ -275,7 +274,12 @@ fn Setter.centered(self, run: Span, letters: [Letter]) -> List<Letter> {
   }
 
   var choices: List<List<Letter>> = [letters[run.start..run.end]]
-  var from = letters[run.start].along - @gaps[run.start]
+
+  // Starting from a blank would round differently, and could tip a tie.
+  first = run.start
+    + (letters[run.start..].find_where(letter => letter.box is not none)
+      else panic("a run has ink"))
+  var from = letters[first].along - @gaps[first]
   loop {
     from += word_step * F64(@size)
     moved = @set(run, from, others) else break

@@ -123,8 +123,11 @@ test "thin marks and lone accents have boxes, and invisible characters paint not
     "Z\u{335}\u{30a}\u{30a}\u{316}",
   ]
   blank: List<Text> = ["\u{a0}", "\u{200b}", "\u{ad}", "\u{2003}", "\u{202e}", "\u{feff}"]
-  tab = open_design(Design { ..sample, text: (boxed + blank).join(""), outline: 12 })
-  slack = slack_in_boxes(tab, Face.poster.font_name, boxed + blank)
+
+  // At the end, the blanks would be left unpainted whatever the font made of them.
+  characters = boxed[..1] + blank + boxed[1..]
+  tab = open_design(Design { ..sample, text: characters.join(""), outline: 12 })
+  slack = slack_in_boxes(tab, Face.poster.font_name, characters)
   expect slack.size == boxed.size and slack.all(pixels => pixels < 4.0)
 }
 
