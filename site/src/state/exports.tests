@@ -4,7 +4,7 @@ import test_tabs { BrowserTab, becomes_true, css, role }
 import unicode
 import ../helpers { across, level, open_design, verdict, wait_for_font }
 import ../png { Picture, read_png }
-import ../rules/area { Pixel }
+import ../rules/area { Area, Pixel }
 import ../rules/design { Design, Face, sample }
 import ../rules/truetype { Drawing, bar, font_file }
 
@@ -322,4 +322,26 @@ test "spaces at the ends of a headline move nothing, and are still exported" {
   expect exported.letters.map(letter => letter.character) == rows.map(row => row[1])
   tab.type("Headline", "   ")
   expect verdict(tab) == "Type a headline, and it will follow the path."
+}
+
+// Whether each letter is on the left of a box in the middle of the path.
+fn sides_of(tab: BrowserTab) -> List<Bool> {
+  exported = json.decode<Exported>(download(tab, "Positions and angles as JSON"))
+  exported.letters.filter_map(letter => letter.box.first().map(corner => corner.0 < 640.0))
+}
+
+test "a no-break space keeps its words on one side of the subject, and keeps its width" {
+  set_time_limit(120s)
+  subject = Area { kind: :box, left: 560, top: 200, right: 720, bottom: 600 }
+  tab = open_design(Design { ..across("10 KM"), areas: [subject] })
+  expect verdict(tab).starts_with("Fits at 200 px.") and sides_of(tab) == [true, true, false, false]
+  for (text, letters) in [("10\u{a0}KM", 4), ("QUOI\u{202f}?", 5)] {
+    tab.type("Headline", text)
+    sides = sides_of(tab)
+    expect sides == List.filled(letters, sides[0])
+  }
+
+  joined = exported_rows(open_design(across("10\u{a0}KM")))
+  expect joined.map(row => row[2..])
+    == exported_rows(open_design(across("10 KM"))).map(row => row[2..])
 }
