@@ -267,3 +267,49 @@ test "not even when the headline fills its path exactly" {
     expect_padding_to_change_nothing(plain, [:space, :soft_hyphen], [:soft_hyphen, :space])
   }
 }
+
+table Joint   | text: Str {
+  no_break    | "\u{a0}"
+  figure      | "\u{2007}"
+  narrow      | "\u{202f}"
+  with_unseen | "\u{ad}\u{a0}\u{ad}"
+}
+
+type Joints = List<Joint> where 1 <= it.size <= 3
+type Width = Int where 24 <= it <= 400
+
+// A narrow box could lie in the space itself, with no jump at all.
+test "no area comes between words that no-break spaces join, and neither is left over alone" (
+  joints: Joints,
+  column: Cell,
+  width: Width,
+  length: Length,
+  tracking: Percent,
+  may_jump: Bool,
+) {
+  set_time_limit(120s)
+  text = "A BC{joints.map(joint => joint.text).join("")}DE F"
+  left = 150 + column * 60
+  brief = Brief {
+    ..brief_along([(100.0, 400.0), (100.0 + 2.9 * F64(length), 400.0)], text),
+    blocked: [blocked_box(left, 200, left + width, 600)],
+    tracking: F64(tracking) / 30.0,
+    may_jump,
+  }
+
+  match fit(brief) {
+    :fitted(layout) => {
+      joined = layout.letters.filter(letter => letter.text is "C" | "D")
+      expect joined.count(letter => letter.position.x < F64(left)) != 1
+    }
+    :no_room(report) => expect report.left_over.contains("BC") == report.left_over.contains("DE")
+    else => panic("it's an ordinary headline")
+  }
+}
+
+test "joined words that only have room apart won't fit" {
+  brief = Brief { ..level_brief("AB CD"), blocked: [blocked_box(160, 200, 1040, 600)] }
+  expect fit(brief) is :fitted(_)
+  expect fit(Brief { ..brief, headline: block_headline("AB\u{a0}CD") }) is :no_room(report)
+    and report.left_over == "AB\u{a0}CD"
+}
