@@ -62,7 +62,7 @@ proves that the code never panics.
 | The check refuses a layout only for one of those reasons. An area blocks no more than its rectangle, or a pixel beyond that for an oval. | That shapes with a gap between them are called apart, and that an oval blocks at most 1% beyond its rim. |
 | No accepted layout has a right-to-left letter. A headline is refused as right-to-left text if it has one, and only then. | Which letters those are, which is compared with their scripts over all of Unicode, and that the one that's named is the first. |
 | A headline is laid out whole, or else it's reported as blank, too long, right-to-left, missing from the font or "Won't fit". That last always leaves something over, the part that it shows has room, and the two make up the headline. | The words on the page, that no more is left over than need be, and noticing that a font doesn't show a letter or an accent, or shows a stand-in. |
-| It never says "Won't fit" if the headline passes the check at 28 px in one piece, with its straight-line spacing and its spaces left open. It has to start at a multiple of 4 px along the path, and end, spaces and all, before the path does. | Finding a layout that needs a jump or opened spacing, keeping words whole, skipping invisible characters, and finding a large size. It needn't be the largest, and "Won't fit" doesn't mean that no layout exists. |
+| It never says "Won't fit" if the headline passes the check at 28 px in one piece, with its straight-line spacing, its spaces left open and no area in a no-break space. It has to start at a multiple of 4 px along the path, and end, spaces and all, before the path does. | Finding a layout that needs a jump or opened spacing, keeping words whole and joined ones together, skipping invisible characters, and finding a large size. It needn't be the largest, and "Won't fit" doesn't mean that no layout exists. |
 | The table's rows, and the CSV and the JSON as a reader parses them, have each of the layout's characters, in order, with its position and angle. The files also have the size, and the JSON has the boxes. | That the CSV's two decimals give the number back exactly, the names of the JSON's fields, and drawing the table. |
 | Each export starts from the design that the page has at that moment, with its text, path, areas, settings and font, even in the middle of a drag. Until that font has loaded and the text has been measured, there's no layout. No other code uses `Files.download`. | Painting the PNG, repainting the stage and the previews after a drag, an undo or a change of font, and that the browser measures and paints in the font that it's asked for. This proof rests on Stet's experimental model of a page. |
 
@@ -72,7 +72,7 @@ the page draws and does. The ranges of a design's numbers are checked when a sav
 ## Choices and limits
 
 - A letter's box is the turned rectangle round its ink and outline, and one pixel more. A space has
-  a position but no box, so it may lie over a blocked area.
+  a position but no box, so an ordinary one may lie over a blocked area.
 - If a font shows nothing for a letter or its accent, or draws É just as it draws E, the page names
   that character and sets nothing. It can't tell that a shape is merely the wrong one. A character
   that the font lacks comes from the browser's own.
@@ -90,6 +90,8 @@ the page draws and does. The ranges of a design's numbers are checked when a sav
   loaded, the browser's sans-serif is used, and the JSON says so.
 - Spacing opens by at most 0.45 em inside a word. Past that, the whole word moves on, which is also
   how it gets over a blocked area. A switch keeps the headline in one piece instead.
+- Words with only no-break spaces between them (U+00A0, U+2007 or U+202F) move on as one word, and
+  no blocked area may come between them. If they have no room together, that's "Won't fit".
 - A headline that won't fit is shown as far as it got, among the guides, and isn't painted.
 - The smallest size is 28 px. A headline can have 150 characters, a path 24 points, and a design 12
   areas. The fit is redone at each move of the pointer, which takes milliseconds for an ordinary

@@ -175,7 +175,28 @@ pub spec fn are_consecutive(spans: [Span], count: Int) -> Bool {
   }
 }
 
-// Each word has the spaces after it, and the first also has any before it.
+// The position of the letter before this one, if there's a space between them and every such space
+// is a no-break one.
+pub fn Headline.joined_to(self, index: Size) -> Size? {
+  require index < @glyphs.size
+  claim if result is some(before) { before < index }
+
+  before = try @glyphs[..index].find_last_where(glyph => glyph.metrics.ink is not none)
+  between = @glyphs[before + 1..index]
+  has_space = between.any(glyph => glyph.is_seen())
+  if has_space and between.all(glyph => not glyph.is_seen() or is_no_break(glyph.text)) {
+    before
+  } else {
+    none
+  }
+}
+
+fn is_no_break(character: Str) -> Bool {
+  character.chars.any(c => c is '\u{a0}' | '\u{2007}' | '\u{202f}')
+}
+
+// Each word has the spaces after it, and the first also has any before it. Words that are joined by
+// no-break spaces are one.
 pub fn Headline.words(self) -> List<Span> {
   claim are_consecutive(result, @glyphs.size)
 
@@ -185,7 +206,7 @@ pub fn Headline.words(self) -> List<Span> {
     invariant start == (words.last()?.end else 0)
 
     if glyph.metrics.ink is none { continue }
-    if has_ink and @seen_before(i)?.metrics.ink is none {
+    if has_ink and @seen_before(i)?.metrics.ink is none and @joined_to(i) is none {
       words.push(Span { start, end: i })
       start = i
     }

@@ -76,3 +76,9 @@ test "the right-to-left letters are the letters of those scripts, in all of Unic
     expect is_right_to_left_letter(c) == (is_theirs or c == '\u{640}')
   }
 }
+
+test "words are one if every space between them is a no-break one" {
+  expect words_of("A 10\u{a0}KM B") == ["A ", "10\u{a0}KM ", "B"]
+  expect words_of("A\u{2007}\u{ad}\u{202f}B") == ["A\u{2007}\u{ad}\u{202f}B"]
+  expect words_of("A\u{a0} B \u{a0}C") == ["A\u{a0} ", "B \u{a0}", "C"]
+}

@@ -3,7 +3,7 @@
 import ./area { is_in_frame }
 import ./headline { characters, is_blank }
 import ./letter { Brief, Letter }
-import ./shape { are_apart }
+import ./shape { Shape, are_apart }
 
 pub type Layout {
   pub readonly brief: Brief,
@@ -111,4 +111,11 @@ pub fn has_room(letter: Letter, brief: Brief) -> Bool {
 pub fn collides(letter: Letter, others: [Letter]) -> Bool {
   box = letter.box else return false
   others.any(other => other.box is some(other_box) and not are_apart(box, other_box))
+}
+
+// Whether a blocked area reaches into the gap from one letter's box to a later one's.
+pub fn are_parted(first: Letter, second: Letter, brief: Brief) -> Bool {
+  (some(left), some(right)) = (first.box, second.box) else return false
+  gap = Shape { corners: [left.corners[1], right.corners[0], right.corners[3], left.corners[2]] }
+  brief.blocked.any(area => not are_apart(gap, area))
 }

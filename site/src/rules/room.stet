@@ -1,6 +1,6 @@
 // What it means for a headline to have plain room on its path. It's only for claims, and is written
 // apart from the search in spacing.stet, so that a slip there can't change it.
-import ./layout { has_room }
+import ./layout { are_parted, has_room }
 import ./letter { Brief, Letter }
 import ./shape { are_apart }
 
@@ -19,6 +19,9 @@ pub spec fn is_plainly_clear(brief: Brief, size: Size, start: F64, index: Size) 
   0.0 <= along <= brief.curve.length()
     and has_room(letter, brief)
     and (index == 0 or follows_clearly(brief, size, start, index))
+    and if brief.headline.joined_to(index) is some(j) {
+      not are_parted(brief.letter(j, size, plain_along(brief, size, start, j)), letter, brief)
+    }
 }
 
 spec fn follows_clearly(brief: Brief, size: Size, start: F64, index: Size) -> Bool {

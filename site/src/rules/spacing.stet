@@ -1,7 +1,7 @@
 // Finds where each letter goes at one size. layout.stet checks the answer, so the claims here are
 // only for "Won't fit" to be true.
 import ./headline { Span, are_consecutive }
-import ./layout { collides, has_room, is_sound_start }
+import ./layout { are_parted, collides, has_room, is_sound_start }
 import ./letter { Brief, Letter }
 import ./room { has_plain_room, is_plainly_clear, plain_along, plain_gap, plain_gaps, plain_length }
 
@@ -167,6 +167,13 @@ fn Setter.set(self, span: Span, from: F64, others: [Letter]) -> List<Letter>? {
 
     prove if is_plain { @is_clear_at(index, along + @gaps[index], letters, others) }
     letter = try @first_clear(index, along + @gaps[index], letters, others)
+
+    // A space has no box, so a narrow area could come between two words without a jump.
+    if @brief.headline.joined_to(index) is some(before)
+        and are_parted(letters[before - span.start], letter, @brief) {
+      return none
+    }
+
     along = letter.along
     letters.push(letter)
   }
