@@ -1,5 +1,5 @@
 import test_tabs { css, open_tab, wait }
-import ./helpers { across, level, open_design, saved, verdict, wait_for_font }
+import ./helpers { across, level, notices, open_design, saved, verdict, wait_for_font }
 import ./rules/design { sample }
 
 with test_tabs
@@ -9,6 +9,7 @@ test "a first visit shows a headline that fits" {
   tab = open_tab("/")
   wait_for_font(tab)
   expect verdict(tab).contains("22 characters placed, with no overlaps.")
+  expect notices(tab) == []
 }
 
 test "the size follows the headline, and an accent doesn't count as a character" {
@@ -75,6 +76,8 @@ test "the design outlasts a reload, and follows another tab" {
   expect tab.value("Headline") == "CHANGED"
 }
 
+const design_notice = "Your saved design couldn’t be read, so this is the sample."
+
 test "the page still works if what's saved is damaged, or nothing more can be saved" {
   set_time_limit(120s)
   tab = open_design(level)
@@ -82,9 +85,11 @@ test "the page still works if what's saved is damaged, or nothing more can be sa
   tab.reload()
   wait_for_font(tab)
   expect tab.value("Headline") == "CRÈME BRÛLÉE DISASTER!"
+  expect notices(tab) == [design_notice]
   tab.set_storage_full(true)
   tab.type("Headline", "HI")
   expect verdict(tab).contains(" 2 characters placed, with no overlaps.")
+  expect notices(tab) == []
 }
 
 test "starting over brings back the sample, and can be undone" {

@@ -32,6 +32,8 @@ pub fn wait_for_font(tab: BrowserTab) {
 
 pub fn verdict(tab: BrowserTab) -> Text { tab.texts(css(".verdict")).join("") }
 
+pub fn notices(tab: BrowserTab) -> List<Text> { tab.texts(css(".fallbacks p")) }
+
 pub fn saved(tab: BrowserTab) -> Design {
   json.try_decode<Design>(tab.stored(:local, "design") else "") else panic("no design is saved")
 }

@@ -1,7 +1,7 @@
 // What's painted and exported has to belong to the design that's on the screen at that moment.
 import json
 import test_tabs { BrowserTab, TestColor, becomes_true, css, role, wait }
-import ../helpers { drag, hold, level, open_design, verdict, wait_for_font }
+import ../helpers { drag, hold, level, notices, open_design, verdict, wait_for_font }
 import ../png { read_png }
 import ../rules/area { Area }
 import ../rules/design { Design }
@@ -117,6 +117,18 @@ test "a font that comes after it's been undone isn't used" with FontFiles = Poor
 test "a font that fails to load isn't named in the file" with FontFiles = PoorConnection {} {
   set_time_limit(120s)
   expect exported_font(open_design(Design { ..level, face: :slab })) == "sans-serif"
+}
+
+const font_notice = "The font couldn’t be loaded, so the letters are in the browser’s sans-serif."
+
+test "the page says that a font failed to load, until another is chosen"
+    with FontFiles = PoorConnection {} {
+  set_time_limit(120s)
+  tab = open_design(Design { ..level, face: :slab })
+  expect notices(tab) == [font_notice] and tab.is_enabled("Export")
+  tab.click("Poster")
+  wait_for_font(tab)
+  expect notices(tab) == []
 }
 
 const wide_font: [u8] = embed "../../fonts/dejavu-sans-bold.woff"
