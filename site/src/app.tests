@@ -1,3 +1,4 @@
+import json
 import test_tabs { css, open_tab, wait }
 import ./helpers { across, level, notices, open_design, saved, verdict, wait_for_font }
 import ./rules/design { sample }
@@ -90,6 +91,24 @@ test "the page still works if what's saved is damaged, or nothing more can be sa
   tab.type("Headline", "HI")
   expect verdict(tab).contains(" 2 characters placed, with no overlaps.")
   expect notices(tab) == []
+}
+
+test "however a design is damaged, the notice shows just while the sample stands in for it" {
+  set_time_limit(120s)
+  good = json.encode(level)
+  damaged = each("", "null", good.first_bytes(30), good.replace("1100", "9999"))
+  tab = open_design(sample)
+  expect notices(tab) == []
+
+  // First it's another tab that saves it.
+  tab.store(:local, "design", damaged)
+  expect notices(tab) == [design_notice]
+  tab.reload()
+  expect notices(tab) == [design_notice] and tab.value("Headline") == sample.text
+  tab.type("Headline", "HI")
+  expect notices(tab) == []
+  tab.click("Undo")
+  expect notices(tab) == [] and saved(tab) == sample
 }
 
 test "starting over brings back the sample, and can be undone" {

@@ -131,6 +131,20 @@ test "the page says that a font failed to load, until another is chosen"
   expect notices(tab) == []
 }
 
+test "the notice shows just while the letters that would be exported are in sans-serif"
+    with FontFiles = PoorConnection {} {
+  set_time_limit(180s)
+  tab = open_design(level)
+
+  // These go from each of a good, a slow and a failed font to each of the others, and back by Undo.
+  for button in ["Slab", "Wide", "Poster", "Wide", "Slab", "Poster", "Undo", "Undo", "Redo"] {
+    tab.click(button)
+    wait(1s)
+    is_sans_serif = tab.is_enabled("Export") and exported_font(tab) == "sans-serif"
+    expect notices(tab) == if is_sans_serif { [font_notice] } else { [] }
+  }
+}
+
 const wide_font: [u8] = embed "../../fonts/dejavu-sans-bold.woff"
 
 test "after a reload, a design waits for the artist's font, and isn't set in ours meanwhile"
