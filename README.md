@@ -87,7 +87,8 @@ the page draws and does. The ranges of a design's numbers are checked when a sav
   even if the font draws something for them. They're exported where the headline starts or ends, and
   they count toward the limit on its length.
 - While a font loads, no letters are painted and nothing can be exported. If its file can't be
-  loaded, the browser's sans-serif is used, and the JSON says so.
+  loaded, the browser's sans-serif is used, and the page and the JSON say so.
+- If the saved design can't be read, the page shows the sample, and says so until that's changed.
 - Spacing opens by at most 0.45 em inside a word. Past that, the whole word moves on, which is also
   how it gets over a blocked area. A switch keeps the headline in one piece instead.
 - Words with only no-break spaces between them (U+00A0, U+2007 or U+202F) move on as one word, and

@@ -6,6 +6,7 @@ import ./state/exports
 import ./state/fonts { BrowserFonts, FontFiles }
 import ./state/studio
 import ./state/tools
+import ./views/fallbacks { Fallbacks }
 import ./views/inputs { Inputs, use_picture }
 import ./views/legend { Legend }
 import ./views/lettering { Lettering }
@@ -57,6 +58,7 @@ view Page() {
         <Toolbar/>
         <uploads.DropZone on.files={use_picture(value)}><Stage/></uploads.DropZone>
         <Verdict/>
+        <Fallbacks/>
         if tools.shows_guides { <Legend/> }
         <Letters/>
       </section>

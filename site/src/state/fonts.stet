@@ -25,6 +25,7 @@ pub var measured = Measured {}
 
 pub live face = face_in_use(studio.design.face, own_font.status)
 live chosen = font_for(studio.design.face, own_font.status)
+pub live is_fallback = @measured.font == @chosen and @measured.is_fallback
 
 task measure_headline {
   restart on @chosen, studio.design.text

@@ -22,6 +22,7 @@ pub var drag: Drag? = none
 pub var selected: Handle? = none
 
 pub live design = if @drag is some(drag) { drag.gesture.design() } else { @settled }
+pub live shows_sample_instead = @saved.is_unreadable and @settled == sample
 pub live can_undo = @history.can_undo()
 pub live can_redo = @history.can_redo()
 pub live can_remove = @selected is some(handle) and editing.can_remove(@design, handle)
