@@ -28,6 +28,29 @@ test "a tap or a canceled stroke keeps the old path" {
   expect saved(tab) == level and tab.attribute("Draw", "aria-pressed") == "false"
 }
 
+test "a trembling tap keeps the old path, and a loop replaces it" {
+  set_time_limit(120s)
+  tab = open_design(level)
+  tab.click("Draw")
+  hold(tab, (200.0, 200.0), (200.0, 200.0))
+  for i in 0..41 {
+    tab.point_at(css("#stage"), if i % 2 == 0 { 203.0 } else { 200.0 }, 200.0)
+  }
+
+  tab.pointer_up()
+  expect saved(tab) == level and tab.is_disabled("Undo")
+
+  tab.click("Draw")
+  hold(tab, (790.0, 360.0), (790.0, 360.0))
+  for degrees in 10..=360 by 10 {
+    angle = F64(degrees).to_radians()
+    tab.point_at(css("#stage"), 640.0 + 150.0 * angle.cos(), 360.0 + 150.0 * angle.sin())
+  }
+
+  tab.pointer_up()
+  expect saved_path(tab) == [(790, 360), (686, 502), (519, 448), (519, 272), (686, 218), (790, 360)]
+}
+
 test "each ready-made shape fits the sample, and can be reversed" {
   set_time_limit(120s)
   tab = open_design(sample)
