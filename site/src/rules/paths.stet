@@ -32,6 +32,9 @@ const stroke_per_point = 190.0
 
 // A few evenly spaced points of a stroke, which leaves out the wobble between them.
 pub fn from_stroke(stroke: [Point]) -> Route? {
+  // However much a tap wobbles, it isn't a path.
+  claim if stroke.all(point => (point - stroke[0]).length() < 20.0) { result is none }
+
   var distances = List<F64>(), length = 0.0
   for i, point in stroke {
     if i > 0 { length += (point - stroke[i - 1]).length() }

@@ -13,6 +13,25 @@ test "a tap isn't a path, and a long scribble that leaves the frame still is" {
   expect from_stroke(scribble)?.size == design.max_points
 }
 
+type Wobble = Int where -30 <= it <= 30
+
+test "a stroke is a path only if it gets 20 px from its start, and then so does the path" (
+  wobbles: List<(Wobble, Wobble)>,
+  is_closed: Bool,
+) {
+  start = Point { x: 400.0, y: 300.0 }
+  visited = wobbles.map(((x, y)) => start + Point { x: F64(x), y: F64(y) })
+  stroke = [start] + visited + if is_closed { [start] } else { List<Point>() }
+  gets_away = wobbles.any(((x, y)) => x * x + y * y >= 400)
+  match from_stroke(stroke) {
+    some(path) => {
+      expect gets_away and path[0] == at(400, 300)
+      expect path.any(pixel => (pixel.point() - start).length() >= 19.0)
+    }
+    none => expect not (gets_away and is_closed)
+  }
+}
+
 fn with_subject(area: Area) -> Design { Design { ..design.sample, areas: [area] } }
 
 test "a wrapped headline is large and the right way up, wherever the subject is" {
