@@ -65,6 +65,7 @@ proves that the code never panics.
 | It never says "Won't fit" if the headline passes the check at 28 px in one piece, with its straight-line spacing, its spaces left open and no area in a no-break space. It has to start at a multiple of 4 px along the path, and end, spaces and all, before the path does. | Finding a layout that needs a jump or opened spacing, keeping words whole and joined ones together, skipping invisible characters, and finding a large size. It needn't be the largest, and "Won't fit" doesn't mean that no layout exists. |
 | The table's rows, and the CSV and the JSON as a reader parses them, have each of the layout's characters, in order, with its position and angle. The files also have the size, and the JSON has the boxes. | That the CSV's two decimals give the number back exactly, the names of the JSON's fields, and drawing the table. |
 | Each export starts from the design that the page has at that moment, with its text, path, areas, settings and font, even in the middle of a drag. Until that font has loaded and the text has been measured, there's no layout. No other code uses `Files.download`. | Painting the PNG, repainting the stage and the previews after a drag, an undo or a change of font, and that the browser measures and paints in the font that it's asked for. This proof rests on Stet's experimental model of a page. |
+| A stroke that stays within 20 px of its start is never made into a path. | That other strokes are, and that the page then keeps the old path. |
 
 Also only tested are editing, undo, saving, the previews' figures and warnings, and all else that
 the page draws and does. The ranges of a design's numbers are checked when a saved one is read.
@@ -100,6 +101,8 @@ the page draws and does. The ranges of a design's numbers are checked when a sav
 - Letters are set one by one from left to right, with no kerning or joining. So a headline with a
   letter of Hebrew, Arabic or another right-to-left script is refused, and the first such letter is
   named. Those scripts' digits and punctuation aren't letters, and nor is a direction mark.
+- A stroke in Draw keeps the old path if it never gets 20 px from where it began, or is under 40 px
+  long. A loop that ends where it began is a path.
 - The grades are a rule of thumb. A typical letter is clear from 8 px high, and mush below 5.5.
 - The badge is drawn in the previews, and left out of the PNG, since a video site adds its own.
 
