@@ -111,6 +111,15 @@ test "everything can be moved from the keyboard" {
   expect saved(tab).areas == [Area { ..box, left: 502, top: 480, right: 702 }]
 }
 
+test "the arrows still nudge a point after Undo" {
+  set_time_limit(120s)
+  tab = open_design(level)
+  tab.press_in("Point 2", "left")
+  tab.press("ctrl+z")
+  tab.press("up")
+  expect saved_path(tab) == [(100, 400), (1100, 398)]
+}
+
 test "a corner can be pulled though another area and the path lie over it" {
   set_time_limit(120s)
   under = Area { kind: :box, left: 200, top: 400, right: 400, bottom: 600 }
