@@ -1,8 +1,9 @@
 import json
-import test_tabs { css }
+import test_tabs { BrowserTab, css }
 import ../helpers { drag, hold, level, open_design, saved, saved_path, verdict }
-import ../rules/area { Area }
+import ../rules/area { Area, Pixel }
 import ../rules/design { Design }
+import ../rules/editing { Handle, Step }
 
 with test_tabs
 
@@ -118,6 +119,70 @@ test "the arrows still nudge a point after Undo" {
   tab.press("ctrl+z")
   tab.press("up")
   expect saved_path(tab) == [(100, 400), (1100, 398)]
+}
+
+const handles: List<(Text, Handle)> = [
+  ("Whole path", :path),
+  ("Point 1", :point(0)),
+  ("Point 2", :point(1)),
+  ("Point 3", :point(2)),
+  ("Add a point after point 1", :midpoint(0)),
+  ("Box 1", :area(0)),
+  ("Top left corner", :corner(0, 0)),
+]
+
+const bent = Design {
+  ..level,
+  path: [Pixel { x: 100, y: 400 }, Pixel { x: 600, y: 300 }, Pixel { x: 1100, y: 400 }],
+  areas: [box, Area { ..box, left: 800, right: 900 }],
+}
+
+fn focused_handle(tab: BrowserTab) -> Handle? {
+  handles.first_where(((label, _)) => tab.is_visible(label) and tab.is_focused(label))?.1
+}
+
+fn expect_arrow_to_nudge(tab: BrowserTab, handle: Handle) {
+  var expected = saved(tab)
+  editing.move(edit expected, handle, Step { x: 0, y: -2 })
+  tab.press("up")
+  expect saved(tab) == expected
+}
+
+test "whatever has happened, the arrows nudge the handle that has the focus" {
+  set_time_limit(180s)
+  label = each("Whole path", "Point 2", "Add a point after point 1", "Box 1", "Top left corner")
+  tab = open_design(bent)
+  for keys in ["", "ctrl+z", "ctrl+z ctrl+y", "delete", "delete ctrl+z", "escape", "other_tab"] {
+    tab.store(:local, "design", json.encode(bent))
+    tab.focus("Box 2")
+    tab.focus("Box 1")
+    tab.press_in(label, "left")
+    for key in keys.words() {
+      if key == "other_tab" {
+        tab.store(:local, "design", json.encode(bent))
+      } else {
+        tab.press(key)
+      }
+    }
+
+    // A corner goes once its area isn't selected, but undoing a nudge is no reason for that.
+    match focused_handle(tab) {
+      some(handle) => expect_arrow_to_nudge(tab, handle)
+      none => expect label == "Top left corner" and not keys.starts_with("ctrl+z") and keys != ""
+    }
+  }
+}
+
+test "what was dragged has the focus, so the arrows go on nudging it after Undo" {
+  set_time_limit(120s)
+  (from, handle) = each(((500.0, 500.0), Handle.corner(0, 0)), ((600.0, 400.0), Handle.point(1)))
+  tab = open_design(with_box)
+  tab.click("Box 1")
+  drag(tab, from, (450.0, 450.0))
+  expect focused_handle(tab) == handle
+  tab.press("left")
+  tab.press("ctrl+z")
+  expect_arrow_to_nudge(tab, handle)
 }
 
 test "a corner can be pulled though another area and the path lie over it" {
