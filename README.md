@@ -37,9 +37,9 @@ The spec doesn't settle these. Each says what the page does today.
 4. Watch the three small previews, which say how tall the letters come out.
 5. Export every letter's position and angle as JSON or CSV, or the picture as a PNG.
 
-Tab reaches each handle, the arrows nudge it (further with Shift), and Delete removes it. Changes to
-the design can be undone. The design, the picture and your own font are kept after a reload, and are
-the same in every tab.
+Tab reaches each handle, the arrows nudge whichever has the focus (further with Shift), and Delete
+removes the one that's highlighted. Changes to the design can be undone. The design, the picture and
+your own font are kept after a reload, and are the same in every tab.
 
 In an export, x and y are the middle of a letter's baseline, in pixels from the top left of a
 1280 × 720 picture. The angle is in degrees, clockwise about that point.

@@ -35,14 +35,19 @@ pub fn change(make_change: fn(edit Design), part_of: Burst? = none) {
   if changed == @settled { return }
 
   if part_of is none or part_of != @burst { @history.record(@settled) }
+  settle(changed)
+  @burst = part_of
+  end_burst_soon()
+}
+
+// A handle is known by its number, so the selection lasts only while those stay the same.
+fn settle(take changed: Design) {
   if changed.path.size != @settled.path.size or changed.areas.size != @settled.areas.size {
     @selected = none
   }
 
   @settled = changed
   @saved.set(@settled)
-  @burst = part_of
-  end_burst_soon()
 }
 
 action end_burst_soon() {
@@ -95,14 +100,17 @@ pub fn remove_selected() {
 
 // In the middle of a drag, the drag is what's undone.
 pub fn go_back() {
-  was_dragging = @drag is not none
-  let_go()
-  if not was_dragging and @history.undo(edit @settled) { @saved.set(@settled) }
+  if @drag is not none { return let_go() }
+  @burst = none
+  var earlier = @settled
+  if @history.undo(edit earlier) { settle(earlier) }
 }
 
 pub fn go_forward() {
-  let_go()
-  if @history.redo(edit @settled) { @saved.set(@settled) }
+  if @drag is not none { let_go() }
+  @burst = none
+  var later = @settled
+  if @history.redo(edit later) { settle(later) }
 }
 
 // Another tab has changed the design. The history goes, or Undo would erase that tab's work.

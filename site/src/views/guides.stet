@@ -2,7 +2,7 @@
 import ../rules/area { Area, Pixel }
 import ../rules/curve { pieces_through }
 import ../rules/design { max_points }
-import ../rules/editing { Handle }
+import ../rules/editing { Handle, Step }
 import ../rules/point { Point }
 import ../state/studio
 
@@ -106,9 +106,29 @@ fn path_data(points: [Point]) -> Text {
 
 fn pair(point: Point) -> Text { "{point.x.round_to(1)},{point.y.round_to(1)}" }
 
-// Lets a handle be picked up with the pointer, or selected with the Tab key.
+// How far a key nudges a handle. A nudge of nothing still turns a midpoint into a point.
+pub fn step_for(event: KeyEvent) -> Step? {
+  distance = if event.shift { 20 } else { 2 }
+  match event.key {
+    "ArrowLeft" => Step { x: -distance, y: 0 }
+    "ArrowRight" => Step { x: distance, y: 0 }
+    "ArrowUp" => Step { x: 0, y: -distance }
+    "ArrowDown" => Step { x: 0, y: distance }
+    "Enter" | " " => Step { x: 0, y: 0 }
+    else => none
+  }
+}
+
+// What was just moved may not have the focus, as when a midpoint has become a point.
+pub fn focus_selected() {
+  if studio.selected is not none { Window.focus("selected-grip") }
+}
+
+// Lets a handle be picked up with the pointer, or selected with the Tab key. It can lose the
+// selection and keep the focus, so a key that nudges selects it again on its way to the stage.
 view Grip(handle: Handle, label: Str, children: view(), on.press: Handle) {
   <g
+    id={if studio.selected == handle { "selected-grip" } else { none }}
     class="grip"
     class.selected={studio.selected == handle}
     role="button"
@@ -116,6 +136,7 @@ view Grip(handle: Handle, label: Str, children: view(), on.press: Handle) {
     tabindex="0"
     on.pointerdown={on.press(handle)}
     on.focus={studio.select(handle)}
+    on.keydown={if step_for(event) is not none { studio.select(handle) }}
   >
     children()
   </g>

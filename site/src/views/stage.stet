@@ -1,6 +1,6 @@
 // The thumbnail at full size, with the guides that are dragged to edit it.
 import ../rules/area { frame_height, frame_width }
-import ../rules/editing { Handle, Step }
+import ../rules/editing { Handle }
 import ../rules/point { Point }
 import ../state/backdrop
 import ../state/fitting
@@ -8,7 +8,7 @@ import ../state/painter
 import ../state/studio
 import ../state/tools
 import ./boxes { Ghost, LetterBoxes }
-import ./guides { AreaGuides, CornerMarks, PathGuide }
+import ./guides { AreaGuides, CornerMarks, PathGuide, focus_selected, step_for }
 import ./picture { Picture }
 
 pub view Stage() {
@@ -74,6 +74,7 @@ fn release(event: PointerEvent) {
   if studio.drag?.pointer != event.id { return }
   studio.finish_drag(event.id)
   tools.stop_drawing()
+  focus_selected()
 }
 
 fn position_of(event: PointerEvent) -> Point {
@@ -82,15 +83,13 @@ fn position_of(event: PointerEvent) -> Point {
 
 fn use_key(event: KeyEvent) {
   if studio.selected is none or event.ctrl or event.meta or event.alt { return }
-  distance = if event.shift { 20 } else { 2 }
-  match event.key {
-    "ArrowLeft" => studio.nudge(Step { x: -distance, y: 0 })
-    "ArrowRight" => studio.nudge(Step { x: distance, y: 0 })
-    "ArrowUp" => studio.nudge(Step { x: 0, y: -distance })
-    "ArrowDown" => studio.nudge(Step { x: 0, y: distance })
-    "Enter" | " " => studio.nudge(Step { x: 0, y: 0 })
-    "Delete" | "Backspace" => studio.remove_selected()
-    else => return
+  if step_for(event) is some(step) {
+    studio.nudge(step)
+    focus_selected()
+  } else if event.key is "Delete" | "Backspace" {
+    studio.remove_selected()
+  } else {
+    return
   }
 
   event.prevent_default()
