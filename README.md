@@ -10,25 +10,6 @@ has been tried only in Chromium.
     stet prove
     stet release        # writes the site to site/dist
 
-## Questions for the owner
-
-The spec doesn't settle these. Each says what the page does today.
-
-1. Should Hebrew and Arabic be refused, or set properly? They come out backwards and unjoined, with
-   a warning, and can be exported.
-2. Should a font that drops an accent be refused, or only warned of? It's refused, even where a
-   font of capitals draws Ά as Α on purpose.
-3. Should the grades look at the picture? They judge only height, so white letters with no outline
-   are called "Clear" on a white hat.
-4. Should Undo bring back a picture or a font that was replaced or removed? It doesn't. And since a
-   browser keeps one design, with no history after a reload, Start over and a reload lose it.
-5. Should the page say when it has fallen back? It says nothing if one of our fonts fails to load,
-   if a saved design is damaged and the sample is shown, or if no font at all has a character, which
-   is then set as an empty rectangle.
-6. Should a huge design be fitted only when a drag ends? With 150 characters kept in one piece on a
-   scribble of 24 points, each move can take 10 seconds.
-7. Should a no-break space hold two words together? They may jump apart, as at any space.
-
 ## Using it
 
 1. Type a headline. Add your own picture if you like, which is cropped about its middle to 16:9.
@@ -55,14 +36,14 @@ proves that the code never panics.
 | Proved | Where the proof stops, and tests take over |
 |-|-|
 | An accepted layout has each character of the headline once, in order along the curve. Two share a place only if one takes no room. | Where text is cut into characters, which keeps accents on their letters and flags and emoji whole. That comes from Stet's Unicode library. |
-| Blank characters at the ends of a headline have no ink and no width. | That the size and the letters' places are then exactly as they'd be without them. |
+| Blank characters at the ends of a headline have no ink and no width. | Which characters count as blank, and that the size and the letters' places are then exactly as they'd be without them. |
 | Each letter stands on the curve and is turned the way that it heads, to a hundredth of a pixel and of a degree. The curve is 128 samples of each piece between two of the path's points. | The formulas for a piece and its heading, and that the samples stay within a pixel and about a degree of the path that's drawn. |
-| A letter's box is the rectangle round its measured ink and outline, turned by its angle and moved to its position. Only a blank character can go without a box, and one that has none is never painted. | That the browser's measurements hold the ink, and which characters count as blank. Every pixel of an exported PNG is compared with the exported boxes, for ASCII in our three fonts, some accents, emoji and invisible characters, and one odd font as the artist's own. |
+| A letter's box is the rectangle round its measured ink and outline, turned by its angle and moved to its position. Only a blank character can go without a box, and one that has none is never painted. | That the browser's measurements hold the ink, but for its soft edge, and which characters count as blank. Every pixel of an exported PNG is compared with the exported boxes, for ASCII in our three fonts, some accents, emoji and invisible characters, and one odd font as the artist's own. |
 | No box leaves the frame, or has a point in common with another box, or with an oval, a box or a badge of the design. | That each area is drawn on the stage where it blocks. |
-| The check refuses a layout only for one of those reasons. An area blocks no more than its rectangle, or a pixel beyond that for an oval. | That shapes with a gap between them are called apart, and that an oval blocks at most 1% beyond its rim. |
 | No accepted layout has a right-to-left letter. A headline is refused as right-to-left text if it has one, and only then. | Which letters those are, which is compared with their scripts over all of Unicode, and that the one that's named is the first. |
+| The check refuses a layout only for one of those reasons. An area blocks no more than its rectangle, or a pixel beyond that for an oval. | That shapes with a gap between them are called apart, and that an oval blocks at most 1% beyond its rim. |
 | A headline is laid out whole, or else it's reported as blank, too long, right-to-left, missing from the font or "Won't fit". That last always leaves something over, the part that it shows has room, and the two make up the headline. | The words on the page, that no more is left over than need be, and noticing that a font doesn't show a letter or an accent, or shows a stand-in. |
-| It never says "Won't fit" if the headline passes the check at 28 px in one piece, with its straight-line spacing, its spaces left open and no area in a no-break space. It has to start at a multiple of 4 px along the path, and end, spaces and all, before the path does. | Finding a layout that needs a jump or opened spacing, keeping words whole and joined ones together, skipping invisible characters, and finding a large size. It needn't be the largest, and "Won't fit" doesn't mean that no layout exists. |
+| It never says "Won't fit" if the headline passes the check at 28 px in one piece, with its straight-line spacing, its spaces left open and no area in a no-break space. It has to start at a multiple of 4 px along the path, and end before the path does. | Which spaces are no-break ones, and whether an area is in one. Finding a layout that needs a jump or opened spacing, keeping words whole and joined ones together, skipping invisible characters, and finding a large size. It needn't be the largest, and "Won't fit" doesn't mean that no layout exists. |
 | The table's rows, and the CSV and the JSON as a reader parses them, have each of the layout's characters, in order, with its position and angle. The files also have the size, and the JSON has the boxes. | That the CSV's two decimals give the number back exactly, the names of the JSON's fields, and drawing the table. |
 | Each export starts from the design that the page has at that moment, with its text, path, areas, settings and font, even in the middle of a drag. Until that font has loaded and the text has been measured, there's no layout. No other code uses `Files.download`. | Painting the PNG, repainting the stage and the previews after a drag, an undo or a change of font, and that the browser measures and paints in the font that it's asked for. This proof rests on Stet's experimental model of a page. |
 | A stroke that stays within 20 px of its start is never made into a path. | That other strokes are, and that the page then keeps the old path. |
@@ -72,11 +53,13 @@ the page draws and does. The ranges of a design's numbers are checked when a sav
 
 ## Choices and limits
 
-- A letter's box is the turned rectangle round its ink and outline, and one pixel more. A space has
-  a position but no box, so an ordinary one may lie over a blocked area.
+- A letter's box is the turned rectangle round its ink and outline, and one pixel more. The ink's
+  soft edge may stray from it by less than a pixel. A space has a position but no box, so an
+  ordinary one may lie over a blocked area.
 - If a font shows nothing for a letter or its accent, or draws É just as it draws E, the page names
-  that character and sets nothing. It can't tell that a shape is merely the wrong one. A character
-  that the font lacks comes from the browser's own.
+  that character and sets nothing, even where the font drops the accent on purpose. It can't tell
+  that a shape is merely the wrong one. A character that the font lacks comes from another, if the
+  browser has one.
 - A character that no font has, in whole or in part, is reported in the same way. The rule is that
   it's missing if the browser paints a font's stand-in for it, which the page finds by swapping the
   stand-in for another. So a font that claims a character and draws a rectangle for it is believed.
@@ -96,14 +79,18 @@ the page draws and does. The ranges of a design's numbers are checked when a sav
   no blocked area may come between them. If they have no room together, that's "Won't fit".
 - A headline that won't fit is shown as far as it got, among the guides, and isn't painted.
 - The smallest size is 28 px. A headline can have 150 characters, a path 24 points, and a design 12
-  areas. The fit is redone at each move of the pointer, which takes milliseconds for an ordinary
-  design, but seconds with all three at their limits.
+  areas. The fit is redone at each move of the pointer, even for a huge design. That takes
+  milliseconds for an ordinary one, but up to 10 seconds with all three at their limits.
 - Letters are set one by one from left to right, with no kerning or joining. So a headline with a
   letter of Hebrew, Arabic or another right-to-left script is refused, and the first such letter is
   named. Those scripts' digits and punctuation aren't letters, and nor is a direction mark.
 - A stroke in Draw keeps the old path if it never gets 20 px from where it began, or is under 40 px
   long. A loop that ends where it began is a path.
-- The grades are a rule of thumb. A typical letter is clear from 8 px high, and mush below 5.5.
+- The grades are a rule of thumb. A typical letter is clear from 8 px high, and mush below 5.5. They
+  judge height alone, so white letters on a white hat are still "Clear".
+- Undo doesn't cover pictures or fonts. If one that was kept is gone or damaged, the sample picture
+  or the Poster font takes its place, with no notice. A browser keeps one design, with no history
+  after a reload, so Start over and a reload lose it.
 - The badge is drawn in the previews, and left out of the PNG, since a video site adds its own.
 
 ## The code

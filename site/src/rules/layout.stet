@@ -31,7 +31,12 @@ spec fn are_in_order(letters: [Letter], brief: Brief) -> Bool {
   letters.size <= brief.headline.glyphs.size
     and (every letter in letters { 0.0 <= letter.along <= brief.curve.length() })
     and (every i in 1..letters.size {
-      brief.headline.follows(i, letters[i - 1].along, letters[i].along)
+      glyphs = brief.headline.glyphs
+      if glyphs[i].is_seen() and glyphs[..i].any(glyph => glyph.is_seen()) {
+        letters[i - 1].along < letters[i].along
+      } else {
+        letters[i - 1].along <= letters[i].along
+      }
     })
 }
 
