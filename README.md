@@ -80,7 +80,8 @@ the page draws and does. The ranges of a design's numbers are checked when a sav
 - A headline that won't fit is shown as far as it got, among the guides, and isn't painted.
 - The smallest size is 28 px. A headline can have 150 characters, a path 24 points, and a design 12
   areas. The fit is redone at each move of the pointer, even for a huge design. That takes
-  milliseconds for an ordinary one, but up to 10 seconds with all three at their limits.
+  milliseconds for an ordinary one, but tens of seconds for 150 characters in one piece on a
+  scribble.
 - Letters are set one by one from left to right, with no kerning or joining. So a headline with a
   letter of Hebrew, Arabic or another right-to-left script is refused, and the first such letter is
   named. Those scripts' digits and punctuation aren't letters, and nor is a direction mark.

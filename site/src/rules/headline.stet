@@ -181,6 +181,7 @@ pub fn Headline.joined_to(self, index: Size) -> Size? {
   require index < @glyphs.size
   claim if result is some(before) { before < index }
 
+  if @glyphs[index].metrics.ink is none { return none }
   before = try @glyphs[..index].find_last_where(glyph => glyph.metrics.ink is not none)
   between = @glyphs[before + 1..index]
   has_space = between.any(glyph => glyph.is_seen())

@@ -259,6 +259,7 @@ fn Setter.keeps_its_space(
   neighbors: [Letter],
   others: [Letter],
 ) -> Bool {
+  if @brief.headline.glyphs[index].metrics.ink is none { return true }
   before = @brief.headline.seen_before(index)?.metrics else return true
   if before.ink is not none { return true }
   slid_back = @brief.letter(index, @size, along - 0.8 * before.advance * F64(@size))
