@@ -27,8 +27,11 @@ test "a headline that's blank, won't fit or is too long says so, and stays in it
   tab.type("Headline", " ")
   expect verdict(tab) == "Type a headline, and it will follow the path."
 
-  // At size 28 the path holds 47 of these letters.
+  // At size 28 the path holds 47 of these letters. The space that's in the field takes no room.
   tab.paste("Headline", "{"H".repeat(44)} NO ROOM")
+  expect verdict(tab).starts_with("Won’t fit. Even at 28 px there’s no room for ROOM. ")
+  tab.type("Headline", "")
+  tab.paste("Headline", "{"H".repeat(45)} NO ROOM")
   expect verdict(tab).starts_with("Won’t fit. Even at 28 px there’s no room for NO ROOM. ")
 
   tab.type("Headline", "")
