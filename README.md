@@ -25,6 +25,30 @@ your own font are kept after a reload, and are the same in every tab.
 In an export, x and y are the middle of a letter's baseline, in pixels from the top left of a
 1280 × 720 picture. The angle is in degrees, clockwise about that point.
 
+## Lines
+
+- A headline has one to three lines. Each has its own text, path, largest size, fill and edge, and
+  the rest is shared. A design that was saved before there were lines opens as one.
+- **Add line** appends a blank line, with the last one's settings and a path of its own. Any line but
+  an only one can be removed.
+- Choosing a line's field or path makes it current. The path tools and a line's own settings change
+  that line alone, and Wrap subject allows for the other lines' letters.
+- Each line has its own size, and a blank one takes no room. If the lines, each set alone, are clear
+  of one another, that's the layout. Otherwise letters move along or lines shrink, so that the
+  smallest is as large as can be found, and then the others grow. It's never "Won't fit" if the
+  lines, each set alone with a largest size of 30, are clear of one another.
+- If a line can't be set, the first such line is named, nothing is painted or exported, and the
+  others show among the guides. Of lines that lack room only together, the later one is named.
+- The limit of 150 characters is for all lines together. Each preview grades the line whose letters
+  are smallest, and the warnings cover every line.
+- **Stack** breaks all the words afresh into one to three lines, each under the one before, in the
+  room that the areas leave. It makes the smallest line as large as it can find, with fewer lines on
+  a tie. It never loses, repeats, splits or reorders a word, or breaks at a no-break space. Blanks at
+  a break go, and lines that it joins get one space. Lines keep their settings by number, and new
+  ones copy the last. If nothing fits, it says so and changes nothing.
+- Exports go line by line, and count lines from 1. Each letter has its line and its own size, and the
+  JSON lists the lines. A blank line has no letters, and 0 for its size and outline.
+
 ## The rules it keeps
 
 A search proposes a layout, and one small function, `accept` in site/src/rules/layout.stet, checks
