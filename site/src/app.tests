@@ -1,7 +1,8 @@
 import json
 import test_tabs { css, open_tab, wait }
 import ./helpers { across, level, notices, open_design, saved, verdict, wait_for_font }
-import ./rules/design { sample }
+import ./rules/design { Design, Line, sample }
+import ./rules/samples { level_line }
 
 with test_tabs
 
@@ -59,9 +60,9 @@ test "a burst of typing is undone and redone as one step" {
   wait(2s)
   tab.type("Headline", "TWO")
   tab.click("Undo")
-  expect tab.value("Headline") == "ONE" and saved(tab).text == "ONE"
+  expect tab.value("Headline") == "ONE" and saved(tab).lines[0].text == "ONE"
   tab.press("ctrl+z")
-  expect tab.value("Headline") == level.text and tab.is_disabled("Undo")
+  expect tab.value("Headline") == level.lines[0].text and tab.is_disabled("Undo")
   tab.press("ctrl+shift+z")
   tab.click("Redo")
   expect tab.value("Headline") == "TWO" and tab.is_disabled("Redo")
@@ -78,6 +79,31 @@ test "the design outlasts a reload, and follows another tab" {
   expect tab.value("Headline") == "CHANGED" and tab.is_disabled("Undo")
   tab.reload()
   expect tab.value("Headline") == "CHANGED"
+}
+
+// This is the sample as the page saved it when a headline had only one line.
+const one_line_sample = `{"text":"CRÈME BRÛLÉE DISASTER!","path":[{"x":50,"y":560},`
+  + `{"x":290,"y":400},{"x":640,"y":160},{"x":990,"y":400},{"x":1230,"y":560}],"areas":[`
+  + `{"kind":"oval","left":440,"top":212,"right":840,"bottom":632},`
+  + `{"kind":"box","left":430,"top":612,"right":850,"bottom":720},`
+  + `{"kind":"badge","left":1104,"top":632,"right":1264,"bottom":704}],"face":"poster",`
+  + `"fill":"#ffe83d","edge":"#1d0b2b","max_size":200,"outline":6,"tracking":0,"may_jump":true}`
+
+test "a design from before there were lines opens as one line, with all of its settings" {
+  set_time_limit(120s)
+  tab = open_design(level)
+  tab.store(:local, "design", one_line_sample)
+  tab.reload()
+  wait_for_font(tab)
+  expect verdict(tab).starts_with("Fits at 97 px. 22 characters") and notices(tab) == []
+
+  unusual = `{"text":"HI","path":[{"x":1,"y":300},{"x":900,"y":300}],"areas":[],"face":"slab",`
+    + `"fill":"#010203","edge":"#040506","max_size":77,"outline":3,"tracking":9,"may_jump":false}`
+  tab.store(:local, "design", unusual)
+  tab.type("Headline", "HO")
+  line = Line { ..level_line("HO", 1, 900, 300), max_size: 77, fill: "#010203", edge: "#040506" }
+  expect saved(tab)
+    == Design { lines: [line], areas: [], face: :slab, outline: 3, tracking: 9, may_jump: false }
 }
 
 const design_notice = "Your saved design couldn’t be read, so this is the sample."
@@ -107,7 +133,7 @@ test "however a design is damaged, the notice shows just while the sample stands
   tab.store(:local, "design", damaged)
   expect notices(tab) == [design_notice]
   tab.reload()
-  expect notices(tab) == [design_notice] and tab.value("Headline") == sample.text
+  expect notices(tab) == [design_notice] and tab.value("Headline") == sample.lines[0].text
   tab.type("Headline", "HI")
   expect notices(tab) == []
   tab.click("Undo")

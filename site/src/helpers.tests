@@ -1,21 +1,29 @@
 // What the page tests share.
 import json
 import test_tabs { BrowserTab, becomes_true, css, open_blank_tab }
-import ./rules/area { Pixel }
-import ./rules/design { Design }
+import ./rules/design { Design, Route }
+import ./rules/samples { design_of, level_line }
 
 // In the Poster font, an H takes 0.753 em of the line and is 0.729 em high. So ten of them fill
 // this path of 1,000 pixels at size 132.
 pub const level = Design {
-  text: "HHHHHHHHHH",
-  path: [Pixel { x: 100, y: 400 }, Pixel { x: 1100, y: 400 }],
+  lines: [level_line("HHHHHHHHHH", 100, 1100, 400)],
   areas: [],
   outline: 0,
 }
 
 // A path across the whole frame, with every setting at its default.
-pub fn across(text: Str) -> Design {
-  Design { text, path: [Pixel { x: 40, y: 400 }, Pixel { x: 1240, y: 400 }], areas: [] }
+pub fn across(text: Str) -> Design { design_of([level_line(text, 40, 1240, 400)]) }
+
+// These two change a design's first line.
+pub fn with_text(take design: Design, text: Str) -> Design {
+  design.lines[0].text = text
+  design
+}
+
+pub fn with_path(take design: Design, path: Route) -> Design {
+  design.lines[0].path = path
+  design
 }
 
 pub fn open_design(design: Design) -> BrowserTab {
@@ -50,6 +58,6 @@ pub fn drag(tab: BrowserTab, from: (F64, F64), to: (F64, F64)) {
   tab.pointer_up()
 }
 
-pub fn saved_path(tab: BrowserTab) -> List<(Int, Int)> {
-  saved(tab).path.map(pixel => (Int(pixel.x), Int(pixel.y)))
+pub fn saved_path(tab: BrowserTab, line: Size = 0) -> List<(Int, Int)> {
+  saved(tab).lines[line].path.map(pixel => (Int(pixel.x), Int(pixel.y)))
 }

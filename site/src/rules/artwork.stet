@@ -14,10 +14,10 @@ pub type Artwork {
   pub readonly outcome: Fit,
 }
   claim if @outcome is :fitted(layout) {
-    @design.asks_for(layout.brief) and layout.size <= @design.max_size
+    @design.asks_for(@design.lines[0], layout.brief) and layout.size <= @design.lines[0].max_size
   }
   claim if @outcome is :no_room(shortfall) {
-    shortfall.placed + shortfall.left_over == @design.text
+    shortfall.placed + shortfall.left_over == @design.lines[0].text
   }
 
 // Whether this is the artwork of that very design, in the font that it asks for.
@@ -29,7 +29,7 @@ pub spec fn Artwork.is_of(self, design: Design, own: OwnFont) -> Bool {
 pub fn Artwork.of(design: Design, own: OwnFont, measured: Measured) -> Artwork? {
   claim (result is not none)
     == (font_for(design.face, own) == measured.font
-      and characters(design.text).all(character => measured.metrics.has(character)))
+      and characters(design.lines[0].text).all(character => measured.metrics.has(character)))
   claim if result is some(artwork) {
     artwork.font_name == if measured.is_fallback { "sans-serif" } else { measured.font.name }
   }
@@ -41,12 +41,17 @@ pub fn Artwork.of(design: Design, own: OwnFont, measured: Measured) -> Artwork? 
 
   headline = try measured_headline(design, own, measured)
   font_name = if measured.is_fallback { "sans-serif" } else { measured.font.name }
-  Artwork { design, font: measured.font, font_name, outcome: fit(design.brief(headline)) }
+  Artwork {
+    design,
+    font: measured.font,
+    font_name,
+    outcome: fit(design.brief(design.lines[0], headline)),
+  }
 }
 
 pub fn measured_headline(design: Design, own: OwnFont, measured: Measured) -> Headline? {
   if font_for(design.face, own) != measured.font { return none }
-  Headline.of(design.text, measured.metrics)
+  Headline.of(design.lines[0].text, measured.metrics)
 }
 
 pub spec fn Artwork.has_layout(self, layout: Layout) -> Bool {

@@ -1,4 +1,4 @@
-import ./design { Face, sample }
+import ./design { Face, Line, sample }
 import ./samples { block_metrics }
 
 fn measured_in(face: Face, own: OwnFont, text: Str) -> Measured {
@@ -8,7 +8,7 @@ fn measured_in(face: Face, own: OwnFont, text: Str) -> Measured {
   }
 }
 
-const short = Design { ..sample, text: "AB" }
+const short = Design { ..sample, lines: [Line { ..sample.lines[0], text: "AB" }] }
 
 test "there's no artwork until the text has been measured in the design's font" {
   expect Artwork.of(short, :missing, measured_in(:poster, :missing, "AB"))?.layout() is not none

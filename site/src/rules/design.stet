@@ -6,9 +6,11 @@ import ./headline { Headline }
 import ./letter { Brief }
 import ./point { Point }
 
+pub const max_lines = 3
 pub const max_points = 24
 pub const max_areas = 12
 
+pub type Lines = List<Line> where 1 <= it.size <= max_lines
 pub type Route = List<Pixel> where 2 <= it.size <= max_points
 pub type Areas = List<Area> where it.size <= max_areas
 
@@ -29,7 +31,51 @@ pub table Face | label: Str | font_name: Str {
   own          | "Yours"    | ""
 }
 
+pub data Line {
+  text: Text,
+  path: Route,
+  max_size: SizeLimit = 200,
+  fill: Color = "#ffe83d",
+  edge: Color = "#1d0b2b",
+}
+
+pub Line is Json
+
 pub data Design {
+  lines: Lines,
+  areas: Areas,
+  face: Face = :poster,
+  outline: Outline = 6,
+  tracking: Tracking = 0,
+  may_jump: Bool = true,
+}
+
+pub Design is Json {
+  is_saved = true
+  version = 2
+
+  fn upgrade(take old: DesignV1) -> Design {
+    Design {
+      lines: [
+        Line {
+          text: old.text,
+          path: old.path,
+          max_size: old.max_size,
+          fill: old.fill,
+          edge: old.edge,
+        },
+      ],
+      areas: old.areas,
+      face: old.face,
+      outline: old.outline,
+      tracking: old.tracking,
+      may_jump: old.may_jump,
+    }
+  }
+}
+
+// A design as it was saved when a headline had only one line.
+data DesignV1 {
   text: Text,
   path: Route,
   areas: Areas,
@@ -42,17 +88,21 @@ pub data Design {
   may_jump: Bool = true,
 }
 
-pub Design is Json
+pub DesignV1 is Json
 
 // What a first visit shows. The areas fit the cook in public/sample.svg.
 pub const sample = Design {
-  text: "CRÈME BRÛLÉE DISASTER!",
-  path: [
-    Pixel { x: 50, y: 560 },
-    Pixel { x: 290, y: 400 },
-    Pixel { x: 640, y: 160 },
-    Pixel { x: 990, y: 400 },
-    Pixel { x: 1230, y: 560 },
+  lines: [
+    Line {
+      text: "CRÈME BRÛLÉE DISASTER!",
+      path: [
+        Pixel { x: 50, y: 560 },
+        Pixel { x: 290, y: 400 },
+        Pixel { x: 640, y: 160 },
+        Pixel { x: 990, y: 400 },
+        Pixel { x: 1230, y: 560 },
+      ],
+    },
   ],
   areas: [
     Area { kind: :oval, left: 440, top: 212, right: 840, bottom: 632 },
@@ -61,33 +111,34 @@ pub const sample = Design {
   ],
 }
 
-pub fn Design.points(self) -> List<Point> {
+pub fn Line.points(self) -> List<Point> {
   claim result.size == @path.size
   claim every i, pixel in @path { result[i].x == F64(pixel.x) and result[i].y == F64(pixel.y) }
 
   @path.map(pixel => pixel.point())
 }
 
-// Whether a brief has this design's text, path, areas and settings.
-pub spec fn Design.asks_for(self, brief: Brief) -> Bool {
-  brief.headline.text == @text
-    and brief.curve.follows(@points())
+// Whether a brief has that line's text, path and largest size, and this design's areas and
+// settings.
+pub spec fn Design.asks_for(self, line: Line, brief: Brief) -> Bool {
+  brief.headline.text == line.text
+    and brief.curve.follows(line.points())
     and brief.blocked == @areas.map(area => area.shape())
-    and brief.max_size == @max_size
+    and brief.max_size == line.max_size
     and identical((brief.outline, brief.tracking), (F64(@outline) / 100.0, F64(@tracking) / 100.0))
     and brief.may_jump == @may_jump
 }
 
-pub fn Design.brief(self, take headline: Headline) -> Brief {
+pub fn Design.brief(self, line: Line, take headline: Headline) -> Brief {
   claim identical(result.headline, headline)
   claim result.blocked == @areas.map(area => area.shape())
-  claim if headline.text == @text { @asks_for(result) }
+  claim if headline.text == line.text { @asks_for(line, result) }
 
   Brief {
     headline,
-    curve: Curve.through(@points()),
+    curve: Curve.through(line.points()),
     blocked: @areas.map(area => area.shape()),
-    max_size: @max_size,
+    max_size: line.max_size,
     outline: F64(@outline) / 100.0,
     tracking: F64(@tracking) / 100.0,
     may_jump: @may_jump,

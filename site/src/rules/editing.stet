@@ -1,12 +1,17 @@
 // What dragging, nudging and removing the things on the stage does to a design.
 import ./area { Area, Kind, Pixel, frame_height, frame_width, min_side }
 import ./curve { pieces_through }
-import ./design { Design, Route, max_areas }
+import ./design { Design, Line, Route, max_areas }
 import ./point { Point }
 
 // Something that can be picked up. A midpoint is halfway from point i to the next, and becomes a
 // new point when it's moved. An area's corners are numbered clockwise from the top left.
-pub type Handle = path | point(Size) | midpoint(Size) | area(Size) | corner(area: Size, which: Size)
+pub type Handle =
+  | path(line: Size)
+  | point(line: Size, which: Size)
+  | midpoint(line: Size, which: Size)
+  | area(Size)
+  | corner(area: Size, which: Size)
 
 // A step in whole pixels.
 pub data Step { x: Int, y: Int } where -10_000 <= x <= 10_000 and -10_000 <= y <= 10_000
@@ -21,11 +26,12 @@ pub fn Step.between(from: Point, to: Point) -> Step {
 // Whatever is moved stops at the frame's edge, so it can always be picked up again.
 pub fn move(edit design: Design, handle: Handle, step: Step) {
   match handle {
-    :path => design.path = moved_path(design.path, step)
-    :point(i) => design.path[i] = moved_pixel(design.path[i], step)
-    :midpoint(i) => {
-      added = moved_pixel(midpoints(design)[i], step)
-      design.path = Route.of(design.path[..i + 1] + [added] + design.path[i + 1..]) else return
+    :path(line) => design.lines[line].path = moved_path(design.lines[line].path, step)
+    :point(line, i) => design.lines[line].path[i] = moved_pixel(design.lines[line].path[i], step)
+    :midpoint(line, i) => {
+      added = moved_pixel(midpoints(design.lines[line])[i], step)
+      edit path = design.lines[line].path
+      path = Route.of(path[..i + 1] + [added] + path[i + 1..]) else return
     }
     :area(i) => design.areas[i] = moved_area(design.areas[i], step)
     :corner(i, which) => design.areas[i] = resized_area(design.areas[i], which, step)
@@ -34,11 +40,11 @@ pub fn move(edit design: Design, handle: Handle, step: Step) {
 
 // What's selected once a handle has been moved.
 pub fn selection_after(handle: Handle) -> Handle {
-  if handle is :midpoint(i) { :point(i + 1) } else { handle }
+  if handle is :midpoint(line, i) { :point(line, i + 1) } else { handle }
 }
 
-pub fn midpoints(design: Design) -> List<Pixel> {
-  pieces_through(design.points()).map(piece => Pixel.nearest(piece.at(0.5)))
+pub fn midpoints(line: Line) -> List<Pixel> {
+  pieces_through(line.points()).map(piece => Pixel.nearest(piece.at(0.5)))
 }
 
 fn moved_pixel(pixel: Pixel, step: Step) -> Pixel {
@@ -107,17 +113,20 @@ table first_place(kind: Kind) -> Area {
 // A path needs two points.
 pub fn can_remove(design: Design, handle: Handle) -> Bool {
   match handle {
-    :point(_) => design.path.size > 2
+    :point(line, _) => design.lines[line].path.size > 2
     :area(_) | :corner(_, _) => true
-    :path | :midpoint(_) => false
+    :path(_) | :midpoint(_, _) => false
   }
 }
 
 pub fn remove(edit design: Design, handle: Handle) {
   if not can_remove(design, handle) { return }
   match handle {
-    :point(i) => design.path = design.path[..i] + design.path[i + 1..]
+    :point(line, i) => {
+      edit path = design.lines[line].path
+      path = path[..i] + path[i + 1..]
+    }
     :area(i) | :corner(i, _) => design.areas = design.areas[..i] + design.areas[i + 1..]
-    :path | :midpoint(_) => {}
+    :path(_) | :midpoint(_, _) => {}
   }
 }

@@ -3,8 +3,7 @@ import ./design { max_areas, max_points }
 const box = Area { kind: :box, left: 100, top: 200, right: 300, bottom: 400 }
 
 const start = Design {
-  text: "HI",
-  path: [Pixel { x: 100, y: 600 }, Pixel { x: 500, y: 300 }],
+  lines: [Line { text: "HI", path: [Pixel { x: 100, y: 600 }, Pixel { x: 500, y: 300 }] }],
   areas: [box],
 }
 
@@ -14,24 +13,26 @@ fn moved(handle: Handle, x: Int, y: Int) -> Design {
   design
 }
 
-fn path_of(design: Design) -> List<(Int, Int)> { design.path.map(it => (Int(it.x), Int(it.y))) }
+fn path_of(design: Design) -> List<(Int, Int)> {
+  design.lines[0].path.map(it => (Int(it.x), Int(it.y)))
+}
 
 test "a point moves by itself, as far as the edge" {
-  expect path_of(moved(:point(1), 20, -30)) == [(100, 600), (520, 270)]
-  expect path_of(moved(:point(0), -500, 500)) == [(0, 720), (500, 300)]
+  expect path_of(moved(:point(0, 1), 20, -30)) == [(100, 600), (520, 270)]
+  expect path_of(moved(:point(0, 0), -500, 500)) == [(0, 720), (500, 300)]
 }
 
 test "the whole path keeps its shape at an edge" {
-  expect path_of(moved(:path, -500, 500)) == [(0, 720), (400, 420)]
-  expect path_of(moved(:path, 5000, -5000)) == [(880, 300), (1280, 0)]
+  expect path_of(moved(:path(0), -500, 500)) == [(0, 720), (400, 420)]
+  expect path_of(moved(:path(0), 5000, -5000)) == [(880, 300), (1280, 0)]
 }
 
 test "a midpoint becomes a point, until the path is full" {
-  expect path_of(moved(:midpoint(0), 0, -50)) == [(100, 600), (300, 400), (500, 300)]
+  expect path_of(moved(:midpoint(0, 0), 0, -50)) == [(100, 600), (300, 400), (500, 300)]
 
   var design = start
-  for _ in 0..30 { move(edit design, :midpoint(0), Step { x: 5, y: 0 }) }
-  expect design.path.size == max_points
+  for _ in 0..30 { move(edit design, :midpoint(0, 0), Step { x: 5, y: 0 }) }
+  expect design.lines[0].path.size == max_points
 }
 
 test "an area keeps its size at an edge" {
@@ -48,9 +49,9 @@ test "each corner resizes its own two sides, and can't cross the others" {
 }
 
 test "a path keeps its last two points" {
-  var design = moved(:midpoint(0), 0, -50)
-  remove(edit design, :point(0))
-  remove(edit design, :point(0))
+  var design = moved(:midpoint(0, 0), 0, -50)
+  remove(edit design, :point(0, 0))
+  remove(edit design, :point(0, 0))
   expect path_of(design) == [(300, 400), (500, 300)]
 }
 

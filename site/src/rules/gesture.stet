@@ -4,7 +4,7 @@ import ./editing { Handle, Step }
 import ./paths
 import ./point { Point }
 
-pub type Intent = move(Handle) | draw_path
+pub type Intent = move(Handle) | draw_path(line: Size)
 
 // The design is worked out afresh from how it was at the press, so a drag that's pushed against an
 // edge and brought back leaves no trace.
@@ -23,7 +23,9 @@ pub fn Gesture.design(self) -> Design {
   var design = @before
   match @intent {
     :move(handle) => editing.move(edit design, handle, Step.between(start, end))
-    :draw_path => if paths.from_stroke(@trail) is some(path) { design.path = path }
+    :draw_path(line) => if paths.from_stroke(@trail) is some(path) {
+      design.lines[line].path = path
+    }
   }
 
   design
@@ -33,6 +35,6 @@ pub fn Gesture.design(self) -> Design {
 pub fn Gesture.selection(self) -> Handle? {
   match @intent {
     :move(handle) => editing.selection_after(handle)
-    :draw_path => none
+    :draw_path(_) => none
   }
 }

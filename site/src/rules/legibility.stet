@@ -42,7 +42,10 @@ pub fn warnings(layout: Layout, design: Design) -> List<Warning> {
   var found = List<Warning>()
   flipped = layout.letters.count(letter => letter.box is not none and letter.angle.abs() > 110.0)
   if flipped > 0 { found.push(:upside_down(flipped)) }
-  if design.outline > 0 and contrast(design.fill, design.edge) < 3.0 { found.push(:low_contrast) }
+  if design.outline > 0 and contrast(design.lines[0].fill, design.lines[0].edge) < 3.0 {
+    found.push(:low_contrast)
+  }
+
   found
 }
 

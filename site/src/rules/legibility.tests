@@ -1,4 +1,4 @@
-import ./design { sample }
+import ./design { Line, sample }
 import ./fit { fit }
 import ./headline { Headline, Ink, Metrics }
 import ./letter { Brief }
@@ -36,6 +36,7 @@ test "there are warnings for flipped letters, and an outline that blurs them" {
   flipped = at_size_100(brief_along([(900.0, 300.0), (100.0, 300.0)], "A B"))
   expect warnings(plain, sample) == []
   expect warnings(flipped, sample) == [:upside_down(2)]
-  expect warnings(plain, Design { ..sample, edge: "#ffffff" }) == [:low_contrast]
-  expect warnings(plain, Design { ..sample, edge: "#ffffff", outline: 0 }) == []
+  pale = Design { ..sample, lines: [Line { ..sample.lines[0], edge: "#ffffff" }] }
+  expect warnings(plain, pale) == [:low_contrast]
+  expect warnings(plain, Design { ..pale, outline: 0 }) == []
 }

@@ -1,6 +1,6 @@
 // Ways to get a whole new path: ready-made, drawn by hand, or wrapped round the subject.
 import ./area { Area, Pixel }
-import ./design { Design, Route }
+import ./design { Design, Line, Route }
 import ./fit { fit, opened_by }
 import ./headline { Headline }
 import ./layout { Layout }
@@ -75,7 +75,7 @@ pub fn around_subject(design: Design, headline: Headline) -> Route? {
   ems = headline.glyphs.sum(glyph => glyph.metrics.advance)
   var best: Route? = none, best_score = 0.0
   for path in arcs_around(try subject_of(design)) {
-    brief = Design { ..design, path }.brief(copy headline)
+    brief = design.brief(Line { ..design.lines[0], path }, copy headline)
 
     // A score is never more than the size, so a short arc needn't be tried.
     if brief.curve.length() < best_score * ems { continue }

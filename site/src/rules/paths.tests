@@ -42,7 +42,7 @@ test "a wrapped headline is large and the right way up, wherever the subject is"
   )
   headline = block_headline("LOOK AT THIS")
   path = around_subject(with_subject(subject), headline) else panic("there's room")
-  :fitted(layout) = fit(Design { ..with_subject(subject), path }.brief(headline))
+  :fitted(layout) = fit(with_subject(subject).brief(Line { text: headline.text, path }, headline))
     else panic("a path is only offered if it fits")
   expect layout.size >= 70
   expect layout.letters.all(letter => letter.angle.abs() <= 100.0)

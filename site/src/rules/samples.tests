@@ -1,6 +1,7 @@
 // A font and some paths for which it's easy to work out answers.
-import ./area { Area, X, Y }
+import ./area { Area, Pixel, X, Y }
 import ./curve { Curve }
+import ./design { Design, Line, Lines }
 import ./headline { Headline, Ink, Metrics, characters }
 import ./letter { Brief }
 import ./point { Point }
@@ -37,3 +38,9 @@ pub fn level_brief(text: Str) -> Brief { brief_along([(100.0, 400.0), (1100.0, 4
 pub fn blocked_box(left: X, top: Y, right: X, bottom: Y) -> Shape {
   Area { kind: :box, left, top, right, bottom }.shape()
 }
+
+pub fn level_line(text: Str, from: X, to: X, y: Y) -> Line {
+  Line { text, path: [Pixel { x: from, y }, Pixel { x: to, y }] }
+}
+
+pub fn design_of(lines: Lines) -> Design { Design { lines, areas: [] } }

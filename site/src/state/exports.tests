@@ -2,10 +2,11 @@ import csv
 import json { Json }
 import test_tabs { BrowserTab, becomes_true, css, role }
 import unicode
-import ../helpers { across, level, open_design, verdict, wait_for_font }
+import ../helpers { across, level, open_design, verdict, wait_for_font, with_path, with_text }
 import ../png { Picture, read_png }
 import ../rules/area { Area, Pixel }
-import ../rules/design { Design, Face, sample }
+import ../rules/design { Design, Face, Line, sample }
+import ../rules/samples { design_of, level_line }
 import ../rules/truetype { Drawing, bar, font_file }
 
 with test_tabs
@@ -84,7 +85,7 @@ test "every painted pixel is in one exported box, and each box has ink near all 
   ]
   face = each(Face.poster, Face.wide, Face.slab)
   outline = if face == :slab { 0 } else { 12 }
-  tab = open_design(Design { ..sample, text: characters.join(""), face, outline })
+  tab = open_design(Design { ..with_text(sample, characters.join("")), face, outline })
   var slack = slack_in_boxes(tab, face.font_name, characters)
   expect slack.size == 10
 
@@ -104,7 +105,7 @@ test "the same goes for all of ASCII, in each of our fonts" {
   face = each(Face.poster, Face.wide, Face.slab)
   first = each(33, 80)
   characters = List.filled_by(47, i => "{Char(u8(first + i))}")
-  tab = open_design(Design { ..level, text: characters.join(""), path: snake, face, outline: 5 })
+  tab = open_design(Design { ..with_path(across(characters.join("")), snake), face, outline: 5 })
   slack = slack_in_boxes(tab, face.font_name, characters)
   expect slack.size == 47 and slack.all(pixels => pixels < 4.0)
 }
@@ -126,7 +127,7 @@ test "thin marks and lone accents have boxes, and invisible characters paint not
 
   // At the end, the blanks would be left unpainted whatever the font made of them.
   characters = boxed[..1] + blank + boxed[1..]
-  tab = open_design(Design { ..sample, text: characters.join(""), outline: 12 })
+  tab = open_design(Design { ..with_text(sample, characters.join("")), outline: 12 })
   slack = slack_in_boxes(tab, Face.poster.font_name, characters)
   expect slack.size == boxed.size and slack.all(pixels => pixels < 4.0)
 }
@@ -156,7 +157,7 @@ fn use_odd_font(tab: BrowserTab) {
 
 test "the boxes hold the ink of the artist's own font, and of a letter that it lacks" {
   set_time_limit(120s)
-  tab = open_design(Design { ..sample, text: "AB CCAZ", outline: 12 })
+  tab = open_design(Design { ..with_text(sample, "AB CCAZ"), outline: 12 })
   use_odd_font(tab)
   slack = slack_in_boxes(tab, "odd.ttf", ["A", "B", " ", "C", "C", "A", "Z"])
   expect slack.size == 6 and slack.all(pixels => pixels < 4.0)
@@ -170,7 +171,7 @@ test "a character that the artist's font leaves empty is reported, and nothing c
     ("B\u{300}", "U+0042 U+0300"),
     ("B\u{301}", "U+0042 U+0301"),
   )
-  tab = open_design(Design { ..level, text: "A{character}B" })
+  tab = open_design(with_text(level, "A{character}B"))
   use_odd_font(tab)
   expect verdict(tab)
     .starts_with("Missing from the font. It has no shape for {character} ({code}). ")
@@ -181,7 +182,7 @@ test "a character that the artist's font leaves empty is reported, and nothing c
 
 test "a font that has no É and an empty acute doesn't turn CAFÉ into CAFE" {
   set_time_limit(120s)
-  tab = open_design(Design { ..level, text: "CAFÉ" })
+  tab = open_design(with_text(level, "CAFÉ"))
   use_font(tab, [
     Drawing { character: 'E', advance: 600, points: bar(50, 0, 550, 700) },
     Drawing { character: '\u{301}', advance: 0 },
@@ -217,7 +218,7 @@ fn is_set_in(tab: BrowserTab, drawings: [Drawing]) -> Bool {
 test "in any script, a character is set if all of it shows, and reported if any part doesn't" {
   set_time_limit(180s)
   character = each("E", "É", "Ệ", "й", "ก\u{e48}", "ກ\u{eb8}", "क\u{93f}", "が")
-  tab = open_design(Design { ..level, text: character, face: :own })
+  tab = open_design(Design { ..with_text(level, character), face: :own })
   sound = bars_for(character)
   expect is_set_in(tab, sound)
   for part in 0..sound.size {
@@ -231,7 +232,7 @@ test "in any script, a character is set if all of it shows, and reported if any 
 
 test "a letter is reported if the font draws it as the same letter with fewer accents" {
   set_time_limit(120s)
-  tab = open_design(Design { ..level, text: "Ệ", face: :own })
+  tab = open_design(Design { ..with_text(level, "Ệ"), face: :own })
   others = [('E', 700), ('Ê', 800), ('Ẹ', 900)].map(((character, top)) => {
     Drawing { character, advance: 600, points: bar(50, 0, 550, top) }
   })
@@ -263,7 +264,7 @@ const bases = ["A", "Ж", "★", "𝐀", "👍", "東", "ก", "\u{378}", "\u{e0
 test "whatever the character, the font's stand-in is never exported" {
   set_time_limit(180s)
   mark = each("", "\u{301}", "\u{489}", "\u{1ab0}", "\u{3099}", "🏽")
-  tab = open_design(Design { ..level, max_size: 100 })
+  tab = open_design(Design { ..level, lines: [Line { ..level.lines[0], max_size: 100 }] })
 
   // No real character is anywhere near as tall as this stand-in.
   use_font(tab, [letter_a], stand_in: bar(50, 0, 450, 3000))
@@ -292,7 +293,7 @@ test "whatever some font has is set, even a rectangle that's drawn just as the s
 
 test "the thumbnail has the picture and the letters, and no badge" {
   set_time_limit(120s)
-  tab = open_design(Design { ..level, text: "I", areas: sample.areas[2..] })
+  tab = open_design(Design { ..with_text(level, "I"), areas: sample.areas[2..] })
   picture = read_png(download(tab, "Thumbnail as PNG"))
   expect (picture.width, picture.height) == (1280, 720)
   expect picture.pixel(600, 340) == [0xff, 0xe8, 0x3d, 0xff]
@@ -308,12 +309,12 @@ fn exported_rows(tab: BrowserTab) -> List<List<Text>> {
 
 test "spaces at the ends of a headline move nothing, and are still exported" {
   set_time_limit(120s)
-  short = Design { ..across("NO WAY"), path: [Pixel { x: 100, y: 400 }, Pixel { x: 700, y: 400 }] }
+  short = design_of([level_line("NO WAY", 100, 700, 400)])
   plain = exported_rows(open_design(short))
   expect (plain[0][2], plain[5][2]) == ("148.19", "653.92")
 
   text = "   NO WAY{" ".repeat(80)}"
-  tab = open_design(Design { ..short, text })
+  tab = open_design(with_text(short, text))
   expect verdict(tab) == "Fits at 128 px. 89 characters placed, with no overlaps."
   rows = exported_rows(tab)
   for i, row in plain { expect rows[3 + i][1..] == row[1..] }

@@ -1,7 +1,7 @@
 // What's painted and exported has to belong to the design that's on the screen at that moment.
 import json
 import test_tabs { BrowserTab, TestColor, becomes_true, css, role, wait }
-import ../helpers { drag, hold, level, notices, open_design, verdict, wait_for_font }
+import ../helpers { drag, hold, level, notices, open_design, verdict, wait_for_font, with_text }
 import ../png { read_png }
 import ../rules/area { Area }
 import ../rules/design { Design }
@@ -45,7 +45,7 @@ test "the picture and the files follow a drag, its canceling, an undo and a redo
   set_time_limit(120s)
   start = (600.0, 400.0)
   moved = (750.0, 600.0)
-  tab = open_design(Design { ..level, text: "I" })
+  tab = open_design(with_text(level, "I"))
   hold(tab, (300.0, 400.0), (450.0, 600.0))
   expect_letter_only_at(tab, moved, [start])
   picture = read_png(download(tab, "Letters alone as PNG"))
@@ -66,10 +66,10 @@ test "they follow an area that's dragged over the letter, and another tab's chan
   start = (600.0, 400.0)
   pushed = (290.0, 400.0)
   box = Area { kind: :box, left: 480, top: 500, right: 1200, bottom: 700 }
-  tab = open_design(Design { ..level, text: "I", areas: [box] })
+  tab = open_design(Design { ..with_text(level, "I"), areas: [box] })
   hold(tab, (600.0, 600.0), (600.0, 400.0))
   expect_letter_only_at(tab, pushed, [start])
-  tab.store(:local, "design", json.encode(Design { ..level, text: "I" }))
+  tab.store(:local, "design", json.encode(with_text(level, "I")))
   tab.pointer_up()
   expect_letter_only_at(tab, start, [pushed])
 }
@@ -92,7 +92,7 @@ fn exported_font(tab: BrowserTab) -> Text {
 test "while a font loads, the last font's layout isn't shown or exported"
     with FontFiles = PoorConnection {} {
   set_time_limit(120s)
-  tab = open_design(Design { ..level, text: "I" })
+  tab = open_design(with_text(level, "I"))
   expect is_painted(tab, 600.0, 330.0).all(it => it) and tab.is_enabled("Export")
   tab.click("Wide")
   wait(1s)

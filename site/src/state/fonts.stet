@@ -28,7 +28,7 @@ live chosen = font_for(studio.design.face, own_font.status)
 pub live is_fallback = @measured.font == @chosen and @measured.is_fallback
 
 task measure_headline {
-  restart on @chosen, studio.design.text
+  restart on @chosen, studio.line.text
 
   font = @chosen else return
   if @measured.font != font {
@@ -38,7 +38,7 @@ task measure_headline {
   }
 
   pen = ruler.pen_for(font)
-  for character in characters(studio.design.text) {
+  for character in characters(studio.line.text) {
     if @measured.metrics.has(character) { continue }
     @measured.metrics[character] = ruler.metrics_of(pen, font, character)
   }

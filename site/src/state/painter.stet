@@ -37,8 +37,8 @@ fn paint_letters(pen: CanvasRenderingContext2D, artwork: Artwork) {
   :fitted(layout) = artwork.outcome else return
   pen.font = css_of(artwork.font)
   pen.text_align = :center
-  pen.fill_style = artwork.design.fill
-  pen.stroke_style = artwork.design.edge
+  pen.fill_style = artwork.design.lines[0].fill
+  pen.stroke_style = artwork.design.lines[0].edge
 
   // Half of a stroke is under the letter. A mitered corner would poke out of the letter's box.
   pen.line_width = 2.0 * layout.brief.outline * em

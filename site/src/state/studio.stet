@@ -2,7 +2,7 @@
 // Every finished change is saved at once.
 import storage
 import extra/undo
-import ../rules/design { Design, sample }
+import ../rules/design { Design, Line, sample }
 import ../rules/editing { Handle, Step }
 import ../rules/gesture { Gesture, Intent }
 import ../rules/point { Point }
@@ -21,7 +21,11 @@ var burst: Burst? = none
 pub var drag: Drag? = none
 pub var selected: Handle? = none
 
+// The position of the line that the path tools and a line's own settings change.
+pub var current: Size = 0
+
 pub live design = if @drag is some(drag) { drag.gesture.design() } else { @settled }
+pub live line = @design.lines[@current]
 pub live shows_sample_instead = @saved.is_unreadable and @settled == sample
 pub live can_undo = @history.can_undo()
 pub live can_redo = @history.can_redo()
@@ -40,9 +44,14 @@ pub fn change(make_change: fn(edit Design), part_of: Burst? = none) {
   end_burst_soon()
 }
 
+pub fn change_line(make_change: fn(edit Line), part_of: Burst? = none) {
+  change(it => make_change(edit it.lines[@current]), part_of: part_of)
+}
+
 // A handle is known by its number, so the selection lasts only while those stay the same.
 fn settle(take changed: Design) {
-  if changed.path.size != @settled.path.size or changed.areas.size != @settled.areas.size {
+  if changed.lines.map(it => it.path.size) != @settled.lines.map(it => it.path.size)
+      or changed.areas.size != @settled.areas.size {
     @selected = none
   }
 

@@ -34,10 +34,10 @@ pub fn stop_drawing() { @is_drawing = false }
 
 pub fn use_path(path: Route) {
   stop_drawing()
-  studio.change(it => it.path = path)
+  studio.change_line(it => it.path = path)
 }
 
-pub fn reverse_path() { use_path(studio.design.path.reversed()) }
+pub fn reverse_path() { use_path(studio.line.path.reversed()) }
 
 pub fn wrap_subject() {
   if paths.subject_of(studio.design) is none {

@@ -1,7 +1,6 @@
 import test_tabs { css }
-import ../helpers { level, open_design, verdict }
+import ../helpers { level, open_design, verdict, with_path, with_text }
 import ../rules/area { Pixel }
-import ../rules/design { Design }
 
 with test_tabs
 
@@ -13,7 +12,7 @@ const bowl: List<Pixel> = [
 
 test "each letter has a box, and those that a bend has pushed on are marked and counted" {
   set_time_limit(120s)
-  tab = open_design(Design { ..level, text: "HHHHH", path: bowl })
+  tab = open_design(with_path(with_text(level, "HHHHH"), bowl))
   expect tab.count(css(".letter-box")) == 5 and tab.count(css(".opened")) == 4
   expect verdict(tab).ends_with("4 gaps opened to keep letters clear.")
   tab.click("Reverse")
@@ -22,7 +21,7 @@ test "each letter has a box, and those that a bend has pushed on are marked and 
 
 test "a headline that doesn't fit is shown only as a guide, as far as it got" {
   set_time_limit(120s)
-  tab = open_design(Design { ..level, text: "HI {"H".repeat(60)}" })
+  tab = open_design(with_text(level, "HI {"H".repeat(60)}"))
   expect tab.is_visible("The headline doesn’t fit")
   expect tab.texts(css(".ghost-letters text")).join("") == "HI"
   expect tab.count(css(".letter-box")) == 0
@@ -42,7 +41,7 @@ test "a box is drawn round its letter" {
   set_time_limit(120s)
 
   // At size 200 the I's ink is 34 pixels wide and 146 high, and the box is a pixel more all round.
-  tab = open_design(Design { ..level, text: "I" })
+  tab = open_design(with_text(level, "I"))
   points = tab.attribute(css(".letter-box"), "points") else ""
   numbers = points.replace(" ", ",").split(',').list().filter_map(it => it.to_float())
   [left, top, right, _, _, bottom, _, _] = numbers else panic("a box has four corners")

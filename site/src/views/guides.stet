@@ -70,17 +70,17 @@ view AreaOutline(area: Area) {
 }
 
 pub view PathGuide(on.press: Handle) {
-  live outline = path_data(studio.design.points())
+  live outline = path_data(studio.line.points())
 
-  <Grip handle={:path} label="Whole path" on.press={on.press(value)}>
+  <Grip handle={:path(studio.current)} label="Whole path" on.press={on.press(value)}>
     <path class="reach" d={@outline}/>
     <path class="casing" d={@outline}/>
     <path class="line" d={@outline}/>
   </Grip>
-  if studio.design.path.size < max_points {
-    for i, midpoint in editing.midpoints(studio.design) key i {
+  if studio.line.path.size < max_points {
+    for i, midpoint in editing.midpoints(studio.line) key i {
       <Grip
-        handle={:midpoint(i)}
+        handle={:midpoint(studio.current, i)}
         label="Add a point after point {i + 1}"
         on.press={on.press(value)}
       >
@@ -91,8 +91,8 @@ pub view PathGuide(on.press: Handle) {
       </Grip>
     }
   }
-  for i, point in studio.design.path key i {
-    <Grip handle={:point(i)} label="Point {i + 1}" on.press={on.press(value)}>
+  for i, point in studio.line.path key i {
+    <Grip handle={:point(studio.current, i)} label="Point {i + 1}" on.press={on.press(value)}>
       <Knob at={point}><circle class="point" r="11"/></Knob>
     </Grip>
   }

@@ -10,8 +10,8 @@ pub view Inputs() {
       aria-label="Headline"
       placeholder="Type a headline"
       autocomplete="off"
-      value={studio.design.text}
-      on.input={studio.change(it => it.text = value, part_of: :typing)}
+      value={studio.line.text}
+      on.input={studio.change_line(it => it.text = value, part_of: :typing)}
     />
     <uploads.FileButton
       class="picture-button"

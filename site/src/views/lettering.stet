@@ -30,7 +30,7 @@ pub view Lettering() {
     <Colors/>
     <Slider
       label="Largest size"
-      amount={studio.design.max_size}
+      amount={studio.line.max_size}
       least={30}
       most={300}
       unit=" px"
@@ -85,17 +85,17 @@ view Colors() {
       <button
         class="plain swatch"
         aria-label={scheme.label}
-        aria-pressed={studio.design.fill == scheme.fill and studio.design.edge == scheme.edge}
+        aria-pressed={studio.line.fill == scheme.fill and studio.line.edge == scheme.edge}
         style.background-color={scheme.fill}
         style.border-color={scheme.edge}
         on.click={use_scheme(scheme)}
       ></button>
     }
     <label class="end">
-      "Fill" <input type="color" value={studio.design.fill} on.input={set_fill(value)}/>
+      "Fill" <input type="color" value={studio.line.fill} on.input={set_fill(value)}/>
     </label>
     <label>
-      "Edge" <input type="color" value={studio.design.edge} on.input={set_edge(value)}/>
+      "Edge" <input type="color" value={studio.line.edge} on.input={set_edge(value)}/>
     </label>
   </div>
 }
@@ -118,15 +118,15 @@ view Slider(label: Str, amount: Int, least: Int, most: Int, unit: Str, on.slide:
 fn use_scheme(scheme: Scheme) {
   fill = Color.of(scheme.fill) else panic("a scheme's colors are in hex")
   edge = Color.of(scheme.edge) else panic("a scheme's colors are in hex")
-  studio.change(it => (it.fill, it.edge) = (fill, edge))
+  studio.change_line(it => (it.fill, it.edge) = (fill, edge))
 }
 
-fn set_fill(color: Color) { studio.change(it => it.fill = color, part_of: :fill) }
-fn set_edge(color: Color) { studio.change(it => it.edge = color, part_of: :edge) }
+fn set_fill(color: Color) { studio.change_line(it => it.fill = color, part_of: :fill) }
+fn set_edge(color: Color) { studio.change_line(it => it.edge = color, part_of: :edge) }
 
 fn set_max_size(pixels: Int) {
   limit = SizeLimit.of(pixels) else return
-  studio.change(it => it.max_size = limit, part_of: :max_size)
+  studio.change_line(it => it.max_size = limit, part_of: :max_size)
 }
 
 fn set_outline(percent: Int) {

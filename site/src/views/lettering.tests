@@ -1,7 +1,7 @@
 import test_tabs { TestColor, becomes_true, css }
-import ../helpers { level, open_design, saved, verdict }
+import ../helpers { level, open_design, saved, verdict, with_text }
 import ../rules/area { Area }
-import ../rules/design { Design }
+import ../rules/design { Design, Line }
 
 with test_tabs
 
@@ -36,7 +36,8 @@ test "each slider changes the fit, and is undone by itself" {
 test "words jump over an area only if they may" {
   set_time_limit(120s)
   box = Area { kind: :box, left: 500, top: 300, right: 700, bottom: 500 }
-  tab = open_design(Design { ..level, text: "HHHH HHHH", areas: [box], max_size: 125 })
+  line = Line { ..level.lines[0], text: "HHHH HHHH", max_size: 125 }
+  tab = open_design(Design { ..level, lines: [line], areas: [box] })
   expect verdict(tab).starts_with("Fits at 125 px.")
 
   // The whole headline is 6.34 ems, and has to go in 400 pixels.
@@ -47,7 +48,7 @@ test "words jump over an area only if they may" {
 test "the letters are painted in the chosen colors" {
   set_time_limit(120s)
   feed = css(".preview-feed canvas")
-  tab = open_design(Design { ..level, text: "I", outline: 12 })
+  tab = open_design(Design { ..with_text(level, "I"), outline: 12 })
   tab.click("Red on white")
   expect tab.color_at(feed, 168.0, 95.0) == TestColor { r: 0xe0, g: 0x18, b: 0x2d, a: 255 }
   tab.type("Edge", "#0000ff")
@@ -79,7 +80,7 @@ test "the artist's own font is used and kept, and a file that isn't a font is re
 test "a pasted word isn't torn in two at a soft hyphen" {
   set_time_limit(120s)
   box = Area { kind: :box, left: 500, top: 300, right: 700, bottom: 500 }
-  tab = open_design(Design { ..level, text: "HHHH\u{ad}HHHH", areas: [box] })
+  tab = open_design(Design { ..with_text(level, "HHHH\u{ad}HHHH"), areas: [box] })
 
   // From its start to the end of its ink, the word is 5.94 ems, and has to go in 400 pixels.
   expect verdict(tab) == "Fits at 67 px. 9 characters placed, with no overlaps."

@@ -1,15 +1,14 @@
 import test_tabs { css, role }
 import ../helpers { level, open_design }
 import ../rules/area { Pixel }
-import ../rules/design { Design }
+import ../rules/design { Design, Line }
 
 with test_tabs
 
 // At size 100 an H takes 75.293 pixels and a space 31.299, so these just fill a path of 182.
 const downward = Design {
   ..level,
-  text: "H H",
-  path: [Pixel { x: 500, y: 100 }, Pixel { x: 500, y: 282 }],
+  lines: [Line { text: "H H", path: [Pixel { x: 500, y: 100 }, Pixel { x: 500, y: 282 }] }],
 }
 
 test "the table lists each character's position and angle, and follows the design" {

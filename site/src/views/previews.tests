@@ -1,6 +1,5 @@
 import test_tabs { TestColor, css }
-import ../helpers { drag, level, open_design }
-import ../rules/design { Design }
+import ../helpers { drag, level, open_design, with_text }
 
 with test_tabs
 
@@ -22,7 +21,7 @@ test "the previews paint the headline and the badge, and follow each change" {
   set_time_limit(120s)
   yellow = TestColor { r: 0xff, g: 0xe8, b: 0x3d, a: 255 }
   feed = css(".preview-feed canvas")
-  tab = open_design(Design { ..level, text: "I" })
+  tab = open_design(with_text(level, "I"))
 
   // The I stands on (600, 400), which is (169, 112) in this preview.
   expect tab.color_at(feed, 168.0, 95.0) == yellow

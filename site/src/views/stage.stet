@@ -19,7 +19,7 @@ pub view Stage() {
     handle = @pressed.take()
     if event.button != 0 or studio.drag is not none { return }
     if tools.is_drawing {
-      return studio.start_drag(event.id, :draw_path, position_of(event))
+      return studio.start_drag(event.id, :draw_path(studio.current), position_of(event))
     }
 
     match handle {

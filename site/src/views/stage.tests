@@ -1,6 +1,6 @@
 import json
 import test_tabs { BrowserTab, css }
-import ../helpers { drag, hold, level, open_design, saved, saved_path, verdict }
+import ../helpers { drag, hold, level, open_design, saved, saved_path, verdict, with_path }
 import ../rules/area { Area, Pixel }
 import ../rules/design { Design }
 import ../rules/editing { Handle, Step }
@@ -122,18 +122,21 @@ test "the arrows still nudge a point after Undo" {
 }
 
 const handles: List<(Text, Handle)> = [
-  ("Whole path", :path),
-  ("Point 1", :point(0)),
-  ("Point 2", :point(1)),
-  ("Point 3", :point(2)),
-  ("Add a point after point 1", :midpoint(0)),
+  ("Whole path", :path(0)),
+  ("Point 1", :point(0, 0)),
+  ("Point 2", :point(0, 1)),
+  ("Point 3", :point(0, 2)),
+  ("Add a point after point 1", :midpoint(0, 0)),
   ("Box 1", :area(0)),
   ("Top left corner", :corner(0, 0)),
 ]
 
 const bent = Design {
-  ..level,
-  path: [Pixel { x: 100, y: 400 }, Pixel { x: 600, y: 300 }, Pixel { x: 1100, y: 400 }],
+  ..with_path(level, [
+    Pixel { x: 100, y: 400 },
+    Pixel { x: 600, y: 300 },
+    Pixel { x: 1100, y: 400 },
+  ]),
   areas: [box, Area { ..box, left: 800, right: 900 }],
 }
 
@@ -175,7 +178,7 @@ test "whatever has happened, the arrows nudge the handle that has the focus" {
 
 test "what was dragged has the focus, so the arrows go on nudging it after Undo" {
   set_time_limit(120s)
-  (from, handle) = each(((500.0, 500.0), Handle.corner(0, 0)), ((600.0, 400.0), Handle.point(1)))
+  (from, handle) = each(((500.0, 500.0), Handle.corner(0, 0)), ((600.0, 400.0), Handle.point(0, 1)))
   tab = open_design(with_box)
   tab.click("Box 1")
   drag(tab, from, (450.0, 450.0))

@@ -57,7 +57,7 @@ test "each ready-made shape fits the sample, and can be reversed" {
   for preset in Preset.all {
     tab.click("Shapes")
     tab.click(role(:menuitem, preset.label))
-    expect saved(tab).path == preset.path() and verdict(tab).starts_with("Fits")
+    expect saved(tab).lines[0].path == preset.path() and verdict(tab).starts_with("Fits")
   }
 
   tab.click("Reverse")
