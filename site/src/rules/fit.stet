@@ -1,5 +1,4 @@
 // Finds a large size at which the whole headline fits, or says what doesn't.
-import ./headline { is_blank }
 import ./layout { Layout, accept, is_sound_start }
 import ./letter { Brief, Letter }
 import ./room { has_plain_room }
@@ -19,6 +18,12 @@ pub type Fit =
   | undrawn(character: Text)
   | right_to_left(letter: Char)
 
+pub fn Fit.is_problem(self) -> Bool { self is not :blank | :fitted(_) }
+
+pub fn Fit.layout(self) -> Layout? {
+  if self is :fitted(accepted) { accepted } else { none }
+}
+
 // How far the headline gets at the smallest size. It's only for showing what went wrong.
 pub data Shortfall { letters: List<Letter>, placed: Text, left_over: Text }
 
@@ -36,7 +41,7 @@ pub fn fit(brief: Brief) -> Fit {
 
   // A headline is either laid out whole, or reported with nothing missing.
   claim match result {
-    :blank => brief.headline.glyphs.all(glyph => glyph.metrics.ink is none and is_blank(glyph.text))
+    :blank => brief.headline.is_all_blank()
     :fitted(layout) => identical(layout.brief, brief) and min_size <= layout.size <= brief.max_size
     :no_room(shortfall) => shortfall.is_true_of(brief)
     :too_long(count) => count == brief.headline.glyphs.size and count > max_characters
@@ -55,7 +60,7 @@ pub fn fit(brief: Brief) -> Fit {
   glyphs = brief.headline.glyphs
   if brief.headline.first_right_to_left() is some(letter) { return :right_to_left(letter) }
   if brief.headline.first_undrawn() is some(character) { return :undrawn(character) }
-  if glyphs.all(glyph => glyph.metrics.ink is none) { return :blank }
+  if not brief.headline.has_ink() { return :blank }
   if glyphs.size > max_characters { return :too_long(glyphs.size) }
   if largest_layout(brief) is some(layout) { return :fitted(layout) }
 

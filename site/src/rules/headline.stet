@@ -112,6 +112,12 @@ fn is_accent(c: Char) -> Bool {
 
 fn text_of(parts: [Char]) -> Text { parts.map(c => "{c}").join("") }
 
+pub fn Headline.has_ink(self) -> Bool { @glyphs.any(glyph => glyph.metrics.ink is not none) }
+
+pub spec fn Headline.is_all_blank(self) -> Bool {
+  every glyph in @glyphs { glyph.metrics.ink is none and is_blank(glyph.text) }
+}
+
 pub spec fn Headline.is_all_drawn(self) -> Bool {
   every glyph in @glyphs { glyph.metrics.ink is not none or is_blank(glyph.text) }
 }

@@ -79,6 +79,14 @@ pub fn accept(brief: Brief, size: Int, distances: [F64]) -> Layout? {
   Layout { brief, size, letters }
 }
 
+// No rule of a layout depends on the largest size that was allowed.
+pub fn Layout.with_max_size(self, max_size: Int) -> Layout {
+  claim identical(result.brief, Brief { ..@brief, max_size })
+  claim result.size == @size and identical(result.letters, @letters)
+
+  Layout { brief: Brief { ..@brief, max_size }, size: @size, letters: @letters }
+}
+
 fn set_at(brief: Brief, size: Int, distances: [F64]) -> List<Letter> {
   require distances.size == brief.headline.glyphs.size
 

@@ -44,3 +44,7 @@ pub fn level_line(text: Str, from: X, to: X, y: Y) -> Line {
 }
 
 pub fn design_of(lines: Lines) -> Design { Design { lines, areas: [] } }
+
+pub fn block_briefs(design: Design) -> List<Brief> {
+  design.lines.map(line => design.brief(line, block_headline(line.text)))
+}
