@@ -1,8 +1,9 @@
 // Fits all of a headline's lines together, or says which one can't be set.
 import ./composition { Composition, are_lines_apart, compose }
-import ./fit { Fit, fit, max_characters, min_size }
+import ./fit { Fit, accept_whole, fit, max_characters, min_size }
 import ./layout { Layout }
 import ./letter { Brief }
+import ./sharing { Placing }
 
 // Lines that are clear of one another with this as their largest size are never refused.
 const modest_size = 30
@@ -94,10 +95,43 @@ fn with_layouts(fits: [Fit], layouts: [Layout?]) -> List<Fit> {
 // Gets lines that have each been set alone clear of one another.
 pub fn together(alone: [Layout?]) -> Composition? {
   if compose(alone) is some(composition) { return composition }
+  lines = alone.filter_map(layout => layout)
+  if sharing.evenly(lines) is some(even)
+      and accept_all(alone, sharing.grown(lines, even)) is some(composition) {
+    return composition
+  }
+
+  modest = try compose(try modest_layouts(alone))
+  start = modest.layouts.filter_map(line => line.map(it => Placing {
+    size: it.size,
+    letters: it.letters,
+  }))
+
+  accept_all(alone, sharing.grown(lines, start)) else modest
+}
+
+fn modest_layouts(alone: [Layout?]) -> List<Layout?>? {
   var modest = List<Layout?>()
   for line in alone {
     modest.push(if line is some(layout) { some(try modest_layout(layout.brief)) } else { none })
   }
 
-  compose(modest)
+  modest
+}
+
+// There's a placing for each line that has a layout.
+fn accept_all(alone: [Layout?], placings: [Placing]) -> Composition? {
+  var layouts = List<Layout?>(), used = 0
+  for line in alone {
+    if line is some(layout) {
+      Placing { size, letters } = placings[used]
+      if not (min_size <= size <= layout.brief.max_size) { return none }
+      layouts.push(try accept_whole(layout.brief, size, letters))
+      used += 1
+    } else {
+      layouts.push(none)
+    }
+  }
+
+  compose(layouts)
 }

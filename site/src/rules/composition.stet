@@ -12,7 +12,9 @@ pub type Composition { pub readonly layouts: List<Layout?> }
 pub spec fn are_lines_apart(layouts: [Layout?]) -> Bool {
   every i, later in layouts {
     every j in 0..i {
-      if later is some(one) and layouts[j] is some(other) { are_all_apart(one.letters, other.letters) }
+      if later is some(one) and layouts[j] is some(other) {
+        are_all_apart(one.letters, other.letters)
+      }
     }
   }
 }

@@ -102,14 +102,10 @@ fn largest_layout(brief: Brief) -> Layout? {
 fn layout_at(brief: Brief, size: Int) -> Layout? {
   claim if result is some(layout) { identical(layout.brief, brief) and layout.size == size }
 
-  setter = Setter(brief, size)
-  var draft = setter.draft(needs_all: true)
-  if draft.letters.size != brief.headline.glyphs.size { return none }
-  setter.center(edit draft)
-  accept_whole(brief, size, draft.letters)
+  accept_whole(brief, size, try Setter(brief, size).centered_whole())
 }
 
-fn accept_whole(brief: Brief, size: Int, letters: [Letter]) -> Layout? {
+pub fn accept_whole(brief: Brief, size: Int, letters: [Letter]) -> Layout? {
   claim if result is some(layout) { identical(layout.brief, brief) and layout.size == size }
   spec can_be_set = brief.headline.is_left_to_right() and brief.headline.is_all_drawn()
   claim if can_be_set and is_sound_start(letters, brief, size) {

@@ -80,6 +80,10 @@ pub fn Brief.letter(self, index: Size, size: Int, along: F64) -> Letter {
   Letter { text: glyph.text, along, position, angle, box }
 }
 
+pub fn Brief.avoiding(self, letters: [Letter]) -> Brief {
+  Brief { ..self, blocked: letters.filter_map(letter => letter.box) + @blocked }
+}
+
 // The rectangle round a character and its outline before it's turned, in pixels.
 pub fn Brief.extent(self, glyph: Glyph, size: Int) -> Ink? {
   ink = try glyph.metrics.ink

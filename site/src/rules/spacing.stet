@@ -67,9 +67,9 @@ pub fn Setter.length_from(self, index: Size) -> F64 {
   @gaps[index..].sum() + last_advance / 2.0 * F64(@size)
 }
 
-// Places the words as early as they'll go, and stops at the first that has no room. With
-// `needs_all`, it stops as soon as the rest of the headline can't fit, which is much quicker.
-pub fn Setter.draft(self, needs_all: Bool) -> Draft {
+// Places the words as soon after `start` as they'll go, and stops at the first that has no room.
+// With `needs_all`, it stops as soon as the rest of the headline can't fit, which is much quicker.
+pub fn Setter.draft(self, needs_all: Bool, start: F64 = 0.0) -> Draft {
   claim is_sound_start(result.letters, @brief, @size)
 
   var draft = Draft {}
@@ -78,7 +78,7 @@ pub fn Setter.draft(self, needs_all: Bool) -> Draft {
     invariant draft.letters.size == if done == 0 { 0 } else { spans[done - 1].end }
 
     needed = @length_from(word.start) - (if needs_all { 0.0 } else { @gaps[word.end..].sum() })
-    if not @add_word(edit draft, word, @brief.curve.length() - needed) { break }
+    if not @add_word(edit draft, word, start, @brief.curve.length() - needed) { break }
   }
 
   draft
@@ -115,13 +115,13 @@ fn Setter.unbroken_spans(self) -> List<Span> {
   if @brief.may_jump { @brief.headline.words() } else { [Span { start: 0, end: @gaps.size }] }
 }
 
-fn Setter.add_word(self, edit draft: Draft, word: Span, latest: F64) -> Bool {
+fn Setter.add_word(self, edit draft: Draft, word: Span, start: F64, latest: F64) -> Bool {
   proved require is_sound_start(draft.letters, @brief, @size)
   proved require draft.letters.size == word.start <= word.end <= @gaps.size
   claim is_sound_start(draft.letters, @brief, @size)
   claim if result { draft.letters.size == word.end }
 
-  earliest = draft.letters.last()?.along else 0.0
+  earliest = draft.letters.last()?.along else start
   var from = earliest
   while from <= latest {
     if @set(word, from, draft.letters) is some(letters) {
@@ -264,6 +264,14 @@ fn Setter.keeps_its_space(
   if before.ink is not none { return true }
   slid_back = @brief.letter(index, @size, along - 0.8 * before.advance * F64(@size))
   not collides(slid_back, neighbors) and not collides(slid_back, others)
+}
+
+// The whole headline, in the middle of the room that it has.
+pub fn Setter.centered_whole(self) -> List<Letter>? {
+  var draft = @draft(needs_all: true)
+  if draft.letters.size != @gaps.size { return none }
+  @center(edit draft)
+  draft.letters
 }
 
 // Moves each run of a finished draft to the middle of the room that it has.
