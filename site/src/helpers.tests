@@ -1,7 +1,7 @@
 // What the page tests share.
 import json
 import test_tabs { BrowserTab, becomes_true, css, open_blank_tab }
-import ./rules/design { Design, Route }
+import ./rules/design { Design, Line, Route }
 import ./rules/samples { design_of, level_line }
 
 // In the Poster font, an H takes 0.753 em of the line and is 0.729 em high. So ten of them fill
@@ -14,6 +14,11 @@ pub const level = Design {
 
 // A path across the whole frame, with every setting at its default.
 pub fn across(text: Str) -> Design { design_of([level_line(text, 40, 1240, 400)]) }
+
+pub const two_lines = design_of([
+  level_line("NO", 100, 700, 200),
+  Line { ..level_line("NO WAY", 100, 700, 400), fill: "#e0182d", edge: "#ffffff" },
+])
 
 // These two change a design's first line.
 pub fn with_text(take design: Design, text: Str) -> Design {

@@ -11,7 +11,8 @@ fn measured_in(face: Face, own: OwnFont, text: Str) -> Measured {
 const short = Design { ..sample, lines: [Line { ..sample.lines[0], text: "AB" }] }
 
 test "there's no artwork until the text has been measured in the design's font" {
-  expect Artwork.of(short, :missing, measured_in(:poster, :missing, "AB"))?.layout() is not none
+  expect Artwork.of(short, :missing, measured_in(:poster, :missing, "AB"))?.composition()
+    is not none
   expect Artwork.of(short, :missing, measured_in(:poster, :missing, "A")) is none
   expect Artwork.of(short, :missing, measured_in(:wide, :missing, "AB")) is none
 }

@@ -2,7 +2,7 @@
 // whatever is painted or exported has no line on top of another.
 import ./layout { Layout, collides }
 import ./letter { Letter }
-import ./shape { are_apart }
+import ./shape { Shape, apart_shapes_share_no_point, are_apart }
 
 // A blank line has no layout.
 pub type Composition { pub readonly layouts: List<Layout?> }
@@ -44,4 +44,40 @@ fn overlap(one: Layout, other: Layout) -> Bool {
   claim result == not are_all_apart(one.letters, other.letters)
 
   one.letters.any(letter => collides(letter, other.letters))
+}
+
+// Each line that isn't blank, with its position among all the lines.
+pub fn Composition.lines(self) -> List<(Size, Layout)> {
+  var found = List<(Size, Layout)>()
+  for i, line in @layouts { found.push((i, line else continue)) }
+  found
+}
+
+pub spec fn Composition.box_of(self, line: Size, letter: Size) -> Shape? {
+  if line >= @layouts.size { return none }
+  layout = try @layouts[line]
+  if letter < layout.letters.size { layout.letters[letter].box } else { none }
+}
+
+// The harm that must never happen: two letters' boxes, on one line or on two, have a point in
+// common. A letter is given by its line and its place in that, and a point by weights for the
+// corners.
+pub proof fn no_letter_is_on_another(
+  composition: Composition,
+  later: (Size, Size),
+  earlier: (Size, Size),
+  in_later: [Size],
+  in_earlier: [Size],
+) {
+  require earlier.0 < later.0 or (earlier.0 == later.0 and earlier.1 < later.1)
+  require in_later.size == 4, in_earlier.size == 4, in_later.sum() == in_earlier.sum() > 0
+  claim if composition.box_of(later.0, later.1) is some(one)
+      and composition.box_of(earlier.0, earlier.1) is some(other) {
+    one.average(in_later) != other.average(in_earlier)
+  }
+
+  if composition.box_of(later.0, later.1) is some(one)
+      and composition.box_of(earlier.0, earlier.1) is some(other) {
+    apart_shapes_share_no_point(one, other, in_later, in_earlier)
+  }
 }

@@ -2,7 +2,7 @@
 import json { Json }
 import ./area { Area, Pixel }
 import ./curve { Curve }
-import ./headline { Headline }
+import ./headline { Headline, Metrics, characters }
 import ./letter { Brief }
 import ./point { Point }
 
@@ -143,4 +143,27 @@ pub fn Design.brief(self, line: Line, take headline: Headline) -> Brief {
     tracking: F64(@tracking) / 100.0,
     may_jump: @may_jump,
   }
+}
+
+pub spec fn Design.is_measured_by(self, measured: Map<Text, Metrics>) -> Bool {
+  every line in @lines {
+    characters(line.text).all(character => measured.has(character))
+  }
+}
+
+// A brief for each line. It's none until every character has been measured.
+pub fn Design.briefs(self, measured: Map<Text, Metrics>) -> List<Brief>? {
+  claim (result is not none) == @is_measured_by(measured)
+  claim if result is some(briefs) {
+    briefs.size == @lines.size and every i, brief in briefs {
+      @asks_for(@lines[i], brief) and brief.headline.is_measured_by(measured)
+    }
+  }
+
+  var briefs = List<Brief>()
+  for line in @lines {
+    briefs.push(@brief(line, try Headline.of(line.text, measured)))
+  }
+
+  briefs
 }

@@ -3,7 +3,8 @@ import colors
 import palette
 import unicode
 import ./area { frame_width }
-import ./design { Color, Design }
+import ./composition { Composition }
+import ./design { Color, Design, Line }
 import ./layout { Layout }
 
 pub table Screen | label: Str   | width: Int | height: Int {
@@ -22,30 +23,37 @@ pub fn grade(letter_height: F64) -> Grade {
   if letter_height >= 8.0 { :clear } else if letter_height >= 5.5 { :strained } else { :mush }
 }
 
-// How many pixels high a typical letter is, to a tenth. It's the median, so that a capital or an
-// accent doesn't flatter the rest, and punctuation counts only if there's nothing else.
+// How many pixels high a line's typical letter is, to a tenth.
 pub fn letter_height(layout: Layout, screen: Screen) -> F64 {
+  (typical_height(layout) * F64(layout.size * screen.width) / F64(frame_width)).round_to(1)
+}
+
+// In ems. It's the median, so that a capital or an accent doesn't flatter the rest, and punctuation
+// counts only if there's nothing else.
+fn typical_height(layout: Layout) -> F64 {
   inked = layout.brief.headline.glyphs.filter(glyph => glyph.metrics.ink is not none)
   letters = inked.filter(glyph => glyph.text.chars.any(unicode.is_word_char))
   var heights = (if letters.is_empty() { inked } else { letters }).filter_map(
     glyph => glyph.metrics.ink.map(ink => ink.bottom - ink.top)
   )
   heights.sort_with((a, b) => a < b)
-  ems = heights.get((heights.size - 1) / 2) else return 0.0
-  (ems * F64(layout.size * screen.width) / F64(frame_width)).round_to(1)
+  heights.get((heights.size - 1) / 2) else 0.0
 }
 
-// What can make a headline hard to read at any size.
+// The line whose letters are smallest, which needn't be the one with the smallest font size.
+pub fn smallest_line(composition: Composition) -> (Size, Layout) {
+  composition.lines().min_by(((_, layout)) => typical_height(layout) * F64(layout.size))
+    else panic("a headline that fits isn't blank")
+}
+
+// What can make a line hard to read at any size.
 pub type Warning = upside_down(letters: Int) | low_contrast
 
-pub fn warnings(layout: Layout, design: Design) -> List<Warning> {
+pub fn warnings(layout: Layout, design: Design, line: Line) -> List<Warning> {
   var found = List<Warning>()
   flipped = layout.letters.count(letter => letter.box is not none and letter.angle.abs() > 110.0)
   if flipped > 0 { found.push(:upside_down(flipped)) }
-  if design.outline > 0 and contrast(design.lines[0].fill, design.lines[0].edge) < 3.0 {
-    found.push(:low_contrast)
-  }
-
+  if design.outline > 0 and contrast(line.fill, line.edge) < 3.0 { found.push(:low_contrast) }
   found
 }
 

@@ -34,9 +34,9 @@ test "the grades change at 8 and 5.5 pixels" {
 test "there are warnings for flipped letters, and an outline that blurs them" {
   plain = at_size_100(level_brief("A B"))
   flipped = at_size_100(brief_along([(900.0, 300.0), (100.0, 300.0)], "A B"))
-  expect warnings(plain, sample) == []
-  expect warnings(flipped, sample) == [:upside_down(2)]
-  pale = Design { ..sample, lines: [Line { ..sample.lines[0], edge: "#ffffff" }] }
-  expect warnings(plain, pale) == [:low_contrast]
-  expect warnings(plain, Design { ..pale, outline: 0 }) == []
+  expect warnings(plain, sample, sample.lines[0]) == []
+  expect warnings(flipped, sample, sample.lines[0]) == [:upside_down(2)]
+  pale = Line { ..sample.lines[0], edge: "#ffffff" }
+  expect warnings(plain, sample, pale) == [:low_contrast]
+  expect warnings(plain, Design { ..sample, outline: 0 }, pale) == []
 }

@@ -31,7 +31,7 @@ fn save_json_of(current: Artwork?) {
   claim before save_text(text, _, _) { report.as_json returned text }
 
   artwork = current else return
-  :fitted(layout) = artwork.outcome else return
+  layout = artwork.composition()?.layouts[0] else return
   save_text(report.as_json(layout, artwork.font_name), "headline.json", "application/json")
 }
 
@@ -45,7 +45,7 @@ fn save_csv_of(current: Artwork?) {
   claim before report.as_csv(layout) { current is some(artwork) and artwork.has_layout(layout) }
   claim before save_text(text, _, _) { report.as_csv returned text }
 
-  some(:fitted(layout)) = current?.outcome else return
+  layout = current?.composition()?.layouts[0] else return
   save_text(report.as_csv(layout), "headline.csv", "text/csv")
 }
 

@@ -25,10 +25,11 @@ pub var measured = Measured {}
 
 pub live face = face_in_use(studio.design.face, own_font.status)
 live chosen = font_for(studio.design.face, own_font.status)
+live texts = studio.design.lines.map(line => line.text)
 pub live is_fallback = @measured.font == @chosen and @measured.is_fallback
 
 task measure_headline {
-  restart on @chosen, studio.line.text
+  restart on @chosen, @texts
 
   font = @chosen else return
   if @measured.font != font {
@@ -38,7 +39,7 @@ task measure_headline {
   }
 
   pen = ruler.pen_for(font)
-  for character in characters(studio.line.text) {
+  for character in @texts.flat_map(text => characters(text)) {
     if @measured.metrics.has(character) { continue }
     @measured.metrics[character] = ruler.metrics_of(pen, font, character)
   }

@@ -2,6 +2,7 @@
 import browser
 import ../rules/area { Area, frame_height, frame_width }
 import ../rules/artwork { Artwork }
+import ../rules/design { Line }
 import ../rules/layout { Layout }
 import ../rules/letter { Letter }
 import ./backdrop
@@ -29,16 +30,20 @@ pub fn paint(canvas: HTMLCanvasElement, scene: Scene) {
     pen.draw_image(image, 0, 0, frame_width, frame_height)
   }
 
-  if scene.artwork is some(artwork) { paint_letters(pen, artwork) }
+  if scene.artwork is some(artwork) and artwork.outcome is :fitted(composition) {
+    pen.font = css_of(artwork.font)
+    for i, layout in composition.layouts {
+      paint_line(pen, artwork.design.lines[i], layout else continue)
+    }
+  }
+
   for badge in scene.badges { paint_badge(pen, badge) }
 }
 
-fn paint_letters(pen: CanvasRenderingContext2D, artwork: Artwork) {
-  :fitted(layout) = artwork.outcome else return
-  pen.font = css_of(artwork.font)
+fn paint_line(pen: CanvasRenderingContext2D, line: Line, layout: Layout) {
   pen.text_align = :center
-  pen.fill_style = artwork.design.lines[0].fill
-  pen.stroke_style = artwork.design.lines[0].edge
+  pen.fill_style = line.fill
+  pen.stroke_style = line.edge
 
   // Half of a stroke is under the letter. A mitered corner would poke out of the letter's box.
   pen.line_width = 2.0 * layout.brief.outline * em

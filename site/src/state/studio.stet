@@ -26,6 +26,7 @@ pub var current: Size = 0
 
 pub live design = if @drag is some(drag) { drag.gesture.design() } else { @settled }
 pub live line = @design.lines[@current]
+pub live has_several_lines = @design.lines.size > 1
 pub live shows_sample_instead = @saved.is_unreadable and @settled == sample
 pub live can_undo = @history.can_undo()
 pub live can_redo = @history.can_redo()

@@ -1,7 +1,7 @@
 // What the buttons above the stage do.
 import widgets/toasts
 import ../rules/area { Kind }
-import ../rules/artwork { measured_headline }
+import ../rules/artwork { measured_briefs }
 import ../rules/design { Route, max_areas }
 import ../rules/editing
 import ../rules/paths
@@ -44,8 +44,8 @@ pub fn wrap_subject() {
     return toasts.show("Block out the subject with an oval or a box first.")
   }
 
-  headline = measured_headline(studio.design, own_font.status, fonts.measured) else return
-  match paths.around_subject(studio.design, headline) {
+  briefs = measured_briefs(studio.design, own_font.status, fonts.measured) else return
+  match paths.around_subject(studio.design, briefs[0].headline) {
     some(path) => use_path(path)
     none => toasts.show("No arc round the subject has room for this headline.", kind: :warning)
   }

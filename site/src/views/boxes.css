@@ -10,4 +10,6 @@
   paint-order: stroke;
 }
 
+.has-room .ghost-letters { fill: rgb(255 255 255 / 0.45); stroke: rgb(0 0 0 / 0.35) }
+
 polygon, text { pointer-events: none }

@@ -16,7 +16,7 @@ pub view Letters() {
 
     // The table would slow each drag, so it's only drawn while it can be seen.
     if @is_open {
-      match fitting.layout {
+      match fitting.composition?.layouts[0] {
         some(layout) => <LetterTable layout={layout}/>
         none => <p class="muted">"They’ll be listed here once the headline fits."</p>
       }

@@ -45,7 +45,7 @@ fn start_over() {
 }
 
 view ExportMenu() {
-  <menus.Menu class="primary" disabled={fitting.layout is none}>
+  <menus.Menu class="primary" disabled={fitting.composition is none}>
     view label() { <Icon name={icons.download}/>"Export" }
     <menus.MenuItem on.click={exports.save_thumbnail()}>"Thumbnail as PNG"</menus.MenuItem>
     <menus.MenuItem on.click={exports.save_letters()}>"Letters alone as PNG"</menus.MenuItem>

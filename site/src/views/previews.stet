@@ -12,9 +12,16 @@ pub view Previews() {
     <div class="previews">
       for screen in Screen.all { <Preview screen={screen}/> }
     </div>
-    if fitting.layout is some(layout) {
-      for i, warning in legibility.warnings(layout, studio.design) key i {
-        <p class="advice"><Icon name={icons.triangle_alert}/>{advice(warning)}</p>
+    if fitting.composition is some(composition) {
+      for (line, layout) in composition.lines() key line {
+        for i, warning in legibility.warnings(layout, studio.design, studio.design.lines[line])
+            key i {
+          <p class="advice">
+            <Icon name={icons.triangle_alert}/>
+            if studio.has_several_lines { "Line {line + 1}: " }
+            {advice(warning)}
+          </p>
+        }
       }
     }
   </section>
@@ -30,12 +37,14 @@ view Preview(screen: Screen) {
     />
     <figcaption>
       <span class="muted">"{screen.label}, {screen.width} px"</span>
-      if fitting.layout is some(layout) {
+      if fitting.composition is some(composition) {
+        (line, layout) = legibility.smallest_line(composition)
         height = legibility.letter_height(layout, screen)
         grade = legibility.grade(height)
         <span class="reading">
           <b class="grade-{grade.name}">{grade.label}</b>
           " {height.to_fixed(1)} px letters"
+          if studio.has_several_lines { " on line {line + 1}" }
         </span>
       } else {
         <span class="reading">"No headline"</span>

@@ -1,5 +1,7 @@
 import test_tabs { TestColor, css }
-import ../helpers { drag, level, open_design, with_text }
+import ../helpers { drag, level, open_design, two_lines, with_text }
+import ../rules/design { Line }
+import ../rules/samples { design_of, level_line }
 
 with test_tabs
 
@@ -38,4 +40,30 @@ test "a reversed path gets a warning" {
   tab.click("Reverse")
   expect tab.texts(css(".advice"))
     == ["10 letters are upside down. Try reversing or flattening the path."]
+}
+
+test "the previews grade the line whose letters are smallest, and name it" {
+  set_time_limit(120s)
+  expect open_design(two_lines).texts(css(".reading"))[2] == "Clear 8.8 px letters on line 2"
+
+  // Small letters at size 110 are lower than capitals at 100.
+  tab = open_design(design_of([
+    level_line("", 100, 700, 200),
+    Line { ..level_line("NO", 100, 700, 400), max_size: 100 },
+    Line { ..level_line("xx", 100, 700, 600), max_size: 110 },
+  ]))
+  expect tab.texts(css(".reading"))[2] == "Hard to read 5.7 px letters on line 3"
+}
+
+test "the warnings cover every line that has letters" {
+  set_time_limit(120s)
+  tab = open_design(design_of([
+    Line { ..level_line(" ", 100, 700, 100), edge: "#ffffff" },
+    Line { ..level_line("NO", 100, 700, 300), edge: "#ffffff" },
+    level_line("WAY", 700, 100, 400),
+  ]))
+  expect tab.texts(css(".advice")) == [
+    "Line 2: The outline is close in tone to the letters, so they’ll blur into it.",
+    "Line 3: 3 letters are upside down. Try reversing or flattening the path.",
+  ]
 }

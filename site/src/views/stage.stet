@@ -7,7 +7,7 @@ import ../state/fitting
 import ../state/painter
 import ../state/studio
 import ../state/tools
-import ./boxes { Ghost, LetterBoxes }
+import ./boxes { LetterBoxes, Unpainted }
 import ./guides { AreaGuides, CornerMarks, PathGuide, focus_selected, step_for }
 import ./picture { Picture }
 
@@ -52,8 +52,7 @@ pub view Stage() {
     </svg>
     if tools.awaits_stroke {
       <p class="prompt">"Drag across the picture, from the first letter to the last."</p>
-    } else if fitting.outcome
-        is some(:no_room(_) | :too_long(_) | :undrawn(_) | :right_to_left(_)) {
+    } else if fitting.outcome is some(:too_long(_) | :unset(_, _) | :crowded(_, _)) {
       <p class="prompt problem">"The headline doesn’t fit"</p>
     }
   </div>
@@ -62,8 +61,12 @@ pub view Stage() {
 view Guides(on.press: Handle) {
   <AreaGuides on.press={on.press(value)}/>
   match fitting.outcome {
-    some(:fitted(layout)) => <LetterBoxes layout={layout}/>
-    some(:no_room(shortfall)) => <Ghost shortfall={shortfall}/>
+    some(:fitted(composition)) => {
+      for (line, layout) in composition.lines() key line { <LetterBoxes layout={layout}/> }
+    }
+    some(:unset(_, fits) | :crowded(_, fits)) => {
+      for line, fit in fits key line { <Unpainted fit={fit}/> }
+    }
     else => {}
   }
   if not tools.awaits_stroke { <PathGuide on.press={on.press(value)}/> }

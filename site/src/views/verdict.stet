@@ -1,7 +1,8 @@
 import icons { Icon }
-import ../rules/fit { Shortfall, max_characters, min_size, opened_by }
-import ../rules/layout { Layout }
+import ../rules/composition { Composition }
+import ../rules/fit { Fit, max_characters, min_size, opened_by }
 import ../state/fitting
+import ../state/studio
 
 // Says whether the headline fits, and what to try if it doesn't.
 pub view Verdict() {
@@ -9,26 +10,46 @@ pub view Verdict() {
     match fitting.outcome {
       none => <p class="muted">"Measuring the letters…"</p>
       some(:blank) => <p class="muted">"Type a headline, and it will follow the path."</p>
-      some(:fitted(layout)) => <Fits layout={layout}/>
-      some(:no_room(shortfall)) => <NoRoom shortfall={shortfall}/>
+      some(:fitted(composition)) => <Fits composition={composition}/>
       some(:too_long(count)) => <Problem>
         <strong>"Too long."</strong>
         " It has {count.with_commas()} characters, and the most that can be set is {max_characters}."
       </Problem>
-      some(:undrawn(character)) => <Problem>
-        <strong>"Missing from the font."</strong>
-        " It has no shape for "
-        <mark>{character}</mark>
-        " ({code_points(character)}). Choose another font, or take that character out."
-      </Problem>
-      some(:right_to_left(letter)) => <Problem>
-        <strong>"Can’t set right-to-left text."</strong>
-        " It has the letter "
-        <mark>"{letter}"</mark>
-        " ({code_points("{letter}")}), and its words would come out backwards."
+      some(:unset(line, fits)) => <Unset number={line + 1} reason={fits[line]}/>
+      some(:crowded(line, _)) => <Problem>
+        <strong>"Won’t fit."</strong>
+        " Even at {min_size} px, line {line + 1} runs into another line. Move their paths apart, or use fewer words."
       </Problem>
     }
   </div>
+}
+
+view Unset(number: Int, reason: Fit) {
+  on_line = if studio.has_several_lines { " on line {number}" } else { "" }
+
+  <Problem>
+    match reason {
+      :no_room(shortfall) => {
+        <strong>"Won’t fit."</strong>
+        " Even at {min_size} px there’s no room{on_line} for "
+        <mark>{shortfall.left_over}</mark>
+        ". Lengthen the path, move it clear of the blocked areas and the edges, or use fewer words."
+      }
+      :undrawn(character) => {
+        <strong>"Missing from the font."</strong>
+        " It has no shape for "
+        <mark>{character}</mark>
+        " ({code_points(character)}){on_line}. Choose another font, or take that character out."
+      }
+      :right_to_left(letter) => {
+        <strong>"Can’t set right-to-left text."</strong>
+        " It has the letter "
+        <mark>"{letter}"</mark>
+        " ({code_points("{letter}")}){on_line}, and its words would come out backwards."
+      }
+      :blank | :fitted(_) | :too_long(_) => {}
+    }
+  </Problem>
 }
 
 // The character may not show in the page's own font either.
@@ -36,28 +57,31 @@ fn code_points(character: Str) -> Text {
   character.chars.map(c => "U+{Int(c).hex(4).upper_ascii()}").join(" ")
 }
 
-view Fits(layout: Layout) {
-  live opened = opened_by(layout).count(pixels => pixels > 0.0)
+view Fits(composition: Composition) {
+  live lines = composition.lines()
+  live placed = @lines.sum(((_, layout)) => layout.letters.size)
+  live opened = @lines.sum(((_, layout)) => opened_by(layout).count(pixels => pixels > 0.0))
+  live sizes = @lines.map(((line, layout)) => {
+    if studio.has_several_lines {
+      "{layout.size} px on line {line + 1}"
+    } else {
+      "{layout.size} px"
+    }
+  })
 
   <p class="fits">
     <Icon name={icons.circle_check}/>
     <span>
-      <strong>"Fits at {layout.size} px."</strong>
-      " {layout.letters.size.with_noun("character", "characters")} placed, with no overlaps."
+      <strong>"Fits at {@sizes.join(", ")}."</strong>
+      for line, layout in composition.layouts key line {
+        if layout is none { " Line {line + 1} is blank." }
+      }
+      " {@placed.with_noun("character", "characters")} placed, with no overlaps."
       if @opened > 0 {
         " {@opened.with_noun("gap", "gaps")} opened to keep letters clear."
       }
     </span>
   </p>
-}
-
-view NoRoom(shortfall: Shortfall) {
-  <Problem>
-    <strong>"Won’t fit."</strong>
-    " Even at {min_size} px there’s no room for "
-    <mark>{shortfall.left_over}</mark>
-    ". Lengthen the path, move it clear of the blocked areas and the edges, or use fewer words."
-  </Problem>
 }
 
 view Problem(children: view()) {
