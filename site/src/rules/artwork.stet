@@ -60,8 +60,8 @@ pub fn measured_briefs(design: Design, own: OwnFont, measured: Measured) -> List
   design.briefs(measured.metrics)
 }
 
-pub spec fn Artwork.has_layout(self, layout: Layout) -> Bool {
-  @outcome is :fitted(accepted) and identical(accepted.layouts[0], some(layout))
+pub spec fn Artwork.has_composition(self, composition: Composition) -> Bool {
+  @outcome is :fitted(accepted) and identical(accepted, composition)
 }
 
 pub fn Artwork.composition(self) -> Composition? {

@@ -53,6 +53,41 @@ pub fn Composition.lines(self) -> List<(Size, Layout)> {
   found
 }
 
+// A letter, with the number of its line, counted from 1, and its font size.
+pub data Entry { letter: Letter, line: Int, size: Int }
+
+// Every letter once, line by line.
+pub fn Composition.entries(self) -> List<Entry> {
+  claim result.size == letter_count(@layouts)
+  claim every i in 0..@layouts.size { has_line(result, @layouts, i) }
+  claim result.map(entry => entry.letter.text).join("") == text_of(@layouts)
+
+  var entries = List<Entry>()
+  for i, line in @layouts {
+    layout = line else continue
+    entries.extend(layout.letters.map(letter => Entry { letter, line: i + 1, size: layout.size }))
+  }
+
+  entries
+}
+
+spec fn letter_count(layouts: [Layout?]) -> Int { layouts.sum(line => line?.letters.size else 0) }
+
+pub spec fn text_of(layouts: [Layout?]) -> Text {
+  layouts.map(line => line?.brief.headline.text else "").join("")
+}
+
+// Whether a line's letters are among the entries, just after those of the lines before it.
+spec fn has_line(entries: [Entry], layouts: [Layout?], line: Size) -> Bool {
+  require line < layouts.size
+
+  layout = layouts[line] else return true
+  start = letter_count(layouts[..line])
+  start + layout.letters.size <= entries.size and every i, letter in layout.letters {
+    identical(entries[start + i], Entry { letter, line: line + 1, size: layout.size })
+  }
+}
+
 pub spec fn Composition.box_of(self, line: Size, letter: Size) -> Shape? {
   if line >= @layouts.size { return none }
   layout = try @layouts[line]

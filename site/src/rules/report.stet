@@ -3,27 +3,30 @@ import csv
 import fields
 import json { Json }
 import ./area { frame_height, frame_width, is_corner_at, point_at }
+import ./composition { Composition, Entry, text_of }
+import ./design { Line }
 import ./fit { opened_by }
 import ./layout { Layout }
-import ./letter { Letter }
 import ./point { Point }
 
-pub data Row { number: Int, character: Text, x: F64, y: F64, angle: F64, opened: F64 }
+pub data Row { number: Int, character: Text, x: F64, y: F64, angle: F64, opened: F64, line: Int }
 pub Row is fields.Fields
 
-pub fn rows(layout: Layout) -> List<Row> {
-  claim result.map(row => row.character).join("") == layout.brief.headline.text
-  claim result.size == layout.letters.size
-  claim every i, letter in layout.letters {
-    identical((result[i].x, result[i].y), (letter.position.x, letter.position.y))
-      and identical(result[i].angle, letter.angle)
-      and result[i].character == letter.text
+pub fn rows(composition: Composition) -> List<Row> {
+  claim result.map(row => row.character).join("") == text_of(composition.layouts)
+  claim result.size == composition.entries().size
+  claim every i, entry in composition.entries() {
+    identical((result[i].x, result[i].y), (entry.letter.position.x, entry.letter.position.y))
+      and identical(result[i].angle, entry.letter.angle)
+      and result[i].character == entry.letter.text
       and result[i].number == i + 1
+      and result[i].line == entry.line
   }
 
-  openings = opened_by(layout)
-  List.filled_by(layout.letters.size, i => {
-    letter = layout.letters[i]
+  entries = composition.entries()
+  openings = composition.lines().flat_map(((_, layout)) => opened_by(layout))
+  List.filled_by(entries.size, i => {
+    letter = entries[i].letter
     Row {
       number: i + 1,
       character: letter.text,
@@ -31,33 +34,35 @@ pub fn rows(layout: Layout) -> List<Row> {
       y: letter.position.y,
       angle: letter.angle,
       opened: openings[i],
+      line: entries[i].line,
     }
   })
 }
 
 // Whether these are a header and then a row for each letter, in order.
-pub spec fn are_cells_of(table: [List<Text>], layout: Layout) -> Bool {
-  table.size == 1 + layout.letters.size
-    and table[0] == ["number", "character", "x", "y", "angle", "font_size"]
-    and every i, letter in layout.letters { is_row_of(table[i + 1], i + 1, letter, layout.size) }
+pub spec fn are_cells_of(table: [List<Text>], entries: [Entry]) -> Bool {
+  table.size == 1 + entries.size
+    and table[0] == ["number", "character", "x", "y", "angle", "font_size", "line"]
+    and every i, entry in entries { is_row_of(table[i + 1], i + 1, entry) }
 }
 
-spec fn is_row_of(cells: [Text], number: Int, letter: Letter, size: Int) -> Bool {
-  cells.size == 6
+spec fn is_row_of(cells: [Text], number: Int, entry: Entry) -> Bool {
+  cells.size == 7
     and cells[0] == "{number}"
-    and cells[1] == letter.text
-    and cells[2] == letter.position.x.to_fixed(2)
-    and cells[3] == letter.position.y.to_fixed(2)
-    and cells[4] == letter.angle.to_fixed(2)
-    and cells[5] == "{size}"
+    and cells[1] == entry.letter.text
+    and cells[2] == entry.letter.position.x.to_fixed(2)
+    and cells[3] == entry.letter.position.y.to_fixed(2)
+    and cells[4] == entry.letter.angle.to_fixed(2)
+    and cells[5] == "{entry.size}"
+    and cells[6] == "{entry.line}"
 }
 
 // No cell has more than one character of the headline, so none can be a spreadsheet's formula.
-pub fn as_csv(layout: Layout) -> Text {
+pub fn as_csv(composition: Composition) -> Text {
   // Whatever the characters are, a reader accepts the file and finds the layout in it.
-  claim are_cells_of(csv.rows(result, ','), layout)
+  claim are_cells_of(csv.rows(result, ','), composition.entries())
 
-  table = csv_cells(layout)
+  table = csv_cells(composition.entries())
   var writer = csv.Writer.for_programs(',')
   for done, cells in table {
     // What has been written so far reads back as the rows that are done.
@@ -75,20 +80,31 @@ pub fn as_csv(layout: Layout) -> Text {
   "\u{feff}{text}"
 }
 
-fn csv_cells(layout: Layout) -> List<List<Text>> {
-  claim are_cells_of(result, layout)
-  claim every cells in result { cells.size == 6 }
+fn csv_cells(entries: [Entry]) -> List<List<Text>> {
+  claim are_cells_of(result, entries)
+  claim every cells in result { cells.size == 7 }
 
-  var table: List<List<Text>> = [["number", "character", "x", "y", "angle", "font_size"]]
-  table.extend(rows(layout).map(row => {
-    (x, y, angle) = (row.x.to_fixed(2), row.y.to_fixed(2), row.angle.to_fixed(2))
-    ["{row.number}", row.character, x, y, angle, "{layout.size}"]
+  var table: List<List<Text>> = [["number", "character", "x", "y", "angle", "font_size", "line"]]
+  table.extend(List.filled_by(entries.size, i => {
+    Entry { letter, line, size } = entries[i]
+    (x, y) = (letter.position.x.to_fixed(2), letter.position.y.to_fixed(2))
+    ["{i + 1}", letter.text, x, y, letter.angle.to_fixed(2), "{size}", "{line}"]
   }))
 
   table
 }
 
-data Placed { character: Text, x: F64, y: F64, angle: F64, box: List<(F64, F64)> }
+data Placed {
+  character: Text,
+  line: Int,
+  font_size: Int,
+  x: F64,
+  y: F64,
+  angle: F64,
+  box: List<(F64, F64)>,
+}
+
+data Styled { text: Text, font_size: Int, outline_width: F64, fill: Text, edge: Text }
 
 data Document {
   headline: Text,
@@ -98,53 +114,91 @@ data Document {
   font_size: Int,
   outline_width: F64,
   units: Text,
+  lines: List<Styled>,
   letters: List<Placed>,
 }
 
 Document is Json
 
-spec fn Document.describes(self, layout: Layout, font: Str) -> Bool {
-  @headline == layout.brief.headline.text
+spec fn Document.describes(self, composition: Composition, lines: [Line], font: Str) -> Bool {
+  entries = composition.entries()
+  first = composition.layouts.find_where(layout => layout is not none) else return false
+  @headline == lines.map(line => line.text).join("\n")
     and (@width, @height) == (1280, 720)
     and @font == font
-    and @font_size == layout.size
-    and identical(@outline_width, (layout.brief.outline * F64(layout.size)).round_to(2))
-    and @letters.size == layout.letters.size
-    and every i, letter in layout.letters { @letters[i].describes(letter) }
+    and @lines.size == lines.size == composition.layouts.size
+    and @font_size == @lines[first].font_size
+    and identical(@outline_width, @lines[first].outline_width)
+    and (every i, line in lines { @lines[i].describes(line, composition.layouts[i]) })
+    and @letters.size == entries.size
+    and every i, entry in entries { @letters[i].describes(entry) }
 }
 
-spec fn Placed.describes(self, letter: Letter) -> Bool {
+spec fn Styled.describes(self, line: Line, set: Layout?) -> Bool {
+  @text == line.text and @fill == line.fill and @edge == line.edge and match set {
+    some(layout) => @font_size == layout.size
+      and identical(@outline_width, (layout.brief.outline * F64(layout.size)).round_to(2))
+    none => @font_size == 0 and @outline_width == 0.0
+  }
+}
+
+spec fn Placed.describes(self, entry: Entry) -> Bool {
+  letter = entry.letter
   corners = letter.box?.corners else []
   @character == letter.text
+    and (@line, @font_size) == (entry.line, entry.size)
     and identical((@x, @y, @angle), (letter.position.x, letter.position.y, letter.angle))
     and @box.size == corners.size
     and every i, corner in corners { is_corner_at(corner, Point { x: @box[i].0, y: @box[i].1 }) }
 }
 
-pub fn as_json(layout: Layout, font: Str) -> Text {
-  // Whatever the characters are, a reader accepts the file and finds the layout in it.
-  claim json.try_decode<Document>(result) is some(found) and found.describes(layout, font)
+pub fn as_json(composition: Composition, lines: [Line], font: Str) -> Text {
+  require lines.size == composition.layouts.size
 
+  // Whatever the characters are, a reader accepts the file and finds the layout in it.
+  claim json.try_decode<Document>(result) is some(found)
+    and found.describes(composition, lines, font)
+
+  styles = List.filled_by(lines.size, i => styled(lines[i], composition.layouts[i]))
+  first = composition.layouts.find_where(layout => layout is not none)
+    else panic("a headline that fits isn't blank")
   document = Document {
-    headline: layout.brief.headline.text,
+    headline: lines.map(line => line.text).join("\n"),
     width: frame_width,
     height: frame_height,
     font,
-    font_size: layout.size,
-    outline_width: (layout.brief.outline * F64(layout.size)).round_to(2),
+    font_size: styles[first].font_size,
+    outline_width: styles[first].outline_width,
     units: "x and y are the middle of a letter's baseline, in pixels from the top left. "
       + "Its angle is in degrees, clockwise about that point.",
-    letters: layout.letters.map(placed),
+    lines: styles,
+    letters: composition.entries().map(placed),
   }
 
   json.pretty(json.encode(document))
 }
 
-fn placed(letter: Letter) -> Placed {
-  claim result.describes(letter)
+fn styled(line: Line, set: Layout?) -> Styled {
+  claim result.describes(line, set)
 
+  Styled {
+    text: line.text,
+    font_size: set?.size else 0,
+    outline_width: set.map(layout => (layout.brief.outline * F64(layout.size)).round_to(2))
+      else 0.0,
+    fill: line.fill,
+    edge: line.edge,
+  }
+}
+
+fn placed(entry: Entry) -> Placed {
+  claim result.describes(entry)
+
+  letter = entry.letter
   Placed {
     character: letter.text,
+    line: entry.line,
+    font_size: entry.size,
     x: letter.position.x,
     y: letter.position.y,
     angle: letter.angle,

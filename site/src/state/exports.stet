@@ -24,15 +24,22 @@ pub fn save_json() {
 }
 
 fn save_json_of(current: Artwork?) {
-  claim before report.as_json(layout, font) {
-    current is some(artwork) and artwork.has_layout(layout) and font == artwork.font_name
+  claim before report.as_json(composition, lines, font) {
+    current is some(artwork)
+      and artwork.has_composition(composition)
+      and identical(lines, artwork.design.lines)
+      and font == artwork.font_name
   }
 
   claim before save_text(text, _, _) { report.as_json returned text }
 
   artwork = current else return
-  layout = artwork.composition()?.layouts[0] else return
-  save_text(report.as_json(layout, artwork.font_name), "headline.json", "application/json")
+  :fitted(composition) = artwork.outcome else return
+  save_text(
+    report.as_json(composition, artwork.design.lines, artwork.font_name),
+    "headline.json",
+    "application/json",
+  )
 }
 
 pub fn save_csv() {
@@ -42,11 +49,14 @@ pub fn save_csv() {
 }
 
 fn save_csv_of(current: Artwork?) {
-  claim before report.as_csv(layout) { current is some(artwork) and artwork.has_layout(layout) }
+  claim before report.as_csv(composition) {
+    current is some(artwork) and artwork.has_composition(composition)
+  }
+
   claim before save_text(text, _, _) { report.as_csv returned text }
 
-  layout = current?.composition()?.layouts[0] else return
-  save_text(report.as_csv(layout), "headline.csv", "text/csv")
+  some(:fitted(composition)) = current?.outcome else return
+  save_text(report.as_csv(composition), "headline.csv", "text/csv")
 }
 
 fn save_text(text: Str, name: Str, media_type: Str) {

@@ -2,7 +2,9 @@ import csv
 import json { Json }
 import test_tabs { BrowserTab, becomes_true, css, role }
 import unicode
-import ../helpers { across, level, open_design, verdict, wait_for_font, with_path, with_text }
+import ../helpers {
+  across, level, open_design, two_lines, verdict, wait_for_font, with_path, with_text,
+}
 import ../png { Picture, read_png }
 import ../rules/area { Area, Pixel }
 import ../rules/design { Design, Face, Line, sample }
@@ -345,4 +347,48 @@ test "a no-break space keeps its words on one side of the subject, and keeps its
   joined = exported_rows(open_design(across("10\u{a0}KM")))
   expect joined.map(row => row[2..])
     == exported_rows(open_design(across("10 KM"))).map(row => row[2..])
+}
+
+test "the JSON and the CSV have every line" {
+  set_time_limit(120s)
+  tab = open_design(two_lines)
+  document = json.parse(download(tab, "Positions and angles as JSON"))
+  expect document.at("headline").text() == "NO\nNO WAY"
+  expect document.at("font_size").int() == 200 and document.at("outline_width").float() == 12.0
+  for i, (size, outline) in [(200, 12.0), (128, 7.68)] {
+    (item, line) = (document.at("lines").item(i), two_lines.lines[i])
+    expect (item.at("font_size").int(), item.at("outline_width").float()) == (size, outline)
+    expect ["text", "fill", "edge"].map(name => item.at(name).text())
+      == [line.text, line.fill, line.edge]
+  }
+
+  var letters = List<(Int, Int, F64)>()
+  for item in document.at("letters").items() {
+    letters.push((item.at("line").int(), item.at("font_size").int(), item.at("x").float()))
+  }
+
+  expect letters.size == 8 and letters[0] == (1, 200, 303.29) and letters[2] == (2, 128, 148.19)
+  expect exported_rows(tab).last()?.join(",") == "8,Y,653.92,400.00,0.00,128,2"
+}
+
+test "a blank line is in the JSON, and has no letters" {
+  set_time_limit(120s)
+  tab = open_design(design_of([
+    level_line("NO WAY", 100, 700, 400), level_line("   ", 100, 140, 200),
+  ]))
+  file = download(tab, "Positions and angles as JSON")
+  expect json.decode<Exported>(file).letters.size == 6
+  expect json.parse(file).at("lines").item(1).at("text").text() == "   "
+}
+
+test "both pictures have every line, in its own colors" {
+  set_time_limit(120s)
+  picture =
+    read_png(download(open_design(two_lines), each("Thumbnail as PNG", "Letters alone as PNG")))
+
+  // These are in the left stem of each N, and in the outline under it.
+  expect picture.pixel(258, 150) == [0xff, 0xe8, 0x3d, 0xff]
+  expect picture.pixel(258, 205) == [0x1d, 0x0b, 0x2b, 0xff]
+  expect picture.pixel(120, 370) == [0xe0, 0x18, 0x2d, 0xff]
+  expect picture.pixel(120, 404) == [0xff, 0xff, 0xff, 0xff]
 }

@@ -1,7 +1,7 @@
 // The table of every letter's position and angle.
 import icons { Icon }
 import extra/data_table
-import ../rules/layout { Layout }
+import ../rules/composition { Composition }
 import ../rules/report { Row }
 import ../state/fitting
 
@@ -16,15 +16,15 @@ pub view Letters() {
 
     // The table would slow each drag, so it's only drawn while it can be seen.
     if @is_open {
-      match fitting.composition?.layouts[0] {
-        some(layout) => <LetterTable layout={layout}/>
+      match fitting.composition {
+        some(composition) => <LetterTable composition={composition}/>
         none => <p class="muted">"They’ll be listed here once the headline fits."</p>
       }
     }
   </div>
 }
 
-view LetterTable(layout: Layout) {
+view LetterTable(composition: Composition) {
   live columns = [
     data_table.column("number", "No.", numeric: true),
     data_table.column("character", "Character"),
@@ -32,9 +32,10 @@ view LetterTable(layout: Layout) {
     data_table.column("y", "y", numeric: true),
     data_table.column("angle", "Angle", numeric: true),
     data_table.column("opened", "Extra gap", numeric: true),
+    data_table.column("line", "Line", numeric: true),
   ]
   live table =
-    data_table.table(report.rows(layout), row => "{row.number}", @columns, is_paged: false)
+    data_table.table(report.rows(composition), row => "{row.number}", @columns, is_paged: false)
 
   <p class="muted">
     "x and y are the middle of a letter’s baseline, in pixels from the top left of the 1280 × 720 picture. Angles are clockwise."
@@ -48,6 +49,7 @@ fn cell_text(row: Row, field: Str) -> Text {
   match field {
     "number" => "{row.number}"
     "character" => if row.character.is_blank() { "space" } else { row.character }
+    "line" => "{row.line}"
     "x" => row.x.to_fixed(2)
     "y" => row.y.to_fixed(2)
     "angle" => "{row.angle.to_fixed(2)}°"
