@@ -13,6 +13,11 @@ pub type Handle =
   | area(Size)
   | corner(area: Size, which: Size)
 
+// The line whose path it's part of.
+pub fn Handle.line(self) -> Size? {
+  if self is :path(line) | :point(line, _) | :midpoint(line, _) { line } else { none }
+}
+
 // A step in whole pixels.
 pub data Step { x: Int, y: Int } where -10_000 <= x <= 10_000 and -10_000 <= y <= 10_000
 

@@ -25,7 +25,7 @@ pub var selected: Handle? = none
 pub var current: Size = 0
 
 pub live design = if @drag is some(drag) { drag.gesture.design() } else { @settled }
-pub live line = @design.lines[@current]
+pub live current_line = @design.lines[@current]
 pub live has_several_lines = @design.lines.size > 1
 pub live shows_sample_instead = @saved.is_unreadable and @settled == sample
 pub live can_undo = @history.can_undo()
@@ -57,7 +57,23 @@ fn settle(take changed: Design) {
   }
 
   @settled = changed
+  keep_a_line_current()
   @saved.set(@settled)
+}
+
+fn keep_a_line_current() { @current = min(@current, @settled.lines.size - 1) }
+
+// A burst ends here, so that changes to two lines are never undone together.
+pub fn choose_line(line: Size) {
+  if line == @current { return }
+  @current = line
+  @burst = none
+  if @selected?.line() is not none { @selected = none }
+}
+
+fn set_selection(handle: Handle?) {
+  if handle?.line() is some(line) { choose_line(line) }
+  @selected = handle
 }
 
 action end_burst_soon() {
@@ -69,7 +85,7 @@ action end_burst_soon() {
 
 pub fn start_drag(pointer: Int, intent: Intent, at: Point) {
   @drag = Drag { pointer, gesture: Gesture(intent, @settled, at) }
-  @selected = @drag?.gesture.selection()
+  set_selection(@drag?.gesture.selection())
 }
 
 pub fn continue_drag(pointer: Int, to: Point) {
@@ -80,7 +96,7 @@ pub fn finish_drag(pointer: Int) {
   if @drag?.pointer != pointer { return }
   selection = @drag?.gesture.selection()
   change(_ => {})
-  @selected = selection
+  set_selection(selection)
 }
 
 // Drops the drag and the selection, which puts back whatever was being dragged.
@@ -91,7 +107,7 @@ pub fn let_go() {
 }
 
 pub fn select(handle: Handle) {
-  if @drag is none { @selected = handle }
+  if @drag is none { set_selection(handle) }
 }
 
 pub fn nudge(step: Step) {
@@ -127,5 +143,6 @@ pub fn go_forward() {
 fn take_saved() {
   let_go()
   @settled = @saved.value
+  keep_a_line_current()
   @history.clear()
 }

@@ -2,8 +2,9 @@
 import widgets/toasts
 import ../rules/area { Kind }
 import ../rules/artwork { measured_briefs }
-import ../rules/design { Route, max_areas }
+import ../rules/design { Route, max_areas, max_lines }
 import ../rules/editing
+import ../rules/lines
 import ../rules/paths
 import ./fonts
 import ./own_font
@@ -16,6 +17,24 @@ pub var shows_guides = true
 
 pub live awaits_stroke = @is_drawing and studio.drag is none
 pub live can_add_area = studio.design.areas.size < max_areas
+pub live can_add_line = studio.design.lines.size < max_lines
+
+pub fn add_line() {
+  studio.change(it => lines.add_line(edit it))
+  go_to_field(studio.design.lines.size - 1)
+}
+
+// The line that was current stays so, unless it's the one that goes.
+pub fn remove_line(line: Size) {
+  next = if studio.current > line { studio.current - 1 } else { studio.current }
+  studio.change(it => lines.remove_line(edit it, line))
+  go_to_field(min(next, studio.design.lines.size - 1))
+}
+
+fn go_to_field(line: Size) {
+  studio.choose_line(line)
+  Window.focus("line-{line + 1}")
+}
 
 pub fn toggle_drawing() {
   studio.let_go()
@@ -37,7 +56,7 @@ pub fn use_path(path: Route) {
   studio.change_line(it => it.path = path)
 }
 
-pub fn reverse_path() { use_path(studio.line.path.reversed()) }
+pub fn reverse_path() { use_path(studio.current_line.path.reversed()) }
 
 pub fn wrap_subject() {
   if paths.subject_of(studio.design) is none {

@@ -70,15 +70,15 @@ view AreaOutline(area: Area) {
 }
 
 pub view PathGuide(on.press: Handle) {
-  live outline = path_data(studio.line.points())
+  live outline = path_data(studio.current_line.points())
 
   <Grip handle={:path(studio.current)} label="Whole path" on.press={on.press(value)}>
     <path class="reach" d={@outline}/>
     <path class="casing" d={@outline}/>
     <path class="line" d={@outline}/>
   </Grip>
-  if studio.line.path.size < max_points {
-    for i, midpoint in editing.midpoints(studio.line) key i {
+  if studio.current_line.path.size < max_points {
+    for i, midpoint in editing.midpoints(studio.current_line) key i {
       <Grip
         handle={:midpoint(studio.current, i)}
         label="Add a point after point {i + 1}"
@@ -91,7 +91,7 @@ pub view PathGuide(on.press: Handle) {
       </Grip>
     }
   }
-  for i, point in studio.line.path key i {
+  for i, point in studio.current_line.path key i {
     <Grip handle={:point(studio.current, i)} label="Point {i + 1}" on.press={on.press(value)}>
       <Knob at={point}><circle class="point" r="11"/></Knob>
     </Grip>

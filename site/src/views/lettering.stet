@@ -30,7 +30,7 @@ pub view Lettering() {
     <Colors/>
     <Slider
       label="Largest size"
-      amount={studio.line.max_size}
+      amount={studio.current_line.max_size}
       least={30}
       most={300}
       unit=" px"
@@ -85,17 +85,19 @@ view Colors() {
       <button
         class="plain swatch"
         aria-label={scheme.label}
-        aria-pressed={studio.line.fill == scheme.fill and studio.line.edge == scheme.edge}
+        aria-pressed={
+          studio.current_line.fill == scheme.fill and studio.current_line.edge == scheme.edge
+        }
         style.background-color={scheme.fill}
         style.border-color={scheme.edge}
         on.click={use_scheme(scheme)}
       ></button>
     }
     <label class="end">
-      "Fill" <input type="color" value={studio.line.fill} on.input={set_fill(value)}/>
+      "Fill" <input type="color" value={studio.current_line.fill} on.input={set_fill(value)}/>
     </label>
     <label>
-      "Edge" <input type="color" value={studio.line.edge} on.input={set_edge(value)}/>
+      "Edge" <input type="color" value={studio.current_line.edge} on.input={set_edge(value)}/>
     </label>
   </div>
 }
