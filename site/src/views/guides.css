@@ -21,3 +21,9 @@ path, rect, ellipse, circle { vector-effect: non-scaling-stroke }
 .plus { stroke: var(--guide); stroke-width: 1.5 }
 .selected .point { fill: var(--guide) }
 .grip:hover .halo, .selected .halo { fill: rgb(255 255 255 / 0.4) }
+
+.covered { visibility: hidden }
+.dashes { fill: none; stroke: #fff; stroke-width: 1.5; stroke-dasharray: 3 5 }
+.other-path:hover .dashes { stroke-dasharray: none }
+.idle-point { fill: #06202b; stroke: #fff; stroke-width: 1 }
+.line-number { fill: #fff; font-size: 15px; font-weight: 600; text-anchor: middle; dominant-baseline: central }

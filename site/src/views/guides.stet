@@ -69,6 +69,30 @@ view AreaOutline(area: Area) {
   }
 }
 
+// Lets the pointer pick up any line's path, which makes that line current. The current one's is
+// only hidden, so that a finger that has just pressed it isn't lost.
+pub view OtherPaths(on.press: Handle) {
+  for i, line in studio.design.lines key i {
+    outline = path_data(line.points())
+    <g class="grip other-path" class.covered={i == studio.current}>
+      <g on.pointerdown={on.press(:path(i))}>
+        <path class="reach" d={outline}/>
+        <path class="casing" d={outline}/>
+        <path class="dashes" d={outline}/>
+      </g>
+      for which, point in line.path key which {
+        <g on.pointerdown={on.press(:point(i, which))}>
+          <Knob at={point}>
+            <circle class="idle-point" r={if which == 0 { 11 } else { 6 }}/>
+            if which == 0 { <text class="line-number">"{i + 1}"</text> }
+          </Knob>
+        </g>
+      }
+    </g>
+  }
+}
+
+// The current line's path.
 pub view PathGuide(on.press: Handle) {
   live outline = path_data(studio.current_line.points())
 

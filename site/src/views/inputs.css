@@ -4,7 +4,7 @@ input { flex: 1; min-width: 0; height: 46px; font: bold 22px face-poster, sans-s
 
 .fields { display: grid; flex: 1; grid-template-columns: minmax(0, 1fr); gap: 6px }
 .line-field { display: flex; align-items: center; gap: 6px }
-.line-field label { flex: none; width: 26px; border-radius: 50%; line-height: 26px; text-align: center }
+.line-field label { display: block; flex: none; width: 26px; border-radius: 50%; line-height: 26px; text-align: center }
 .current label { background: var(--guide); color: #06202b }
 .current input { border-color: var(--guide) }
 

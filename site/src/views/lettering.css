@@ -1,4 +1,5 @@
 header { display: flex; align-items: center; justify-content: space-between }
+h3 { margin: 4px 0 0; font-size: 0.9em }
 
 .faces { display: flex; width: 100% }
 .faces button { flex: 1; font-weight: bold }

@@ -27,6 +27,7 @@ pub view Lettering() {
       </uploads.FileButton>
     </header>
     <Faces/>
+    if studio.has_several_lines { <h3 class="muted">"For line {studio.current + 1}"</h3> }
     <Colors/>
     <Slider
       label="Largest size"
@@ -36,6 +37,7 @@ pub view Lettering() {
       unit=" px"
       on.slide={set_max_size(value)}
     />
+    if studio.has_several_lines { <h3 class="muted">"For every line"</h3> }
     <Slider
       label="Outline"
       amount={studio.design.outline}

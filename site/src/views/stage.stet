@@ -8,7 +8,7 @@ import ../state/painter
 import ../state/studio
 import ../state/tools
 import ./boxes { LetterBoxes, Unpainted }
-import ./guides { AreaGuides, CornerMarks, PathGuide, focus_selected, step_for }
+import ./guides { AreaGuides, CornerMarks, OtherPaths, PathGuide, focus_selected, step_for }
 import ./picture { Picture }
 
 pub view Stage() {
@@ -69,6 +69,7 @@ view Guides(on.press: Handle) {
     }
     else => {}
   }
+  if studio.has_several_lines { <OtherPaths on.press={on.press(value)}/> }
   if not tools.awaits_stroke { <PathGuide on.press={on.press(value)}/> }
   <CornerMarks on.press={on.press(value)}/>
 }

@@ -1,6 +1,8 @@
 import json
 import test_tabs { BrowserTab, css }
-import ../helpers { drag, hold, level, open_design, saved, saved_path, verdict, with_path }
+import ../helpers {
+  drag, hold, level, open_design, saved, saved_path, two_lines, verdict, with_path,
+}
 import ../rules/area { Area, Pixel }
 import ../rules/design { Design }
 import ../rules/editing { Handle, Step }
@@ -206,4 +208,43 @@ test "each area is drawn where it blocks" {
     == ["250", "100", "150", "50"]
   expect ["x", "y", "width", "height"].map(name => tab.attribute(css("rect.area"), name) else "")
     == ["440", "500", "260", "200"]
+}
+
+test "pressing another line's path or point makes it current, and drags it alone" {
+  set_time_limit(120s)
+  tab = open_design(two_lines)
+  drag(tab, (250.0, 400.0), (300.0, 500.0))
+  expect tab.attribute("Line 2", "aria-current") == "true" and tab.is_visible("For line 2")
+  tab.press("down")
+  expect saved_path(tab, line: 1) == [(150, 502), (750, 502)]
+  expect saved(tab).lines[0] == two_lines.lines[0]
+
+  tab.finger_down(css("#stage"), 700.0, 200.0)
+  tab.finger_move(css("#stage"), 900.0, 200.0)
+  tab.finger_up()
+  expect tab.attribute("Line 1", "aria-current") == "true" and tab.is_visible("For line 1")
+  expect saved_path(tab) == [(100, 200), (900, 200)]
+  expect saved_path(tab, line: 1) == [(150, 502), (750, 502)]
+}
+
+test "where two paths lie together, it's the current one that's dragged or drawn afresh" {
+  set_time_limit(120s)
+  line = each(0, 1)
+  tab = open_design(with_path(two_lines, two_lines.lines[1].path))
+  tab.press_in("Path of line {line + 1}", "enter")
+  drag(tab, (250.0, 400.0), (250.0, 600.0))
+  expect saved_path(tab, line: line) == [(100, 600), (700, 600)]
+  tab.click("Draw")
+  drag(tab, (200.0, 200.0), (380.0, 200.0))
+  expect saved_path(tab, line: line) == [(200, 200), (380, 200)]
+  expect saved_path(tab, line: 1 - line) == [(100, 400), (700, 400)]
+}
+
+test "a point of one line isn't left selected once another is chosen" {
+  set_time_limit(120s)
+  tab = open_design(with_path(two_lines, bent.lines[0].path))
+  tab.focus("Point 3")
+  expect tab.is_enabled("Remove")
+  tab.focus("Line 2")
+  expect tab.is_disabled("Remove")
 }

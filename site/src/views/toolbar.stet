@@ -24,6 +24,7 @@ pub view Toolbar() {
 view PathTools() {
   <div role="group" aria-label="Path">
     <span class="muted">"Path"</span>
+    if studio.has_several_lines { <LinePicker/> }
     <button
       class="small"
       aria-pressed={tools.is_drawing}
@@ -54,6 +55,22 @@ view PathTools() {
     >
       <Icon name={icons.arrow_left_right}/>
     </button>
+  </div>
+}
+
+// The Tab key passes every field on its way here, so the keyboard needs this to choose a line.
+view LinePicker() {
+  <div class="segmented">
+    for line in 0..studio.design.lines.size {
+      <button
+        class="small"
+        aria-label="Path of line {line + 1}"
+        aria-pressed={studio.current == line}
+        on.click={studio.choose_line(line)}
+      >
+        "{line + 1}"
+      </button>
+    }
   </div>
 }
 
