@@ -1,9 +1,10 @@
 // Ways to get a whole new path: ready-made, drawn by hand, or wrapped round the subject.
 import ./area { Area, Pixel }
+import ./arrangement { together }
 import ./design { Design, Line, Route }
 import ./fit { fit, opened_by }
-import ./headline { Headline }
 import ./layout { Layout }
+import ./letter { Brief, Letter }
 import ./point { Point }
 
 pub table Preset | label: Str {
@@ -70,20 +71,44 @@ pub fn subject_of(design: Design) -> Area? {
   design.areas.filter(area => area.kind != :badge).max_by(area => area.width() * area.height())
 }
 
-// Tries many arcs round the subject, and returns the one on which the headline reads best.
-pub fn around_subject(design: Design, headline: Headline) -> Route? {
+// Tries many arcs round the subject, and returns the one on which a line reads best. It takes one
+// that disturbs the other lines only if there's no other.
+pub fn around_subject(design: Design, briefs: [Brief], line: Size) -> Route? {
+  headline = briefs[line].headline
   ems = headline.glyphs.sum(glyph => glyph.metrics.advance)
-  var best: Route? = none, best_score = 0.0
+  var alone =
+    List.filled_by(briefs.size, i => if i == line { none } else { fit(briefs[i]).layout() })
+  others = together(alone)
+  taken = letters_except(line, others?.layouts else alone)
+
+  var best: Route? = none, best_score = 0.0, is_best_gentle = false
   for path in arcs_around(try subject_of(design)) {
-    brief = design.brief(Line { ..design.lines[0], path }, copy headline)
+    brief = design.brief(Line { ..design.lines[line], path }, copy headline)
+    to_beat = if is_best_gentle { best_score } else { 0.0 }
 
     // A score is never more than the size, so a short arc needn't be tried.
-    if brief.curve.length() < best_score * ems { continue }
-    :fitted(layout) = fit(brief) else continue
-    if score(layout) > best_score { (best, best_score) = (path, score(layout)) }
+    if brief.curve.length() < to_beat * ems { continue }
+    var reached = score(fit(brief.avoiding(taken)).layout() else continue), is_gentle = true
+    if reached <= to_beat { continue }
+
+    // Once the line is on this arc, the others may have to share their room with it.
+    if others is not none and not taken.is_empty() {
+      alone[line] = fit(brief).layout()
+      shared = together(alone)?.layouts else continue
+      reached = score(shared[line] else continue)
+      is_gentle = letters_except(line, shared) == taken
+    }
+
+    if reached > to_beat and (is_gentle or (not is_best_gentle and reached > best_score)) {
+      (best, best_score, is_best_gentle) = (path, reached, is_gentle)
+    }
   }
 
   best
+}
+
+fn letters_except(line: Size, layouts: [Layout?]) -> List<Letter> {
+  (layouts[..line] + layouts[line + 1..]).flat_map(layout => layout?.letters else [])
 }
 
 // The size, less a third for letters that lie on their sides. A letter that's upside down spoils

@@ -1,4 +1,6 @@
-import ./samples { block_headline }
+import ./arrangement { arrange }
+import ./headline { Headline }
+import ./samples { block_briefs, block_headline, level_line }
 
 test "a wobbly stroke becomes a few even points, from its start to its end" {
   stroke = List.filled_by(301, i => Point { x: 100.0 + F64(i) * 2.0, y: 300.0 + F64(i % 2) * 0.4 })
@@ -32,6 +34,10 @@ test "a stroke is a path only if it gets 20 px from its start, and then so does 
   }
 }
 
+fn wrapped(design: Design, headline: Headline) -> Route? {
+  around_subject(design, [design.brief(design.lines[0], headline)], 0)
+}
+
 fn with_subject(area: Area) -> Design { Design { ..design.sample, areas: [area] } }
 
 test "a wrapped headline is large and the right way up, wherever the subject is" {
@@ -41,7 +47,7 @@ test "a wrapped headline is large and the right way up, wherever the subject is"
     Area { kind: :box, left: 500, top: 0, right: 780, bottom: 300 },
   )
   headline = block_headline("LOOK AT THIS")
-  path = around_subject(with_subject(subject), headline) else panic("there's room")
+  path = wrapped(with_subject(subject), headline) else panic("there's room")
   :fitted(layout) = fit(with_subject(subject).brief(Line { text: headline.text, path }, headline))
     else panic("a path is only offered if it fits")
   expect layout.size >= 70
@@ -51,13 +57,40 @@ test "a wrapped headline is large and the right way up, wherever the subject is"
 test "there's no wrapping a badge, or a subject that fills the frame" {
   whole = Area { kind: :box, left: 0, top: 0, right: 1280, bottom: 720 }
   badge = Area { kind: :badge, left: 600, top: 400, right: 700, bottom: 450 }
-  expect around_subject(with_subject(each(whole, badge)), block_headline("HI")) is none
+  expect wrapped(with_subject(each(whole, badge)), block_headline("HI")) is none
 }
 
 test "spaces at the ends of a headline don't change the arc that it's wrapped on" {
   set_time_limit(120s)
   subject = with_subject(Area { kind: :oval, left: 440, top: 300, right: 840, bottom: 720 })
   padded = each("LOOK AT THIS{" ".repeat(40)}", "{" ".repeat(40)}LOOK AT THIS")
-  expect around_subject(subject, block_headline(padded))
-    == around_subject(subject, block_headline("LOOK AT THIS"))
+  expect wrapped(subject, block_headline(padded))
+    == wrapped(subject, block_headline("LOOK AT THIS"))
+}
+
+fn wrap(edit design: Design, line: Size) -> List<Layout?> {
+  design.lines[line].path =
+    around_subject(design, block_briefs(design), line) else panic("there's room")
+  if arrange(block_briefs(design)) is :fitted(composition) { composition.layouts } else { [] }
+}
+
+const head = Area { kind: :oval, left: 490, top: 300, right: 790, bottom: 660 }
+
+test "a second line is wrapped where it leaves the first as it was" {
+  set_time_limit(120s)
+  var wrapping = Design { lines: [level_line("LOOK AT THIS", 0, 9, 9)], areas: [head] }
+  first = wrap(edit wrapping, 0)[0]
+  wrapping.lines.push(Line { ..wrapping.lines[0], text: "NOW" })
+  both = wrap(edit wrapping, 1)
+  expect both[0] == first and (both[1]?.size else 0) >= 70
+}
+
+test "a line can be wrapped though another can't be set" {
+  set_time_limit(120s)
+  var wrapping = Design {
+    lines: [level_line("ש", 0, 9, 9), level_line("NOW", 0, 9, 9)],
+    areas: [head],
+  }
+
+  expect wrap(edit wrapping, 1) == [] and wrapping.lines[1].path.size == 5
 }

@@ -4,6 +4,7 @@ import ../rules/area { Kind }
 import ../rules/artwork { measured_briefs }
 import ../rules/design { Route, max_areas, max_lines }
 import ../rules/editing
+import ../rules/headline { is_blank }
 import ../rules/lines
 import ../rules/paths
 import ./fonts
@@ -17,6 +18,7 @@ pub var shows_guides = true
 
 pub live awaits_stroke = @is_drawing and studio.drag is none
 pub live can_add_area = studio.design.areas.size < max_areas
+pub live is_line_blank = is_blank(studio.current_line.text)
 pub live can_add_line = studio.design.lines.size < max_lines
 
 pub fn add_line() {
@@ -64,9 +66,12 @@ pub fn wrap_subject() {
   }
 
   briefs = measured_briefs(studio.design, own_font.status, fonts.measured) else return
-  match paths.around_subject(studio.design, briefs[0].headline) {
+  match paths.around_subject(studio.design, briefs, studio.current) {
     some(path) => use_path(path)
-    none => toasts.show("No arc round the subject has room for this headline.", kind: :warning)
+    none => {
+      what = if studio.has_several_lines { "line {studio.current + 1}" } else { "this headline" }
+      toasts.show("No arc round the subject has room for {what}.", kind: :warning)
+    }
   }
 }
 

@@ -35,7 +35,7 @@ view PathTools() {
     </button>
     <button
       class="small"
-      disabled={fitting.outcome is none | some(:blank)}
+      disabled={fitting.outcome is none or tools.is_line_blank}
       data-tip="Find the arc on which the headline reads best"
       on.click={tools.wrap_subject()}
     >

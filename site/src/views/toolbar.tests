@@ -96,3 +96,14 @@ test "no more than twelve areas can be added" {
   expect tab.count(css(".area")) == 12
   expect tab.is_disabled("Oval") and tab.is_disabled("Box") and tab.is_disabled("Badge")
 }
+
+test "wrapping changes the current line alone, and keeps it off the other's letters" {
+  set_time_limit(120s)
+  tab = open_design(sample)
+  tab.click("Add line")
+  expect tab.is_disabled("Wrap subject")
+  tab.type("Line 2", "OOPS")
+  tab.click("Wrap subject")
+  expect saved(tab).lines[0] == sample.lines[0] and saved_path(tab, line: 1).size == 5
+  expect verdict(tab).starts_with("Fits at 97 px on line 1, ")
+}
