@@ -4,9 +4,9 @@ import ./curve { Curve }
 import ./design { Design, Line, Route, max_lines }
 import ./point { Point }
 
-// In pixels: how far a path has to be from another to be easy to grab, and how far under the last
-// line a new one would best be.
-const easy_reach = 50
+// In pixels: how far a new path would best be from the others, to be easy to grab and leave room
+// for letters, and how far under the last line.
+const elbow_room = 90.0
 const usual_drop = 160
 
 // Does nothing if there are as many lines as there can be.
@@ -40,7 +40,7 @@ fn free_path(design: Design) -> Route {
 
   choices.min_by(path => {
     spots = spots_on(path)
-    crowded = spots.count(spot => taken.any(other => (other - spot).length() < F64(easy_reach)))
+    crowded = spots.count(spot => taken.any(other => (other - spot).length() < elbow_room))
     blocked = spots.count(spot => is_near_an_area(design, Pixel.nearest(spot)))
     (crowded * 100 / spots.size, 2 * blocked > spots.size, (path[0].y - lowest - usual_drop).abs())
   }) else panic("there are choices")
