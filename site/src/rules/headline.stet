@@ -198,7 +198,7 @@ pub fn Headline.joined_to(self, index: Size) -> Size? {
   }
 }
 
-fn is_no_break(character: Str) -> Bool {
+pub fn is_no_break(character: Str) -> Bool {
   character.chars.any(c => c is '\u{a0}' | '\u{2007}' | '\u{202f}')
 }
 
