@@ -9,7 +9,7 @@ import ./room { has_plain_room, is_plainly_clear, plain_along, plain_gap, plain_
 // the whole word is moved on instead. The two steps are in ems.
 const nudge = 0.015
 const max_nudges = 30
-const word_step = 0.08
+pub const word_step = 0.08
 
 // The pixels between the places from which a headline is tried in one piece, as a last resort, and
 // more such places than any path has.
@@ -109,7 +109,7 @@ pub fn Setter.in_one_piece(self) -> List<Letter>? {
   none
 }
 
-fn Setter.unbroken_spans(self) -> List<Span> {
+pub fn Setter.unbroken_spans(self) -> List<Span> {
   claim are_consecutive(result, @gaps.size)
 
   if @brief.may_jump { @brief.headline.words() } else { [Span { start: 0, end: @gaps.size }] }

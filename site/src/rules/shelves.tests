@@ -1,0 +1,57 @@
+import ./area { Kind }
+import ./composition { compose }
+import ./design { Design, Line, Outline, SizeLimit, Tracking }
+import ./fit { fit }
+import ./samples { block_briefs, level_brief, level_line }
+
+// At size 100, each letter takes 60 pixels of the line, and its box is 52 wide and 72 high.
+fn paths(texts: [Text], areas: [Area]) -> List<(Int, Int, Int)>? {
+  shelves = try shelve_neatly(texts.map(text => Strip(level_brief(text), 100)), areas, 10.0)
+  shelves.map(shelf => {
+    path = shelf.tight_path()
+    (Int(path[0].x), Int(path[1].x), Int(path[0].y))
+  })
+}
+
+test "with nothing in the way, the lines are close together in the middle" {
+  expect paths(["AB", "ABCD"], []) == some([(579, 700, 354), (519, 760, 437)])
+}
+
+test "a line jumps over an area only if it has room nowhere else" {
+  wall = Area { kind: :box, left: 300, top: 0, right: 1000, bottom: 720 }
+  expect paths(["ABCD ABCD"], [wall]) == some([(0, 1280, 394)])
+  expect paths(["ABCD ABCD"], [Area { ..wall, bottom: 600 }]) == some([(384, 895, 672)])
+  expect paths(["ABCD\u{a0}ABCD"], [wall]) is none
+}
+
+type Cell = Int where 0 <= it <= 16
+
+const phrases = ["A", "Wj", "A BC", "AjA WAB C", "jAB\u{a0}C D"]
+
+test "on their shelves, lines that are set alone get the size that was planned, and are clear" (
+  picks: [Cell; 3],
+  blocked: [(Kind, Cell, Cell, Cell, Cell); 3],
+  size: SizeLimit,
+  settings: (Outline, Tracking, Bool),
+) {
+  set_time_limit(120s)
+  var design = Design {
+    lines: picks.map(pick => Line { ..level_line(phrases[pick % 5], 0, 9, 9), max_size: size }),
+    areas: blocked.map(((kind, left, top, right, bottom)) => {
+      Area.between(
+        kind,
+        Pixel { x: left * 80, y: top * 45 },
+        Pixel { x: right * 80, y: 720 - bottom * 45 },
+      )
+    }),
+    outline: settings.0,
+    tracking: settings.1,
+    may_jump: settings.2,
+  }
+
+  shelves =
+    shelve(block_briefs(design).map(brief => Strip(brief, size)), design.areas, 0.0) else return
+  for i, shelf in shelves { design.lines[i].path = shelf.tight_path() }
+  layouts = block_briefs(design).map(brief => fit(brief).layout())
+  expect layouts.all(layout => layout?.size == size) and compose(layouts) is not none
+}
