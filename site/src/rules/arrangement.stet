@@ -73,7 +73,7 @@ pub fn arrange(briefs: [Brief]) -> Arrangement {
 
 fn character_count(briefs: [Brief]) -> Int { briefs.sum(brief => brief.headline.glyphs.size) }
 
-fn can_be_spelled(brief: Brief) -> Bool {
+pub fn can_be_spelled(brief: Brief) -> Bool {
   brief.headline.first_right_to_left() is none and brief.headline.first_undrawn() is none
 }
 

@@ -111,6 +111,8 @@ pub const sample = Design {
   ],
 }
 
+pub fn Design.texts(self) -> List<Text> { @lines.map(line => line.text) }
+
 pub fn Line.points(self) -> List<Point> {
   claim result.size == @path.size
   claim every i, pixel in @path { result[i].x == F64(pixel.x) and result[i].y == F64(pixel.y) }

@@ -25,7 +25,7 @@ pub var measured = Measured {}
 
 pub live face = face_in_use(studio.design.face, own_font.status)
 live chosen = font_for(studio.design.face, own_font.status)
-live texts = studio.design.lines.map(line => line.text)
+live texts = studio.design.texts()
 pub live is_fallback = @measured.font == @chosen and @measured.is_fallback
 
 task measure_headline {
@@ -39,7 +39,9 @@ task measure_headline {
   }
 
   pen = ruler.pen_for(font)
-  for character in @texts.flat_map(text => characters(text)) {
+
+  // Stack may join lines with a space, though none has been typed.
+  for character in @texts.flat_map(text => characters(text)) + [" "] {
     if @measured.metrics.has(character) { continue }
     @measured.metrics[character] = ruler.metrics_of(pen, font, character)
   }

@@ -7,6 +7,7 @@ import ../rules/editing
 import ../rules/headline { is_blank }
 import ../rules/lines
 import ../rules/paths
+import ../rules/stack { stacked }
 import ./fonts
 import ./own_font
 import ./studio
@@ -73,6 +74,15 @@ pub fn wrap_subject() {
       toasts.show("No arc round the subject has room for {what}.", kind: :warning)
     }
   }
+}
+
+pub fn stack() {
+  if measured_briefs(studio.design, own_font.status, fonts.measured) is none { return }
+  found = stacked(studio.design, fonts.measured.metrics)
+    else return toasts.show("Stack found no room for this headline.", kind: :warning)
+
+  stop_drawing()
+  studio.change(it => it = found)
 }
 
 pub fn add_area(kind: Kind) {

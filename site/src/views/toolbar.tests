@@ -1,6 +1,8 @@
-import test_tabs { css, role }
-import ../helpers { drag, hold, level, open_design, saved, saved_path, verdict }
-import ../rules/design { sample }
+import test_tabs { BrowserTab, css, role }
+import ../helpers { across, drag, hold, level, open_design, saved, saved_path, verdict }
+import ../rules/area { Area }
+import ../rules/design { Design, sample }
+import ../rules/samples { design_of, level_line }
 
 with test_tabs
 
@@ -106,4 +108,58 @@ test "wrapping changes the current line alone, and keeps it off the other's lett
   tab.click("Wrap subject")
   expect saved(tab).lines[0] == sample.lines[0] and saved_path(tab, line: 1).size == 5
   expect verdict(tab).starts_with("Fits at 97 px on line 1, ")
+}
+
+fn sizes(tab: BrowserTab) -> List<Int> {
+  verdict(tab).split_text(" px").list().filter_map(part => part.cut_last(' ').1?.to_int())
+}
+
+test "Stack sets a long headline large beside its subject, and is one step to undo" {
+  set_time_limit(120s)
+  arctic = Design {
+    ..across("I SURVIVED 100 DAYS IN THE ARCTIC"),
+    areas: [
+      Area { kind: :oval, left: 780, top: 90, right: 1200, bottom: 560 },
+      Area { kind: :box, left: 700, top: 520, right: 1280, bottom: 720 },
+      Area { kind: :badge, left: 1104, top: 632, right: 1264, bottom: 704 },
+    ],
+  }
+
+  tab = open_design(arctic)
+  tab.click("Stack")
+  expect saved(tab).texts() == ["I SURVIVED", "100 DAYS IN", "THE ARCTIC"]
+  expect sizes(tab).size == 3 and sizes(tab).all(size => size >= 102)
+  heights = saved(tab).lines.flat_map(line => line.path.map(pixel => pixel.y))
+  expect heights == heights.sorted() and Set.of(heights).size == 3
+  tab.click("Undo")
+  expect saved(tab) == arctic and tab.is_disabled("Undo")
+}
+
+const wall = Area { kind: :box, left: 420, top: 0, right: 1280, bottom: 720 }
+
+test "Stack breaks at a space, and not at a no-break one" {
+  set_time_limit(120s)
+  tab = open_design(Design { ..across("100\u{a0}KM"), areas: [wall] })
+  tab.click("Stack")
+  expect saved(tab).texts() == ["100\u{a0}KM"] and verdict(tab).starts_with("Fits")
+  tab.type("Headline", "100 KM")
+  tab.click("Stack")
+  expect saved(tab).texts() == ["100", "KM"]
+    and saved_path(tab)[0].1 < saved_path(tab, line: 1)[0].1
+  expect sizes(tab).size == 2 and sizes(tab).all(size => size >= 150)
+}
+
+test "Stack joins lines that are as large on one, though no space has been typed" {
+  set_time_limit(120s)
+  tab = open_design(design_of([level_line("GO", 100, 700, 200), level_line("NOW", 100, 700, 400)]))
+  tab.focus("Line 2")
+  tab.click("Stack")
+  expect tab.value("Headline") == "GO NOW" and sizes(tab) == [200]
+}
+
+test "Stack says when it finds no room, and changes nothing" {
+  set_time_limit(120s)
+  tab = open_design(Design { ..across("GO NOW"), areas: [Area { ..wall, left: 0 }] })
+  tab.click("Stack")
+  expect tab.is_visible("Stack found no room for this headline.") and tab.is_disabled("Undo")
 }

@@ -1,0 +1,113 @@
+import ./area { Area, Kind, Pixel }
+import ./design { Lines }
+import ./headline { characters }
+import ./samples { block_metrics, design_of, level_line }
+
+fn stack(design: Design) -> Design? {
+  used = design.texts().flat_map(text => characters(text)) + [" ", " \u{301}"]
+  stacked(design, Map.of(used, character => (character, block_metrics(character))))
+}
+
+fn lines_of(texts: [Text]) -> Lines { texts.map(text => level_line(text, 0, 9, 9)) }
+
+// Only the left of the frame is open.
+fn in_column(width: area.X, lines: Lines) -> Design {
+  Design { lines, areas: [Area { kind: :box, left: width, top: 0, right: 1280, bottom: 720 }] }
+}
+
+test "the words are broken where the longest line is shortest" {
+  expect stack(in_column(500, lines_of(["A B CDEFGH I J  K"])))?.texts()
+    == some(["A B", "CDEFGH", "I J  K"])
+
+  // Counting characters would put the A with the W's, which are wide.
+  expect stack(in_column(500, lines_of(["WWW A BCDE FGHIK"])))?.texts()
+    == some(["WWW", "A BCDE", "FGHIK"])
+}
+
+test "there are no more lines than it takes" {
+  expect stack(design_of(lines_of([" GO ", "  ", " NOW "])))?.texts() == some(["GO NOW"])
+  expect stack(in_column(500, lines_of(["A B CDEFGHIK"])))?.texts() == some(["A B", "CDEFGHIK"])
+}
+
+test "lines keep their settings by number, and new ones copy the last" {
+  red = Line { ..level_line("", 0, 9, 9), fill: "#ff0000", edge: "#ffffff", max_size: 150 }
+  found = stack(in_column(500, lines_of(["ABC DEF GHI"]) + [red])) else panic("there's room")
+  expect found.lines.map(line => (Int(line.max_size), Text(line.fill), Text(line.edge)))
+    == [(200, "#ffe83d", "#1d0b2b"), (150, "#ff0000", "#ffffff"), (150, "#ff0000", "#ffffff")]
+}
+
+test "a line whose largest size is small isn't used if the rest do better without it" {
+  small = Line { ..level_line("DEF", 0, 9, 9), max_size: 40 }
+  expect stack(in_column(500, lines_of(["ABC"]) + [small]))?.texts() == some(["ABC DEF"])
+}
+
+test "the spaces that it drops and adds count toward the limit" {
+  word = "A".repeat(50)
+  expect stack(design_of(lines_of(["{word} {word} {word}"])))?.texts() == some([word, word, word])
+  expect stack(design_of(lines_of(["{word} {word} {word}A"]))) is none
+  spaced = "A{" ".repeat(147)}B"
+  expect stack(design_of(lines_of([spaced, "C"])))?.texts() == some(["A", "B C"])
+}
+
+test "there's no stacking what's blank or can't be set" {
+  expect stack(design_of(lines_of([each("", "  ", "A ש", "A Ø", "Ø", "A ".repeat(2000))]))) is none
+}
+
+test "lines aren't joined if an accent would land on the space" {
+  expect stack(design_of(lines_of(["A", "\u{301}B"])))?.texts() == some(["A", "\u{301}B"])
+}
+
+table Key     | text: Str {
+  a           | "A"
+  w           | "W"
+  accent      | "e\u{301}"
+  space       | " "
+  pair        | " j "
+  no_break    | "A\u{a0}B"
+  soft_hyphen | "C\u{ad}D"
+}
+
+type Cell = Int where 0 <= it <= 8
+
+fn split_at_spaces(design: Design) -> List<Text> {
+  design.texts()
+    .join(" ")
+    .split(' ')
+    .list()
+    .filter(word => not word.is_empty())
+    .map(word => Text(word))
+}
+
+test "whatever the words and the areas, the same words come back, from the top down" (
+  keys: [[Key; 4]; 3],
+  blocked: [(Kind, Cell, Cell, Cell, Cell); 2],
+  may_jump: Bool,
+) {
+  set_time_limit(120s)
+
+  // The areas leave the top of the frame open, so there's always room.
+  areas = blocked.map(
+    ((kind, left, top, right, bottom)) => Area.between(
+      kind,
+      Pixel { x: left * 160, y: 160 + top * 70 },
+      Pixel { x: 1280 - right * 160, y: 720 - bottom * 70 },
+    )
+  )
+  before = Design {
+    lines: lines_of(keys.map(line => line.map(key => key.text).join(""))),
+    areas,
+    may_jump,
+  }
+
+  if split_at_spaces(before).is_empty() { return }
+  after = stack(before) else panic("there's room")
+  expect split_at_spaces(after) == split_at_spaces(before)
+  expect Design { ..after, lines: before.lines } == before
+  for i, line in after.lines {
+    expect line.text == line.text.trim() and not line.text.is_empty()
+    expect line.path.size == 2
+      and line.path[0].y == line.path[1].y
+      and line.path[0].x < line.path[1].x
+    expect i == 0 or after.lines[i - 1].path[0].y < line.path[0].y
+  }
+}
