@@ -10,17 +10,29 @@ pub data Placing { size: Int, letters: List<Letter> = [] }
 
 // Makes the smallest line as large as it can. `lines` are as each is set alone.
 pub fn evenly(lines: [Layout]) -> List<Placing>? {
-  raised(lines, lines.map(_ => min_size - 1), groups(lines.size)[0])
+  raised(lines, lines.map(_ => Placing { size: min_size - 1 }), groups(lines.size)[0])
 }
 
 // Lets the lines grow that can, without shrinking any, and then centers them.
 pub fn grown(lines: [Layout], take placings: List<Placing>) -> List<Placing> {
+  var stuck = List<Size>()
   for group in groups(lines.size)[1..] {
-    if group.any(i => placings[i].size >= lines[i].size) { continue }
-    if raised(lines, placings.map(it => it.size), group) is some(larger) { placings = larger }
+    if group.any(i => stuck.has(i)) { continue }
+    if group.first_where(i => not can_grow(lines, placings, i)) is some(i) {
+      stuck.push(i)
+    } else if raised(lines, placings, group) is some(larger) {
+      placings = larger
+    }
   }
 
   centered(lines, placings)
+}
+
+// A size that has no room costs the most to try, so this tries only the next one and the largest.
+fn can_grow(lines: [Layout], placings: [Placing], line: Size) -> Bool {
+  (next, largest) = (placings[line].size + 1, lines[line].size)
+  next <= largest
+    and [next, largest].any(level => at_level(lines, copy placings, [line], level) is not none)
 }
 
 // Two lines grow together before either does alone, so that neither takes all that's left.
@@ -30,20 +42,16 @@ table groups(lines: Size) -> List<List<Size>> {
   else => panic("only two or three lines can collide")
 }
 
-// Brings a group of lines up to the highest level that leaves room for all. No line shrinks, or
-// gets larger than it is alone. It comes down in steps of an eighth, since a level can fit though
-// a lower one doesn't, and then halves the last step.
-fn raised(lines: [Layout], sizes: [Int], group: [Size]) -> List<Placing>? {
-  var reached = group.map(i => sizes[i]).min() else panic("a group has a line")
+// Brings a group of lines up to the highest level that leaves room for all. It comes down in steps
+// of an eighth, since a level can fit though a lower one doesn't, and then halves the last step.
+fn raised(lines: [Layout], placings: [Placing], group: [Size]) -> List<Placing>? {
+  var reached = group.map(i => placings[i].size).min() else panic("a group has a line")
   var level = group.map(i => lines[i].size).max() else panic("a group has a line")
   var best: List<Placing>? = none, too_high = level + 1
   while level > reached {
-    var placings = sizes.map(size => Placing { size })
-    for i in group { placings[i].size = max(sizes[i], min(level, lines[i].size)) }
-    if place_all(lines, edit placings) {
-      (best, reached) = (placings, level)
-    } else {
-      too_high = level
+    match at_level(lines, copy placings, group, level) {
+      some(found) => (best, reached) = (found, level)
+      none => too_high = level
     }
 
     level = max(too_high - too_high / 8, (reached + too_high) / 2)
@@ -52,14 +60,28 @@ fn raised(lines: [Layout], sizes: [Int], group: [Size]) -> List<Placing>? {
   best
 }
 
-fn place_all(lines: [Layout], edit placings: List<Placing>) -> Bool {
-  // When three lines have no room, two of them usually have none, which is far quicker to find.
-  for pair in groups(lines.size)[1..].filter(group => group.size == 2) {
-    var trial = copy placings
-    if not place(lines, edit trial, pair) { return false }
+// No line shrinks, or gets larger than it is alone. Those outside the group move only if they must.
+fn at_level(
+  lines: [Layout],
+  take placings: List<Placing>,
+  group: [Size],
+  level: Int,
+) -> List<Placing>? {
+  for i in group {
+    placings[i] = Placing { size: max(placings[i].size, min(level, lines[i].size)) }
   }
 
-  place(lines, edit placings, groups(lines.size)[0])
+  if group.size < lines.size and place(lines, edit placings, group) { return placings }
+  for edit placing in placings { placing.letters = [] }
+
+  // When three lines have no room, two of them usually have none, which is far quicker to find.
+  for pair in groups(lines.size)[1..] {
+    if pair.size != 2 or not pair.any(i => group.has(i)) { continue }
+    var trial = copy placings
+    if not place(lines, edit trial, pair) { return none }
+  }
+
+  if place(lines, edit placings, groups(lines.size)[0]) { placings } else { none }
 }
 
 // Tries the waiting lines in every order, each at the start, the end and the middle of the room
@@ -75,10 +97,12 @@ fn place(lines: [Layout], edit placings: List<Placing>, waiting: [Size]) -> Bool
     placings[next].letters = earliest
     if place(lines, edit placings, rest) { return true }
 
-    latest = latest_start(setter, earliest)
-    for start in [latest, latest / 2.0] {
-      if start < 1.0 { break }
-      placings[next].letters = whole_from(setter, start) else continue
+    placings[next].letters = latest(setter, earliest)
+    (early, late) = (start_of(setter, earliest), start_of(setter, placings[next].letters))
+    if late - early >= 1.0 and place(lines, edit placings, rest) { return true }
+
+    if late - early >= 8.0 and whole_from(setter, (early + late) / 2.0) is some(middle) {
+      placings[next].letters = middle
       if place(lines, edit placings, rest) { return true }
     }
 
@@ -93,22 +117,26 @@ fn among(brief: Brief, others: [Placing]) -> Brief {
   brief.avoiding(others.flat_map(other => other.letters))
 }
 
-fn whole_from(setter: Setter, start: F64) -> List<Letter>? {
-  letters = setter.draft(needs_all: true, start: start).letters
+fn whole_from(setter: Setter, start: F64, last_start: F64 = F64.infinity()) -> List<Letter>? {
+  letters = setter.draft(needs_all: true, start: start, last_start: last_start).letters
   if letters.size == setter.gaps.size { letters } else { none }
 }
 
-// About the furthest along its curve that a line can start, to within 2 pixels.
-fn latest_start(setter: Setter, earliest: [Letter]) -> F64 {
-  var early = earliest[0].along - setter.gaps[0]
+fn start_of(setter: Setter, letters: [Letter]) -> F64 { letters[0].along - setter.gaps[0] }
+
+// Moves a line about as far along its curve as it will go, to within 2 pixels.
+fn latest(setter: Setter, take letters: List<Letter>) -> List<Letter> {
   var late = (setter.brief.curve.length() - setter.length_from(0)).floor()
-  if whole_from(setter, late) is not none { return late }
-  while late - early > 2.0 {
-    middle = (early + late) / 2.0
-    if whole_from(setter, middle) is none { late = middle } else { early = middle }
+  if whole_from(setter, late) is some(at_the_end) { return at_the_end }
+  while late - start_of(setter, letters) > 2.0 {
+    middle = (start_of(setter, letters) + late) / 2.0
+    match whole_from(setter, middle, last_start: late) {
+      some(later) => letters = later
+      none => late = middle
+    }
   }
 
-  early
+  letters
 }
 
 // If they can, the lines stand where each would alone at its size. Otherwise each moves to the

@@ -67,9 +67,15 @@ pub fn Setter.length_from(self, index: Size) -> F64 {
   @gaps[index..].sum() + last_advance / 2.0 * F64(@size)
 }
 
-// Places the words as soon after `start` as they'll go, and stops at the first that has no room.
-// With `needs_all`, it stops as soon as the rest of the headline can't fit, which is much quicker.
-pub fn Setter.draft(self, needs_all: Bool, start: F64 = 0.0) -> Draft {
+// Places the words as early as they'll go, and stops at the first that has no room. With
+// `needs_all`, it stops as soon as the rest of the headline can't fit, which is much quicker. The
+// headline has to begin between `start` and `last_start`.
+pub fn Setter.draft(
+  self,
+  needs_all: Bool,
+  start: F64 = 0.0,
+  last_start: F64 = F64.infinity(),
+) -> Draft {
   claim is_sound_start(result.letters, @brief, @size)
 
   var draft = Draft {}
@@ -78,7 +84,9 @@ pub fn Setter.draft(self, needs_all: Bool, start: F64 = 0.0) -> Draft {
     invariant draft.letters.size == if done == 0 { 0 } else { spans[done - 1].end }
 
     needed = @length_from(word.start) - (if needs_all { 0.0 } else { @gaps[word.end..].sum() })
-    if not @add_word(edit draft, word, start, @brief.curve.length() - needed) { break }
+    var latest = @brief.curve.length() - needed
+    if done == 0 { latest = min(latest, last_start) }
+    if not @add_word(edit draft, word, start, latest) { break }
   }
 
   draft
