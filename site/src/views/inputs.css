@@ -11,6 +11,6 @@ input { flex: 1; min-width: 0; height: 46px; font: bold 22px face-poster, sans-s
 @media (width < 560px) {
   input { font-size: 17px }
   .name { position: absolute; width: 1px; overflow: hidden; clip-path: inset(50%) }
-  .inputs { flex-wrap: wrap; justify-content: end }
-  .fields:has(.current) { flex-basis: 100% }
+  .inputs { flex-wrap: wrap }
+  .fields { flex-basis: 100% }
 }

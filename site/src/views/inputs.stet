@@ -2,6 +2,7 @@
 import icons { Icon }
 import uploads
 import ../state/backdrop
+import ../state/fitting
 import ../state/studio
 import ../state/tools
 
@@ -11,7 +12,14 @@ pub view Inputs() {
       for i, line in studio.design.lines key i { <LineField line={i} text={line.text}/> }
     </div>
     <button disabled={not tools.can_add_line} on.click={tools.add_line()}>
-      <Icon name={icons.list_plus}/><span class="name">"Add line"</span>
+      <Icon name={icons.list_plus}/>"Add line"
+    </button>
+    <button
+      disabled={fitting.outcome is none | some(:blank)}
+      data-tip="Break all the words afresh into large lines"
+      on.click={tools.stack()}
+    >
+      <Icon name={icons.rows_3}/>"Stack"
     </button>
     <uploads.FileButton
       class="picture-button"

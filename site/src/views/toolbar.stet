@@ -7,14 +7,6 @@ import ../state/tools
 
 pub view Toolbar() {
   <div class="toolbar">
-    <button
-      class="small"
-      disabled={fitting.outcome is none | some(:blank)}
-      data-tip="Break all the words afresh into large lines"
-      on.click={tools.stack()}
-    >
-      <Icon name={icons.rows_3}/>"Stack"
-    </button>
     <PathTools/>
     <AreaTools/>
     <label>
