@@ -12,9 +12,10 @@ has been tried only in Chromium.
 
 ## Using it
 
-1. Type a headline. Add your own picture if you like, which is cropped about its middle to 16:9.
+1. Type a headline, on one to three lines. Add your own picture if you like, which is cropped about
+   its middle to 16:9.
 2. Block out the subject and the corner badge with ovals and boxes.
-3. Drag the path's points, draw a new path, pick a shape, or press **Wrap subject**.
+3. Drag the path's points, draw a new path, pick a shape, or press **Wrap subject** or **Stack**.
 4. Watch the three small previews, which say how tall the letters come out.
 5. Export every letter's position and angle as JSON or CSV, or the picture as a PNG.
 
@@ -52,10 +53,12 @@ In an export, x and y are the middle of a letter's baseline, in pixels from the 
 ## The rules it keeps
 
 A search proposes a layout, and one small function, `accept` in site/src/rules/layout.stet, checks
-it. Only a layout that has passed can be painted or exported.
+it. Another, `compose` in composition.stet, checks the lines against one another. Only what has
+passed both can be painted or exported.
 
 Each rule here is proved for every input on which the code returns, as far as its row says. Nothing
-proves that the code never panics.
+proves that the code never panics. Where a row or a choice below speaks of a headline and its path,
+it holds for each line by itself.
 
 | Proved | Where the proof stops, and tests take over |
 |-|-|
@@ -68,11 +71,14 @@ proves that the code never panics.
 | The check refuses a layout only for one of those reasons. An area blocks no more than its rectangle, or a pixel beyond that for an oval. | That shapes with a gap between them are called apart, and that an oval blocks at most 1% beyond its rim. |
 | A headline is laid out whole, or else it's reported as blank, too long, right-to-left, missing from the font or "Won't fit". That last always leaves something over, the part that it shows has room, and the two make up the headline. | The words on the page, that no more is left over than need be, and noticing that a font doesn't show a letter or an accent, or shows a stand-in. |
 | It never says "Won't fit" if the headline passes the check at 28 px in one piece, with its straight-line spacing, its spaces left open and no area in a no-break space. It has to start at a multiple of 4 px along the path, and end before the path does. | Which spaces are no-break ones, and whether an area is in one. Finding a layout that needs a jump or opened spacing, keeping words whole and joined ones together, skipping invisible characters, and finding a large size. It needn't be the largest, and "Won't fit" doesn't mean that no layout exists. |
-| The table's rows, and the CSV and the JSON as a reader parses them, have each of the layout's characters, in order, with its position and angle. The files also have the size, and the JSON has the boxes. | That the CSV's two decimals give the number back exactly, the names of the JSON's fields, and drawing the table. |
+| Lines are accepted only if each is laid out whole from its own text, path and largest size, or is blank, and they have at most 150 characters in all. No box has a point in common with a box of any line. | Painting each line in its colors, and which line the previews grade. |
+| Lines that are clear of one another when each is set alone are set just like that. A line that's named for a reason of its own is the first that has one. | Sharing the room otherwise, which is compared with turning every largest size down by hand, and which line is named when they lack room only together. |
+| What Stack gives has the same words in the same order, and fits. That's checked on every call. Cutting a line into words keeps each visible character, once and in order. | Where a word ends, what becomes of blanks, the lines' settings and paths, and finding a large size or any room at all. |
+| The table's rows, and the CSV and the JSON as a reader parses them, have each character of each line that isn't blank, in order, with its line, position and angle. The files also have its size, and the JSON has the boxes and each line's text, size, outline and colors. | That the CSV's two decimals give the number back exactly, the names of the JSON's fields, and drawing the table. |
 | Each export starts from the design that the page has at that moment, with its text, path, areas, settings and font, even in the middle of a drag. Until that font has loaded and the text has been measured, there's no layout. No other code uses `Files.download`. | Painting the PNG, repainting the stage and the previews after a drag, an undo or a change of font, and that the browser measures and paints in the font that it's asked for. This proof rests on Stet's experimental model of a page. |
 | A stroke that stays within 20 px of its start is never made into a path. | That other strokes are, and that the page then keeps the old path. |
 
-Also only tested are editing, undo, saving, the previews' figures and warnings, and all else that
+That lines which are clear at 30 px never get "Won't fit" is only tested. So are editing, undo, saving, the previews' figures and warnings, and all else that
 the page draws and does. The ranges of a design's numbers are checked when a saved one is read.
 
 ## Choices and limits
@@ -102,10 +108,23 @@ the page draws and does. The ranges of a design's numbers are checked when a sav
 - Words with only no-break spaces between them (U+00A0, U+2007 or U+202F) move on as one word, and
   no blocked area may come between them. If they have no room together, that's "Won't fit".
 - A headline that won't fit is shown as far as it got, among the guides, and isn't painted.
-- The smallest size is 28 px. A headline can have 150 characters, a path 24 points, and a design 12
-  areas. The fit is redone at each move of the pointer, even for a huge design. That takes
+- The smallest size is 28 px. The lines can have 150 characters in all, a path 24 points, and a
+  design 12 areas. The fit is redone at each move of the pointer, even for a huge design. That takes
   milliseconds for an ordinary one, but tens of seconds for 150 characters in one piece on a
   scribble.
+- Three short lines that collide take about 15 to 25 ms a move, and about 100 ms if they're piled
+  on long arches over a subject.
+- A blank line's characters count toward the 150. A line with a problem of its own is named before
+  lines that lack room only together. "Too long" names no line, and shows no letters.
+- A line keeps off another's letters as it keeps off an area, so its words may jump over them. Lines
+  on the same stretch of path can come in any order, with no space between them.
+- A new line gets a level path, away from the others. Only the current line's path is reached by Tab,
+  and the numbers beside the path tools choose a line too.
+- Wrap subject takes an arc that moves or shrinks another line only if no other arc has room.
+- Stack's paths are always level, and may run up to the frame's edge. If words may jump, a line may
+  jump over an area. A path is only as long as its line needs, unless that's at its largest size.
+  Stack drops the blanks at the headline's ends too. It may break a gap that has an ordinary space
+  beside a no-break one, and won't join a line that starts with a lone accent to the one before.
 - Letters are set one by one from left to right, with no kerning or joining. So a headline with a
   letter of Hebrew, Arabic or another right-to-left script is refused, and the first such letter is
   named. Those scripts' digits and punctuation aren't letters, and nor is a direction mark.

@@ -21,7 +21,9 @@ pub type Arrangement =
 pub spec fn are_layouts_of(layouts: [Layout?], briefs: [Brief]) -> Bool {
   layouts.size == briefs.size and every i, brief in briefs {
     match layouts[i] {
-      some(layout) => identical(layout.brief, brief) and min_size <= layout.size <= brief.max_size
+      some(layout) => identical(layout.brief, brief)
+        and brief.headline.has_ink()
+        and min_size <= layout.size <= brief.max_size
       none => brief.headline.is_all_blank()
     }
   }
@@ -31,6 +33,13 @@ pub spec fn are_layouts_of(layouts: [Layout?], briefs: [Brief]) -> Bool {
 spec fn are_clear_alone(briefs: [Brief]) -> Bool {
   briefs.all(brief => not fit(brief).is_problem())
     and are_lines_apart(briefs.map(brief => fit(brief).layout()))
+}
+
+spec fn fit_at_30(brief: Brief) -> Fit { fit(Brief { ..brief, max_size: 30 }) }
+
+spec fn are_clear_at_30(briefs: [Brief]) -> Bool {
+  briefs.all(brief => not fit_at_30(brief).is_problem())
+    and are_lines_apart(briefs.map(brief => fit_at_30(brief).layout()))
 }
 
 pub fn arrange(briefs: [Brief]) -> Arrangement {
@@ -49,20 +58,36 @@ pub fn arrange(briefs: [Brief]) -> Arrangement {
     :crowded(line, _) => 0 < line < briefs.size
   }
 
+  // Lines that are clear of one another when each is set alone are set just like that.
+  claim if are_clear_alone(briefs) {
+    match result {
+      :fitted(composition) =>
+        identical(composition.layouts, briefs.map(brief => fit(brief).layout()))
+      :blank | :too_long(_) => true
+      :unset(_, _) | :crowded(_, _) => false
+    }
+  }
+
+  // It never says "Won't fit" of lines that would be clear with a largest size of 30.
+  tested claim if briefs.size > 1 and are_clear_at_30(briefs) {
+    result is not :unset(_, _) | :crowded(_, _)
+  }
+
   count = character_count(briefs)
   if briefs.all(brief => can_be_spelled(brief)) {
     if briefs.all(brief => not brief.headline.has_ink()) { return :blank }
     if count > max_characters { return :too_long(count) }
   }
 
-  fits =
-    briefs.map(brief => if briefs.size == 1 { fit(brief) } else { fit_as_one_of_several(brief) })
+  fits = briefs.map(brief => fit_alone(brief, is_only_line: briefs.size == 1))
   alone = fits.map(it => it.layout())
+  prove if are_clear_alone(briefs) { identical(alone, briefs.map(brief => fit(brief).layout())) }
   if fits.find_where(it => it.is_problem()) is some(line) {
     if fits[line] is :too_long(_) { return :too_long(count) }
     return :unset(line, with_layouts(fits, together(alone)?.layouts else alone))
   }
 
+  prove are_layouts_of(alone, briefs)
   if together(alone) is some(composition) { return :fitted(composition) }
   for line in 1..alone.size - 1 {
     if together(alone[..line + 1]) is none { return :crowded(line, fits) }
@@ -77,14 +102,30 @@ pub fn can_be_spelled(brief: Brief) -> Bool {
   brief.headline.first_right_to_left() is none and brief.headline.first_undrawn() is none
 }
 
-// A search from a large size steps over some small ones, so it can miss a modest layout.
-fn fit_as_one_of_several(brief: Brief) -> Fit {
+// A search from a large size steps over some small ones, so it can miss a modest layout. An only
+// line is set just as `fit` has it.
+fn fit_alone(brief: Brief, is_only_line: Bool) -> Fit {
+  require brief.max_size >= modest_size
+  claim if not is_only_line and result.is_problem() { fit_at_30(brief).is_problem() }
+  claim identical(result, fit(brief))
+    or (fit(brief) is :no_room(_)
+      and result is :fitted(layout)
+      and identical(modest_layout(brief), some(layout)))
+
   outcome = fit(brief)
-  if outcome is :no_room(_) and modest_layout(brief) is some(layout) { return :fitted(layout) }
-  outcome
+  if is_only_line or outcome is not :no_room(_) { return outcome }
+  :fitted(modest_layout(brief) else return outcome)
 }
 
 fn modest_layout(brief: Brief) -> Layout? {
+  claim (result is none) == (fit_at_30(brief) is not :fitted(_))
+  claim if result is none and brief.headline.has_ink() { fit_at_30(brief).is_problem() }
+  claim if result is some(layout) and fit_at_30(brief) is :fitted(small) {
+    identical(layout.letters, small.letters)
+      and identical(layout.brief, brief)
+      and min_size <= layout.size <= 30
+  }
+
   fit(Brief { ..brief, max_size: modest_size }).layout()?.with_max_size(brief.max_size)
 }
 
@@ -92,8 +133,24 @@ fn with_layouts(fits: [Fit], layouts: [Layout?]) -> List<Fit> {
   List.filled_by(fits.size, i => if layouts[i] is some(layout) { :fitted(layout) } else { fits[i] })
 }
 
+// Whether these are the same lines, each as it was or at another size that it's allowed.
+spec fn are_resettings(layouts: [Layout?], before: [Layout?]) -> Bool {
+  layouts.size == before.size and every i, line in before {
+    match (layouts[i], line) {
+      (some(now), some(then)) => identical(now.brief, then.brief)
+        and (now.size == then.size or min_size <= now.size <= max(then.brief.max_size, modest_size))
+      (none, none) => true
+      else => false
+    }
+  }
+}
+
 // Gets lines that have each been set alone clear of one another.
 pub fn together(alone: [Layout?]) -> Composition? {
+  claim if are_lines_apart(alone) { result is some(found) and identical(found.layouts, alone) }
+  claim if modest_layouts(alone) is some(small) and are_lines_apart(small) { result is not none }
+  claim if result is some(found) { are_resettings(found.layouts, alone) }
+
   if compose(alone) is some(composition) { return composition }
   lines = alone.filter_map(layout => layout)
   if sharing.evenly(lines) is some(even)
@@ -111,6 +168,21 @@ pub fn together(alone: [Layout?]) -> Composition? {
 }
 
 fn modest_layouts(alone: [Layout?]) -> List<Layout?>? {
+  claim if result is none {
+    any line in alone {
+      line is some(layout)
+        and (fit_at_30(layout.brief).is_problem() or not layout.brief.headline.has_ink())
+    }
+  }
+
+  claim if result is some(found) {
+    are_resettings(found, alone) and every line in found {
+      if line is some(layout) {
+        fit_at_30(layout.brief) is :fitted(small) and identical(layout.letters, small.letters)
+      }
+    }
+  }
+
   var modest = List<Layout?>()
   for line in alone {
     modest.push(if line is some(layout) { some(try modest_layout(layout.brief)) } else { none })
@@ -121,6 +193,8 @@ fn modest_layouts(alone: [Layout?]) -> List<Layout?>? {
 
 // There's a placing for each line that has a layout.
 fn accept_all(alone: [Layout?], placings: [Placing]) -> Composition? {
+  claim if result is some(found) { are_resettings(found.layouts, alone) }
+
   var layouts = List<Layout?>(), used = 0
   for line in alone {
     if line is some(layout) {

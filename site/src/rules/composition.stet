@@ -64,8 +64,16 @@ pub fn Composition.entries(self) -> List<Entry> {
 
   var entries = List<Entry>()
   for i, line in @layouts {
+    invariant entries.map(entry => entry.letter.text).join("") == text_of(@layouts[..i])
+
     layout = line else continue
-    entries.extend(layout.letters.map(letter => Entry { letter, line: i + 1, size: layout.size }))
+    added = layout.letters.map(letter => Entry { letter, line: i + 1, size: layout.size })
+    prove added.map(entry => entry.letter.text) == layout.letters.map(letter => letter.text)
+    prove text_of(@layouts[..i + 1]) == text_of(@layouts[..i]) + layout.brief.headline.text
+    spec before = entries.map(entry => entry.letter.text)
+    entries.extend(added)
+    prove entries.map(entry => entry.letter.text)
+      == before + layout.letters.map(letter => letter.text)
   }
 
   entries

@@ -42,7 +42,9 @@ pub fn fit(brief: Brief) -> Fit {
   // A headline is either laid out whole, or reported with nothing missing.
   claim match result {
     :blank => brief.headline.is_all_blank()
-    :fitted(layout) => identical(layout.brief, brief) and min_size <= layout.size <= brief.max_size
+    :fitted(layout) => identical(layout.brief, brief)
+      and brief.headline.has_ink()
+      and min_size <= layout.size <= brief.max_size
     :no_room(shortfall) => shortfall.is_true_of(brief)
     :too_long(count) => count == brief.headline.glyphs.size and count > max_characters
     :undrawn(character) => brief.headline.first_undrawn() == character

@@ -14,7 +14,11 @@ fn words_in(line: [Text]) -> List<Word> {
 
   var words = List<Word>(), blanks = List<Text>()
   var word = Word { gap: [" "], characters: [] }
-  for character in line {
+  for done, character in line {
+    invariant visible(blanks).is_empty()
+    invariant visible(words.flat_map(it => it.characters)) + visible(word.characters)
+      == visible(line[..done])
+
     if is_blank(character) {
       blanks.push(character)
       continue
