@@ -47,8 +47,23 @@ In an export, x and y are the middle of a letter's baseline, in pixels from the 
   a tie. It never loses, repeats, splits or reorders a word, or breaks at a no-break space. Blanks at
   a break go, and lines that it joins get one space. Lines keep their settings by number, and new
   ones copy the last. If nothing fits, it says so and changes nothing.
+- Stack keeps every letter's box 24 px from the frame's edges, unless it finds nothing that fits so.
+  It prefers lines that sit close under one another, even if the smallest comes out up to a tenth
+  smaller. Your own paths may still run to the edge.
 - Exports go line by line, and count lines from 1. Each letter has its line and its own size, and the
   JSON lists the lines. A blank line has no letters, and 0 for its size and outline.
+
+## The shadow
+
+- **Shadow** is shared by every line, and runs from 0 to 20%. At 0 there's none, and a design is set
+  and painted just as it was before there were shadows. A design that was saved then opens with 0.
+- A letter's shadow is a solid, unblurred copy of its shape and outline, in its line's edge color,
+  even for an emoji. It lies behind the letter, moved right and down by that percentage of the
+  line's size. Right and down are the picture's, however the letter is turned.
+- The stage, the previews and both PNGs show the same shadow. Each of the JSON's `lines` has its
+  `shadow_offset`, in pixels to two decimals, which is 0 for a blank line.
+- A letter's box holds its shadow, as it holds its outline. So no shadow falls on another letter or a
+  blocked area, or is cut off by the frame, and a deeper one can make a line smaller.
 
 ## The rules it keeps
 
@@ -121,7 +136,7 @@ the page draws and does. The ranges of a design's numbers are checked when a sav
 - A new line gets a level path, away from the others. Only the current line's path is reached by Tab,
   and the numbers beside the path tools choose a line too.
 - Wrap subject takes an arc that moves or shrinks another line only if no other arc has room.
-- Stack's paths are always level, and may run up to the frame's edge. If words may jump, a line may
+- Stack's paths are always level. If words may jump, a line may
   jump over an area. A path is only as long as its line needs, unless that's at its largest size.
   Stack drops the blanks at the headline's ends too. It may break a gap that has an ordinary space
   beside a no-break one, and won't join a line that starts with a lone accent to the one before.
