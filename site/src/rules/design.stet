@@ -14,9 +14,10 @@ pub type Lines = List<Line> where 1 <= it.size <= max_lines
 pub type Route = List<Pixel> where 2 <= it.size <= max_points
 pub type Areas = List<Area> where it.size <= max_areas
 
-// The limit on the font size is in pixels, and the other two are percentages of that size.
+// The limit on the font size is in pixels, and the other three are percentages of that size.
 pub type SizeLimit = Int where 30 <= it <= 300
 pub type Outline = Int where 0 <= it <= 12
+pub type Shadow = Int where 0 <= it <= 20
 pub type Tracking = Int where 0 <= it <= 40
 
 // Such as "#ffe23d".
@@ -46,6 +47,7 @@ pub data Design {
   areas: Areas,
   face: Face = :poster,
   outline: Outline = 6,
+  shadow: Shadow = 0,
   tracking: Tracking = 0,
   may_jump: Bool = true,
 }
@@ -128,6 +130,7 @@ pub spec fn Design.asks_for(self, line: Line, brief: Brief) -> Bool {
     and brief.blocked == @areas.map(area => area.shape())
     and brief.max_size == line.max_size
     and identical((brief.outline, brief.tracking), (F64(@outline) / 100.0, F64(@tracking) / 100.0))
+    and identical(brief.shadow, F64(@shadow) / 100.0)
     and brief.may_jump == @may_jump
 }
 
@@ -142,6 +145,7 @@ pub fn Design.brief(self, line: Line, take headline: Headline) -> Brief {
     blocked: @areas.map(area => area.shape()),
     max_size: line.max_size,
     outline: F64(@outline) / 100.0,
+    shadow: F64(@shadow) / 100.0,
     tracking: F64(@tracking) / 100.0,
     may_jump: @may_jump,
   }

@@ -1,4 +1,5 @@
 import ./area { Area, Kind, Pixel }
+import ./design { Shadow }
 import ./point { Point }
 import ./samples { block_headline, block_metrics, blocked_box, brief_along, level_brief }
 
@@ -71,6 +72,13 @@ test "on an open, straight path at any angle, the size is what its length allows
   }
 }
 
+test "the deepest shadow fits on a straight path at any angle" (bearing: Bearing) {
+  set_time_limit(120s)
+  half = Point.toward(F64(bearing)) * 250.0
+  path = [(640.0 - half.x, 360.0 - half.y), (640.0 + half.x, 360.0 + half.y)]
+  expect fitted(Brief { ..brief_along(path, "AW jB"), shadow: 0.2, max_size: 100 }).size == 100
+}
+
 test "nothing to set, and too much to set" {
   expect fit(level_brief("")) is :blank and fit(level_brief("  ")) is :blank
   expect fit(level_brief("e\u{301}".repeat(151))) is :too_long(151)
@@ -134,11 +142,12 @@ type Percent = Int where 0 <= it <= 12
 
 fn pixel_of(cell: (Cell, Cell)) -> Pixel { Pixel { x: 40 + cell.0 * 150, y: 40 + cell.1 * 80 } }
 
-test "no ink lands on other ink, on a blocked area or off the frame" (
+test "no ink or shadow lands on another letter's, on a blocked area or off the frame" (
   keys: [Key; 9],
   path: [(Cell, Cell); 4],
   boxes: [(Kind, (Cell, Cell), (Cell, Cell)); 2],
   outline: Percent,
+  shadow: Shadow,
   may_jump: Bool,
 ) {
   set_time_limit(120s)
@@ -148,17 +157,21 @@ test "no ink lands on other ink, on a blocked area or off the frame" (
     ..brief_along(path.map(cell => (F64(pixel_of(cell).x), F64(pixel_of(cell).y))), text),
     blocked: areas.map(area => area.shape()),
     outline: F64(outline) / 100.0,
+    shadow: F64(shadow) / 100.0,
     may_jump,
   }
 
   match fit(brief) {
     :fitted(layout) => {
       expect layout.letters.map(letter => letter.text) == keys.map(key => Text(key.text))
+      cast = Point { x: 1.0, y: 1.0 } * F64(shadow * layout.size) / 100.0
       for i, letter in layout.letters {
-        for point in inked_points(layout, letter) {
+        for point in inked_points(layout, letter).flat_map(it => [it, it + cast]) {
           expect 0.0 <= point.x <= 1280.0 and 0.0 <= point.y <= 720.0
           expect not areas.any(area => is_in_area(area, point))
-          for j, other in layout.letters { expect i == j or not is_inked(layout, other, point) }
+          for j, other in layout.letters {
+            expect i == j or not [point, point - cast].any(it => is_inked(layout, other, it))
+          }
         }
       }
     }

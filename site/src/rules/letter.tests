@@ -19,6 +19,17 @@ test "on a path that runs down, a letter's top points right" {
   expect pixels_of(letter) == [(571, 274), (571, 326), (499, 326), (499, 274)]
 }
 
+test "a box holds the shadow, which falls right and down however the letter is turned" {
+  (from, to, expected) = each(
+    ((300.0, 300.0), (700.0, 300.0), [(474, 229), (536, 229), (536, 311), (474, 311)]),
+    ((500.0, 100.0), (500.0, 500.0), [(581, 274), (581, 336), (499, 336), (499, 274)]),
+    ((700.0, 300.0), (300.0, 300.0), [(536, 381), (474, 381), (474, 299), (536, 299)]),
+    ((500.0, 500.0), (500.0, 100.0), [(429, 336), (429, 274), (511, 274), (511, 336)]),
+  )
+  letter = Brief { ..brief_along([from, to], "A"), shadow: 0.1 }.letter(0, 100, 200.0)
+  expect pixels_of(letter) == expected
+}
+
 test "a space has a place but no box" {
   letter = level_brief(" ").letter(0, 100, 50.0)
   expect letter.position == Point { x: 150.0, y: 400.0 } and letter.box is none

@@ -63,8 +63,9 @@ pub spec fn plain_gaps(brief: Brief, size: Size) -> List<F64> {
 }
 
 // From the middle of the character before, or else from the start. It's the font's own spacing with
-// the tracking and the outline added, but always leaves a fortieth of an em between two boxes. A
-// character that isn't seen takes no room, and the others are spaced as if it weren't there.
+// the tracking and the outline added, but always leaves a fortieth of an em between two level
+// boxes, and starts a space after the shadow. A character that isn't seen takes no room, and the
+// others are spaced as if it weren't there.
 pub spec fn plain_gap(brief: Brief, size: Size, index: Size) -> F64 {
   require index < brief.headline.glyphs.size
 
@@ -73,7 +74,11 @@ pub spec fn plain_gap(brief: Brief, size: Size, index: Size) -> F64 {
   if this.ink is none and not (this.advance > 0.0) { return 0.0 }
   before = brief.headline.seen_before(index)?.metrics else return this.advance / 2.0 * em
   by_font = max((before.advance + this.advance) / 2.0 + brief.tracking + brief.outline, 0.025) * em
-  (some(left), some(right)) = (before.ink, this.ink) else return by_font
+  left = before.ink else return by_font
+  right = this.ink else return by_font + brief.shadow * em
   margin = brief.outline * em + 1.0
-  max(by_font, (left.right * em + margin) - (right.left * em - margin) + 0.025 * em)
+  max(
+    by_font,
+    (left.right * em + margin + brief.shadow * em) - (right.left * em - margin) + 0.025 * em,
+  )
 }

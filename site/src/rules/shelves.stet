@@ -20,15 +20,15 @@ pub type Strip { top: F64, bottom: F64, length: F64, pieces: List<Stretch>, stri
   where pieces.size > 0
 
 pub fn Strip.new(brief: Brief, size: Size) -> Strip {
-  setter = Setter(brief, size)
+  (setter, shadow) = (Setter(brief, size), brief.shadow_offset(size))
   var top = 0.0, bottom = 0.0, along = 0.0, pieces = List<Stretch>()
   for span in setter.unbroken_spans() {
     var boxes = List<Stretch>()
     for i in span.start..span.end {
       along += setter.gaps[i]
       extent = brief.extent(brief.headline.glyphs[i], size) else continue
-      (top, bottom) = (min(top, extent.top), max(bottom, extent.bottom))
-      boxes.push(Stretch { left: along + extent.left, right: along + extent.right })
+      (top, bottom) = (min(top, extent.top), max(bottom, extent.bottom + shadow))
+      boxes.push(Stretch { left: along + extent.left, right: along + extent.right + shadow })
     }
 
     // The spare pixel is for the slightly smaller sizes that the fit tries on its way to this one.

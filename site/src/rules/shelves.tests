@@ -1,6 +1,6 @@
 import ./area { Kind }
 import ./composition { compose }
-import ./design { Design, Line, Outline, SizeLimit, Tracking }
+import ./design { Design, Line, Outline, Shadow, SizeLimit, Tracking }
 import ./fit { fit }
 import ./samples { block_briefs, level_brief, level_line }
 
@@ -32,7 +32,7 @@ test "on their shelves, lines that are set alone get the size that was planned, 
   picks: [Cell; 3],
   blocked: [(Kind, Cell, Cell, Cell, Cell); 3],
   size: SizeLimit,
-  settings: (Outline, Tracking, Bool),
+  settings: (Outline, Tracking, Bool, Shadow),
 ) {
   set_time_limit(120s)
   var design = Design {
@@ -47,6 +47,7 @@ test "on their shelves, lines that are set alone get the size that was planned, 
     outline: settings.0,
     tracking: settings.1,
     may_jump: settings.2,
+    shadow: settings.3,
   }
 
   shelves =

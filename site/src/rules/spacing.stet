@@ -49,8 +49,11 @@ fn straight_gap(brief: Brief, size: Size, index: Size) -> F64 {
   before = brief.headline.seen_before(index) else return glyph.metrics.advance / 2.0 * F64(size)
   ems = (before.metrics.advance + glyph.metrics.advance) / 2.0 + brief.tracking
   gap = max(ems + brief.outline, clearance) * F64(size)
+  shadow = brief.shadow_offset(size)
   match (brief.extent(before, size), brief.extent(glyph, size)) {
-    (some(left), some(right)) => max(gap, left.right - right.left + clearance * F64(size))
+    (some(left), some(right)) => max(gap, left.right + shadow - right.left + clearance * F64(size))
+    // A space starts where the shadow ends, or the shadow would run two words together.
+    (some(_), none) => gap + shadow
     else => gap
   }
 }

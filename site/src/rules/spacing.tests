@@ -14,6 +14,14 @@ test "a letter that reaches back under its neighbor is given room" {
   expect distances(draft_of(level_brief("Aj"))) == ["30", "90"]
 }
 
+test "a shadow moves the next letter on only if it needs the room, and never fills a space" {
+  expect distances(draft_of(Brief { ..level_brief("AB C"), shadow: 0.05 }))
+    == ["30", "90", "140", "185"]
+
+  // The boxes are 52 + 19.5 pixels wide, and keep 2.5 apart.
+  expect distances(draft_of(Brief { ..level_brief("AB"), shadow: 0.195 })) == ["30", "104"]
+}
+
 test "the spacing opens inside a bend, and not outside one" {
   arch = draft_of(brief_along([(400.0, 500.0), (600.0, 300.0), (800.0, 500.0)], "AB"))
   expect distances(arch) == ["30", "90"]
