@@ -106,6 +106,25 @@ test "a design from before there were lines opens as one line, with all of its s
     == Design { lines: [line], areas: [], face: :slab, outline: 3, tracking: 9, may_jump: false }
 }
 
+// This is the sample as the page saved it before there were shadows.
+const shadowless_sample = `{"stet_version":2,"lines":[{"text":"CRÈME BRÛLÉE DISASTER!","path":[`
+  + `{"x":50,"y":560},{"x":290,"y":400},{"x":640,"y":160},{"x":990,"y":400},{"x":1230,"y":560}],`
+  + `"max_size":200,"fill":"#ffe83d","edge":"#1d0b2b"}],"areas":[`
+  + `{"kind":"oval","left":440,"top":212,"right":840,"bottom":632},`
+  + `{"kind":"box","left":430,"top":612,"right":850,"bottom":720},`
+  + `{"kind":"badge","left":1104,"top":632,"right":1264,"bottom":704}],"face":"poster",`
+  + `"outline":6,"tracking":0,"may_jump":true}`
+
+test "a design from before there were shadows opens with none" {
+  set_time_limit(120s)
+  tab = open_design(level)
+  tab.store(:local, "design", shadowless_sample)
+  tab.reload()
+  wait_for_font(tab)
+  expect verdict(tab).starts_with("Fits at 97 px. 22 characters") and notices(tab) == []
+  expect tab.value("Shadow") == "0"
+}
+
 const design_notice = "Your saved design couldn’t be read, so this is the sample."
 
 test "the page still works if what's saved is damaged, or nothing more can be saved" {

@@ -1,6 +1,6 @@
 // What the page tests share.
 import json
-import test_tabs { BrowserTab, becomes_true, css, open_blank_tab }
+import test_tabs { BrowserTab, becomes_true, css, open_blank_tab, role }
 import ./rules/design { Design, Line, Route }
 import ./rules/samples { design_of, level_line }
 
@@ -49,6 +49,14 @@ pub fn notices(tab: BrowserTab) -> List<Text> { tab.texts(css(".fallbacks p")) }
 
 pub fn saved(tab: BrowserTab) -> Design {
   json.try_decode<Design>(tab.stored(:local, "design") else "") else panic("no design is saved")
+}
+
+pub fn download(tab: BrowserTab, item: Str) -> List<u8> {
+  before = tab.downloads().size
+  tab.click("Export")
+  tab.click(role(:menuitem, item))
+  expect becomes_true(10s, () => tab.downloads().size > before)
+  tab.downloads()[before].body
 }
 
 // Presses at one point of the thumbnail and moves to another, without letting go.

@@ -1,9 +1,9 @@
 import csv
 import json { Json }
-import test_tabs { BrowserTab, becomes_true, css, role }
+import test_tabs { BrowserTab, becomes_true, css }
 import unicode
 import ../helpers {
-  across, level, open_design, two_lines, verdict, wait_for_font, with_path, with_text,
+  across, download, level, open_design, two_lines, verdict, wait_for_font, with_path, with_text,
 }
 import ../png { Picture, read_png }
 import ../rules/area { Area, Pixel }
@@ -16,14 +16,6 @@ with test_tabs
 data Placed { character: Text, box: List<(F64, F64)> }
 data Exported { font: Text, letters: List<Placed> }
 Exported is Json
-
-fn download(tab: BrowserTab, item: Str) -> List<u8> {
-  before = tab.downloads().size
-  tab.click("Export")
-  tab.click(role(:menuitem, item))
-  expect becomes_true(10s, () => tab.downloads().size > before)
-  tab.downloads()[before].body
-}
 
 // How far inside each side of a box the middle of a pixel is.
 fn depths(box: [(F64, F64)], x: Int, y: Int) -> List<F64> {
@@ -87,7 +79,8 @@ test "every painted pixel is in one exported box, and each box has ink near all 
   ]
   face = each(Face.poster, Face.wide, Face.slab)
   outline = if face == :slab { 0 } else { 12 }
-  tab = open_design(Design { ..with_text(sample, characters.join("")), face, outline })
+  shadow = each(0, 20)
+  tab = open_design(Design { ..with_text(sample, characters.join("")), face, outline, shadow })
   var slack = slack_in_boxes(tab, face.font_name, characters)
   expect slack.size == 10
 
@@ -110,6 +103,14 @@ test "the same goes for all of ASCII, in each of our fonts" {
   tab = open_design(Design { ..with_path(across(characters.join("")), snake), face, outline: 5 })
   slack = slack_in_boxes(tab, face.font_name, characters)
   expect slack.size == 47 and slack.all(pixels => pixels < 4.0)
+}
+
+test "the boxes hold the shadows of letters at every angle" {
+  set_time_limit(120s)
+  characters = List.filled_by(26, i => "{Char(u8(65 + i))}")
+  tab = open_design(Design { ..with_path(across(characters.join("")), snake), shadow: 13 })
+  slack = slack_in_boxes(tab, Face.poster.font_name, characters)
+  expect slack.size == 26 and slack.all(pixels => pixels < 4.0)
 }
 
 test "thin marks and lone accents have boxes, and invisible characters paint nothing" {

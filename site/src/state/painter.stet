@@ -41,6 +41,7 @@ pub fn paint(canvas: HTMLCanvasElement, scene: Scene) {
 }
 
 fn paint_line(pen: CanvasRenderingContext2D, line: Line, layout: Layout) {
+  pen.save()
   pen.text_align = :center
   pen.fill_style = line.fill
   pen.stroke_style = line.edge
@@ -48,9 +49,23 @@ fn paint_line(pen: CanvasRenderingContext2D, line: Line, layout: Layout) {
   // Half of a stroke is under the letter. A mitered corner would poke out of the letter's box.
   pen.line_width = 2.0 * layout.brief.outline * em
   pen.line_join = :round
+  if layout.brief.shadow > 0.0 {
+    cast_shadows(pen, line, layout.brief.shadow_offset(layout.size))
+  }
+
   for letter in layout.letters {
     if letter.box is not none { paint_letter(pen, letter, layout) }
   }
+
+  pen.restore()
+}
+
+// A canvas's own shadow is of one color even for an emoji, and doesn't turn with the pen. Nor is it
+// scaled, so that's done here. A fill's shadow falls on its outline, which is the same color.
+fn cast_shadows(pen: CanvasRenderingContext2D, line: Line, offset: F64) {
+  pen.shadow_color = line.edge
+  pen.shadow_offset_x = offset * F64(pen.canvas.width) / F64(frame_width)
+  pen.shadow_offset_y = offset * F64(pen.canvas.height) / F64(frame_height)
 }
 
 fn paint_letter(pen: CanvasRenderingContext2D, letter: Letter, layout: Layout) {

@@ -8,7 +8,7 @@ import ../rules/gesture { Gesture, Intent }
 import ../rules/point { Point }
 
 // Changes of one kind that follow each other quickly are undone together.
-pub type Burst = typing | nudging(Handle) | fill | edge | max_size | outline | tracking
+pub type Burst = typing | nudging(Handle) | fill | edge | max_size | outline | shadow | tracking
 
 // `pointer` tells the finger that's dragging from any other that touches the stage.
 pub data Drag { pointer: Int, gesture: Gesture }

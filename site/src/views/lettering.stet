@@ -1,6 +1,6 @@
 // The controls for how the letters look.
 import uploads
-import ../rules/design { Color, Face, Outline, SizeLimit, Tracking }
+import ../rules/design { Color, Face, Outline, Shadow, SizeLimit, Tracking }
 import ../state/fonts
 import ../state/own_font
 import ../state/studio
@@ -45,6 +45,14 @@ pub view Lettering() {
       most={12}
       unit="%"
       on.slide={set_outline(value)}
+    />
+    <Slider
+      label="Shadow"
+      amount={studio.design.shadow}
+      least={0}
+      most={20}
+      unit="%"
+      on.slide={set_shadow(value)}
     />
     <Slider
       label="Spacing"
@@ -136,6 +144,11 @@ fn set_max_size(pixels: Int) {
 fn set_outline(percent: Int) {
   outline = Outline.of(percent) else return
   studio.change(it => it.outline = outline, part_of: :outline)
+}
+
+fn set_shadow(percent: Int) {
+  shadow = Shadow.of(percent) else return
+  studio.change(it => it.shadow = shadow, part_of: :shadow)
 }
 
 fn set_tracking(percent: Int) {

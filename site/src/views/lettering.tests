@@ -1,4 +1,4 @@
-import test_tabs { TestColor, becomes_true, css }
+import test_tabs { TestColor, becomes_true, css, open_tab }
 import ../helpers { level, open_design, saved, verdict, with_text }
 import ../rules/area { Area }
 import ../rules/design { Design, Line }
@@ -28,9 +28,26 @@ test "each slider changes the fit, and is undone by itself" {
   tab.type("Largest size", "70")
   tab.type("Largest size", "60")
   expect verdict(tab).starts_with("Fits at 60 px.")
-  expect tab.texts(css(".amount")) == ["60 px", "10%", "20%"]
+  expect tab.texts(css(".amount")) == ["60 px", "10%", "0%", "20%"]
   tab.click("Undo")
   expect saved(tab) == Design { ..level, tracking: 20, outline: 10 }
+}
+
+test "the shadow is undone by itself, follows another tab, and goes with Start over" {
+  set_time_limit(120s)
+  tab = open_design(level)
+  expect (tab.attribute("Shadow", "min"), tab.attribute("Shadow", "max")) == (some("0"), some("20"))
+  tab.type("Outline", "3")
+  tab.type("Shadow", "19")
+  tab.type("Shadow", "20")
+  expect saved(tab) == Design { ..level, outline: 3, shadow: 20 }
+  tab.click("Undo")
+  expect saved(tab) == Design { ..level, outline: 3 } and tab.value("Shadow") == "0"
+
+  open_tab("/").type("Shadow", "7")
+  expect becomes_true(10s, () => tab.value("Shadow") == "7")
+  tab.click("Start over")
+  expect tab.value("Shadow") == "0" and saved(tab).shadow == 0
 }
 
 test "words jump over an area only if they may" {
