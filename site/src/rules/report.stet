@@ -104,7 +104,14 @@ data Placed {
   box: List<(F64, F64)>,
 }
 
-data Styled { text: Text, font_size: Int, outline_width: F64, fill: Text, edge: Text }
+data Styled {
+  text: Text,
+  font_size: Int,
+  outline_width: F64,
+  shadow_offset: F64,
+  fill: Text,
+  edge: Text,
+}
 
 data Document {
   headline: Text,
@@ -138,7 +145,8 @@ spec fn Styled.describes(self, line: Line, set: Layout?) -> Bool {
   @text == line.text and @fill == line.fill and @edge == line.edge and match set {
     some(layout) => @font_size == layout.size
       and identical(@outline_width, (layout.brief.outline * F64(layout.size)).round_to(2))
-    none => @font_size == 0 and @outline_width == 0.0
+      and identical(@shadow_offset, (layout.brief.shadow * F64(layout.size)).round_to(2))
+    none => @font_size == 0 and @outline_width == 0.0 and @shadow_offset == 0.0
   }
 }
 
@@ -186,6 +194,7 @@ fn styled(line: Line, set: Layout?) -> Styled {
     font_size: set?.size else 0,
     outline_width: set.map(layout => (layout.brief.outline * F64(layout.size)).round_to(2))
       else 0.0,
+    shadow_offset: set.map(layout => layout.brief.shadow_offset(layout.size).round_to(2)) else 0.0,
     fill: line.fill,
     edge: line.edge,
   }

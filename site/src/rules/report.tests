@@ -71,3 +71,8 @@ test "a blank line is listed with no size and no letters, and the top figures ar
     == [(0, 0.0), (100, 5.0), (0, 0.0)]
   expect read_back.letters.map(it => it.line) == [2, 2, 2]
 }
+
+test "a shadow's offset has two decimals" {
+  brief = Brief { ..brief_along([(100.0, 400.0), (900.0, 400.0)], "A"), shadow: 0.07 }
+  expect json_of([layout.accept(brief, 97, [100.0])]).contains(`"shadow_offset": 6.79,`)
+}

@@ -1,6 +1,6 @@
 import json { Json }
 import test_tabs { BrowserTab, css }
-import ../helpers { download, open_design, verdict, with_path, with_text }
+import ../helpers { download, open_design, verdict, wait_for_font, with_path, with_text }
 import ../png { Picture, read_png }
 import ../rules/area { Pixel }
 import ../rules/design { Design, Line, sample }
@@ -40,10 +40,19 @@ fn Print.at(self, right: Int, down: Int, letter: Size = 0) -> [u8] {
   @picture.pixel(x, y)
 }
 
+fn offsets(tab: BrowserTab) -> List<F64> {
+  var found = List<F64>()
+  for line in json.parse(download(tab, "Positions and angles as JSON")).at("lines").items() {
+    found.push(line.at("shadow_offset").float())
+  }
+
+  found
+}
+
 test "a shadow lies behind its letter, to the right and down" {
   set_time_limit(120s)
   tab = open_design(lone_i)
-  expect verdict(tab).starts_with("Fits at 200 px.")
+  expect verdict(tab).starts_with("Fits at 200 px.") and offsets(tab) == [20.0]
   print = print_of(tab)
   expect print.at(0, -70) == yellow and print.at(10, -70) == yellow
   expect print.at(28, -70) == plum and print.at(20, 10) == plum
@@ -52,7 +61,9 @@ test "a shadow lies behind its letter, to the right and down" {
 
 test "a shadow includes the outline" {
   set_time_limit(120s)
-  print = print_of(open_design(Design { ..lone_i, outline: 6, shadow: 20 }))
+  tab = open_design(Design { ..lone_i, outline: 6, shadow: 20 })
+  expect offsets(tab) == [40.0]
+  print = print_of(tab)
   expect print.at(64, -30) == plum and print.at(40, 47) == plum
   expect print.at(74, -30) == clear and print.at(40, 57) == clear
 }
@@ -70,7 +81,9 @@ test "each line's shadow goes by its own size and edge color" {
   set_time_limit(120s)
   red = Line { ..level_line("I", 440, 840, 550), fill: "#e0182d", edge: "#ffffff", max_size: 100 }
   lines = [level_line("I", 440, 840, 250), red, level_line("", 440, 840, 650)]
-  print = print_of(open_design(Design { ..lone_i, lines }))
+  tab = open_design(Design { ..lone_i, lines })
+  expect offsets(tab) == [20.0, 10.0, 0.0]
+  print = print_of(tab)
   expect print.at(28, -70) == plum
   expect print.at(14, -30, letter: 1) == white and print.at(23, -30, letter: 1) == clear
 }
@@ -120,4 +133,18 @@ test "the stage, the previews and the thumbnail show the same shadow, and the ba
       expect ((color.r, color.g, color.b) == (0, 0, 0xff)) == is_shaded
     }
   }
+}
+
+test "the exported offset follows the slider, Undo, Redo and a reload" {
+  set_time_limit(120s)
+  tab = open_design(lone_i)
+  tab.type("Shadow", "15")
+  expect offsets(tab) == [30.0]
+  tab.click("Undo")
+  expect offsets(tab) == [20.0]
+  tab.click("Redo")
+  expect offsets(tab) == [30.0]
+  tab.reload()
+  wait_for_font(tab)
+  expect offsets(tab) == [30.0]
 }
