@@ -64,6 +64,7 @@ In an export, x and y are the middle of a letter's baseline, in pixels from the 
   `shadow_offset`, in pixels to two decimals, which is 0 for a blank line.
 - A letter's box holds its shadow, as it holds its outline. So no shadow falls on another letter or a
   blocked area, or is cut off by the frame, and a deeper one can make a line smaller.
+- The warning about an edge color that's close in tone to the letters covers a shadow too.
 
 ## The rules it keeps
 

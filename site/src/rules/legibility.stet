@@ -47,13 +47,20 @@ pub fn smallest_line(composition: Composition) -> (Size, Layout) {
 }
 
 // What can make a line hard to read at any size.
-pub type Warning = upside_down(letters: Int) | low_contrast
+pub type Warning = upside_down(letters: Int) | low_contrast | low_shadow_contrast
 
 pub fn warnings(layout: Layout, design: Design, line: Line) -> List<Warning> {
   var found = List<Warning>()
   flipped = layout.letters.count(letter => letter.box is not none and letter.angle.abs() > 110.0)
   if flipped > 0 { found.push(:upside_down(flipped)) }
-  if design.outline > 0 and contrast(line.fill, line.edge) < 3.0 { found.push(:low_contrast) }
+  if contrast(line.fill, line.edge) < 3.0 {
+    if design.outline > 0 {
+      found.push(:low_contrast)
+    } else if design.shadow > 0 {
+      found.push(:low_shadow_contrast)
+    }
+  }
+
   found
 }
 

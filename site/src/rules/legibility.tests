@@ -40,3 +40,11 @@ test "there are warnings for flipped letters, and an outline that blurs them" {
   expect warnings(plain, sample, pale) == [:low_contrast]
   expect warnings(plain, Design { ..sample, outline: 0 }, pale) == []
 }
+
+test "a shadow can blur the letters too, but one color gets one warning" {
+  plain = at_size_100(level_brief("A B"))
+  pale = Line { ..sample.lines[0], edge: "#ffffff" }
+  expect warnings(plain, Design { ..sample, outline: 0, shadow: 1 }, sample.lines[0]) == []
+  expect warnings(plain, Design { ..sample, outline: 0, shadow: 1 }, pale) == [:low_shadow_contrast]
+  expect warnings(plain, Design { ..sample, shadow: 1 }, pale) == [:low_contrast]
+}

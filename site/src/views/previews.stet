@@ -57,5 +57,6 @@ fn advice(warning: Warning) -> Text {
   match warning {
     :upside_down(count) => "{count.with_noun("letter is", "letters are")} upside down. Try reversing or flattening the path."
     :low_contrast => "The outline is close in tone to the letters, so they’ll blur into it."
+    :low_shadow_contrast => "The shadow is close in tone to the letters, so they’ll blur into it."
   }
 }

@@ -67,3 +67,13 @@ test "the warnings cover every line that has letters" {
     "Line 3: 3 letters are upside down. Try reversing or flattening the path.",
   ]
 }
+
+test "with no outline, a shadow that's as pale as the letters gets a warning" {
+  set_time_limit(120s)
+  tab = open_design(level)
+  tab.type("Edge", "#ffffff")
+  expect tab.count(css(".advice")) == 0
+  tab.type("Shadow", "5")
+  expect tab.texts(css(".advice"))
+    == ["The shadow is close in tone to the letters, so they’ll blur into it."]
+}
