@@ -199,3 +199,12 @@ pub fn is_in_frame(shape: Shape) -> Bool {
 
   shape.is_within(frame_width * units_per_pixel, frame_height * units_per_pixel)
 }
+
+// Whether all of a shape is at least so many pixels from the frame's edges.
+pub fn is_inset(shape: Shape, pixels: Size) -> Bool {
+  shape.corners.all(corner => {
+    across = min(corner.x, frame_width * units_per_pixel - corner.x)
+    down = min(corner.y, frame_height * units_per_pixel - corner.y)
+    min(across, down) >= pixels * units_per_pixel
+  })
+}

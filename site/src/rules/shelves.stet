@@ -12,6 +12,9 @@ const hair = 0.05
 // The shape that an oval blocks reaches this much further from its middle than the oval does.
 const oval_reach = 1.006
 
+// Where shelves may go: off the areas, and `margin` pixels or more from the frame's edges.
+pub data Bounds { areas: List<Area>, margin: Size = 0 }
+
 data Stretch { left: F64, right: F64 }
 
 // The room that a line takes at one size, in pixels from the start of a level path. It can jump
@@ -45,7 +48,7 @@ pub data Shelf { y: F64, left: F64, right: F64, spare: F64, jumps: Int = 0 }
 
 pub fn Shelf.whole_path(self) -> Route { @path(0.0) }
 
-// A line on this path can't grow out of its strip.
+// A line on this path can hardly grow out of its strip, unless it jumps.
 pub fn Shelf.tight_path(self) -> Route { @path(@spare) }
 
 fn Shelf.path(self, trimmed: F64) -> Route {
@@ -54,10 +57,10 @@ fn Shelf.path(self, trimmed: F64) -> Route {
 }
 
 // Puts each strip as high as it will go, under `ceiling` and `leading` pixels under the last.
-pub fn shelve(strips: [Strip], areas: [Area], leading: F64, ceiling: F64 = 0.0) -> List<Shelf>? {
-  var shelves = List<Shelf>(), top = ceiling
+pub fn shelve(strips: [Strip], bounds: Bounds, leading: F64, ceiling: F64 = 0.0) -> List<Shelf>? {
+  var shelves = List<Shelf>(), top = max(ceiling, F64(bounds.margin))
   for strip in strips {
-    shelf = try strip.highest_shelf(areas, top)
+    shelf = try strip.highest_shelf(bounds, top)
     top = shelf.y + strip.bottom + leading
     shelves.push(shelf)
   }
@@ -67,10 +70,10 @@ pub fn shelve(strips: [Strip], areas: [Area], leading: F64, ceiling: F64 = 0.0) 
 
 // Of all the heights, the one with the fewest jumps, then the closest lines, and then the nearest
 // to the middle of the frame.
-pub fn shelve_neatly(strips: [Strip], areas: [Area], leading: F64) -> List<Shelf>? {
+pub fn shelve_neatly(strips: [Strip], bounds: Bounds, leading: F64) -> List<Shelf>? {
   var choices = List<List<Shelf>>()
-  for ceiling in 0..frame_height by 2 {
-    choices.push(shelve(strips, areas, leading, ceiling: F64(ceiling)) else break)
+  for ceiling in bounds.margin..frame_height by 2 {
+    choices.push(shelve(strips, bounds, leading, ceiling: F64(ceiling)) else break)
   }
 
   last = strips.size - 1
@@ -81,11 +84,11 @@ pub fn shelve_neatly(strips: [Strip], areas: [Area], leading: F64) -> List<Shelf
   })
 }
 
-fn Strip.highest_shelf(self, areas: [Area], ceiling: F64) -> Shelf? {
+fn Strip.highest_shelf(self, bounds: Bounds, ceiling: F64) -> Shelf? {
   if @length > F64(frame_width) { return none }
   var y = (ceiling - @top).ceil()
-  while y + @bottom <= F64(frame_height) {
-    open = open_stretches(areas, y + @top, y + @bottom)
+  while y + @bottom <= F64(frame_height - bounds.margin) {
+    open = open_stretches(bounds, y + @top, y + @bottom)
     shelves = List.filled_by(open.size, i => @shelf_from(open[i..], y)).filter_map(shelf => shelf)
     if shelves.min_by(shelf => (shelf.jumps, -shelf.spare)) is some(best) { return best }
     y += 1.0
@@ -118,17 +121,17 @@ fn Strip.shelf_from(self, open: [Stretch], y: F64) -> Shelf? {
   }
 }
 
-// The parts of a band across the frame that no area reaches into, from left to right.
-fn open_stretches(areas: [Area], top: F64, bottom: F64) -> List<Stretch> {
-  var covered = areas.filter_map(area => covered_by(area, top, bottom))
+// The parts of a band across the frame that no area or margin reaches into, from left to right.
+fn open_stretches(bounds: Bounds, top: F64, bottom: F64) -> List<Stretch> {
+  var covered = bounds.areas.filter_map(area => covered_by(area, top, bottom))
+  covered.push(Stretch { left: F64(frame_width - bounds.margin), right: F64(frame_width) })
   covered.sort_with((a, b) => a.left < b.left)
-  var open = List<Stretch>(), left = 0.0
+  var open = List<Stretch>(), left = F64(bounds.margin)
   for stretch in covered {
     if left < stretch.left { open.push(Stretch { left, right: stretch.left }) }
     left = max(left, stretch.right)
   }
 
-  if left < F64(frame_width) { open.push(Stretch { left, right: F64(frame_width) }) }
   open
 }
 

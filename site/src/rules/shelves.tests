@@ -5,8 +5,9 @@ import ./fit { fit }
 import ./samples { block_briefs, level_brief, level_line }
 
 // At size 100, each letter takes 60 pixels of the line, and its box is 52 wide and 72 high.
-fn paths(texts: [Text], areas: [Area]) -> List<(Int, Int, Int)>? {
-  shelves = try shelve_neatly(texts.map(text => Strip(level_brief(text), 100)), areas, 10.0)
+fn paths(texts: [Text], areas: [Area], margin: Size = 0) -> List<(Int, Int, Int)>? {
+  strips = texts.map(text => Strip(level_brief(text), 100))
+  shelves = try shelve_neatly(strips, Bounds { areas, margin }, 10.0)
   shelves.map(shelf => {
     path = shelf.tight_path()
     (Int(path[0].x), Int(path[1].x), Int(path[0].y))
@@ -22,6 +23,19 @@ test "a line jumps over an area only if it has room nowhere else" {
   expect paths(["ABCD ABCD"], [wall]) == some([(0, 1280, 394)])
   expect paths(["ABCD ABCD"], [Area { ..wall, bottom: 600 }]) == some([(384, 895, 672)])
   expect paths(["ABCD\u{a0}ABCD"], [wall]) is none
+}
+
+test "a margin is kept on every side" {
+  wall = Area { kind: :box, left: 300, top: 0, right: 1000, bottom: 720 }
+  expect paths(["ABCD ABCD"], [wall], margin: 24) == some([(21, 1260, 394)])
+
+  // The line is 72 pixels high and a hair more, and stands on a whole pixel.
+  below = Area { kind: :box, left: 0, top: 98, right: 1280, bottom: 720 }
+  expect paths(["AB"], [below], margin: 24) == some([(580, 701, 96)])
+  expect paths(["AB"], [Area { ..below, top: 97 }], margin: 24) is none
+  above = Area { ..below, top: 0, bottom: 622 }
+  expect paths(["AB"], [above], margin: 24) == some([(580, 701, 694)])
+  expect paths(["AB"], [Area { ..above, bottom: 623 }], margin: 24) is none
 }
 
 type Cell = Int where 0 <= it <= 16
@@ -50,8 +64,8 @@ test "on their shelves, lines that are set alone get the size that was planned, 
     shadow: settings.3,
   }
 
-  shelves =
-    shelve(block_briefs(design).map(brief => Strip(brief, size)), design.areas, 0.0) else return
+  strips = block_briefs(design).map(brief => Strip(brief, size))
+  shelves = shelve(strips, Bounds { areas: design.areas }, 0.0) else return
   for i, shelf in shelves { design.lines[i].path = shelf.tight_path() }
   layouts = block_briefs(design).map(brief => fit(brief).layout())
   expect layouts.all(layout => layout?.size == size) and compose(layouts) is not none

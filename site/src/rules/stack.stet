@@ -1,38 +1,71 @@
 // Breaks a headline afresh into lines, and gives them paths on which they come out large.
+import ./area { is_inset }
 import ./arrangement { arrange, can_be_spelled }
-import ./design { Design, Line, max_lines }
-import ./fit { max_characters, min_size }
+import ./curve { Curve }
+import ./design { Design, Line, Route, max_lines }
+import ./fit { fit, max_characters, min_size }
 import ./headline { Metrics }
+import ./layout { Layout }
 import ./letter { Brief }
-import ./shelves { Strip, shelve, shelve_neatly }
+import ./lines { level_path }
+import ./shelves { Bounds, Strip, shelve, shelve_neatly }
 import ./words { Word, breakings, have_same_words, joined, words_of }
+
+// How many pixels the letters are kept from the frame's edges, unless nothing fits so.
+const usual_margin = 24
+
+// A design that fits, and the size of its smallest line.
+data Stacking { design: Design, size: Int }
 
 // It's none if nothing that it tries has room.
 pub fn stacked(design: Design, measured: Map<Text, Metrics>) -> Design? {
   // No word is lost, repeated, split or moved, and the lines fit.
   claim if result is some(found) {
-    have_same_words(found.texts(), design.texts()) and smallest_size(found, measured) is not none
+    have_same_words(found.texts(), design.texts()) and smallest_size(found, measured, 0) is not none
   }
 
+  for margin in [usual_margin, 0] {
+    if largest(design, measured, Bounds { areas: copy design.areas, margin }) is some(found) {
+      return found.design
+    }
+  }
+
+  none
+}
+
+fn largest(design: Design, measured: Map<Text, Metrics>, bounds: Bounds) -> Stacking? {
   words = words_of(design.texts())
   if words.sum(word => word.characters.size) > max_characters { return none }
-  var best: Design? = none, best_size = 0
+  var best: Stacking? = none
   for count in 1..=max_lines {
-    found = best_with(count, words, design, measured) else continue
-    size = smallest_size(found, measured) else continue
-    if size > best_size { (best, best_size) = (found, size) }
+    found = best_with(count, words, design, measured, bounds) else continue
+    size = smallest_size(found, measured, bounds.margin) else continue
+    if size > (best?.size else 0) { best = Stacking { design: found, size } }
   }
 
   best
 }
 
-fn smallest_size(design: Design, measured: Map<Text, Metrics>) -> Int? {
+// It's none unless the lines, as the page sets them, fit and keep the margin.
+fn smallest_size(design: Design, measured: Map<Text, Metrics>, margin: Size) -> Int? {
   :fitted(composition) = arrange(try design.briefs(measured)) else return none
-  composition.layouts.filter_map(layout => layout?.size).min()
+  layouts = composition.layouts.filter_map(layout => layout)
+  if layouts.any(layout => is_in_margin(layout, margin)) { return none }
+  layouts.map(layout => layout.size).min()
+}
+
+fn is_in_margin(layout: Layout, margin: Size) -> Bool {
+  layout.letters.any(letter => letter.box is some(box) and not is_inset(box, margin))
 }
 
 // Tries every breaking into so many lines. The most even one wins a tie.
-fn best_with(count: Size, words: [Word], design: Design, measured: Map<Text, Metrics>) -> Design? {
+fn best_with(
+  count: Size,
+  words: [Word],
+  design: Design,
+  measured: Map<Text, Metrics>,
+  bounds: Bounds,
+) -> Design? {
   claim if result is some(found) { have_same_words(found.texts(), design.texts()) }
 
   choices = breakings(0, words.size, count)
@@ -45,14 +78,14 @@ fn best_with(count: Size, words: [Word], design: Design, measured: Map<Text, Met
     broken = with_texts(design, lines.map(line => line.join("")))
     briefs = broken.briefs(measured) else continue
     if not briefs.all(brief => can_be_spelled(brief)) { continue }
-    size = even_size(design, briefs, best_size)
+    size = even_size(briefs, bounds, best_size)
     if size > best_size and have_same_words(broken.texts(), design.texts()) {
       (best, best_size) = (broken, size)
     }
   }
 
   chosen = try best
-  on_shelves(chosen, try chosen.briefs(measured), best_size)
+  on_shelves(chosen, try chosen.briefs(measured), bounds, best_size)
 }
 
 // Lines keep their settings by number, and new ones copy the last.
@@ -63,10 +96,10 @@ fn with_texts(design: Design, texts: [Text]) -> Design {
 }
 
 // The largest size at which all the lines have room, or else `to_beat`.
-fn even_size(design: Design, briefs: [Brief], to_beat: Int) -> Int {
+fn even_size(briefs: [Brief], bounds: Bounds, to_beat: Int) -> Int {
   var size = to_beat
   while briefs.all(brief => size < brief.max_size)
-      and shelve(briefs.map(brief => Strip(brief, size + 1)), design.areas, 0.0) is not none {
+      and shelve(briefs.map(brief => Strip(brief, size + 1)), bounds, 0.0) is not none {
     size += 1
   }
 
@@ -75,12 +108,12 @@ fn even_size(design: Design, briefs: [Brief], to_beat: Int) -> Int {
 
 // Gives paths to lines that all have room at this size. What room is left goes first to a little
 // air between them, and then to those that can grow.
-fn on_shelves(take design: Design, briefs: [Brief], size: Int) -> Design {
+fn on_shelves(take design: Design, briefs: [Brief], bounds: Bounds, size: Int) -> Design {
   claim result.texts() == old design.texts()
 
   var strips = briefs.map(brief => Strip(brief, size)), sizes = briefs.map(_ => size)
   leading = [F64(size) / 8.0, F64(size) / 16.0].first_where(
-    pixels => shelve(strips, design.areas, pixels) is not none
+    pixels => shelve(strips, bounds, pixels) is not none
   ) else 0.0
 
   var level = size
@@ -88,19 +121,44 @@ fn on_shelves(take design: Design, briefs: [Brief], size: Int) -> Design {
     for i, brief in briefs {
       if sizes[i] < level or level == brief.max_size { continue }
       trial = strips[..i] + [Strip(brief, level + 1)] + strips[i + 1..]
-      if shelve(trial, design.areas, leading) is not none {
-        (strips, sizes[i]) = (trial, level + 1)
-      }
+      if shelve(trial, bounds, leading) is not none { (strips, sizes[i]) = (trial, level + 1) }
     }
 
     level += 1
   }
 
-  shelves = shelve_neatly(strips, design.areas, leading) else panic("the strips have room")
+  shelves = shelve_neatly(strips, bounds, leading) else panic("the strips have room")
   for i, shelf in shelves {
     is_largest = sizes[i] == briefs[i].max_size
-    design.lines[i].path = if is_largest { shelf.whole_path() } else { shelf.tight_path() }
+    path = if is_largest { shelf.whole_path() } else { shelf.tight_path() }
+    design.lines[i].path = reined_in(path, briefs[i], bounds.margin)
   }
 
   design
+}
+
+// The fit knows nothing of the margin, and grows a line into it if the path has slack, as it has
+// for a jump or a narrow letter. So this cuts from a level path's ends just enough to stop that.
+fn reined_in(path: Route, brief: Brief, margin: Size) -> Route {
+  if not grows_into_margin(path, brief, margin) { return path }
+  var too_little = 0, enough = path[1].x - path[0].x
+  while enough - too_little > 1 {
+    cut = (too_little + enough) / 2
+    if grows_into_margin(shortened(path, cut), brief, margin) {
+      too_little = cut
+    } else {
+      enough = cut
+    }
+  }
+
+  shortened(path, enough)
+}
+
+fn grows_into_margin(path: Route, brief: Brief, margin: Size) -> Bool {
+  curve = Curve.through(path.map(pixel => pixel.point()))
+  fit(Brief { ..brief, curve }) is :fitted(layout) and is_in_margin(layout, margin)
+}
+
+fn shortened(path: Route, pixels: Int) -> Route {
+  level_path(path[0].x + pixels / 2, path[1].x - pixels.ceil_div(2), path[0].y)
 }

@@ -1,7 +1,7 @@
 import ./area { Area, Kind, Pixel }
-import ./design { Lines }
+import ./design { Lines, Outline, Shadow }
 import ./headline { characters }
-import ./samples { block_metrics, design_of, level_line }
+import ./samples { block_briefs, block_metrics, design_of, level_line }
 
 fn stack(design: Design) -> Design? {
   used = design.texts().flat_map(text => characters(text)) + [" ", " \u{301}"]
@@ -57,6 +57,42 @@ test "lines aren't joined if an accent would land on the space" {
   expect stack(design_of(lines_of(["A", "\u{301}B"])))?.texts() == some(["A", "\u{301}B"])
 }
 
+// How many pixels the nearest box is from an edge of the frame.
+fn least_inset(design: Design) -> F64 {
+  :fitted(composition) = arrange(block_briefs(design)) else panic("what Stack gives fits")
+  corners = composition.entries().flat_map(entry => entry.letter.box?.corners else [])
+  insets = corners.flat_map(it => [it.x, it.y, 128_000 - it.x, 72_000 - it.y])
+  F64(insets.min() else panic("it has letters")) / 100.0
+}
+
+// Only the top of the frame is open, and of that only what's beside these areas.
+fn in_strip(height: area.Y, text: Str, areas: [Area] = []) -> Design {
+  below = Area { kind: :box, left: 0, top: height, right: 1280, bottom: 720 }
+  Design { lines: lines_of([text]), areas: [below] + areas }
+}
+
+fn size_of(design: Design) -> Int? {
+  :fitted(composition) = arrange(block_briefs(design)) else return none
+  composition.layouts.filter_map(layout => layout?.size).min()
+}
+
+test "the margin is given up only if not even the smallest size fits inside it" {
+  // At size 28 a box reaches 22.28 pixels above the baseline, and 2.68 below it.
+  small = stack(in_strip(50, "GO NOW")) else panic("there's room")
+  expect size_of(small) == 28 and least_inset(small) >= 24.0
+  jammed = stack(in_strip(49, "GO NOW")) else panic("there's room")
+  expect size_of(jammed) == 56 and least_inset(jammed) < 2.0
+}
+
+test "a line whose path has slack doesn't grow into the margin" {
+  post = Area { kind: :box, left: 500, top: 0, right: 780, bottom: 720 }
+  for height in 120..130 {
+    for design in [in_strip(height, "j"), in_strip(height, "ABC DEF", areas: [post])] {
+      expect 24.0 <= least_inset(stack(design) else panic("there's room")) < 28.0
+    }
+  }
+}
+
 table Key     | text: Str {
   a           | "A"
   w           | "W"
@@ -78,10 +114,12 @@ fn split_at_spaces(design: Design) -> List<Text> {
     .map(word => Text(word))
 }
 
-test "whatever the words and the areas, the same words come back, from the top down" (
+test "whatever the words and the areas, the same words come back in order, inside the margin" (
   keys: [[Key; 4]; 3],
   blocked: [(Kind, Cell, Cell, Cell, Cell); 2],
   may_jump: Bool,
+  outline: Outline,
+  shadow: Shadow,
 ) {
   set_time_limit(120s)
 
@@ -97,11 +135,14 @@ test "whatever the words and the areas, the same words come back, from the top d
     lines: lines_of(keys.map(line => line.map(key => key.text).join(""))),
     areas,
     may_jump,
+    outline,
+    shadow,
   }
 
   if split_at_spaces(before).is_empty() { return }
   after = stack(before) else panic("there's room")
   expect split_at_spaces(after) == split_at_spaces(before)
+  expect least_inset(after) >= 24.0
   expect Design { ..after, lines: before.lines } == before
   for i, line in after.lines {
     expect line.text == line.text.trim() and not line.text.is_empty()

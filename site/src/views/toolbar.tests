@@ -1,5 +1,6 @@
+import json { Json }
 import test_tabs { BrowserTab, css, role }
-import ../helpers { across, drag, hold, level, open_design, saved, saved_path, verdict }
+import ../helpers { across, download, drag, hold, level, open_design, saved, saved_path, verdict }
 import ../rules/area { Area }
 import ../rules/design { Design, sample }
 import ../rules/samples { design_of, level_line }
@@ -114,6 +115,16 @@ fn sizes(tab: BrowserTab) -> List<Int> {
   verdict(tab).split_text(" px").list().filter_map(part => part.cut_last(' ').1?.to_int())
 }
 
+data Placed { box: List<(F64, F64)> }
+data Exported { letters: List<Placed> }
+Exported is Json
+
+fn keeps_margin(tab: BrowserTab) -> Bool {
+  json.decode<Exported>(download(tab, "Positions and angles as JSON")).letters
+    .flat_map(letter => letter.box)
+    .all(((x, y)) => 24.0 <= x <= 1256.0 and 24.0 <= y <= 696.0)
+}
+
 test "Stack sets a long headline large beside its subject, and is one step to undo" {
   set_time_limit(120s)
   arctic = Design {
@@ -131,6 +142,7 @@ test "Stack sets a long headline large beside its subject, and is one step to un
   expect sizes(tab).size == 3 and sizes(tab).all(size => size >= 102)
   heights = saved(tab).lines.flat_map(line => line.path.map(pixel => pixel.y))
   expect heights == heights.sorted() and Set.of(heights).size == 3
+  expect keeps_margin(tab)
   tab.click("Undo")
   expect saved(tab) == arctic and tab.is_disabled("Undo")
 }
@@ -155,6 +167,14 @@ test "Stack joins lines that are as large on one, though no space has been typed
   tab.focus("Line 2")
   tab.click("Stack")
   expect tab.value("Headline") == "GO NOW" and sizes(tab) == [200]
+}
+
+test "Stack goes up to the edge if nothing fits 24 px from it" {
+  set_time_limit(120s)
+  tab = open_design(Design { ..across("GO NOW"), areas: [Area { ..wall, left: 0, top: 44 }] })
+  tab.click("Stack")
+  expect sizes(tab).size == 1 and sizes(tab)[0] >= 45 and saved_path(tab)[0].1 < 44
+  expect not keeps_margin(tab)
 }
 
 test "Stack says when it finds no room, and changes nothing" {
