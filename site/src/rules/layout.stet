@@ -20,7 +20,12 @@ pub type Layout {
   claim every i, letter in @letters { identical(letter, @brief.letter(i, @size, letter.along)) }
   claim every letter in @letters { letter.stands_on(@brief.curve) }
   claim every i, letter in @letters {
-    letter.has_box_round(@brief.headline.glyphs[i].metrics.ink, @size, @brief.outline, @brief.shadow)
+    letter.has_box_round(
+      @brief.headline.glyphs[i].metrics.ink,
+      @size,
+      @brief.outline,
+      @brief.shadow,
+    )
   }
   // Only a space, or the like, goes without a box.
   claim every letter in @letters { letter.box is not none or is_blank(letter.text) }

@@ -12,8 +12,9 @@ const hair = 0.05
 // The shape that an oval blocks reaches this much further from its middle than the oval does.
 const oval_reach = 1.006
 
-// Where shelves may go: off the areas, and `margin` pixels or more from the frame's edges.
-pub data Bounds { areas: List<Area>, margin: Size = 0 }
+// Where shelves may go: off the areas, and `margin` pixels or more from the frame's edges. With a
+// `max_hole`, each line has to be under the one before, with no more pixels than that between them.
+pub data Bounds { areas: List<Area>, margin: Size = 0, max_hole: F64? = none }
 
 data Stretch { left: F64, right: F64 }
 
@@ -56,13 +57,30 @@ fn Shelf.path(self, trimmed: F64) -> Route {
   ends.map(x => Pixel.nearest(Point { x, y: @y }))
 }
 
+fn Shelf.is_under(self, above: Shelf) -> Bool { @left < above.right and above.left < @right }
+
 // Puts each strip as high as it will go, under `ceiling` and `leading` pixels under the last.
 pub fn shelve(strips: [Strip], bounds: Bounds, leading: F64, ceiling: F64 = 0.0) -> List<Shelf>? {
-  var shelves = List<Shelf>(), top = max(ceiling, F64(bounds.margin))
-  for strip in strips {
-    shelf = try strip.highest_shelf(bounds, top)
-    top = shelf.y + strip.bottom + leading
-    shelves.push(shelf)
+  var shelves = List<Shelf>()
+
+  // The highest baseline that's still worth trying for each strip.
+  var highest = strips.map(strip => (max(ceiling, F64(bounds.margin)) - strip.top).ceil())
+  while shelves.size < strips.size {
+    i = shelves.size
+    above = copy shelves.last() else {
+      shelves.push(try strips[i].highest_shelf(bounds, highest[i], none))
+      continue
+    }
+
+    touching = above.y + strips[i - 1].bottom - strips[i].top
+    shelf = try strips[i].highest_shelf(bounds, max(highest[i], (touching + leading).ceil()), above)
+    if bounds.max_hole is some(most) and (shelf.y - touching > most or not shelf.is_under(above)) {
+      // This strip can come no closer, so the one above has to come down.
+      highest[i - 1] = above.y + max((shelf.y - touching - most).ceil(), 1.0)
+      shelves.truncate(i - 1)
+    } else {
+      shelves.push(shelf)
+    }
   }
 
   shelves
@@ -84,13 +102,17 @@ pub fn shelve_neatly(strips: [Strip], bounds: Bounds, leading: F64) -> List<Shel
   })
 }
 
-fn Strip.highest_shelf(self, bounds: Bounds, ceiling: F64) -> Shelf? {
+fn Strip.highest_shelf(self, bounds: Bounds, from: F64, above: Shelf?) -> Shelf? {
   if @length > F64(frame_width) { return none }
-  var y = (ceiling - @top).ceil()
+  var y = from
   while y + @bottom <= F64(frame_height - bounds.margin) {
     open = open_stretches(bounds, y + @top, y + @bottom)
     shelves = List.filled_by(open.size, i => @shelf_from(open[i..], y)).filter_map(shelf => shelf)
-    if shelves.min_by(shelf => (shelf.jumps, -shelf.spare)) is some(best) { return best }
+    best = shelves.min_by(shelf => {
+      (shelf.jumps, above is some(it) and not shelf.is_under(it), -shelf.spare)
+    })
+
+    if best is not none { return best }
     y += 1.0
   }
 

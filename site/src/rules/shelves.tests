@@ -42,6 +42,38 @@ type Cell = Int where 0 <= it <= 16
 
 const phrases = ["A", "Wj", "A BC", "AjA WAB C", "jAB\u{a0}C D"]
 
+fn barred(bars: [(Cell, Cell)]) -> List<Area> {
+  bars.map(((top, height)) => {
+    Area.between(:box, Pixel { x: 0, y: top * 40 }, Pixel { x: 1280, y: top * 40 + height * 5 })
+  })
+}
+
+// At size 100, a box reaches 71 pixels above its baseline and one below.
+fn is_open(y: Int, areas: [Area]) -> Bool {
+  24 < y - 71 and y + 1 < 696 and areas.all(area => y + 1 < area.top or area.bottom < y - 71)
+}
+
+test "close shelves are found whenever there are any, and are the highest" (
+  bars: [(Cell, Cell); 4],
+  hole: Cell,
+) {
+  set_time_limit(120s)
+  (areas, most) = (barred(bars), 2 + hole * 4)
+
+  // Going up from the last line, these are the baselines that have room for all the lines below.
+  open = List.filled_by(720, y => Int(y)).filter(y => is_open(y, areas))
+  var possible = [copy open, [], []]
+  for line in 1..3 {
+    possible[line] = open.filter(y => possible[line - 1].any(next => 72 < next - y <= 72 + most))
+  }
+
+  strips = List.filled_by(3, _ => Strip(level_brief("AB"), 100))
+  found = shelve(strips, Bounds { areas, margin: 24, max_hole: F64(most) }, 0.0)
+  expect found.map(shelves => shelves[0].y) == possible[2].first().map(y => F64(y))
+  shelves = found else return
+  expect [1, 2].all(i => 72.0 < shelves[i].y - shelves[i - 1].y <= F64(72 + most))
+}
+
 test "on their shelves, lines that are set alone get the size that was planned, and are clear" (
   picks: [Cell; 3],
   blocked: [(Kind, Cell, Cell, Cell, Cell); 3],

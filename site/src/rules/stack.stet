@@ -14,6 +14,10 @@ import ./words { Word, breakings, have_same_words, joined, words_of }
 // How many pixels the letters are kept from the frame's edges, unless nothing fits so.
 const usual_margin = 24
 
+// The holes that are allowed between lines that count as close, in ems of the largest stacking.
+// Each is tried only if the one before would cost too much of the size.
+const close_holes = [0.25, 0.5, 1.0]
+
 // A design that fits, and the size of its smallest line.
 data Stacking { design: Design, size: Int }
 
@@ -25,22 +29,38 @@ pub fn stacked(design: Design, measured: Map<Text, Metrics>) -> Design? {
   }
 
   for margin in [usual_margin, 0] {
-    if largest(design, measured, Bounds { areas: copy design.areas, margin }) is some(found) {
-      return found.design
-    }
+    if closest(design, measured, margin) is some(found) { return found.design }
   }
 
   none
 }
 
-fn largest(design: Design, measured: Map<Text, Metrics>, bounds: Bounds) -> Stacking? {
+// Gives up as much as a tenth of the size to have the lines close under one another.
+fn closest(design: Design, measured: Map<Text, Metrics>, margin: Size) -> Stacking? {
+  var bounds = Bounds { areas: design.areas, margin }
+  loose = try largest(design, measured, bounds, min_size)
+  at_least = max(loose.size - loose.size / 10, min_size)
+  for ems in close_holes {
+    bounds.max_hole = ems * F64(loose.size)
+    if largest(design, measured, bounds, at_least) is some(close) { return close }
+  }
+
+  loose
+}
+
+fn largest(
+  design: Design,
+  measured: Map<Text, Metrics>,
+  bounds: Bounds,
+  at_least: Int,
+) -> Stacking? {
   words = words_of(design.texts())
   if words.sum(word => word.characters.size) > max_characters { return none }
   var best: Stacking? = none
   for count in 1..=max_lines {
-    found = best_with(count, words, design, measured, bounds) else continue
+    found = best_with(count, words, design, measured, bounds, at_least) else continue
     size = smallest_size(found, measured, bounds.margin) else continue
-    if size > (best?.size else 0) { best = Stacking { design: found, size } }
+    if size > (best?.size else at_least - 1) { best = Stacking { design: found, size } }
   }
 
   best
@@ -65,6 +85,7 @@ fn best_with(
   design: Design,
   measured: Map<Text, Metrics>,
   bounds: Bounds,
+  at_least: Int,
 ) -> Design? {
   claim if result is some(found) { have_same_words(found.texts(), design.texts()) }
 
@@ -73,7 +94,7 @@ fn best_with(
     .filter(lines => lines.sum(line => line.size) <= max_characters)
     .sorted_by(lines => lines.sum(line => line.size * line.size))
 
-  var best: Design? = none, best_size = min_size - 1
+  var best: Design? = none, best_size = at_least - 1
   for lines in choices {
     broken = with_texts(design, lines.map(line => line.join("")))
     briefs = broken.briefs(measured) else continue

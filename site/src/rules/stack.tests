@@ -93,6 +93,46 @@ test "a line whose path has slack doesn't grow into the margin" {
   }
 }
 
+fn baselines(design: Design) -> List<Int> { design.lines.map(line => line.path[0].y) }
+
+// At their largest size of 100, two words have room above and below a bar, or smaller under it.
+fn across_bar(bottom: area.Y) -> Design {
+  column = in_column(300, [Line { ..level_line("ABC DEF", 0, 9, 9), max_size: 100 }])
+  bar = Area { kind: :box, left: 0, top: 130, right: 1280, bottom }
+  stack(Design { ..column, areas: column.areas + [bar] }) else panic("there's room")
+}
+
+test "a tenth of the size is given up to close a hole, and no more" {
+  // At size 90 a box reaches 69.4 pixels above the baseline, and 6.4 below it.
+  expect size_of(across_bar(543)) == 90 and baselines(across_bar(543)) == [613, 689]
+  expect size_of(across_bar(544)) == 100 and baselines(across_bar(544))[0] < 130
+}
+
+test "if the lines can't be really close, a small hole is preferred to a large one" {
+  // Each of three slots has room for one line. The top one has the most.
+  column = in_column(220, lines_of(["ABC DEF"]))
+  bars = [(150, 490), (570, 618)].map(((top, bottom)) => {
+    Area { kind: :box, left: 0, top, right: 1280, bottom }
+  })
+
+  found = stack(Design { ..column, areas: column.areas + bars }) else panic("there's room")
+  expect baselines(found).size == 2 and baselines(found)[0] > 490
+}
+
+test "lines that don't jump stay on one side of a subject in the middle" {
+  subject = Area {
+    kind: :oval,
+    left: 440,
+    top: each(0, 100),
+    right: each(839, 840, 841),
+    bottom: 720,
+  }
+
+  design = Design { lines: lines_of(["ABC WD EFj"]), areas: [subject], may_jump: false }
+  found = stack(design) else panic("there's room")
+  expect found.lines.size == 3 and found.lines.count(line => line.path[0].x < 640) is 0 | 3
+}
+
 table Key     | text: Str {
   a           | "A"
   w           | "W"

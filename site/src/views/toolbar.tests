@@ -142,7 +142,7 @@ test "Stack sets a long headline large beside its subject, and is one step to un
   expect sizes(tab).size == 3 and sizes(tab).all(size => size >= 102)
   heights = saved(tab).lines.flat_map(line => line.path.map(pixel => pixel.y))
   expect heights == heights.sorted() and Set.of(heights).size == 3
-  expect keeps_margin(tab)
+  expect keeps_margin(tab) and heights[2] - heights[0] <= 160 and heights[4] - heights[2] <= 160
   tab.click("Undo")
   expect saved(tab) == arctic and tab.is_disabled("Undo")
 }
