@@ -21,22 +21,62 @@ const close_holes = [0.25, 0.5, 1.0]
 // A design that fits, and the size of its smallest line.
 data Stacking { design: Design, size: Int }
 
+// Whether it has that design's words and that size, and keeps the margin.
+spec fn Stacking.is_of(self, design: Design, measured: Map<Text, Metrics>, margin: Size) -> Bool {
+  have_same_words(@design.texts(), design.texts())
+    and smallest_size(@design, measured, margin) == @size
+    and fits_inside(@design, measured, margin)
+}
+
+// Whether the design fits, with no corner of a box nearer than `margin` to an edge of the frame.
+spec fn fits_inside(design: Design, measured: Map<Text, Metrics>, margin: Size) -> Bool {
+  briefs = design.briefs(measured) else return false
+  :fitted(composition) = arrange(briefs) else return false
+  every line in composition.layouts {
+    if line is some(layout) { is_inside(layout, margin) }
+  }
+}
+
+spec fn is_inside(layout: Layout, margin: Size) -> Bool {
+  every letter in layout.letters {
+    if letter.box is some(box) {
+      every corner in box.corners {
+        100 * margin <= corner.x <= 100 * (1280 - margin)
+          and 100 * margin <= corner.y <= 100 * (720 - margin)
+      }
+    }
+  }
+}
+
 // It's none if nothing that it tries has room.
 pub fn stacked(design: Design, measured: Map<Text, Metrics>) -> Design? {
   // No word is lost, repeated, split or moved, and the lines fit.
   claim if result is some(found) {
-    have_same_words(found.texts(), design.texts()) and smallest_size(found, measured, 0) is not none
+    have_same_words(found.texts(), design.texts()) and fits_inside(found, measured, 0)
   }
 
-  for margin in [usual_margin, 0] {
-    if closest(design, measured, margin) is some(found) { return found.design }
+  // If it finds anything that fits 24 pixels from the edges, it keeps that margin, and closing the
+  // holes costs at most a tenth of the size.
+  spec inside = Bounds { areas: design.areas, margin: 24 }
+  claim if largest(design, measured, inside, min_size) is some(loose) {
+    result is some(found)
+      and fits_inside(found, measured, 24)
+      and smallest_size(found, measured, 24) is some(size)
+      and 10 * size >= 9 * loose.size
   }
 
-  none
+  (closest(design, measured, usual_margin) else try closest(design, measured, 0)).design
 }
 
 // Gives up as much as a tenth of the size to have the lines close under one another.
 fn closest(design: Design, measured: Map<Text, Metrics>, margin: Size) -> Stacking? {
+  claim match largest(design, measured, Bounds { areas: design.areas, margin }, min_size) {
+    some(loose) => result is some(found)
+      and found.is_of(design, measured, margin)
+      and 10 * found.size >= 9 * loose.size
+    none => result is none
+  }
+
   var bounds = Bounds { areas: design.areas, margin }
   loose = try largest(design, measured, bounds, min_size)
   at_least = max(loose.size - loose.size / 10, min_size)
@@ -54,6 +94,10 @@ fn largest(
   bounds: Bounds,
   at_least: Int,
 ) -> Stacking? {
+  claim if result is some(found) {
+    found.is_of(design, measured, bounds.margin) and found.size >= at_least
+  }
+
   words = words_of(design.texts())
   if words.sum(word => word.characters.size) > max_characters { return none }
   var best: Stacking? = none
@@ -68,6 +112,8 @@ fn largest(
 
 // It's none unless the lines, as the page sets them, fit and keep the margin.
 fn smallest_size(design: Design, measured: Map<Text, Metrics>, margin: Size) -> Int? {
+  claim if result is not none { fits_inside(design, measured, margin) }
+
   :fitted(composition) = arrange(try design.briefs(measured)) else return none
   layouts = composition.layouts.filter_map(layout => layout)
   if layouts.any(layout => is_in_margin(layout, margin)) { return none }
@@ -75,6 +121,8 @@ fn smallest_size(design: Design, measured: Map<Text, Metrics>, margin: Size) -> 
 }
 
 fn is_in_margin(layout: Layout, margin: Size) -> Bool {
+  claim result == not is_inside(layout, margin)
+
   layout.letters.any(letter => letter.box is some(box) and not is_inset(box, margin))
 }
 
