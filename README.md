@@ -81,7 +81,7 @@ it holds for each line by itself.
 | An accepted layout has each character of the headline once, in order along the curve. Two share a place only if one takes no room. | Where text is cut into characters, which keeps accents on their letters and flags and emoji whole. That comes from Stet's Unicode library. |
 | Blank characters at the ends of a headline have no ink and no width. | Which characters count as blank, and that the size and the letters' places are then exactly as they'd be without them. |
 | Each letter stands on the curve and is turned the way that it heads, to a hundredth of a pixel and of a degree. The curve is 128 samples of each piece between two of the path's points. | The formulas for a piece and its heading, and that the samples stay within a pixel and about a degree of the path that's drawn. |
-| A letter's box is the rectangle round its measured ink and outline, turned by its angle and moved to its position. Only a blank character can go without a box, and one that has none is never painted. | That the browser's measurements hold the ink, but for its soft edge, and which characters count as blank. Every pixel of an exported PNG is compared with the exported boxes, for ASCII in our three fonts, some accents, emoji and invisible characters, and one odd font as the artist's own. |
+| A letter's box is the rectangle round its measured ink, its outline and their shadow, turned by its angle and moved to its position. Only a blank character can go without a box, and one that has none is never painted. | That the browser's measurements hold the ink, but for its soft edge, and which characters count as blank. Every pixel of an exported PNG is compared with the exported boxes, for ASCII in our three fonts, some accents, emoji and invisible characters, and one odd font as the artist's own. That the shadow is painted where the box allows for it is tested in the same way, with letters at every angle. |
 | No box leaves the frame, or has a point in common with another box, or with an oval, a box or a badge of the design. | That each area is drawn on the stage where it blocks. |
 | No accepted layout has a right-to-left letter. A headline is refused as right-to-left text if it has one, and only then. | Which letters those are, which is compared with their scripts over all of Unicode, and that the one that's named is the first. |
 | The check refuses a layout only for one of those reasons. An area blocks no more than its rectangle, or a pixel beyond that for an oval. | That shapes with a gap between them are called apart, and that an oval blocks at most 1% beyond its rim. |
@@ -90,8 +90,9 @@ it holds for each line by itself.
 | Lines are accepted only if each is laid out whole from its own text, path and largest size, or is blank, and they have at most 150 characters in all. No box has a point in common with a box of any line. | Painting each line in its colors, and which line the previews grade. |
 | Lines that are clear of one another when each is set alone are set just like that. A line that's named for a reason of its own is the first that has one. | Sharing the room otherwise, which is compared with turning every largest size down by hand, and which line is named when they lack room only together. |
 | What Stack gives has the same words in the same order, and fits. That's checked on every call. Cutting a line into words keeps each visible character, once and in order. | Where a word ends, what becomes of blanks, the lines' settings and paths, and finding a large size or any room at all. |
-| The table's rows, and the CSV and the JSON as a reader parses them, have each character of each line that isn't blank, in order, with its line, position and angle. The files also have its size, and the JSON has the boxes and each line's text, size, outline and colors. | That the CSV's two decimals give the number back exactly, the names of the JSON's fields, and drawing the table. |
-| Each export starts from the design that the page has at that moment, with its text, path, areas, settings and font, even in the middle of a drag. Until that font has loaded and the text has been measured, there's no layout. No other code uses `Files.download`. | Painting the PNG, repainting the stage and the previews after a drag, an undo or a change of font, and that the browser measures and paints in the font that it's asked for. This proof rests on Stet's experimental model of a page. |
+| If Stack's search finds anything that fits 24 px from the frame's edges, then every box of what it gives is that far in, and its smallest line is at least nine tenths of the largest that the search found there. Both are checked on every call. | That the search finds such room when there is some, and that the lines come out close together. |
+| The table's rows, and the CSV and the JSON as a reader parses them, have each character of each line that isn't blank, in order, with its line, position and angle. The files also have its size, and the JSON has the boxes and each line's text, size, outline, shadow offset and colors. | That the CSV's two decimals give the number back exactly, the names of the JSON's fields, and drawing the table. |
+| Each export starts from the design that the page has at that moment, with its text, path, areas, settings and font, even in the middle of a drag. Until that font has loaded and the text has been measured, there's no layout. No other code uses `Files.download`. | Painting the PNG, that every picture has the same shadow, repainting the stage and the previews after a drag, an undo or a change of font, and that the browser measures and paints in the font that it's asked for. This proof rests on Stet's experimental model of a page. |
 | A stroke that stays within 20 px of its start is never made into a path. | That other strokes are, and that the page then keeps the old path. |
 
 That lines which are clear at 30 px never get "Won't fit" is only tested. So are editing, undo, saving, the previews' figures and warnings, and all else that
@@ -99,9 +100,11 @@ the page draws and does. The ranges of a design's numbers are checked when a sav
 
 ## Choices and limits
 
-- A letter's box is the turned rectangle round its ink and outline, and one pixel more. The ink's
-  soft edge may stray from it by less than a pixel. A space has a position but no box, so an
+- A letter's box is the turned rectangle round its ink, outline and shadow, and one pixel more. The
+  ink's soft edge may stray from it by less than a pixel. A space has a position but no box, so an
   ordinary one may lie over a blocked area.
+- A shadow opens the spacing only as far as its box needs, and a space starts where the shadow ends.
+  The sample goes from 97 px to 86 with a shadow of 10%.
 - If a font shows nothing for a letter or its accent, or draws É just as it draws E, the page names
   that character and sets nothing, even where the font drops the accent on purpose. It can't tell
   that a shape is merely the wrong one. A character that the font lacks comes from another, if the
@@ -137,8 +140,12 @@ the page draws and does. The ranges of a design's numbers are checked when a sav
 - A new line gets a level path, away from the others. Only the current line's path is reached by Tab,
   and the numbers beside the path tools choose a line too.
 - Wrap subject takes an arc that moves or shrinks another line only if no other arc has room.
-- Stack's paths are always level. If words may jump, a line may
-  jump over an area. A path is only as long as its line needs, unless that's at its largest size.
+- Stack keeps its margin even if that leaves the lines at 28 px, and otherwise keeps none. Lines are
+  close if each is under the one before, and not across the subject from it, with at most a quarter
+  of an em between them. Failing that it allows half an em, and then a whole one. If even that would
+  cost more than a tenth, it takes the largest, holes and all. One line has no holes.
+- Stack's paths are always level. If words may jump, a line may jump over an area. A path is only as
+  long as its line needs, unless that's at its largest size.
   Stack drops the blanks at the headline's ends too. It may break a gap that has an ordinary space
   beside a no-break one, and won't join a line that starts with a lone accent to the one before.
 - Letters are set one by one from left to right, with no kerning or joining. So a headline with a
