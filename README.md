@@ -68,37 +68,60 @@ In an export, x and y are the middle of a letter's baseline, in pixels from the 
 
 ## The rules it keeps
 
-A search proposes a layout, and one small function, `accept` in site/src/rules/layout.stet, checks
-it. Another, `compose` in composition.stet, checks the lines against one another. Only what has
-passed both can be painted or exported.
+A search proposes a layout. Then `accept`, in site/src/rules/layout.stet, checks each line, and
+`compose`, in composition.stet, checks the lines against one another. Only what has passed both can
+be painted or exported.
 
-Each rule here is proved for every input on which the code returns, as far as its row says. Nothing
-proves that the code never panics. Where a row or a choice below speaks of a headline and its path,
-it holds for each line by itself.
+The rules on the left below are proved. These gaps apply to all of them:
 
-| Proved | Where the proof stops, and tests take over |
+- Nothing proves that the page never panics, or that it answers in good time.
+- The proofs are about each letter's box, which comes from the browser's measurements. That the
+  painted letter and its shadow stay in that box is only tested, pixel by pixel: for ASCII in our
+  three fonts, some accents, emoji and invisible characters, one odd font, and shadows at every angle.
+- Where text is cut into characters, which keeps accents on their letters and flags and emoji whole,
+  is only tested. So is which characters count as blank, as no-break spaces or as right-to-left.
+- What the page draws and says is only tested, including the areas on the stage, the table, the
+  previews' grades and warnings, and the PNGs. So are editing, undo and saving.
+
+### Each line by itself
+
+| Proved | Only tested |
 |-|-|
-| An accepted layout has each character of the headline once, in order along the curve. Two share a place only if one takes no room. | Where text is cut into characters, which keeps accents on their letters and flags and emoji whole. That comes from Stet's Unicode library. |
-| Blank characters at the ends of a headline have no ink and no width. | Which characters count as blank, and that the size and the letters' places are then exactly as they'd be without them. |
-| Each letter stands on the curve and is turned the way that it heads, to a hundredth of a pixel and of a degree. The curve is 128 samples of each piece between two of the path's points. | The formulas for a piece and its heading, and that the samples stay within a pixel and about a degree of the path that's drawn. |
-| A letter's box is the rectangle round its measured ink, its outline and their shadow, turned by its angle and moved to its position. Only a blank character can go without a box, and one that has none is never painted. | That the browser's measurements hold the ink, but for its soft edge, and which characters count as blank. Every pixel of an exported PNG is compared with the exported boxes, for ASCII in our three fonts, some accents, emoji and invisible characters, and one odd font as the artist's own. That the shadow is painted where the box allows for it is tested in the same way, with letters at every angle. |
-| No box leaves the frame, or has a point in common with another box, or with an oval, a box or a badge of the design. | That each area is drawn on the stage where it blocks. |
-| No accepted layout has a right-to-left letter. A headline is refused as right-to-left text if it has one, and only then. | Which letters those are, which is compared with their scripts over all of Unicode, and that the one that's named is the first. |
-| The check refuses a layout only for one of those reasons. An area blocks no more than its rectangle, or a pixel beyond that for an oval. | That shapes with a gap between them are called apart, and that an oval blocks at most 1% beyond its rim. |
-| A headline is laid out whole, or else it's reported as blank, too long, right-to-left, missing from the font or "Won't fit". That last always leaves something over, the part that it shows has room, and the two make up the headline. | The words on the page, that no more is left over than need be, and noticing that a font doesn't show a letter or an accent, or shows a stand-in. |
-| It never says "Won't fit" if the headline passes the check at 28 px in one piece, with its straight-line spacing, its spaces left open and no area in a no-break space. It has to start at a multiple of 4 px along the path, and end before the path does. | Which spaces are no-break ones, and whether an area is in one. Finding a layout that needs a jump or opened spacing, keeping words whole and joined ones together, skipping invisible characters, and finding a large size. It needn't be the largest, and "Won't fit" doesn't mean that no layout exists. |
-| Lines are accepted only if each is laid out whole from its own text, path and largest size, or is blank, and they have at most 150 characters in all. No box has a point in common with a box of any line. | Painting each line in its colors, and which line the previews grade. |
-| Lines that are clear of one another when each is set alone are set just like that. A line that's named for a reason of its own is the first that has one. | Sharing the room otherwise, which is compared with turning every largest size down by hand, and which line is named when they lack room only together. |
-| What Stack gives has the same words in the same order, and fits. That's checked on every call. Cutting a line into words keeps each visible character, once and in order. | Where a word ends, what becomes of blanks, the lines' settings and paths, and finding a large size or any room at all. |
-| If Stack's search finds anything that fits 24 px from the frame's edges, then every box of what it gives is that far in, and its smallest line is at least nine tenths of the largest that the search found there. Both are checked on every call. | That the search finds such room when there is some, and that the lines come out close together. |
-| The table's rows, and the CSV and the JSON as a reader parses them, have each character of each line that isn't blank, in order, with its line, position and angle. The files also have its size, and the JSON has the boxes and each line's text, size, outline, shadow offset and colors. | That the CSV's two decimals give the number back exactly, the names of the JSON's fields, and drawing the table. |
-| Each export starts from the design that the page has at that moment, with its text, path, areas, settings and font, even in the middle of a drag. Until that font has loaded and the text has been measured, there's no layout. No other code uses `Files.download`. | Painting the PNG, that every picture has the same shadow, repainting the stage and the previews after a drag, an undo or a change of font, and that the browser measures and paints in the font that it's asked for. This proof rests on Stet's experimental model of a page. |
-| A stroke that stays within 20 px of its start is never made into a path. | That other strokes are, and that the page then keeps the old path. |
+| Each character is placed once, in order along the curve. Two share a place only if one takes no room. | Keeping words whole, and those with no-break spaces together. |
+| Blank characters at a line's ends have no ink and no width. | That they change neither the size nor any letter's place. |
+| Each letter stands on the curve and is turned the way that it heads, to a hundredth of a pixel and of a degree. | That this curve is within a pixel, and about a degree, of the path that's drawn. |
+| A letter's box is the turned rectangle round its measured ink, outline and shadow. Only a blank character can go without a box, and then it isn't painted. | Noticing that a font doesn't show a letter or an accent, or shows a stand-in. |
+| No box leaves the frame, or touches another box or a blocked area. | |
+| A line is refused as right-to-left text if it has a right-to-left letter, and only then. | That the letter that's named is the first. |
+| The check refuses a layout only for breaking a rule above. An area blocks no more than its rectangle, or a pixel beyond that for an oval. | That shapes with a gap between them are called apart, and that an oval blocks at most 1% beyond its rim. |
+| A line is laid out whole, or else it's reported as blank, too long, right-to-left, missing from the font or "Won't fit". That last splits the text into a part that has room and a part that's left over, and loses none. | That no more is left over than need be. |
+| A line never gets "Won't fit" if it has room at 28 px in one piece, spaced as on a straight path, from some multiple of 4 px along its path. Room means that it passes the check, ends before the path does, has no space squeezed shut, and has no area in a no-break space. | Finding a layout that needs a jump or opened spacing, and finding a large size. It needn't be the largest, and "Won't fit" doesn't mean that no layout exists. |
 
-That lines which are clear at 30 px never get "Won't fit" is only tested. So are editing, undo, saving, the previews' figures and warnings, and all else that
-the page draws and does. The ranges of a design's numbers are checked when a saved one is read.
+### Lines together
+
+| Proved | Only tested |
+|-|-|
+| Lines are accepted only if each is blank, or laid out whole from its own text, path and largest size. They have at most 150 characters in all, and no box touches another line's. | |
+| Lines that are clear of one another when each is set alone are set just like that. | Sharing the room otherwise. So is any "Won't fit" for lines that run into each other, including that it never comes if they're clear at 30 px. |
+| A line that's named for a problem of its own really has that problem. | That it's the first such line, and which is named when lines lack room only together. |
+| Stack's answer has the same words in the same order, and fits. That's checked on every call. Cutting a line into words keeps each visible character, once and in order. | Where a word ends, and what becomes of blanks. That Stack leaves the areas and the settings alone. That it finds a large size, or any room at all. |
+| If Stack finds any way to fit 24 px from the frame's edges, its answer keeps that margin. Its smallest line is then at most a tenth smaller than in the best way that it found. Both are checked on every call. | That it finds such a way when there is one, and that the lines come out close under one another. |
+
+No rule says that the lines read in order on the picture. REVIEWS.md has cases where they don't.
+
+### Exports and drawing
+
+| Proved | Only tested |
+|-|-|
+| The table, the CSV and the JSON have every character of each line that isn't blank, in order, with its line, position and angle. The files also have its size. The JSON has its box, and each line's text, size, outline, shadow offset and colors. | That the CSV's two decimals give the number back exactly, and the names of the JSON's fields. |
+| Every export starts from the design and the font that the page has at that moment, even in the middle of a drag. There's no layout until that font has loaded and the text has been measured. This proof rests on Stet's experimental model of a page. | That the browser measures and paints in the font that it's asked for, and that the stage, the previews and the PNGs agree, shadows included. |
+| A stroke that stays within 20 px of its start never becomes a path. | That other strokes do, and that the page otherwise keeps the old path. |
+
+The ranges of a design's numbers are checked when a saved one is read.
 
 ## Choices and limits
+
+Where one of these speaks of a headline and its path, it holds for each line by itself.
 
 - A letter's box is the turned rectangle round its ink, outline and shadow, and one pixel more. The
   ink's soft edge may stray from it by less than a pixel. A space has a position but no box, so an
