@@ -1,6 +1,6 @@
 import json
 import test_tabs { css, open_tab, wait }
-import ./helpers { across, level, notices, open_design, saved, verdict, wait_for_font }
+import ./helpers { across, level, notices, open_design, saved, verdict, wait_for_font, with_text }
 import ./rules/design { Design, Line, sample }
 import ./rules/samples { level_line }
 
@@ -66,6 +66,40 @@ test "a burst of typing is undone and redone as one step" {
   tab.press("ctrl+shift+z")
   tab.click("Redo")
   expect tab.value("Headline") == "TWO" and tab.is_disabled("Redo")
+}
+
+test "the keys undo and redo the removal of a line, from the field that gets the focus" {
+  set_time_limit(120s)
+  tab = open_design(sample)
+  for (field, text) in [("Line 2", "BIG"), ("Line 3", "NEWS")] {
+    tab.click("Add line")
+    tab.type(field, text)
+  }
+
+  tab.click("Remove line 3")
+  for redo in ["ctrl+shift+z", "ctrl+y"] {
+    tab.press("ctrl+z")
+    expect saved(tab).texts() == [sample.lines[0].text, "BIG", "NEWS"]
+    tab.press(redo)
+    expect saved(tab).texts() == [sample.lines[0].text, "BIG"]
+  }
+}
+
+test "Ctrl+Z in a line's field undoes Stack" {
+  set_time_limit(120s)
+  text = "I SURVIVED 100 DAYS IN THE ARCTIC"
+  tab = open_design(sample)
+  if each(true, false) {
+    tab.type("Headline", text)
+  } else {
+    tab.press_in("Headline", "ctrl+a")
+    tab.paste("Headline", text)
+  }
+
+  tab.click("Stack")
+  tab.click("Line 1")
+  tab.press("ctrl+z")
+  expect saved(tab) == with_text(sample, text) and tab.value("Headline") == text
 }
 
 test "the design outlasts a reload, and follows another tab" {
