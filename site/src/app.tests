@@ -1,6 +1,8 @@
 import json
-import test_tabs { css, open_tab, wait }
-import ./helpers { across, level, notices, open_design, saved, verdict, wait_for_font, with_text }
+import test_tabs { BrowserTab, css, open_tab, wait }
+import ./helpers {
+  across, level, notices, open_design, saved, two_lines, verdict, wait_for_font, with_text,
+}
 import ./rules/design { Design, Line, sample }
 import ./rules/samples { level_line }
 
@@ -100,6 +102,58 @@ test "Ctrl+Z in a line's field undoes Stack" {
   tab.click("Line 1")
   tab.press("ctrl+z")
   expect saved(tab) == with_text(sample, text) and tab.value("Headline") == text
+}
+
+fn expect_to_have(tab: BrowserTab, design: Design) {
+  expect saved(tab) == design
+  for i, text in design.texts() { expect tab.value(css("#line-{i + 1}")) == text }
+}
+
+test "wherever the focus is, each key takes one step through the designs that there were" {
+  set_time_limit(240s)
+  tab = open_design(two_lines)
+  tab.click("Every letter’s position and angle")
+  tab.type("Line 1", "GO")
+  before = saved(tab)
+  tab.type("Line 2", "ON")
+  after = saved(tab)
+
+  // Tab goes round every control of the page, and back to this one.
+  tab.focus("Start over")
+  loop {
+    for redo in ["ctrl+shift+z", "ctrl+y"] {
+      tab.press("ctrl+z")
+      expect_to_have(tab, before)
+      tab.press(redo)
+      expect_to_have(tab, after)
+    }
+
+    tab.press("tab")
+    if tab.is_focused("Start over") { break }
+  }
+}
+
+test "from a field, the keys go back and forth through every kind of change" {
+  set_time_limit(240s)
+  tab = open_design(two_lines)
+  var designs: List<Design> = [two_lines]
+  for step in ["Add line", "Line 3", "Oval", "Line 1", "Remove line 2", "Stack", "Start over"] {
+    if step.starts_with("Line") { tab.type(step, "GO ON") } else { tab.click(step) }
+    designs.push(saved(tab))
+  }
+
+  for earlier in reverse designs[..designs.size - 1] {
+    tab.press_in(css("#line-1"), "ctrl+z")
+    expect_to_have(tab, earlier)
+  }
+
+  // With nothing left to undo, the key does no more than the button would.
+  tab.press_in("Line 2", "ctrl+z")
+  expect_to_have(tab, two_lines)
+  for later in designs[1..] {
+    tab.press_in(css("#line-1"), "ctrl+y")
+    expect_to_have(tab, later)
+  }
 }
 
 test "the design outlasts a reload, and follows another tab" {
