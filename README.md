@@ -20,8 +20,13 @@ has been tried only in Chromium.
 5. Export every letter's position and angle as JSON or CSV, or the picture as a PNG.
 
 Tab reaches each handle, the arrows nudge whichever has the focus (further with Shift), and Delete
-removes the one that's highlighted. Changes to the design can be undone. The design, the picture and
-your own font are kept after a reload, and are the same in every tab.
+removes the one that's highlighted. The design, the picture and your own font are kept after a
+reload, and are the same in every tab.
+
+Changes to the design can be undone. Wherever the focus is, Ctrl+Z does just what the Undo button
+does, and Ctrl+Shift+Z or Ctrl+Y what Redo does. Only an input method that's still composing keeps
+them for itself. A field has no history of its own, so Undo in the browser's menu is the page's too,
+and Redo there does nothing.
 
 In an export, x and y are the middle of a letter's baseline, in pixels from the top left of a
 1280 × 720 picture. The angle is in degrees, clockwise about that point.

@@ -49,8 +49,32 @@ fn run(shortcut: Shortcut) {
 
 view Page() {
   var listener = shortcuts.Listener()
+  var is_composing = false
 
-  <div class="app dark" on.keydown={if @listener.press(event, commands) is some(id) { run(id) }}>
+  // The listener would leave Undo and Redo to a text field, whose own history knows only of typing.
+  fn use_key(event: KeyEvent) {
+    if @listener.press(KeyEvent { ..event, in_text_field: false }, commands) is some(id) { run(id) }
+  }
+
+  // The browser's menus reach that history too, and so does a key that an input method passes on.
+  fn replace_browser_undo(event: TextEvent) {
+    shortcut: Shortcut = match event.input_type {
+      "historyUndo" => :undo
+      "historyRedo" => :redo
+      else => return
+    }
+
+    event.prevent_default()
+    if not @is_composing { run(shortcut) }
+  }
+
+  <div
+    class="app dark"
+    on.keydown={use_key(event)}
+    on.beforeinput={replace_browser_undo(event)}
+    on.compositionstart={@is_composing = true}
+    on.compositionend={@is_composing = false}
+  >
     <Masthead/>
     <main>
       <section class="workbench" aria-label="Thumbnail">
