@@ -1,10 +1,56 @@
-// Just enough of a PNG reader to look at the pictures that the page exports, which are 8-bit RGBA.
+// Just enough of PNG to give the page a picture, and to look at those that it exports, which are
+// 8-bit RGBA.
+import crc
 
 pub data Picture { width: Int, height: Int, rgba: List<u8> }
 
 pub fn Picture.pixel(self, x: Int, y: Int) -> [u8] {
   start = (y * @width + x) * 4
   @rgba[start..start + 4]
+}
+
+// An opaque picture, in which `gray` gives each pixel's level from its x and y.
+pub fn gray_png(width: Int, height: Int, gray: fn(Int, Int) -> u8) -> List<u8> {
+  var header = List<u8>(), rows = List<u8>()
+  header.put_be32(u32(width))
+  header.put_be32(u32(height))
+  header.extend([8, 0, 0, 0, 0])
+  for y in 0..height {
+    rows.push(0)
+    for x in 0..width { rows.push(gray(x, y)) }
+  }
+
+  var file: List<u8> = [0x89, 'P', 'N', 'G', '\r', '\n', 0x1a, '\n']
+  add_chunk(edit file, "IHDR", header)
+  add_chunk(edit file, "IDAT", uncompressed_zlib(rows))
+  add_chunk(edit file, "IEND", [])
+  file
+}
+
+fn add_chunk(edit file: List<u8>, name: Str, contents: [u8]) {
+  file.put_be32(u32(contents.size))
+  file.extend(name)
+  file.extend(contents)
+  file.put_be32(crc.crc32(crc.crc32(0, name), contents))
+}
+
+fn uncompressed_zlib(bytes: [u8]) -> List<u8> {
+  var out: List<u8> = [0x78, 0x01], sum = 1, sum_of_sums = 0
+  for start in 0..bytes.size by 0xffff {
+    block = bytes[start..min(start + 0xffff, bytes.size)]
+    out.push(if start + block.size == bytes.size { 1 } else { 0 })
+    out.put_le16(u16(block.size))
+    out.put_le16(~u16(block.size))
+    out.extend(block)
+  }
+
+  for byte in bytes {
+    sum = (sum + byte) % 65_521
+    sum_of_sums = (sum_of_sums + sum) % 65_521
+  }
+
+  out.put_be32(u32((sum_of_sums << 16) | sum))
+  out
 }
 
 pub fn read_png(file: [u8]) -> Picture {

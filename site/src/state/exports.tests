@@ -5,7 +5,7 @@ import unicode
 import ../helpers {
   across, download, level, open_design, two_lines, verdict, wait_for_font, with_path, with_text,
 }
-import ../png { Picture, read_png }
+import ../png { Picture, gray_png, read_png }
 import ../rules/area { Area, Pixel }
 import ../rules/design { Design, Face, Line, sample }
 import ../rules/samples { design_of, level_line }
@@ -304,6 +304,43 @@ test "the thumbnail has the picture and the letters, and no badge" {
   // The cook's jacket is white, and the corner is purple.
   expect picture.pixel(500, 700) == [0xff, 0xff, 0xff, 0xff]
   expect picture.pixel(1184, 640)[0] > 80
+}
+
+fn choose_picture(tab: BrowserTab, file: [u8]) {
+  tab.add_file("mine.png", "image/png", file)
+  tab.type(css(".inputs input[type=file]"), "mine.png")
+  expect becomes_true(10s, () => tab.is_visible("Now move the blocked areas over your subject."))
+}
+
+// Expects the thumbnail to have these levels of gray, except in and just round the letters' boxes.
+fn expect_behind_letters(tab: BrowserTab, gray: fn(Int, Int) -> u8) {
+  exported = json.decode<Exported>(download(tab, "Positions and angles as JSON"))
+  boxes = exported.letters.map(letter => letter.box).filter(box => box.size == 4)
+  picture = read_png(download(tab, "Thumbnail as PNG"))
+  for y in 0..720 {
+    for x in 0..1280 {
+      own = gray(x, y)
+      if picture.pixel(x, y) == [own, own, own, 0xff] { continue }
+      if not boxes.any(box => depths(box, x, y).all(depth => depth > -1.0)) {
+        panic("({x}, {y}) should be {own}, and is {picture.pixel(x, y)[0]}")
+      }
+    }
+  }
+}
+
+fn stripes(x: Int) -> u8 {
+  if x % 2 == 0 { 0 } else { 255 }
+}
+
+test "a picture of the thumbnail's own size keeps its stripes, also after a reload" {
+  set_time_limit(180s)
+  tab = open_design(sample)
+  choose_picture(tab, gray_png(1280, 720, (x, _) => stripes(x)))
+  expect_behind_letters(tab, (x, _) => stripes(x))
+  tab.reload()
+  wait_for_font(tab)
+  expect becomes_true(10s, () => tab.is_visible("Remove your picture"))
+  expect_behind_letters(tab, (x, _) => stripes(x))
 }
 
 fn exported_rows(tab: BrowserTab) -> List<List<Text>> {
