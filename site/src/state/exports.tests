@@ -343,6 +343,34 @@ test "a picture of the thumbnail's own size keeps its stripes, also after a relo
   expect_behind_letters(tab, (x, _) => stripes(x))
 }
 
+// No pixel is like its neighbors, so any blur or shift shows.
+fn grain(x: Int, y: Int) -> u8 { u8.wrap(x * 89 + y * 151 + x * y / 7) }
+
+test "any picture that needs no scaling is cropped about its middle, at whole pixels" {
+  set_time_limit(180s)
+  (width, height) = each((1280, 720), (1280, 960), (1280, 721), (1283, 720), (1600, 720))
+  tab = open_design(with_text(level, "I"))
+  choose_picture(tab, gray_png(width, height, (x, y) => grain(x, y)))
+  expect_behind_letters(tab, (x, y) => grain(x + (width - 1280) / 2, y + (height - 720) / 2))
+}
+
+test "a picture that's scaled is cropped about its middle too, and an edge in it stays sharp" {
+  set_time_limit(120s)
+
+  // The dark corner ends at (320, 120) of the thumbnail.
+  (width, height, right, bottom, blur) = each((1600, 1200, 400, 300, 1), (800, 360, 240, 60, 2))
+  tab = open_design(with_text(level, "I"))
+  choose_picture(tab, gray_png(width, height, (x, y) => if x < right and y < bottom {
+    0
+  } else {
+    255
+  }))
+
+  picture = read_png(download(tab, "Thumbnail as PNG"))
+  expect picture.pixel(319 - blur, 119 - blur)[0] < 8
+  expect picture.pixel(320 + blur, 60)[0] > 247 and picture.pixel(160, 120 + blur)[0] > 247
+}
+
 fn exported_rows(tab: BrowserTab) -> List<List<Text>> {
   csv.rows(download(tab, "Positions and angles as CSV").utf8_lossy(), ',')[1..]
 }
