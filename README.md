@@ -13,7 +13,7 @@ has been tried only in Chromium.
 ## Using it
 
 1. Type a headline, on one to three lines. Add your own picture if you like, which is cropped about
-   its middle to 16:9.
+   its middle to 16:9. If that leaves 1280 × 720, an opaque one keeps its own pixels in the PNG.
 2. Block out the subject and the corner badge with ovals and boxes.
 3. Drag the path's points, draw a new path, pick a shape, or press **Wrap subject** or **Stack**.
 4. Watch the three small previews, which say how tall the letters come out.

@@ -3,6 +3,7 @@
 import browser
 import storage
 import widgets/toasts
+import ../rules/area { frame_height, frame_width }
 
 // The stage has more pixels than the thumbnail, so that it's sharp on a fine screen. The picture is
 // scaled to match once, and not at every repaint.
@@ -15,6 +16,9 @@ pub type Source = last_used | chosen(File) | sample
 
 pub var image: ImageBitmap? = none
 pub var is_own = false
+
+// For the thumbnail, the middle of a picture that needs no scaling. `image` would blur it.
+pub var unscaled: ImageBitmap? = none
 
 task restore { show(:last_used) }
 live other_tabs = storage.watch(storage_key, on.outside_change: show(:last_used))
@@ -50,6 +54,7 @@ fn choose(file: File) {
 
 fn show_file(file: File) -> Bool {
   picture = await window.create_image_bitmap(file) catch _ { return false }
+  @unscaled = unscaled_middle(picture)
   @image = filling_the_frame(picture)
   @is_own = true
   true
@@ -57,6 +62,7 @@ fn show_file(file: File) -> Bool {
 
 fn show_sample() {
   @image = await sample_picture() catch _ { none }
+  @unscaled = none
   @is_own = false
 }
 
@@ -78,5 +84,15 @@ fn filling_the_frame(picture: ImageBitmap) -> ImageBitmap {
   pen.scale(scale, scale)
   pen.draw_image(picture, -own_width / 2.0, -own_height / 2.0, own_width, own_height)
   picture.close()
+  canvas.transfer_to_image_bitmap()
+}
+
+// It's none unless the picture just fills the frame, across or down. The crop is at whole pixels.
+fn unscaled_middle(picture: ImageBitmap) -> ImageBitmap? {
+  (spare_width, spare_height) = (picture.width - frame_width, picture.height - frame_height)
+  if min(spare_width, spare_height) != 0 { return none }
+  canvas = OffscreenCanvas(frame_width, frame_height)
+  pen = canvas.get_context("2d") else panic("a new canvas has a 2D context")
+  pen.draw_image(picture, -spare_width / 2, -spare_height / 2)
   canvas.transfer_to_image_bitmap()
 }

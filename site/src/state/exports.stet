@@ -6,6 +6,7 @@ import ../rules/artwork { Artwork }
 import ../rules/design { Design }
 import ../rules/font { OwnFont }
 import ../rules/report
+import ./backdrop
 import ./fitting
 import ./own_font
 import ./painter { Scene }
@@ -66,7 +67,7 @@ fn save_text(text: Str, name: Str, media_type: Str) {
 pub fn save_thumbnail() {
   claim before save_png(scene, _) { belongs_to(scene.artwork, studio.design, own_font.status) }
 
-  save_png(painter.scene, "thumbnail.png")
+  save_png(Scene { ..painter.scene, image: backdrop.unscaled else backdrop.image }, "thumbnail.png")
 }
 
 pub fn save_letters() {

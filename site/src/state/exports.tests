@@ -371,6 +371,22 @@ test "a picture that's scaled is cropped about its middle too, and an edge in it
   expect picture.pixel(320 + blur, 60)[0] > 247 and picture.pixel(160, 120 + blur)[0] > 247
 }
 
+test "the thumbnail has no trace of a picture that has been replaced or removed" {
+  set_time_limit(120s)
+  tab = open_design(with_text(level, "I"))
+  with_sample = download(tab, "Thumbnail as PNG")
+  choose_picture(tab, gray_png(1280, 720, (_, _) => 10))
+  if each(true, false) {
+    tab.click("Remove your picture")
+    expect becomes_true(10s, () => not tab.is_visible("Remove your picture"))
+    expect download(tab, "Thumbnail as PNG") == with_sample
+  } else {
+    tab.store_file("picture", gray_png(16, 9, (_, _) => 200))
+    expect becomes_true(10s, () => tab.color_at(css(".preview-feed canvas"), 20.0, 4.0).r == 200)
+    expect_behind_letters(tab, (_, _) => 200)
+  }
+}
+
 fn exported_rows(tab: BrowserTab) -> List<List<Text>> {
   csv.rows(download(tab, "Positions and angles as CSV").utf8_lossy(), ',')[1..]
 }
