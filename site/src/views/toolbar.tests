@@ -2,7 +2,9 @@ import json { Json }
 import test_tabs { BrowserTab, css, role }
 import ../helpers { across, download, drag, hold, level, open_design, saved, saved_path, verdict }
 import ../rules/area { Area }
+import ../rules/curve { Curve }
 import ../rules/design { Design, sample }
+import ../rules/point { Point }
 import ../rules/samples { design_of, level_line }
 
 with test_tabs
@@ -52,6 +54,61 @@ test "a trembling tap keeps the old path, and a loop replaces it" {
 
   tab.pointer_up()
   expect saved_path(tab) == [(790, 360), (686, 502), (519, 448), (519, 272), (686, 218), (790, 360)]
+}
+
+fn draw(tab: BrowserTab, stroke: [Point]) {
+  tab.click("Draw")
+  hold(tab, (stroke[0].x, stroke[0].y), (stroke[0].x, stroke[0].y))
+  for point in stroke { tab.point_at(css("#stage"), point.x, point.y) }
+  tab.pointer_up()
+}
+
+// Whether the saved path comes within 15 px of each of these, in this order.
+fn passes(tab: BrowserTab, places: [(Int, Int)]) -> Bool {
+  curve = Curve.through(saved(tab).lines[0].points())
+  var along = 0.0
+  for (x, y) in places {
+    while (curve.at(along).position - Point { x: F64(x), y: F64(y) }).length() > 15.0 {
+      if along > curve.length() { return false }
+      along += 1.0
+    }
+  }
+
+  true
+}
+
+data Turned { angle: F64 }
+data Turns { letters: List<Turned> }
+Turns is Json
+
+test "four waves are followed, and a tremble is smoothed out" {
+  set_time_limit(180s)
+  tab = open_design(Design { ..sample, areas: [] })
+  draw(tab, List.filled_by(81, i => {
+    Point { x: 40.0 + 15.0 * F64(i), y: 300.0 - 45.0 * Point.toward(18.0 * F64(i)).y }
+  }))
+
+  expect passes(tab, List.filled_by(8, i => (115 + 150 * i, 255 + 90 * (i % 2))))
+  expect verdict(tab).starts_with("Fits")
+
+  draw(tab, List.filled_by(61, i => Point { x: F64(100 + 10 * i), y: F64(298 + 4 * (i % 2)) }))
+  expect saved_path(tab).size <= 6
+  expect json.decode<Turns>(download(tab, "Positions and angles as JSON")).letters
+    .all(letter => letter.angle.abs() <= 4.0)
+}
+
+test "a small half circle and a small ring are followed, the way that they were drawn" {
+  set_time_limit(120s)
+  tab = open_design(across("WOW"))
+  ring = List.filled_by(37, i => {
+    Point { x: 640.0, y: 360.0 } + Point.toward(180.0 + 10.0 * F64(i)) * 58.0
+  })
+
+  draw(tab, ring[..19])
+  expect passes(tab, [(640, 302)])
+  draw(tab, ring)
+  expect passes(tab, [(640, 302), (698, 360), (640, 418)])
+  expect verdict(tab).starts_with("Fits") and sizes(tab)[0] >= 90
 }
 
 test "each ready-made shape fits the sample, and can be reversed" {
