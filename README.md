@@ -120,7 +120,7 @@ No rule says that the lines read in order on the picture. REVIEWS.md has cases w
 |-|-|
 | The table, the CSV and the JSON have every character of each line that isn't blank, in order, with its line, position and angle. The files also have its size. The JSON has its box, and each line's text, size, outline, shadow offset and colors. | That the CSV's two decimals give the number back exactly, and the names of the JSON's fields. |
 | Every export starts from the design and the font that the page has at that moment, even in the middle of a drag. There's no layout until that font has loaded and the text has been measured. This proof rests on Stet's experimental model of a page. | That the browser measures and paints in the font that it's asked for, and that the stage, the previews and the PNGs agree, shadows included. |
-| A stroke that stays within 20 px of its start never becomes a path. | That other strokes do, and that the page otherwise keeps the old path. |
+| A stroke that stays within 20 px of its start never becomes a path. | That other strokes do, that the path follows them within 15 px unless it has all 24 points, and that the page otherwise keeps the old path. |
 
 The ranges of a design's numbers are checked when a saved one is read.
 
@@ -181,6 +181,12 @@ Where one of these speaks of a headline and its path, it holds for each line by 
   named. Those scripts' digits and punctuation aren't letters, and nor is a direction mark.
 - A stroke in Draw keeps the old path if it never gets 20 px from where it began, or is under 40 px
   long. A loop that ends where it began is a path.
+- For any other stroke inside the frame, the path runs the same way, with every part of each within
+  15 px of the other, and a tremble is smoothed out. The limit is the 24 points: if Draw finds none
+  that follow the stroke, the path gets all 24, runs from the stroke's start to its end, and misses
+  some of the bends between. Expect that past about 11 waves 90 px tall, 3 that are much taller, 4
+  turns of a spiral, or 3 sharp corners between long sides. What's drawn outside the frame counts
+  as on its edge.
 - The grades are a rule of thumb. A typical letter is clear from 8 px high, and mush below 5.5. They
   judge height alone, so white letters on a white hat are still "Clear".
 - Undo doesn't cover pictures or fonts. If one that was kept is gone or damaged, the sample picture

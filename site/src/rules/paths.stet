@@ -6,6 +6,7 @@ import ./fit { fit, opened_by }
 import ./layout { Layout }
 import ./letter { Brief, Letter }
 import ./point { Point }
+import ./tracing { gets_away, length_of, traced }
 
 pub table Preset | label: Str {
   arch           | "Arch"
@@ -27,43 +28,15 @@ pub fn Preset.path(self) -> Route {
 
 fn at(x: area.X, y: area.Y) -> Pixel { Pixel { x, y } }
 
-// These are in pixels. A stroke that's shorter, or stays nearer its start, is a slip of the hand.
+// A stroke of fewer pixels than this is a slip of the hand.
 const shortest_stroke = 40.0
-const least_reach = 20.0
-const stroke_per_point = 190.0
 
-// A few evenly spaced points of a stroke, which leaves out the wobble between them.
 pub fn from_stroke(stroke: [Point]) -> Route? {
   // However much a tap wobbles, it isn't a path.
   claim if stroke.all(point => (point - stroke[0]).length() < 20.0) { result is none }
 
-  var distances = List<F64>(), length = 0.0
-  for i, point in stroke {
-    if i > 0 { length += (point - stroke[i - 1]).length() }
-    distances.push(length)
-  }
-
-  if length < shortest_stroke or not gets_away(stroke) { return none }
-  pieces = (length / stroke_per_point).ceil().to_int_clamped(1, design.max_points - 1)
-  var points = List.filled_by(pieces + 1, n => {
-    along = length * F64(n) / F64(pieces)
-    next = distances.partition_point(it => it <= along)
-    if next == stroke.size { return stroke[next - 1] }
-    share = (along - distances[next - 1]) / (distances[next] - distances[next - 1])
-    stroke[next - 1].mixed(stroke[next], share)
-  })
-
-  // A small loop can fall between those points.
-  if not gets_away(points) {
-    farthest = stroke.max_by(point => (point - stroke[0]).length()) else panic("it has a length")
-    points = [stroke[0], farthest, stroke[stroke.size - 1]]
-  }
-
-  Route.of(points.map(point => Pixel.nearest(point)))
-}
-
-fn gets_away(points: [Point]) -> Bool {
-  points.any(point => (point - points[0]).length() >= least_reach)
+  if length_of(stroke) < shortest_stroke or not gets_away(stroke) { return none }
+  Route.of(traced(stroke))
 }
 
 // The subject is taken to be the largest area that isn't a badge.
