@@ -1,6 +1,8 @@
 import json { Json }
 import test_tabs { BrowserTab, css, role }
-import ../helpers { across, download, drag, hold, level, open_design, saved, saved_path, verdict }
+import ../helpers {
+  across, download, drag, hold, level, open_design, saved, saved_path, verdict, with_text,
+}
 import ../rules/area { Area }
 import ../rules/curve { Curve }
 import ../rules/design { Design, sample }
@@ -134,6 +136,31 @@ test "wrapping needs a subject, and then curves the path round it" {
   path = saved_path(tab)
   expect path[0].0 < 490 and path[2].1 < 300 and path[4].0 > 790
   expect verdict(tab).starts_with("Fits")
+}
+
+test "a headline is wrapped beside a standing person" {
+  set_time_limit(120s)
+  (left, right) = each((760, 1240), (40, 520))
+  person = Area { kind: :box, left, top: 60, right, bottom: 720 }
+  tab = open_design(Design { ..with_text(sample, "NO WAY"), areas: [person] })
+  tab.click("Wrap subject")
+  expect tab.is_enabled("Undo") and sizes(tab)[0] >= 120
+  angles = json.decode<Turns>(download(tab, "Positions and angles as JSON")).letters
+    .map(letter => letter.angle)
+  expect angles.all(angle => angle.abs() <= 90.0) and angles[5] - angles[0] > 10.0
+}
+
+test "the sample is still wrapped round its subject, and a full frame has no room" {
+  set_time_limit(120s)
+  tab = open_design(sample)
+  tab.click("Wrap subject")
+  expect sizes(tab)[0] >= 95 and saved_path(tab)[0].0 < 440 and saved_path(tab)[4].0 > 840
+
+  full = Design { ..with_text(sample, "NO WAY"), areas: [Area { ..wall, left: 0 }] }
+  other = open_design(full)
+  other.click("Wrap subject")
+  expect other.has_text(css("body"), " has room for this headline.")
+  expect saved(other) == full and other.is_disabled("Undo")
 }
 
 test "a new area is selected, so it can be nudged or removed at once" {
