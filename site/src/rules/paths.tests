@@ -150,6 +150,35 @@ test "a wrapped headline is large and the right way up, wherever the subject is"
   expect layout.letters.all(letter => letter.angle.abs() <= 100.0)
 }
 
+type Cell = Int where 0 <= it <= 16
+
+test "if a headline fits on a level path beside the subject, it's wrapped at least half as large" (
+  corners: (Cell, Cell, Cell, Cell),
+  is_oval: Bool,
+  is_long: Bool,
+) {
+  set_time_limit(120s)
+  subject = Area.between(
+    if is_oval { :oval } else { :box },
+    Pixel { x: corners.0 * 80, y: corners.1 * 10 },
+    Pixel { x: 1280 - corners.2 * 80, y: 720 - corners.3 * 10 },
+  )
+
+  (design, headline) = (with_subject(subject), block_headline(if is_long { "NO WAY" } else { "A" }))
+  by_hand = max(
+    size_on(design, headline, [at(0, 400), at(subject.left, 400)]),
+    size_on(design, headline, [at(subject.right, 400), at(1280, 400)]),
+  )
+
+  if by_hand == 0 { return }
+  path = wrapped(design, headline) else panic("there's room")
+  expect 2 * size_on(design, headline, path) >= by_hand
+}
+
+fn size_on(design: Design, headline: Headline, path: Route) -> Int {
+  fit(design.brief(Line { text: headline.text, path }, copy headline)).layout()?.size else 0
+}
+
 test "there's no wrapping a badge, or a subject that fills the frame" {
   whole = Area { kind: :box, left: 0, top: 0, right: 1280, bottom: 720 }
   badge = Area { kind: :badge, left: 600, top: 400, right: 700, bottom: 450 }
