@@ -167,6 +167,11 @@ Where one of these speaks of a headline and its path, it holds for each line by 
   on the same stretch of path can come in any order, with no space between them.
 - A new line gets a level path, away from the others. Only the current line's path is reached by Tab,
   and the numbers beside the path tools choose a line too.
+- Wrap subject takes the largest area that isn't a badge as the subject. It tries arcs of five ovals
+  round that, leaving out any that leave the frame. Between each side of it and the frame's edge, it
+  also tries gentle arches at nine heights, level or rising toward it, and one that's nearly upright.
+  It refuses only if none has room, with no jump and no letter upside down. It takes the largest
+  size, less a third for letters on their sides and a quarter for an arc that's only beside the subject.
 - Wrap subject takes an arc that moves or shrinks another line only if no other arc has room.
 - Stack keeps its margin even if that leaves the lines at 28 px, and otherwise keeps none. Lines are
   close if each is under the one before, and not across the subject from it, with at most a quarter

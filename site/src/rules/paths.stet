@@ -1,8 +1,8 @@
 // Ways to get a whole new path: ready-made, drawn by hand, or wrapped round the subject.
-import ./area { Area, Pixel }
+import ./area { Area, Pixel, frame_height, frame_width }
 import ./arrangement { together }
 import ./design { Design, Line, Route }
-import ./fit { fit, opened_by }
+import ./fit { fit, min_size, opened_by }
 import ./layout { Layout }
 import ./letter { Brief, Letter }
 import ./point { Point }
@@ -44,9 +44,15 @@ pub fn subject_of(design: Design) -> Area? {
   design.areas.filter(area => area.kind != :badge).max_by(area => area.width() * area.height())
 }
 
-// Tries many arcs round the subject, and returns the one on which a line reads best. It takes one
-// that disturbs the other lines only if there's no other.
+// An arc beside the subject doesn't wrap it, so its score counts for only this much.
+const beside_weight = 0.75
+
+// Tries many arcs round the subject and beside it, and returns the one on which a line reads best.
+// It takes one that disturbs the other lines only if there's no other.
 pub fn around_subject(design: Design, briefs: [Brief], line: Size) -> Route? {
+  subject = try subject_of(design)
+  arcs = arcs_around(subject).map(path => (path, 1.0))
+    + arcs_beside(subject).map(path => (path, beside_weight))
   headline = briefs[line].headline
   ems = headline.glyphs.sum(glyph => glyph.metrics.advance)
   var alone =
@@ -55,20 +61,21 @@ pub fn around_subject(design: Design, briefs: [Brief], line: Size) -> Route? {
   taken = letters_except(line, others?.layouts else alone)
 
   var best: Route? = none, best_score = 0.0, is_best_gentle = false
-  for path in arcs_around(try subject_of(design)) {
+  for (path, weight) in arcs {
     brief = design.brief(Line { ..design.lines[line], path }, copy headline)
     to_beat = if is_best_gentle { best_score } else { 0.0 }
 
     // A score is never more than the size, so a short arc needn't be tried.
-    if brief.curve.length() < to_beat * ems { continue }
-    var reached = score(fit(brief.avoiding(taken)).layout() else continue), is_gentle = true
+    if weight * brief.curve.length() < to_beat * ems { continue }
+    var reached = weight * score(fit(brief.avoiding(taken)).layout() else continue)
+    var is_gentle = true
     if reached <= to_beat { continue }
 
     // Once the line is on this arc, the others may have to share their room with it.
     if others is not none and not taken.is_empty() {
       alone[line] = fit(brief).layout()
       shared = together(alone)?.layouts else continue
-      reached = score(shared[line] else continue)
+      reached = weight * score(shared[line] else continue)
       is_gentle = letters_except(line, shared) == taken
     }
 
@@ -134,4 +141,42 @@ fn arc(center: Point, radii: Point, middle: F64, sweep: F64) -> Route? {
   }
 
   Route.of(path)
+}
+
+// The heights at which an arc beside the subject meets it, and how much lower it is at the frame's
+// edge. The first wins a tie.
+const heights = [380.0, 300.0, 460.0, 220.0, 540.0, 140.0, 620.0, 60.0, 690.0]
+const drops = [0.0, 200.0, 400.0]
+
+// Gentle arches across the room on each side of the subject, and a steep one for room that's
+// narrow.
+fn arcs_beside(subject: Area) -> List<Route> {
+  arches_across(F64(subject.left))
+    + arches_across(F64(frame_width - subject.right)).map(path => mirrored(path))
+}
+
+// It still runs from left to right.
+fn mirrored(path: Route) -> Route {
+  path.reversed().map(pixel => at(frame_width - pixel.x, pixel.y))
+}
+
+// These are for room that runs from the frame's left edge to a subject `width` pixels from it.
+fn arches_across(width: F64) -> List<Route> {
+  if width < F64(min_size) { return [] }
+  (left, right) = (width / 32.0, width - width / 32.0)
+  var ends: List<(Point, Point)> = [
+    (Point { x: 0.75 * width, y: 700.0 }, Point { x: right, y: 20.0 }),
+  ]
+  for drop in drops {
+    for y in heights {
+      if y + drop < F64(frame_height) {
+        ends.push((Point { x: left, y: y + drop }, Point { x: right, y }))
+      }
+    }
+  }
+
+  ends.map(((from, to)) => {
+    bulge = (to - from).unit().turned(Point.toward(-90.0)) * (width / 12.0)
+    [Pixel.nearest(from), Pixel.nearest(from.mixed(to, 0.5) + bulge), Pixel.nearest(to)]
+  })
 }
