@@ -267,3 +267,11 @@ test "Stack says when it finds no room, and changes nothing" {
   tab.click("Stack")
   expect tab.is_visible("Stack found no room for this headline.") and tab.is_disabled("Undo")
 }
+
+test "for right-to-left text, the stage, Stack and Wrap subject don't blame the room" {
+  set_time_limit(120s)
+  tab = open_design(with_text(sample, "HI שלום"))
+  tab.click(each("Stack", "Wrap subject"))
+  expect tab.texts(css(".prompt")) == ["Right-to-left text can’t be set"]
+  expect tab.is_visible("Right-to-left text can’t be set.") and tab.is_disabled("Undo")
+}
