@@ -275,3 +275,33 @@ test "for right-to-left text, the stage, Stack and Wrap subject don't blame the 
   expect tab.texts(css(".prompt")) == ["Right-to-left text can’t be set"]
   expect tab.is_visible("Right-to-left text can’t be set.") and tab.is_disabled("Undo")
 }
+
+test "whatever keeps a line from being set, the room is blamed only if it's the room" {
+  set_time_limit(180s)
+  (text, reason) = each(
+    ("مرحبا", "Right-to-left text can’t be set"),
+    ("GO \u{378}", "A character is missing from the font"),
+    ("I".repeat(151), "The headline is too long"),
+    ("GO", "The headline doesn’t fit"),
+  )
+
+  // The frame is full, so each of them lacks room as well.
+  lines = List.filled(each(0, 1), level_line("", 100, 700, 200)) + [level_line(text, 100, 700, 400)]
+  for button in ["Stack", "Wrap subject"] {
+    tab = open_design(Design { lines, areas: [Area { ..wall, left: 0 }] })
+    tab.focus(css("#line-{lines.size}"))
+    expect tab.texts(css(".prompt")) == [reason]
+    tab.click(button)
+    expect tab.is_disabled("Undo")
+    expect tab.has_text(css("[data-kind=warning]"), if text == "GO" { " room " } else { reason })
+    tab.close()
+  }
+}
+
+test "Stack names what it can't mend, though the verdict is of an earlier line's room" {
+  set_time_limit(120s)
+  tab = open_design(design_of([level_line("HHHH", 100, 140, 200), level_line("ש", 100, 700, 400)]))
+  expect verdict(tab).starts_with("Won’t fit.") and tab.is_visible("The headline doesn’t fit")
+  tab.click("Stack")
+  expect tab.is_visible("Right-to-left text can’t be set.")
+}
