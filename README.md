@@ -45,6 +45,8 @@ In an export, x and y are the middle of a letter's baseline, in pixels from the 
   lines, each set alone with a largest size of 30, are clear of one another.
 - If a line can't be set, the first such line is named, nothing is painted or exported, and the
   others show among the guides. Of lines that lack room only together, the later one is named.
+- The stage gives the verdict's reason in short. Stack and Wrap subject blame the room only if the
+  text that they'd set isn't right-to-left, missing from the font or too long, and otherwise say which.
 - The limit of 150 characters is for all lines together. Each preview grades the line whose letters
   are smallest, and the warnings cover every line.
 - **Stack** breaks all the words afresh into one to three lines, each under the one before, in the

@@ -49,7 +49,7 @@ test "right-to-left text is refused, and a direction mark isn't" {
   tab = open_design(across(text))
   expect verdict(tab).starts_with("Can’t set right-to-left text. It has the letter {letter}, ")
   expect tab.is_disabled("Export") and tab.texts(css(".reading")).all(it => it == "No headline")
-  expect tab.is_visible("The headline doesn’t fit") and tab.count(css(".letter-box")) == 0
+  expect tab.is_visible("Right-to-left text can’t be set") and tab.count(css(".letter-box")) == 0
   tab.type("Headline", "A\u{200f}B\u{61c}C")
   expect verdict(tab) == "Fits at 200 px. 5 characters placed, with no overlaps."
 }

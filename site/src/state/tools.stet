@@ -4,10 +4,12 @@ import ../rules/area { Kind }
 import ../rules/artwork { measured_briefs }
 import ../rules/design { Route, max_areas, max_lines }
 import ../rules/editing
+import ../rules/flaw { flaw_of }
 import ../rules/headline { is_blank }
 import ../rules/lines
 import ../rules/paths
 import ../rules/stack { stacked }
+import ./fitting
 import ./fonts
 import ./own_font
 import ./studio
@@ -71,18 +73,26 @@ pub fn wrap_subject() {
     some(path) => use_path(path)
     none => {
       what = if studio.has_several_lines { "line {studio.current + 1}" } else { "this headline" }
-      toasts.show("No arc round the subject has room for {what}.", kind: :warning)
+      refuse([studio.current], "No arc round the subject has room for {what}.")
     }
   }
 }
 
 pub fn stack() {
   if measured_briefs(studio.design, own_font.status, fonts.measured) is none { return }
-  found = stacked(studio.design, fonts.measured.metrics)
-    else return toasts.show("Stack found no room for this headline.", kind: :warning)
+  found = stacked(studio.design, fonts.measured.metrics) else {
+    every_line: List<Size> = List.filled_by(studio.design.lines.size, line => line)
+    return refuse(every_line, "Stack found no room for this headline.")
+  }
 
   stop_drawing()
   studio.change(it => it = found)
+}
+
+// Says why a tool couldn't set these lines. It blames the room only if nothing else is wrong.
+fn refuse(tried: [Size], no_room: Str) {
+  flaws = tried.filter_map(line => flaw_of(try fitting.outcome, line))
+  toasts.show(flaws.first().map(flaw => "{flaw.summary}.") else no_room, kind: :warning)
 }
 
 pub fn add_area(kind: Kind) {
