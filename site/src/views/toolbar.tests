@@ -199,7 +199,7 @@ fn sizes(tab: BrowserTab) -> List<Int> {
   verdict(tab).split_text(" px").list().filter_map(part => part.cut_last(' ').1?.to_int())
 }
 
-data Placed { box: List<(F64, F64)> }
+data Placed { line: Int, box: List<(F64, F64)> }
 data Exported { letters: List<Placed> }
 Exported is Json
 
@@ -229,6 +229,41 @@ test "Stack sets a long headline large beside its subject, and is one step to un
   expect keeps_margin(tab) and heights[2] - heights[0] <= 160 and heights[4] - heights[2] <= 160
   tab.click("Undo")
   expect saved(tab) == arctic and tab.is_disabled("Undo")
+}
+
+// From the leftmost of a line's boxes to the rightmost.
+fn span_of(exported: Exported, line: Int) -> (F64, F64) {
+  xs = exported.letters.filter(it => it.line == line).flat_map(it => it.box.map(corner => corner.0))
+  (xs.min() else panic("it has letters"), xs.max() else panic("it has letters"))
+}
+
+const masterpiece = Design {
+  ..across("A MASTERPIECE"),
+  face: :wide,
+  areas: [
+    Area { kind: :oval, left: 720, top: 230, right: 1180, bottom: 630 },
+    Area { kind: :box, left: 660, top: 560, right: 1200, bottom: 720 },
+    Area { kind: :box, left: 480, top: 100, right: 630, bottom: 210 },
+    sample.areas[2],
+  ],
+}
+
+const i_won = Design {
+  ..across("I WON !"),
+  areas: [Area { kind: :oval, left: 290, top: 60, right: 1010, bottom: 720 }, sample.areas[2]],
+}
+
+test "Stack doesn't put a short line off to the side of its neighbor" {
+  set_time_limit(120s)
+  tab = open_design(each(masterpiece, i_won))
+  tab.click("Stack")
+  exported = json.decode<Exported>(download(tab, "Positions and angles as JSON"))
+  for line in 2..=saved(tab).lines.size {
+    (above, below) = (span_of(exported, line - 1), span_of(exported, line))
+    expect below.0 < above.1 and above.0 < below.1
+  }
+
+  expect sizes(tab).all(size => size >= 79) and keeps_margin(tab)
 }
 
 const wall = Area { kind: :box, left: 420, top: 0, right: 1280, bottom: 720 }
