@@ -48,12 +48,40 @@ spec fn is_inside(layout: Layout, margin: Size) -> Bool {
   }
 }
 
+// Whether the design fits, and each line has some part straight under the line before.
+spec fn reads_in_order(design: Design, measured: Map<Text, Metrics>) -> Bool {
+  briefs = design.briefs(measured) else return false
+  :fitted(composition) = arrange(briefs) else return false
+  every i in 1..composition.layouts.size {
+    composition.layouts[i - 1] is some(above)
+      and composition.layouts[i] is some(below)
+      and starts_before_end_of(above, below)
+      and starts_before_end_of(below, above)
+  }
+}
+
+// Whether some corner of one line's boxes is to the left of some corner of the other's.
+spec fn starts_before_end_of(one: Layout, other: Layout) -> Bool {
+  any letter in one.letters {
+    any other_letter in other.letters {
+      letter.box is some(box)
+        and other_letter.box is some(other_box)
+        and any corner in box.corners {
+          any other_corner in other_box.corners { corner.x < other_corner.x }
+        }
+    }
+  }
+}
+
 // It's none if nothing that it tries has room.
 pub fn stacked(design: Design, measured: Map<Text, Metrics>) -> Design? {
   // No word is lost, repeated, split or moved, and the lines fit.
   claim if result is some(found) {
     have_same_words(found.texts(), design.texts()) and fits_inside(found, measured, 0)
   }
+
+  // No line is off to the side of the one before, where it could be read out of turn.
+  claim if result is some(found) { reads_in_order(found, measured) }
 
   // If it finds anything that fits 24 pixels from the edges, it keeps that margin, and closing the
   // holes costs at most a tenth of the size.

@@ -1,5 +1,5 @@
 import ./area { Area, Kind, Pixel }
-import ./design { Lines, Outline, Shadow }
+import ./design { Lines, Outline, Shadow, SizeLimit }
 import ./headline { characters }
 import ./samples { block_briefs, block_metrics, design_of, level_line }
 
@@ -133,6 +133,57 @@ test "lines that don't jump stay on one side of a subject in the middle" {
   expect found.lines.size == 3 and found.lines.count(line => line.path[0].x < 640) is 0 | 3
 }
 
+// The first and last x of each line's boxes.
+fn spans_of(design: Design) -> List<(Int, Int)> {
+  :fitted(composition) = arrange(block_briefs(design)) else panic("what Stack gives fits")
+  composition.lines().map(((_, layout)) => {
+    xs = layout.letters.flat_map(letter => letter.box?.corners else []).map(corner => Int(corner.x))
+    (xs.min() else panic("it has letters"), xs.max() else panic("it has letters"))
+  })
+}
+
+fn is_each_under_the_last(design: Design) -> Bool {
+  spans = spans_of(design)
+  List
+    .filled_by(spans.size - 1, i => i)
+    .all(i => max(spans[i].0, spans[i + 1].0) < min(spans[i].1, spans[i + 1].1))
+}
+
+type Slot = Int where 0 <= it <= 10
+
+// All that's open is three windows, one under another. Each is 100 pixels high.
+fn with_windows(windows: [(Int, Int)]) -> List<Area> {
+  var areas: List<Area> = [(0, 100), (200, 300), (400, 500), (600, 720)].map(((top, bottom)) => {
+    Area { kind: :box, left: 0, top, right: 1280, bottom }
+  })
+
+  for i, (left, right) in windows {
+    row = Area { kind: :box, left: 0, top: 100 + 200 * i, right: 1280, bottom: 200 + 200 * i }
+    areas.extend([Area { ..row, right: left }, Area { ..row, left: right }])
+  }
+
+  areas
+}
+
+test "lines are slid under one another if their windows allow it, and otherwise aren't used" (
+  slots: [(Slot, Slot); 3],
+  max_size: SizeLimit,
+) {
+  set_time_limit(120s)
+  windows = slots.map(((left, width)) => (40 + 50 * left, 290 + 50 * left + 40 * width))
+  line = Line { ..level_line("ABCD ABCD ABCD", 0, 9, 9), max_size }
+  found = stack(Design { lines: [line], areas: with_windows(windows) }) else panic("there's room")
+  expect is_each_under_the_last(found) and least_inset(found) >= 24.0
+
+  // At size 90 a word takes 240 pixels, of which its boxes span all but a few.
+  can_be_chained = List
+    .filled_by(windows[1].1 - windows[1].0 - 240, i => windows[1].0 + i)
+    .any(
+      x => [windows[0], windows[2]].all(((left, right)) => left + 20 < x + 240 and x < right - 20)
+    )
+  if can_be_chained { expect (size_of(found) else 0) >= min(max_size, 90) * 9 / 10 }
+}
+
 table Key     | text: Str {
   a           | "A"
   w           | "W"
@@ -182,7 +233,7 @@ test "whatever the words and the areas, the same words come back in order, insid
   if split_at_spaces(before).is_empty() { return }
   after = stack(before) else panic("there's room")
   expect split_at_spaces(after) == split_at_spaces(before)
-  expect least_inset(after) >= 24.0
+  expect least_inset(after) >= 24.0 and is_each_under_the_last(after)
   expect Design { ..after, lines: before.lines } == before
   for i, line in after.lines {
     expect line.text == line.text.trim() and not line.text.is_empty()
