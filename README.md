@@ -54,6 +54,8 @@ In an export, x and y are the middle of a letter's baseline, in pixels from the 
   a tie. It never loses, repeats, splits or reorders a word, or breaks at a no-break space. Blanks at
   a break go, and lines that it joins get one space. Lines keep their settings by number, and new
   ones copy the last. If nothing fits, it says so and changes nothing.
+- Each of Stack's lines has some part straight under the line before: their spans, from the leftmost
+  box to the rightmost, overlap. Any other way doesn't count as found. Your own paths may go anywhere.
 - Stack keeps every letter's box 24 px from the frame's edges, unless it finds nothing that fits so.
   It prefers lines that sit close under one another, even if the smallest comes out up to a tenth
   smaller. Your own paths may still run to the edge.
@@ -112,9 +114,10 @@ The rules on the left below are proved. These gaps apply to all of them:
 | Lines that are clear of one another when each is set alone are set just like that. | Sharing the room otherwise. So is any "Won't fit" for lines that run into each other, including that it never comes if they're clear at 30 px. |
 | A line that's named for a problem of its own really has that problem. | That it's the first such line, and which is named when lines lack room only together. |
 | Stack's answer has the same words in the same order, and fits. That's checked on every call. Cutting a line into words keeps each visible character, once and in order. | Where a word ends, and what becomes of blanks. That Stack leaves the areas and the settings alone. That it finds a large size, or any room at all. |
+| In Stack's answer, each line's span overlaps that of the line before. That's checked on every call. | That each line is lower than the one before, and that lines are slid under one another where there's room. |
 | If Stack finds any way to fit 24 px from the frame's edges, its answer keeps that margin. Its smallest line is then at most a tenth smaller than in the best way that it found. Both are checked on every call. | That it finds such a way when there is one, and that the lines come out close under one another. |
 
-No rule says that the lines read in order on the picture. REVIEWS.md has cases where they don't.
+No rule says that lines on your own paths read in order. REVIEWS.md has cases where they don't.
 
 ### Exports and drawing
 
@@ -180,8 +183,10 @@ Where one of these speaks of a headline and its path, it holds for each line by 
   of an em between them. Failing that it allows half an em, and then a whole one. If even that would
   cost more than a tenth, it takes the largest, holes and all. One line has no holes.
 - Stack's paths are always level. If words may jump, a line may jump over an area. A path is only as
-  long as its line needs, unless that's at its largest size.
-  Stack drops the blanks at the headline's ends too. It may break a gap that has an ordinary space
+  long as its line needs, unless that's at its largest size and in the middle of its room. Lines that
+  would barely overlap there, or not at all, are slid toward one column. A pixel of overlap is enough,
+  and the span of a line that jumps includes the gap.
+- Stack drops the blanks at the headline's ends too. It may break a gap that has an ordinary space
   beside a no-break one, and won't join a line that starts with a lone accent to the one before.
 - Letters are set one by one from left to right, with no kerning or joining. So a headline with a
   letter of Hebrew, Arabic or another right-to-left script is refused, and the first such letter is

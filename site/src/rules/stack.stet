@@ -8,7 +8,8 @@ import ./headline { Metrics }
 import ./layout { Layout }
 import ./letter { Brief }
 import ./lines { level_path }
-import ./shelves { Bounds, Strip, shelve, shelve_neatly }
+import ./shape { Coordinate }
+import ./shelves { Bounds, Strip, have_room, shelve, shelve_neatly }
 import ./words { Word, breakings, have_same_words, joined, words_of }
 
 // How many pixels the letters are kept from the frame's edges, unless nothing fits so.
@@ -21,11 +22,12 @@ const close_holes = [0.25, 0.5, 1.0]
 // A design that fits, and the size of its smallest line.
 data Stacking { design: Design, size: Int }
 
-// Whether it has that design's words and that size, and keeps the margin.
+// Whether it has that design's words and that size, keeps the margin, and reads in order.
 spec fn Stacking.is_of(self, design: Design, measured: Map<Text, Metrics>, margin: Size) -> Bool {
   have_same_words(@design.texts(), design.texts())
     and smallest_size(@design, measured, margin) == @size
     and fits_inside(@design, measured, margin)
+    and reads_in_order(@design, measured)
 }
 
 // Whether the design fits, with no corner of a box nearer than `margin` to an edge of the frame.
@@ -138,14 +140,36 @@ fn largest(
   best
 }
 
-// It's none unless the lines, as the page sets them, fit and keep the margin.
+// It's none unless the lines, as the page sets them, fit, keep the margin and are under one
+// another.
 fn smallest_size(design: Design, measured: Map<Text, Metrics>, margin: Size) -> Int? {
-  claim if result is not none { fits_inside(design, measured, margin) }
+  claim if result is not none {
+    fits_inside(design, measured, margin) and reads_in_order(design, measured)
+  }
 
   :fitted(composition) = arrange(try design.briefs(measured)) else return none
   layouts = composition.layouts.filter_map(layout => layout)
   if layouts.any(layout => is_in_margin(layout, margin)) { return none }
+  for i in 1..composition.layouts.size {
+    if not is_under(try composition.layouts[i], try composition.layouts[i - 1]) { return none }
+  }
+
   layouts.map(layout => layout.size).min()
+}
+
+fn is_under(below: Layout, above: Layout) -> Bool {
+  claim if result {
+    starts_before_end_of(above, below) and starts_before_end_of(below, above)
+  }
+
+  (some(one), some(other)) = (span_of(below), span_of(above)) else return false
+  one.0 < other.1 and other.0 < one.1
+}
+
+// From the leftmost of a line's boxes to the rightmost.
+fn span_of(layout: Layout) -> (Coordinate, Coordinate)? {
+  xs = layout.letters.flat_map(letter => letter.box?.corners else []).map(corner => corner.x)
+  (try xs.min(), try xs.max())
 }
 
 fn is_in_margin(layout: Layout, margin: Size) -> Bool {
@@ -192,23 +216,32 @@ fn with_texts(design: Design, texts: [Text]) -> Design {
   Design { ..design, lines }
 }
 
-// The largest size at which all the lines have room, or else `to_beat`.
+// The largest size at which all the lines have room under one another, or else `to_beat`. That's
+// nearly always the largest at which they have room at all, which is quicker to find.
 fn even_size(briefs: [Brief], bounds: Bounds, to_beat: Int) -> Int {
+  var most = to_beat
+  while briefs.all(brief => most < brief.max_size)
+      and have_room(strips_of(briefs, most + 1), bounds) {
+    most += 1
+  }
+
+  if most == to_beat or shelve(strips_of(briefs, most), bounds, 0.0) is not none { return most }
   var size = to_beat
-  while briefs.all(brief => size < brief.max_size)
-      and shelve(briefs.map(brief => Strip(brief, size + 1)), bounds, 0.0) is not none {
+  while size + 1 < most and shelve(strips_of(briefs, size + 1), bounds, 0.0) is not none {
     size += 1
   }
 
   size
 }
 
+fn strips_of(briefs: [Brief], size: Int) -> List<Strip> { briefs.map(brief => Strip(brief, size)) }
+
 // Gives paths to lines that all have room at this size. What room is left goes first to a little
 // air between them, and then to those that can grow.
 fn on_shelves(take design: Design, briefs: [Brief], bounds: Bounds, size: Int) -> Design {
   claim result.texts() == old design.texts()
 
-  var strips = briefs.map(brief => Strip(brief, size)), sizes = briefs.map(_ => size)
+  var strips = strips_of(briefs, size), sizes = briefs.map(_ => size)
   leading = [F64(size) / 8.0, F64(size) / 16.0].first_where(
     pixels => shelve(strips, bounds, pixels) is not none
   ) else 0.0
