@@ -46,7 +46,8 @@ In an export, x and y are the middle of a letter's baseline, in pixels from the 
 - If a line can't be set, the first such line is named, nothing is painted or exported, and the
   others show among the guides. Of lines that lack room only together, the later one is named.
 - The stage gives the verdict's reason in short. Stack and Wrap subject blame the room only if the
-  text that they'd set isn't right-to-left, missing from the font or too long, and otherwise say which.
+  text that they'd set isn't right-to-left, missing from the font or too long, and otherwise say
+  which.
 - The limit of 150 characters is for all lines together. Each preview grades the line whose letters
   are smallest, and the warnings cover every line.
 - **Stack** breaks all the words afresh into one to three lines, each under the one before, in the
@@ -55,7 +56,8 @@ In an export, x and y are the middle of a letter's baseline, in pixels from the 
   a break go, and lines that it joins get one space. Lines keep their settings by number, and new
   ones copy the last. If nothing fits, it says so and changes nothing.
 - Each of Stack's lines has some part straight under the line before: their spans, from the leftmost
-  box to the rightmost, overlap. Any other way doesn't count as found. Your own paths may go anywhere.
+  box to the rightmost, overlap. Any other way doesn't count as found. Your own paths may go
+  anywhere.
 - Stack keeps every letter's box 24 px from the frame's edges, unless it finds nothing that fits so.
   It prefers lines that sit close under one another, even if the smallest comes out up to a tenth
   smaller. Your own paths may still run to the edge.
@@ -86,7 +88,8 @@ The rules on the left below are proved. These gaps apply to all of them:
 - Nothing proves that the page never panics, or that it answers in good time.
 - The proofs are about each letter's box, which comes from the browser's measurements. That the
   painted letter and its shadow stay in that box is only tested, pixel by pixel: for ASCII in our
-  three fonts, some accents, emoji and invisible characters, one odd font, and shadows at every angle.
+  three fonts, some accents, emoji and invisible characters, one odd font, and shadows at every
+  angle.
 - Where text is cut into characters, which keeps accents on their letters and flags and emoji whole,
   is only tested. So is which characters count as blank, as no-break spaces or as right-to-left.
 - What the page draws and says is only tested, including the areas on the stage, the table, the
@@ -157,35 +160,39 @@ Where one of these speaks of a headline and its path, it holds for each line by 
 - If the saved design can't be read, the page shows the sample, and says so until that's changed.
 - Spacing opens by at most 0.45 em inside a word. Past that, the whole word moves on, which is also
   how it gets over a blocked area. A switch keeps the headline in one piece instead.
+- The outside of a bend spreads a word, which can then look like two. Nothing warns of it.
 - Words with only no-break spaces between them (U+00A0, U+2007 or U+202F) move on as one word, and
   no blocked area may come between them. If they have no room together, that's "Won't fit".
 - A headline that won't fit is shown as far as it got, among the guides, and isn't painted.
 - The smallest size is 28 px. The lines can have 150 characters in all, a path 24 points, and a
   design 12 areas. The fit is redone at each move of the pointer, even for a huge design. That takes
   milliseconds for an ordinary one, but tens of seconds for 150 characters in one piece on a
-  scribble.
+  scribble. Three lines on a scribble can take minutes, and so can opening the page once that's
+  saved.
 - Three short lines that collide take about 15 to 25 ms a move, and about 100 ms if they're piled
   on long arches over a subject.
 - A blank line's characters count toward the 150. A line with a problem of its own is named before
   lines that lack room only together. "Too long" names no line, and shows no letters.
 - A line keeps off another's letters as it keeps off an area, so its words may jump over them. Lines
   on the same stretch of path can come in any order, with no space between them.
-- A new line gets a level path, away from the others. Only the current line's path is reached by Tab,
-  and the numbers beside the path tools choose a line too.
+- A new line gets a level path, away from the others, which can be above them. Only the current
+  line's path is reached by Tab, and the numbers beside the path tools choose a line too.
+- A path that bulges out of the frame can cover buttons, and take their clicks.
 - Wrap subject takes the largest area that isn't a badge as the subject. It tries arcs of five ovals
   round that, leaving out any that leave the frame. Between each side of it and the frame's edge, it
-  also tries gentle arches at nine heights, level or rising toward it, and one that's nearly upright.
-  It refuses only if none has room, with no jump and no letter upside down. It takes the largest
-  size, less a third for letters on their sides and a quarter for an arc that's only beside the subject.
+  also tries gentle arches at nine heights, level or rising toward it, and one that's nearly
+  upright. It refuses only if none has room, with no jump and no letter upside down. It takes the
+  largest size, less a third for letters on their sides and a quarter for an arc that's only beside
+  the subject.
 - Wrap subject takes an arc that moves or shrinks another line only if no other arc has room.
 - Stack keeps its margin even if that leaves the lines at 28 px, and otherwise keeps none. Lines are
   close if each is under the one before, and not across the subject from it, with at most a quarter
   of an em between them. Failing that it allows half an em, and then a whole one. If even that would
   cost more than a tenth, it takes the largest, holes and all. One line has no holes.
 - Stack's paths are always level. If words may jump, a line may jump over an area. A path is only as
-  long as its line needs, unless that's at its largest size and in the middle of its room. Lines that
-  would barely overlap there, or not at all, are slid toward one column. A pixel of overlap is enough,
-  and the span of a line that jumps includes the gap.
+  long as its line needs, unless that's at its largest size and in the middle of its room. Lines
+  that would barely overlap there, or not at all, are slid toward one column. A pixel of overlap is
+  enough, and the span of a line that jumps includes the gap.
 - Stack drops the blanks at the headline's ends too. It may break a gap that has an ordinary space
   beside a no-break one, and won't join a line that starts with a lone accent to the one before.
 - Letters are set one by one from left to right, with no kerning or joining. So a headline with a
@@ -204,6 +211,8 @@ Where one of these speaks of a headline and its path, it holds for each line by 
 - Undo doesn't cover pictures or fonts. If one that was kept is gone or damaged, the sample picture
   or the Poster font takes its place, with no notice. A browser keeps one design, with no history
   after a reload, so Start over and a reload lose it.
+- A restart of the browser's graphics needs a reload. Until then the picture is missing from the
+  stage, the previews and the thumbnail, with no notice.
 - The badge is drawn in the previews, and left out of the PNG, since a video site adds its own.
 
 ## The code
