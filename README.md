@@ -93,7 +93,8 @@ The rules on the left below are proved. These gaps apply to all of them:
 - Where text is cut into characters, which keeps accents on their letters and flags and emoji whole,
   is only tested. So is which characters count as blank, as no-break spaces or as right-to-left.
 - What the page draws and says is only tested, including the areas on the stage, the table, the
-  previews' grades and warnings, and the PNGs. So are editing, undo and saving.
+  previews' grades and warnings, and the PNGs. So are editing, undo and saving. Undo with an input
+  method, or from the browser's menu, has only been tried by hand.
 
 ### Each line by itself
 
