@@ -193,7 +193,10 @@ Where one of these speaks of a headline and its path, it holds for each line by 
 - Stack's paths are always level. If words may jump, a line may jump over an area. A path is only as
   long as its line needs, unless that's at its largest size and in the middle of its room. Lines
   that would barely overlap there, or not at all, are slid toward one column. A pixel of overlap is
-  enough, and the span of a line that jumps includes the gap.
+  enough, and the span of a line that jumps includes the gap. So "I WON !" can have its "!" under the
+  "I", with "WON" across the subject.
+- If Stack plans a jump that the fit doesn't make, and the check refuses the result, Stack settles
+  for a smaller size.
 - Stack drops the blanks at the headline's ends too. It may break a gap that has an ordinary space
   beside a no-break one, and won't join a line that starts with a lone accent to the one before.
 - Letters are set one by one from left to right, with no kerning or joining. So a headline with a
