@@ -1,6 +1,6 @@
 // What the page tests share.
-import json
-import test_tabs { BrowserTab, becomes_true, css, open_blank_tab, role }
+import json { Json }
+import test_tabs { BrowserTab, TestColor, becomes_true, css, open_blank_tab, role }
 import ./rules/design { Design, Line, Route }
 import ./rules/samples { design_of, level_line }
 
@@ -19,6 +19,16 @@ pub const two_lines = design_of([
   level_line("NO", 100, 700, 200),
   Line { ..level_line("NO WAY", 100, 700, 400), fill: "#e0182d", edge: "#ffffff" },
 ])
+
+// A line's default colors are yellow, with an edge of plum.
+pub const yellow = TestColor { r: 0xff, g: 0xe8, b: 0x3d, a: 255 }
+pub const plum = TestColor { r: 0x1d, g: 0x0b, b: 0x2b, a: 255 }
+pub const white = TestColor { r: 255, g: 255, b: 255, a: 255 }
+
+pub const wide_font: [u8] = embed "../fonts/dejavu-sans-bold.woff"
+
+// It's green, with red bands at the top and bottom that a crop to 16:9 removes.
+pub const square: [u8] = embed "fixtures/square.png"
 
 // These two change a design's first line.
 pub fn with_text(take design: Design, text: Str) -> Design {
@@ -51,12 +61,73 @@ pub fn saved(tab: BrowserTab) -> Design {
   json.try_decode<Design>(tab.stored(:local, "design") else "") else panic("no design is saved")
 }
 
-pub fn download(tab: BrowserTab, item: Str) -> List<u8> {
+pub fn choose_picture(tab: BrowserTab, name: Str, contents: [u8]) {
+  choose_file(tab, ".inputs", name, contents)
+}
+
+pub fn choose_font(tab: BrowserTab, name: Str, contents: [u8]) {
+  choose_file(tab, "aside", name, contents)
+}
+
+fn choose_file(tab: BrowserTab, panel: Str, name: Str, contents: [u8]) {
+  tab.add_file(name, "application/octet-stream", contents)
+  tab.type(css("{panel} input[type=file]"), name)
+}
+
+// Going `by_keys` leaves the pointer alone, which may be in the middle of a drag.
+pub fn download(tab: BrowserTab, item: Str, by_keys: Bool = false) -> List<u8> {
   before = tab.downloads().size
-  tab.click("Export")
-  tab.click(role(:menuitem, item))
+  for target in [role(:button, "Export"), role(:menuitem, item)] {
+    if by_keys { tab.press_in(target, "enter") } else { tab.click(target) }
+  }
+
   expect becomes_true(10s, () => tab.downloads().size > before)
   tab.downloads()[before].body
+}
+
+// The JSON export. It's declared apart from report.stet, so that a field that's renamed there fails
+// here.
+pub data Exported {
+  headline: Text,
+  font: Text,
+  font_size: Int,
+  outline_width: F64,
+  lines: List<ExportedLine>,
+  letters: List<ExportedLetter>,
+}
+
+pub Exported is Json
+
+pub data ExportedLine {
+  text: Text,
+  font_size: Int,
+  outline_width: F64,
+  shadow_offset: F64,
+  fill: Text,
+  edge: Text,
+}
+
+pub data ExportedLetter {
+  character: Text,
+  line: Int,
+  font_size: Int,
+  x: F64,
+  y: F64,
+  angle: F64,
+  box: List<(F64, F64)>,
+}
+
+pub fn exported(tab: BrowserTab, by_keys: Bool = false) -> Exported {
+  json.decode<Exported>(download(tab, "Positions and angles as JSON", by_keys: by_keys))
+}
+
+// The color at one point of the thumbnail, on the stage and in each preview.
+pub fn colors_at(tab: BrowserTab, x: F64, y: F64) -> List<TestColor> {
+  [".stage", ".preview-feed", ".preview-sidebar", ".preview-tiny"].map(place => {
+    canvas = css("{place} canvas")
+    scale = tab.bounding_box(canvas).width / 1280.0
+    tab.color_at(canvas, x * scale, y * scale)
+  })
 }
 
 // Presses at one point of the thumbnail and moves to another, without letting go.

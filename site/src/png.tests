@@ -1,12 +1,13 @@
 // Just enough of PNG to give the page a picture, and to look at those that it exports, which are
 // 8-bit RGBA.
 import crc
+import test_tabs { TestColor }
 
 pub data Picture { width: Int, height: Int, rgba: List<u8> }
 
-pub fn Picture.pixel(self, x: Int, y: Int) -> [u8] {
+pub fn Picture.pixel(self, x: Int, y: Int) -> TestColor {
   start = (y * @width + x) * 4
-  @rgba[start..start + 4]
+  TestColor { r: @rgba[start], g: @rgba[start + 1], b: @rgba[start + 2], a: @rgba[start + 3] }
 }
 
 // An opaque picture, in which `gray` gives each pixel's level from its x and y.

@@ -1,9 +1,9 @@
 import csv
-import json { Json }
-import test_tabs { BrowserTab, becomes_true, css }
+import test_tabs { BrowserTab, TestColor, becomes_true, css }
 import unicode
 import ../helpers {
-  across, download, level, open_design, two_lines, verdict, wait_for_font, with_path, with_text,
+  across, choose_font, choose_picture, download, exported, level, open_design, two_lines, verdict,
+  plum, wait_for_font, white, with_path, with_text, yellow,
 }
 import ../png { Picture, gray_png, read_png }
 import ../rules/area { Area, Pixel }
@@ -12,10 +12,6 @@ import ../rules/samples { design_of, level_line }
 import ../rules/truetype { Drawing, bar, font_file }
 
 with test_tabs
-
-data Placed { character: Text, box: List<(F64, F64)> }
-data Exported { font: Text, letters: List<Placed> }
-Exported is Json
 
 // How far inside each side of a box the middle of a pixel is.
 fn depths(box: [(F64, F64)], x: Int, y: Int) -> List<F64> {
@@ -29,7 +25,7 @@ fn inked_pixels(picture: Picture) -> List<(Int, Int)> {
   var inked = List<(Int, Int)>()
   for y in 0..picture.height {
     for x in 0..picture.width {
-      if picture.pixel(x, y)[3] > 0 { inked.push((x, y)) }
+      if picture.pixel(x, y).a > 0 { inked.push((x, y)) }
     }
   }
 
@@ -40,17 +36,17 @@ fn inked_pixels(picture: Picture) -> List<(Int, Int)> {
 // a pixel from one. For each box, it returns how far the ink stays from the side that it's farthest
 // from.
 fn slack_in_boxes(tab: BrowserTab, font: Str, characters: [Text]) -> List<F64> {
-  exported = json.decode<Exported>(download(tab, "Positions and angles as JSON"))
-  expect exported.font == font
-  expect exported.letters.map(letter => letter.character) == characters
+  document = exported(tab)
+  expect document.font == font
+  expect document.letters.map(letter => letter.character) == characters
 
-  boxes = exported.letters.map(letter => letter.box).filter(box => box.size == 4)
+  boxes = document.letters.map(letter => letter.box).filter(box => box.size == 4)
   var nearest = List.filled(boxes.size, [999.0; 4])
   picture = read_png(download(tab, "Letters alone as PNG"))
   for (x, y) in inked_pixels(picture) {
     owner = boxes.find_where(box => depths(box, x, y).all(depth => depth >= 0.0)) else {
       is_near = boxes.any(box => depths(box, x, y).all(depth => depth > -1.0))
-      if is_near and picture.pixel(x, y)[3] < 16 { continue }
+      if is_near and picture.pixel(x, y).a < 16 { continue }
       panic("the ink at ({x}, {y}) is outside every box")
     }
 
@@ -136,8 +132,7 @@ test "thin marks and lone accents have boxes, and invisible characters paint not
 }
 
 fn use_font(tab: BrowserTab, drawings: [Drawing], stand_in: [(Int, Int)] = []) {
-  tab.add_file("odd.ttf", "font/ttf", font_file(drawings, stand_in))
-  tab.type(css("aside input[type=file]"), "odd.ttf")
+  choose_font(tab, "odd.ttf", font_file(drawings, stand_in))
   expect becomes_true(10s, () => tab.stored_file("font") is not none)
   wait_for_font(tab)
 }
@@ -278,8 +273,7 @@ test "whatever the character, the font's stand-in is never exported" {
       continue
     }
 
-    exported = json.decode<Exported>(download(tab, "Positions and angles as JSON"))
-    expect exported.letters.all(letter => letter.box.all(corner => corner.1 > 200.0))
+    expect exported(tab).letters.all(letter => letter.box.all(corner => corner.1 > 200.0))
   }
 }
 
@@ -299,30 +293,28 @@ test "the thumbnail has the picture and the letters, and no badge" {
   tab = open_design(Design { ..with_text(level, "I"), areas: sample.areas[2..] })
   picture = read_png(download(tab, "Thumbnail as PNG"))
   expect (picture.width, picture.height) == (1280, 720)
-  expect picture.pixel(600, 340) == [0xff, 0xe8, 0x3d, 0xff]
+  expect picture.pixel(600, 340) == yellow
 
   // The cook's jacket is white, and the corner is purple.
-  expect picture.pixel(500, 700) == [0xff, 0xff, 0xff, 0xff]
-  expect picture.pixel(1184, 640)[0] > 80
+  expect picture.pixel(500, 700) == white
+  expect picture.pixel(1184, 640).r > 80
 }
 
-fn choose_picture(tab: BrowserTab, file: [u8]) {
-  tab.add_file("mine.png", "image/png", file)
-  tab.type(css(".inputs input[type=file]"), "mine.png")
+fn use_picture(tab: BrowserTab, file: [u8]) {
+  choose_picture(tab, "mine.png", file)
   expect becomes_true(10s, () => tab.is_visible("Now move the blocked areas over your subject."))
 }
 
 // Expects the thumbnail to have these levels of gray, except in and just round the letters' boxes.
 fn expect_behind_letters(tab: BrowserTab, gray: fn(Int, Int) -> u8) {
-  exported = json.decode<Exported>(download(tab, "Positions and angles as JSON"))
-  boxes = exported.letters.map(letter => letter.box).filter(box => box.size == 4)
+  boxes = exported(tab).letters.map(letter => letter.box).filter(box => box.size == 4)
   picture = read_png(download(tab, "Thumbnail as PNG"))
   for y in 0..720 {
     for x in 0..1280 {
       own = gray(x, y)
-      if picture.pixel(x, y) == [own, own, own, 0xff] { continue }
+      if picture.pixel(x, y) == TestColor { r: own, g: own, b: own, a: 255 } { continue }
       if not boxes.any(box => depths(box, x, y).all(depth => depth > -1.0)) {
-        panic("({x}, {y}) should be {own}, and is {picture.pixel(x, y)[0]}")
+        panic("({x}, {y}) should be {own}, and is {picture.pixel(x, y).r}")
       }
     }
   }
@@ -335,7 +327,7 @@ fn stripes(x: Int) -> u8 {
 test "a picture of the thumbnail's own size keeps its stripes, also after a reload" {
   set_time_limit(180s)
   tab = open_design(sample)
-  choose_picture(tab, gray_png(1280, 720, (x, _) => stripes(x)))
+  use_picture(tab, gray_png(1280, 720, (x, _) => stripes(x)))
   expect_behind_letters(tab, (x, _) => stripes(x))
   tab.reload()
   wait_for_font(tab)
@@ -350,7 +342,7 @@ test "any picture that needs no scaling is cropped about its middle, at whole pi
   set_time_limit(180s)
   (width, height) = each((1280, 720), (1280, 960), (1280, 721), (1283, 720), (1600, 720))
   tab = open_design(with_text(level, "I"))
-  choose_picture(tab, gray_png(width, height, (x, y) => grain(x, y)))
+  use_picture(tab, gray_png(width, height, (x, y) => grain(x, y)))
   expect_behind_letters(tab, (x, y) => grain(x + (width - 1280) / 2, y + (height - 720) / 2))
 }
 
@@ -360,22 +352,22 @@ test "a picture that's scaled is cropped about its middle too, and an edge in it
   // The dark corner ends at (320, 120) of the thumbnail.
   (width, height, right, bottom, blur) = each((1600, 1200, 400, 300, 1), (800, 360, 240, 60, 2))
   tab = open_design(with_text(level, "I"))
-  choose_picture(tab, gray_png(width, height, (x, y) => if x < right and y < bottom {
+  use_picture(tab, gray_png(width, height, (x, y) => if x < right and y < bottom {
     0
   } else {
     255
   }))
 
   picture = read_png(download(tab, "Thumbnail as PNG"))
-  expect picture.pixel(319 - blur, 119 - blur)[0] < 8
-  expect picture.pixel(320 + blur, 60)[0] > 247 and picture.pixel(160, 120 + blur)[0] > 247
+  expect picture.pixel(319 - blur, 119 - blur).r < 8
+  expect picture.pixel(320 + blur, 60).r > 247 and picture.pixel(160, 120 + blur).r > 247
 }
 
 test "the thumbnail has no trace of a picture that has been replaced or removed" {
   set_time_limit(120s)
   tab = open_design(with_text(level, "I"))
   with_sample = download(tab, "Thumbnail as PNG")
-  choose_picture(tab, gray_png(1280, 720, (_, _) => 10))
+  use_picture(tab, gray_png(1280, 720, (_, _) => 10))
   if each(true, false) {
     tab.click("Remove your picture")
     expect becomes_true(10s, () => not tab.is_visible("Remove your picture"))
@@ -403,16 +395,14 @@ test "spaces at the ends of a headline move nothing, and are still exported" {
   rows = exported_rows(tab)
   for i, row in plain { expect rows[3 + i][1..] == row[1..] }
   expect rows.map(row => row[1]).join("") == text
-  exported = json.decode<Exported>(download(tab, "Positions and angles as JSON"))
-  expect exported.letters.map(letter => letter.character) == rows.map(row => row[1])
+  expect exported(tab).letters.map(letter => letter.character) == rows.map(row => row[1])
   tab.type("Headline", "   ")
   expect verdict(tab) == "Type a headline, and it will follow the path."
 }
 
 // Whether each letter is on the left of a box in the middle of the path.
 fn sides_of(tab: BrowserTab) -> List<Bool> {
-  exported = json.decode<Exported>(download(tab, "Positions and angles as JSON"))
-  exported.letters.filter_map(letter => letter.box.first().map(corner => corner.0 < 640.0))
+  exported(tab).letters.filter_map(letter => letter.box.first().map(corner => corner.0 < 640.0))
 }
 
 test "a no-break space keeps its words on one side of the subject, and keeps its width" {
@@ -434,21 +424,16 @@ test "a no-break space keeps its words on one side of the subject, and keeps its
 test "the JSON and the CSV have every line" {
   set_time_limit(120s)
   tab = open_design(two_lines)
-  document = json.parse(download(tab, "Positions and angles as JSON"))
-  expect document.at("headline").text() == "NO\nNO WAY"
-  expect document.at("font_size").int() == 200 and document.at("outline_width").float() == 12.0
+  document = exported(tab)
+  expect document.headline == "NO\nNO WAY"
+  expect document.font_size == 200 and document.outline_width == 12.0
   for i, (size, outline) in [(200, 12.0), (128, 7.68)] {
-    (item, line) = (document.at("lines").item(i), two_lines.lines[i])
-    expect (item.at("font_size").int(), item.at("outline_width").float()) == (size, outline)
-    expect ["text", "fill", "edge"].map(name => item.at(name).text())
-      == [line.text, line.fill, line.edge]
+    (item, line) = (document.lines[i], two_lines.lines[i])
+    expect (item.font_size, item.outline_width) == (size, outline)
+    expect item.text == line.text and item.fill == line.fill and item.edge == line.edge
   }
 
-  var letters = List<(Int, Int, F64)>()
-  for item in document.at("letters").items() {
-    letters.push((item.at("line").int(), item.at("font_size").int(), item.at("x").float()))
-  }
-
+  letters = document.letters.map(letter => (letter.line, letter.font_size, letter.x))
   expect letters.size == 8 and letters[0] == (1, 200, 303.29) and letters[2] == (2, 128, 148.19)
   expect exported_rows(tab).last()?.join(",") == "8,Y,653.92,400.00,0.00,128,2"
 }
@@ -458,9 +443,8 @@ test "a blank line is in the JSON, and has no letters" {
   tab = open_design(design_of([
     level_line("NO WAY", 100, 700, 400), level_line("   ", 100, 140, 200),
   ]))
-  file = download(tab, "Positions and angles as JSON")
-  expect json.decode<Exported>(file).letters.size == 6
-  expect json.parse(file).at("lines").item(1).at("text").text() == "   "
+  document = exported(tab)
+  expect document.letters.size == 6 and document.lines[1].text == "   "
 }
 
 test "both pictures have every line, in its own colors" {
@@ -469,8 +453,8 @@ test "both pictures have every line, in its own colors" {
     read_png(download(open_design(two_lines), each("Thumbnail as PNG", "Letters alone as PNG")))
 
   // These are in the left stem of each N, and in the outline under it.
-  expect picture.pixel(258, 150) == [0xff, 0xe8, 0x3d, 0xff]
-  expect picture.pixel(258, 205) == [0x1d, 0x0b, 0x2b, 0xff]
-  expect picture.pixel(120, 370) == [0xe0, 0x18, 0x2d, 0xff]
-  expect picture.pixel(120, 404) == [0xff, 0xff, 0xff, 0xff]
+  expect picture.pixel(258, 150) == yellow
+  expect picture.pixel(258, 205) == plum
+  expect picture.pixel(120, 370) == TestColor { r: 0xe0, g: 0x18, b: 0x2d, a: 255 }
+  expect picture.pixel(120, 404) == white
 }

@@ -1,7 +1,10 @@
 // What's painted and exported has to belong to the design that's on the screen at that moment.
 import json
-import test_tabs { BrowserTab, TestColor, becomes_true, css, role, wait }
-import ../helpers { drag, hold, level, notices, open_design, verdict, wait_for_font, with_text }
+import test_tabs { BrowserTab, becomes_true, wait }
+import ../helpers {
+  choose_font, colors_at, download, drag, exported, hold, level, notices, open_design, verdict,
+  wait_for_font, wide_font, with_text, yellow,
+}
 import ../png { read_png }
 import ../rules/area { Area }
 import ../rules/design { Design }
@@ -9,31 +12,16 @@ import ./fonts { FontFiles }
 
 with test_tabs
 
-const yellow = TestColor { r: 0xff, g: 0xe8, b: 0x3d, a: 255 }
-
-// It goes by the keyboard, since the pointer may be in the middle of a drag.
-fn download(tab: BrowserTab, item: Str) -> List<u8> {
-  before = tab.downloads().size
-  tab.press_in("Export", "enter")
-  tab.press_in(role(:menuitem, item), "enter")
-  expect becomes_true(10s, () => tab.downloads().size > before)
-  tab.downloads()[before].body
-}
-
 // Whether this point of the thumbnail is in a letter, on the stage and in each preview.
 fn is_painted(tab: BrowserTab, x: F64, y: F64) -> List<Bool> {
-  [".stage", ".preview-feed", ".preview-sidebar", ".preview-tiny"].map(name => {
-    canvas = css("{name} canvas")
-    scale = tab.bounding_box(canvas).width / 1280.0
-    tab.color_at(canvas, x * scale, y * scale) == yellow
-  })
+  colors_at(tab, x, y).map(color => color == yellow)
 }
 
 // The headline is one I, which is 34 pixels wide and stands within a few pixels of its path's
 // middle.
 fn expect_letter_only_at(tab: BrowserTab, place: (F64, F64), others: [(F64, F64)]) {
-  letter = json.parse(download(tab, "Positions and angles as JSON")).at("letters").item(0)
-  (x, y) = (letter.at("x").float(), letter.at("y").float())
+  letter = exported(tab, by_keys: true).letters[0]
+  (x, y) = (letter.x, letter.y)
   expect x.is_near(place.0, 12.0) and y == place.1
   expect is_painted(tab, x, y - 70.0).all(it => it)
   for other in others {
@@ -48,8 +36,8 @@ test "the picture and the files follow a drag, its canceling, an undo and a redo
   tab = open_design(with_text(level, "I"))
   hold(tab, (300.0, 400.0), (450.0, 600.0))
   expect_letter_only_at(tab, moved, [start])
-  picture = read_png(download(tab, "Letters alone as PNG"))
-  expect picture.pixel(750, 530)[3] == 255 and picture.pixel(600, 330)[3] == 0
+  picture = read_png(download(tab, "Letters alone as PNG", by_keys: true))
+  expect picture.pixel(750, 530).a == 255 and picture.pixel(600, 330).a == 0
   tab.press("escape")
   tab.pointer_up()
   expect_letter_only_at(tab, start, [moved])
@@ -85,10 +73,6 @@ PoorConnection is FontFiles {
   }
 }
 
-fn exported_font(tab: BrowserTab) -> Text {
-  json.parse(download(tab, "Positions and angles as JSON")).at("font").text()
-}
-
 test "while a font loads, the last font's layout isn't shown or exported"
     with FontFiles = PoorConnection {} {
   set_time_limit(120s)
@@ -100,7 +84,7 @@ test "while a font loads, the last font's layout isn't shown or exported"
   expect not is_painted(tab, 600.0, 330.0).any(it => it)
   FontFiles.has_sent_wide = true
   wait_for_font(tab)
-  expect exported_font(tab) == "DejaVu Sans Bold"
+  expect exported(tab).font == "DejaVu Sans Bold"
 }
 
 test "a font that comes after it's been undone isn't used" with FontFiles = PoorConnection {} {
@@ -111,12 +95,12 @@ test "a font that comes after it's been undone isn't used" with FontFiles = Poor
   expect tab.is_enabled("Export")
   FontFiles.has_sent_wide = true
   wait(10s)
-  expect exported_font(tab) == "DejaVu Sans Condensed Bold"
+  expect exported(tab).font == "DejaVu Sans Condensed Bold"
 }
 
 test "a font that fails to load isn't named in the file" with FontFiles = PoorConnection {} {
   set_time_limit(120s)
-  expect exported_font(open_design(Design { ..level, face: :slab })) == "sans-serif"
+  expect exported(open_design(Design { ..level, face: :slab })).font == "sans-serif"
 }
 
 const font_notice = "The font couldn’t be loaded, so the letters are in the browser’s sans-serif."
@@ -140,19 +124,16 @@ test "the notice shows just while the letters that would be exported are in sans
   for button in ["Slab", "Wide", "Poster", "Wide", "Slab", "Poster", "Undo", "Undo", "Redo"] {
     tab.click(button)
     wait(1s)
-    is_sans_serif = tab.is_enabled("Export") and exported_font(tab) == "sans-serif"
+    is_sans_serif = tab.is_enabled("Export") and exported(tab).font == "sans-serif"
     expect notices(tab) == if is_sans_serif { [font_notice] } else { [] }
   }
 }
-
-const wide_font: [u8] = embed "../../fonts/dejavu-sans-bold.woff"
 
 test "after a reload, a design waits for the artist's font, and isn't set in ours meanwhile"
     with FontFiles = PoorConnection {} {
   set_time_limit(120s)
   tab = open_design(level)
-  tab.add_file("mine.woff", "font/woff", wide_font)
-  tab.type(css("aside input[type=file]"), "mine.woff")
+  choose_font(tab, "mine.woff", wide_font)
   expect becomes_true(
     10s,
     () => verdict(tab).starts_with("Fits at 119 px.") and tab.stored_file("font") is not none,
@@ -162,5 +143,5 @@ test "after a reload, a design waits for the artist's font, and isn't set in our
   wait_for_font(tab)
   expect FontFiles.load.calls[loads_before..].map(call => call.args.css.contains("own-font"))
     == [true]
-  expect exported_font(tab) == "mine.woff"
+  expect exported(tab).font == "mine.woff"
 }

@@ -1,6 +1,8 @@
-import json { Json }
-import test_tabs { BrowserTab, css }
-import ../helpers { download, open_design, verdict, wait_for_font, with_path, with_text }
+import test_tabs { BrowserTab, TestColor }
+import ../helpers {
+  ExportedLetter, colors_at, download, exported, open_design, verdict, wait_for_font, with_path,
+  with_text, plum, white, yellow,
+}
 import ../png { Picture, read_png }
 import ../rules/area { Pixel }
 import ../rules/design { Design, Line, sample }
@@ -8,25 +10,16 @@ import ../rules/samples { level_line }
 
 with test_tabs
 
-const yellow: [u8; 4] = [0xff, 0xe8, 0x3d, 0xff]
-const plum: [u8; 4] = [0x1d, 0x0b, 0x2b, 0xff]
-const white: [u8; 4] = [0xff; 4]
-const clear: [u8; 4] = [0; 4]
+const blue = TestColor { b: 255, a: 255 }
+const clear = TestColor {}
 
 const lone_i = Design { lines: [level_line("I", 440, 840, 400)], areas: [], outline: 0, shadow: 10 }
 
-data Placed { x: F64, y: F64, angle: F64 }
-data Exported { letters: List<Placed> }
-Exported is Json
-
 // The letters-only PNG, and where the JSON says that its letters are.
-data Print { picture: Picture, letters: List<Placed> }
+data Print { picture: Picture, letters: List<ExportedLetter> }
 
 fn print_of(tab: BrowserTab) -> Print {
-  Print {
-    picture: read_png(download(tab, "Letters alone as PNG")),
-    letters: json.decode<Exported>(download(tab, "Positions and angles as JSON")).letters,
-  }
+  Print { picture: read_png(download(tab, "Letters alone as PNG")), letters: exported(tab).letters }
 }
 
 // The pixel that's so far to the right of a letter, and so far below it.
@@ -35,19 +28,12 @@ fn Print.spot(self, right: Int, down: Int, letter: Size = 0) -> (Int, Int) {
   ((x else panic("it's in the frame")) + right, (y else panic("it's in the frame")) + down)
 }
 
-fn Print.at(self, right: Int, down: Int, letter: Size = 0) -> [u8] {
+fn Print.at(self, right: Int, down: Int, letter: Size = 0) -> TestColor {
   (x, y) = @spot(right, down, letter: letter)
   @picture.pixel(x, y)
 }
 
-fn offsets(tab: BrowserTab) -> List<F64> {
-  var found = List<F64>()
-  for line in json.parse(download(tab, "Positions and angles as JSON")).at("lines").items() {
-    found.push(line.at("shadow_offset").float())
-  }
-
-  found
-}
+fn offsets(tab: BrowserTab) -> List<F64> { exported(tab).lines.map(line => line.shadow_offset) }
 
 test "a shadow lies behind its letter, to the right and down" {
   set_time_limit(120s)
@@ -99,10 +85,10 @@ test "an emoji's shadow is solid, and has none of its colors" {
   var shaded = 0
   for down in -220..100 {
     for right in -160..180 {
-      if bare.at(right, down) == clear and bare.at(right - 20, down - 20)[3] == 0xff {
+      if bare.at(right, down) == clear and bare.at(right - 20, down - 20).a == 255 {
         expect print.at(right, down) == plum
         shaded += 1
-      } else if bare.at(right, down)[3] == 0xff {
+      } else if bare.at(right, down).a == 255 {
         expect print.at(right, down) == bare.at(right, down)
       }
     }
@@ -124,12 +110,9 @@ test "the stage, the previews and the thumbnail show the same shadow, and the ba
     [(55, -178), (55, 78), (17, 40), (103, -50)].map(((right, down)) => print.spot(right, down))
   for (x, y) in inside + outside + [(1275, 715)] {
     is_shaded = inside.has((x, y))
-    expect (print.picture.pixel(x, y) == [0, 0, 0xff, 0xff]) == is_shaded
-    expect (thumbnail.pixel(x, y) == [0, 0, 0xff, 0xff]) == is_shaded
-    for place in [".stage", ".preview-feed", ".preview-sidebar", ".preview-tiny"] {
-      canvas = css("{place} canvas")
-      scale = tab.bounding_box(canvas).width / 1280.0
-      color = tab.color_at(canvas, F64(x) * scale, F64(y) * scale)
+    expect (print.picture.pixel(x, y) == blue) == is_shaded
+    expect (thumbnail.pixel(x, y) == blue) == is_shaded
+    for color in colors_at(tab, F64(x), F64(y)) {
       expect ((color.r, color.g, color.b) == (0, 0, 0xff)) == is_shaded
     }
   }

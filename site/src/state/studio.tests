@@ -1,12 +1,12 @@
 // All that's kept in the browser is shared, so every tab has to show the same work.
 import codec
 import test_tabs { BrowserTab, TestColor, becomes_true, css, open_tab, wait }
-import ../helpers { level, open_design, verdict, wait_for_font }
+import ../helpers {
+  choose_font, choose_picture, level, open_design, square, verdict, wait_for_font, wide_font,
+}
 
 with test_tabs
 
-const square: [u8] = embed "../fixtures/square.png"
-const wide_font: [u8] = embed "../../fonts/dejavu-sans-bold.woff"
 const slab_font: [u8] = embed "../../fonts/dejavu-serif-condensed-bold.woff"
 
 // A GIF of one red pixel.
@@ -18,18 +18,13 @@ type Move = type_text | green_picture | red_picture | remove_picture | wide_font
 fn make(tab: BrowserTab, move: Move) {
   match move {
     :type_text => tab.type("Headline", "WAVE HELLO")
-    :green_picture => choose(tab, ".inputs", "square.png", square)
-    :red_picture => choose(tab, ".inputs", "dot.gif", dot)
+    :green_picture => choose_picture(tab, "square.png", square)
+    :red_picture => choose_picture(tab, "dot.gif", dot)
     :remove_picture => tab.click("Remove your picture")
-    :wide_font => choose(tab, "aside", "wide.woff", wide_font)
-    :slab_font => choose(tab, "aside", "slab.woff", slab_font)
+    :wide_font => choose_font(tab, "wide.woff", wide_font)
+    :slab_font => choose_font(tab, "slab.woff", slab_font)
     :undo => tab.click("Undo")
   }
-}
-
-fn choose(tab: BrowserTab, panel: Str, name: Str, contents: [u8]) {
-  tab.add_file(name, "application/octet-stream", contents)
-  tab.type(css("{panel} input[type=file]"), name)
 }
 
 data Look { headline: Text, verdict: Text, fonts: List<Text>, corner: TestColor, can_remove: Bool }

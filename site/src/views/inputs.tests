@@ -1,12 +1,11 @@
 import test_tabs { BrowserTab, TestColor, becomes_true, css, open_tab, role, wait }
-import ../helpers { level, open_design, saved, two_lines, verdict, wait_for_font }
+import ../helpers {
+  choose_picture, level, open_design, saved, square, two_lines, verdict, wait_for_font,
+}
 import ../rules/design { Line, sample }
 import ../rules/paths { Preset }
 
 with test_tabs
-
-// It's green, with red bands at the top and bottom that a crop to 16:9 removes.
-const square: [u8] = embed "../fixtures/square.png"
 
 fn is_green(tab: BrowserTab) -> Bool {
   tab.color_at(css(".preview-feed canvas"), 20.0, 4.0) == TestColor { g: 128, a: 255 }
@@ -15,8 +14,7 @@ fn is_green(tab: BrowserTab) -> Bool {
 test "a picture is cropped to the frame, and is kept until it's removed" {
   set_time_limit(120s)
   tab = open_design(level)
-  tab.add_file("square.png", "image/png", square)
-  tab.type(css(".inputs input[type=file]"), "square.png")
+  choose_picture(tab, "square.png", square)
   expect becomes_true(10s, () => tab.is_visible("Now move the blocked areas over your subject."))
   expect is_green(tab)
 
@@ -41,8 +39,7 @@ test "a picture that's chosen in one tab is shown in the other" {
   set_time_limit(120s)
   tab = open_design(level)
   other = open_tab("/")
-  other.add_file("square.png", "image/png", square)
-  other.type(css(".inputs input[type=file]"), "square.png")
+  choose_picture(other, "square.png", square)
   expect becomes_true(10s, () => is_green(other))
   expect becomes_true(10s, () => is_green(tab))
 }

@@ -1,5 +1,5 @@
 import test_tabs { TestColor, becomes_true, css, open_tab }
-import ../helpers { level, open_design, saved, verdict, with_text }
+import ../helpers { choose_font, level, open_design, saved, verdict, wide_font, with_text }
 import ../rules/area { Area }
 import ../rules/design { Design, Line }
 
@@ -75,18 +75,14 @@ test "the letters are painted in the chosen colors" {
   expect tab.has_text(css(".advice"), "close in tone")
 }
 
-const wide_font: [u8] = embed "../../fonts/dejavu-sans-bold.woff"
-
 test "the artist's own font is used and kept, and a file that isn't a font is refused" {
   set_time_limit(120s)
   tab = open_design(Design { ..level, face: :own })
   expect verdict(tab).starts_with("Fits at 132 px.") and not tab.is_visible("Yours")
 
-  tab.add_file("mine.woff", "font/woff", wide_font)
-  tab.add_file("broken.ttf", "font/ttf", "not a font")
-  tab.type(css("aside input[type=file]"), "mine.woff")
+  choose_font(tab, "mine.woff", wide_font)
   expect becomes_true(10s, () => verdict(tab).starts_with("Fits at 119 px."))
-  tab.type(css("aside input[type=file]"), "broken.ttf")
+  choose_font(tab, "broken.ttf", "not a font")
   expect becomes_true(10s, () => tab.is_visible("broken.ttf couldn’t be opened as a font."))
 
   tab.reload()

@@ -1,5 +1,5 @@
-import test_tabs { css, role }
-import ../helpers { level, open_design, two_lines }
+import test_tabs { css }
+import ../helpers { download, level, open_design, two_lines }
 import ../rules/area { Pixel }
 import ../rules/design { Design, Line }
 
@@ -29,8 +29,7 @@ test "the table lists each character's position and angle, and follows the desig
 test "the CSV has the same figures as the table" {
   set_time_limit(120s)
   tab = open_design(downward)
-  tab.click("Export")
-  tab.click(role(:menuitem, "Positions and angles as CSV"))
+  _ = download(tab, "Positions and angles as CSV")
   expect tab.downloads().map(file => file.name) == ["headline.csv"]
   expect tab.downloads()[0].text().split_text("\r\n").list()[1..] == [
     "1,H,500.00,137.65,90.00,100,1",

@@ -1,5 +1,5 @@
 import test_tabs { TestColor, css }
-import ../helpers { drag, level, open_design, two_lines, with_text }
+import ../helpers { drag, level, open_design, two_lines, with_text, yellow }
 import ../rules/design { Line }
 import ../rules/samples { design_of, level_line }
 
@@ -21,7 +21,6 @@ test "each preview gives its letters' height, and a grade" {
 
 test "the previews paint the headline and the badge, and follow each change" {
   set_time_limit(120s)
-  yellow = TestColor { r: 0xff, g: 0xe8, b: 0x3d, a: 255 }
   feed = css(".preview-feed canvas")
   tab = open_design(with_text(level, "I"))
 

@@ -1,7 +1,6 @@
-import json { Json }
 import test_tabs { BrowserTab, css, role }
 import ../helpers {
-  across, download, drag, hold, level, open_design, saved, saved_path, verdict, with_text,
+  Exported, across, drag, exported, hold, level, open_design, saved, saved_path, verdict, with_text,
 }
 import ../rules/area { Area }
 import ../rules/curve { Curve }
@@ -79,10 +78,6 @@ fn passes(tab: BrowserTab, places: [(Int, Int)]) -> Bool {
   true
 }
 
-data Turned { angle: F64 }
-data Turns { letters: List<Turned> }
-Turns is Json
-
 test "four waves are followed, and a tremble is smoothed out" {
   set_time_limit(180s)
   tab = open_design(Design { ..sample, areas: [] })
@@ -95,8 +90,7 @@ test "four waves are followed, and a tremble is smoothed out" {
 
   draw(tab, List.filled_by(61, i => Point { x: F64(100 + 10 * i), y: F64(298 + 4 * (i % 2)) }))
   expect saved_path(tab).size <= 6
-  expect json.decode<Turns>(download(tab, "Positions and angles as JSON")).letters
-    .all(letter => letter.angle.abs() <= 4.0)
+  expect exported(tab).letters.all(letter => letter.angle.abs() <= 4.0)
 }
 
 test "a small half circle and a small ring are followed, the way that they were drawn" {
@@ -145,8 +139,7 @@ test "a headline is wrapped beside a standing person" {
   tab = open_design(Design { ..with_text(sample, "NO WAY"), areas: [person] })
   tab.click("Wrap subject")
   expect tab.is_enabled("Undo") and sizes(tab)[0] >= 120
-  angles = json.decode<Turns>(download(tab, "Positions and angles as JSON")).letters
-    .map(letter => letter.angle)
+  angles = exported(tab).letters.map(letter => letter.angle)
   expect angles.all(angle => angle.abs() <= 90.0) and angles[5] - angles[0] > 10.0
 }
 
@@ -199,12 +192,8 @@ fn sizes(tab: BrowserTab) -> List<Int> {
   verdict(tab).split_text(" px").list().filter_map(part => part.cut_last(' ').1?.to_int())
 }
 
-data Placed { line: Int, box: List<(F64, F64)> }
-data Exported { letters: List<Placed> }
-Exported is Json
-
 fn keeps_margin(tab: BrowserTab) -> Bool {
-  json.decode<Exported>(download(tab, "Positions and angles as JSON")).letters
+  exported(tab).letters
     .flat_map(letter => letter.box)
     .all(((x, y)) => 24.0 <= x <= 1256.0 and 24.0 <= y <= 696.0)
 }
@@ -232,8 +221,8 @@ test "Stack sets a long headline large beside its subject, and is one step to un
 }
 
 // From the leftmost of a line's boxes to the rightmost.
-fn span_of(exported: Exported, line: Int) -> (F64, F64) {
-  xs = exported.letters.filter(it => it.line == line).flat_map(it => it.box.map(corner => corner.0))
+fn span_of(document: Exported, line: Int) -> (F64, F64) {
+  xs = document.letters.filter(it => it.line == line).flat_map(it => it.box.map(corner => corner.0))
   (xs.min() else panic("it has letters"), xs.max() else panic("it has letters"))
 }
 
@@ -257,9 +246,9 @@ test "Stack doesn't put a short line off to the side of its neighbor" {
   set_time_limit(120s)
   tab = open_design(each(masterpiece, i_won))
   tab.click("Stack")
-  exported = json.decode<Exported>(download(tab, "Positions and angles as JSON"))
+  document = exported(tab)
   for line in 2..=saved(tab).lines.size {
-    (above, below) = (span_of(exported, line - 1), span_of(exported, line))
+    (above, below) = (span_of(document, line - 1), span_of(document, line))
     expect below.0 < above.1 and above.0 < below.1
   }
 

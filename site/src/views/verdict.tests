@@ -1,5 +1,5 @@
-import test_tabs { TestColor, css }
-import ../helpers { level, open_design, two_lines, verdict }
+import test_tabs { css }
+import ../helpers { level, open_design, two_lines, verdict, yellow }
 import ../rules/design { Design, Line, Lines }
 import ../rules/samples { design_of, level_line }
 
@@ -50,7 +50,7 @@ test "a blank line doesn't stop the others from being painted, and one that won'
   text = each("   ", "HHHH")
   tab = open_design(design_of([no_way, level_line(text, 100, 140, 200)]))
   in_the_n = tab.color_at(css(".preview-feed canvas"), 33.0, 102.0)
-  expect (in_the_n == TestColor { r: 0xff, g: 0xe8, b: 0x3d, a: 255 }) == text.is_blank()
+  expect (in_the_n == yellow) == text.is_blank()
   fits = "Fits at 128 px on line 1. Line 2 is blank. 6 characters placed, with no overlaps."
   expect (verdict(tab) == fits) == text.is_blank()
 }
