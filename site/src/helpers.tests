@@ -121,6 +121,19 @@ pub fn exported(tab: BrowserTab, by_keys: Bool = false) -> Exported {
   json.decode<Exported>(download(tab, "Positions and angles as JSON", by_keys: by_keys))
 }
 
+// A blank character has no box.
+pub fn Exported.boxes(self) -> List<List<(F64, F64)>> {
+  @letters.map(letter => letter.box).filter(box => box.size == 4)
+}
+
+// How far inside each side of a box the middle of a pixel is.
+pub fn depths(box: [(F64, F64)], x: Int, y: Int) -> List<F64> {
+  List.filled_by(box.size, i => {
+    ((x1, y1), (x2, y2)) = (box[i], box[(i + 1) % box.size])
+    ((x2 - x1) * (F64(y) + 0.5 - y1) - (y2 - y1) * (F64(x) + 0.5 - x1)) / (x2 - x1).hypot(y2 - y1)
+  })
+}
+
 // The color at one point of the thumbnail, on the stage and in each preview.
 pub fn colors_at(tab: BrowserTab, x: F64, y: F64) -> List<TestColor> {
   [".stage", ".preview-feed", ".preview-sidebar", ".preview-tiny"].map(place => {
