@@ -1,7 +1,8 @@
 import json
 import test_tabs { BrowserTab, css, open_tab, wait }
 import ./helpers {
-  across, level, notices, open_design, saved, two_lines, verdict, wait_for_font, with_text,
+  across, download, level, notices, open_design, saved, saved_path, two_lines, verdict,
+  wait_for_font, with_text,
 }
 import ./rules/design { Design, Line, sample }
 import ./rules/samples { level_line }
@@ -12,8 +13,25 @@ test "a first visit shows a headline that fits" {
   set_time_limit(120s)
   tab = open_tab("/")
   wait_for_font(tab)
-  expect verdict(tab).contains("22 characters placed, with no overlaps.")
+  expect verdict(tab)
+    == "Fits at 97 px. 22 characters placed, with no overlaps. "
+      + "7 gaps opened to keep letters clear."
   expect notices(tab) == []
+  expect tab.texts(css(".reading"))
+    == ["Clear 19.9 px letters", "Clear 9.3 px letters", "Hard to read 6.6 px letters"]
+}
+
+test "the README's example runs as shown" {
+  set_time_limit(120s)
+  tab = open_tab("/")
+  wait_for_font(tab)
+  tab.type("Headline", "NO WAY")
+  tab.click("Wrap subject")
+  expect verdict(tab).starts_with("Fits at 200 px. 6 characters placed, with no overlaps.")
+  expect saved_path(tab) == [(181, 292), (375, 197), (640, 162), (905, 197), (1099, 292)]
+  rows = download(tab, "Positions and angles as CSV").utf8_lossy().lines()
+  expect rows.size == 7 and rows[0].ends_with("number,character,x,y,angle,font_size,line")
+  expect rows[1] == "1,N,244.77,252.05,-28.89,200,1" and rows[6] == "6,Y,1006.95,237.30,26.20,200,1"
 }
 
 test "the size follows the headline, and an accent doesn't count as a character" {

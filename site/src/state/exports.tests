@@ -1,5 +1,5 @@
 import csv
-import test_tabs { BrowserTab, TestColor }
+import test_tabs { BrowserTab, TestColor, css }
 import ../helpers {
   across, download, exported, level, open_design, plum, two_lines, verdict, white, with_text,
   yellow,
@@ -10,6 +10,17 @@ import ../rules/design { sample }
 import ../rules/samples { design_of, level_line }
 
 with test_tabs
+
+test "each item of the menu gives a file of its own name" {
+  set_time_limit(120s)
+  tab = open_design(sample)
+  tab.click("Export")
+  items = tab.texts(css("[role=menuitem]"))
+  tab.press("escape")
+  for item in items { _ = download(tab, item) }
+  expect tab.downloads().map(file => file.name)
+    == ["thumbnail.png", "headline.png", "headline.json", "headline.csv"]
+}
 
 test "the thumbnail has the picture and the letters, and no badge" {
   set_time_limit(120s)

@@ -64,6 +64,23 @@ fn draw(tab: BrowserTab, stroke: [Point]) {
   tab.pointer_up()
 }
 
+fn points(places: [(Int, Int)]) -> List<Point> {
+  places.map(((x, y)) => Point { x: F64(x), y: F64(y) })
+}
+
+test "a stroke has to be 40 px long, and what's outside the frame counts as on its edge" {
+  set_time_limit(120s)
+  wow = Design { ..with_text(sample, "WOW"), areas: [] }
+  tab = open_design(wow)
+  draw(tab, points([(200, 300), (230, 300)]))
+  expect saved(tab) == wow
+  draw(tab, points([(200, 300), (245, 300)]))
+  expect saved_path(tab) == [(200, 300), (245, 300)] and verdict(tab).starts_with("Won’t fit.")
+  draw(tab, points([(1000, 300), (1400, 300), (1400, 500)]))
+  path = saved_path(tab)
+  expect path[0] == (1000, 300) and path.has((1280, 300)) and path.last() == (1280, 500)
+}
+
 // Whether the saved path comes within 15 px of each of these, in this order.
 fn passes(tab: BrowserTab, places: [(Int, Int)]) -> Bool {
   curve = Curve.through(saved(tab).lines[0].points())
@@ -143,6 +160,14 @@ test "a headline is wrapped beside a standing person" {
   expect angles.all(angle => angle.abs() <= 90.0) and angles[5] - angles[0] > 10.0
 }
 
+test "in narrow room beside the subject, the arc is nearly upright" {
+  set_time_limit(120s)
+  wide = Area { kind: :box, left: 200, top: 0, right: 1080, bottom: 720 }
+  tab = open_design(Design { ..with_text(sample, "NO WAY"), areas: [wide] })
+  tab.click("Wrap subject")
+  expect saved_path(tab) == [(1086, 20), (1125, 359), (1130, 700)] and sizes(tab) == [141]
+}
+
 test "the sample is still wrapped round its subject, and a full frame has no room" {
   set_time_limit(120s)
   tab = open_design(sample)
@@ -220,6 +245,17 @@ test "Stack sets a long headline large beside its subject, and is one step to un
   expect saved(tab) == arctic and tab.is_disabled("Undo")
 }
 
+test "Stack sets a long headline on three level lines over the sample's subject" {
+  set_time_limit(120s)
+  tab = open_design(with_text(sample, "I SURVIVED 100 DAYS IN THE ARCTIC"))
+  expect sizes(tab) == [67]
+  tab.click("Stack")
+  expect saved(tab).texts() == ["I SURVIVED 100", "DAYS IN THE", "ARCTIC"]
+  expect sizes(tab) == [111, 113, 105]
+  expect saved(tab).lines.flat_map(line => line.path.map(pixel => Int(pixel.y)))
+    == [115, 115, 215, 215, 310, 310]
+}
+
 // From the leftmost of a line's boxes to the rightmost.
 fn span_of(document: Exported, line: Int) -> (F64, F64) {
   xs = document.letters.filter(it => it.line == line).flat_map(it => it.box.map(corner => corner.0))
@@ -253,6 +289,15 @@ test "Stack doesn't put a short line off to the side of its neighbor" {
   }
 
   expect sizes(tab).all(size => size >= 79) and keeps_margin(tab)
+}
+
+test "a line that jumps over the subject counts as over the next, gap and all" {
+  set_time_limit(120s)
+  tab = open_design(i_won)
+  tab.click("Stack")
+  expect saved(tab).texts() == ["I WON", "!"] and sizes(tab) == [131, 200]
+  expect saved_path(tab) == [(31, 132), (1251, 132)]
+  expect saved_path(tab, line: 1) == [(223, 319), (306, 319)]
 }
 
 const wall = Area { kind: :box, left: 420, top: 0, right: 1280, bottom: 720 }
@@ -328,4 +373,37 @@ test "Stack names what it can't mend, though the verdict is of an earlier line's
   expect verdict(tab).starts_with("Won’t fit.") and tab.is_visible("The headline doesn’t fit")
   tab.click("Stack")
   expect tab.is_visible("Right-to-left text can’t be set.")
+}
+
+test "Wrap subject speaks of its own line, though the stage is of an earlier one" {
+  set_time_limit(120s)
+  lines = [level_line("ש", 100, 700, 200), level_line("WAY", 100, 700, 400)]
+  full = Design { lines, areas: [Area { ..wall, left: 0 }] }
+  tab = open_design(full)
+  tab.focus("Line 2")
+  expect tab.texts(css(".prompt")) == ["Right-to-left text can’t be set"]
+  tab.click("Wrap subject")
+  expect tab.is_visible("No arc round the subject has room for line 2.") and saved(tab) == full
+}
+
+test "of a line that's too long and one that's right-to-left, the first gives the reason" {
+  set_time_limit(120s)
+  long = "A".repeat(151)
+  (texts, report, reason) = each(
+    ([long, "ש"], "Too long. It has 152 characters", "The headline is too long"),
+    (["ש", long], "Can’t set right-to-left text.", "Right-to-left text can’t be set"),
+  )
+
+  lines = [level_line(texts[0], 100, 700, 200), level_line(texts[1], 100, 700, 400)]
+  tab = open_design(Design { ..sample, lines })
+  expect verdict(tab).starts_with(report) and tab.texts(css(".prompt")) == [reason]
+  if each(true, false) {
+    tab.click("Stack")
+    expect tab.is_visible("{reason}.")
+  } else {
+    // Either line 2 is too long by itself, or the headline is as a whole.
+    tab.focus("Line 2")
+    tab.click("Wrap subject")
+    expect tab.is_visible("The headline is too long.")
+  }
 }
