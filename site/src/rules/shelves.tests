@@ -1,4 +1,4 @@
-import ./area { Kind }
+import ./area { Area, Kind, Pixel }
 import ./composition { compose }
 import ./design { Design, Line, Outline, Shadow, SizeLimit, Tracking }
 import ./fit { fit }

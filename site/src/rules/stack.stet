@@ -9,7 +9,8 @@ import ./layout { Layout }
 import ./letter { Brief }
 import ./lines { level_path }
 import ./shape { Coordinate }
-import ./shelves { Bounds, Strip, have_room, shelve, shelve_neatly }
+import ./shelves { have_room, shelve, shelve_neatly }
+import ./strip { Bounds, Strip }
 import ./words { Word, breakings, have_same_words, joined, words_of }
 
 // How many pixels the letters are kept from the frame's edges, unless nothing fits so.
