@@ -10,9 +10,18 @@ const leeway = 2.0
 // The fit centers a line in steps, so lines that overlap by fewer pixels than this might not.
 const sure_overlap = 25.0
 
-// A place for a strip on the baseline `y`. It needs all but `spare` of the way from `left` to
-// `right`. If it starts at `left`, its letters span `reach` pixels on each side of `middle`.
-pub data Shelf { y: F64, left: F64, right: F64, spare: F64, jumps: Int, middle: F64, reach: F64 }
+// A place for a strip on the baseline `y`. The middle of its letters is at `middle`, and can slide
+// right by as many as `spare` whole pixels. The last three are measured from that middle, and slide
+// with it.
+pub data Shelf {
+  y: F64,
+  middle: F64,
+  spare: F64,
+  jumps: Int,
+  reach: F64,        // How far the letters are sure to go on each side.
+  path_before: F64,  // How far the path that they need goes to the left,
+  path_after: F64,   // and to the right.
+}
 
 pub fn Shelf.whole_path(self) -> Route { @path(0.0) }
 
@@ -20,33 +29,34 @@ pub fn Shelf.whole_path(self) -> Route { @path(0.0) }
 pub fn Shelf.tight_path(self) -> Route { @path(@spare) }
 
 fn Shelf.path(self, trimmed: F64) -> Route {
-  ends = [@left + (trimmed / 2.0).floor(), @right - (trimmed / 2.0).ceil()]
+  room = @room()
+  ends = [room.left + (trimmed / 2.0).floor(), room.right - (trimmed / 2.0).ceil()]
   ends.map(x => Pixel.nearest(Point { x, y: @y }))
 }
 
-pub fn Shelf.is_under(self, above: Shelf) -> Bool { @left < above.right and above.left < @right }
+// All that the line's path could cover as it slides. Its ends are on whole pixels.
+pub fn Shelf.room(self) -> Stretch {
+  Stretch { left: (@middle - @path_before).round(), right: (@middle + @spare + @path_after).round() }
+}
+
+// Where the line's middle has to be for its letters to overlap those on the other shelf, from side
+// to side.
+pub fn Shelf.middles_to_overlap(self, other: Shelf) -> Stretch {
+  apart = @reach + other.reach
+  Stretch { left: other.middle - apart, right: other.middle + other.spare + apart }
+}
 
 // The part of the shelf on which the line's middle is in this stretch.
 pub fn Shelf.narrowed(self, middles: Stretch) -> Shelf? {
   first = max((middles.left - @middle).ceil(), 0.0)
   last = min((middles.right - @middle).floor(), @spare)
   if last < first { return none }
-  Shelf {
-    ..self,
-    left: @left + first,
-    right: @right - (@spare - last),
-    spare: last - first,
-    middle: @middle + first,
-  }
+  Shelf { ..self, middle: @middle + first, spare: last - first }
 }
 
-// Where the line's middle has to be for its span to overlap that of a line on the other shelf.
-pub fn Shelf.middles_near(self, other: Shelf) -> Stretch {
-  apart = @reach + other.reach
-  Stretch { left: other.middle - apart, right: other.middle + other.spare + apart }
+pub fn Shelf.narrowed_to_overlap(self, other: Shelf) -> Shelf? {
+  @narrowed(@middles_to_overlap(other))
 }
-
-pub fn Shelf.overlapping(self, other: Shelf) -> Shelf? { @narrowed(@middles_near(other)) }
 
 // Every shelf that the strip has on one baseline, from left to right.
 pub fn shelves_at(strip: Strip, bounds: Bounds, y: F64) -> List<Shelf> {
@@ -83,14 +93,15 @@ fn shelf_from(strip: Strip, open: [Stretch], y: F64) -> Shelf? {
     )
   }
 
+  middle = (start + end) / 2.0
   Shelf {
     y,
-    left,
-    right: latest + strip.length,
+    middle,
     spare: if jumps == 0 { latest - left } else { 0.0 },
     jumps,
-    middle: (start + end) / 2.0,
     reach: (end - start) / 2.0 - leeway,
+    path_before: middle - left,
+    path_after: (if jumps == 0 { left } else { latest }) + strip.length - middle,
   }
 }
 
@@ -103,8 +114,8 @@ pub fn aligned(take shelves: List<Shelf>) -> List<Shelf>? {
   })
 
   if overlaps.all(pixels => pixels >= sure_overlap) { return shelves }
-  for i in 1..shelves.size { shelves[i] = try shelves[i].overlapping(shelves[i - 1]) }
-  for i in reverse 1..shelves.size { shelves[i - 1] = try shelves[i - 1].overlapping(shelves[i]) }
+  for i in 1..shelves.size { shelves[i] = try shelves[i].narrowed_to_overlap(shelves[i - 1]) }
+  for i in reverse 1..shelves.size { shelves[i - 1] = try shelves[i - 1].narrowed_to_overlap(shelves[i]) }
 
   var from = 0.0, to = F64(frame_width)
   for shelf in shelves {

@@ -32,7 +32,7 @@ fn highest_shelves(strips: [Strip], bounds: Bounds, leading: F64, ceiling: F64) 
     touching = above.y + strips[i - 1].bottom - strips[i].top
     shelf =
       try highest_shelf(strips[i], bounds, max(highest[i], (touching + leading).ceil()), above)
-    if bounds.max_hole is some(most) and (shelf.y - touching > most or not shelf.is_under(above)) {
+    if bounds.max_hole is some(most) and (shelf.y - touching > most or is_aside(shelf, above)) {
       // This strip can come no closer, so the one above has to come down.
       highest[i - 1] = above.y + max((shelf.y - touching - most).ceil(), 1.0)
       shelves.truncate(i - 1)
@@ -43,6 +43,10 @@ fn highest_shelves(strips: [Strip], bounds: Bounds, leading: F64, ceiling: F64) 
 
   shelves
 }
+
+// Whether two shelves have no room in common. If they have some, their letters still may not
+// overlap.
+fn is_aside(shelf: Shelf, other: Shelf) -> Bool { not shelf.room().overlaps(other.room()) }
 
 // The slow way, for when the highest shelves are off to the side of one another. `options` has each
 // strip's shelves from the top down, cut to where the next strip can go under them.
@@ -70,7 +74,7 @@ fn Search.after(self, above: Shelf, i: Size) -> [Shelf] {
 fn Search.useful_part(self, shelf: Shelf, next: Size) -> Shelf? {
   var useful = Stretch { left: F64.infinity(), right: -F64.infinity() }
   for below in @after(shelf, next) {
-    near = shelf.middles_near(below)
+    near = shelf.middles_to_overlap(below)
     if near.right < shelf.middle or shelf.middle + shelf.spare < near.left { continue }
     useful = Stretch { left: min(useful.left, near.left), right: max(useful.right, near.right) }
   }
@@ -91,7 +95,7 @@ fn Search.finished(self, shelves: [Shelf]) -> List<Shelf>? {
   if shelves.size == @strips.size { return aligned(shelves) }
   above = shelves[shelves.size - 1]
   for shelf in @after(above, shelves.size) {
-    next = shelf.overlapping(above) else continue
+    next = shelf.narrowed_to_overlap(above) else continue
     if @finished(shelves + [next]) is some(found) { return found }
   }
 
@@ -122,7 +126,7 @@ fn highest_shelf(strip: Strip, bounds: Bounds, from: F64, above: Shelf?) -> Shel
   var y = from
   while y + strip.bottom <= F64(frame_height - bounds.margin) {
     best = shelves_at(strip, bounds, y).min_by(shelf => {
-      (shelf.jumps, above is some(it) and not shelf.is_under(it), -shelf.spare)
+      (shelf.jumps, above is some(it) and is_aside(shelf, it), -shelf.spare)
     })
 
     if best is not none { return best }

@@ -14,6 +14,8 @@ const oval_reach = 1.006
 // Part of the way across, in pixels.
 pub data Stretch { left: F64, right: F64 }
 
+pub fn Stretch.overlaps(self, other: Stretch) -> Bool { @left < other.right and other.left < @right }
+
 // The room that a line takes at one size, in pixels from the start of a level path. It can jump
 // over an area between two of its pieces, but may land as much as a stride beyond it.
 pub type Strip {
