@@ -36,7 +36,10 @@ fn Shelf.path(self, trimmed: F64) -> Route {
 
 // All that the line's path could cover as it slides. Its ends are on whole pixels.
 pub fn Shelf.room(self) -> Stretch {
-  Stretch { left: (@middle - @path_before).round(), right: (@middle + @spare + @path_after).round() }
+  Stretch {
+    left: (@middle - @path_before).round(),
+    right: (@middle + @spare + @path_after).round(),
+  }
 }
 
 // Where the line's middle has to be for its letters to overlap those on the other shelf, from side
@@ -114,8 +117,13 @@ pub fn aligned(take shelves: List<Shelf>) -> List<Shelf>? {
   })
 
   if overlaps.all(pixels => pixels >= sure_overlap) { return shelves }
-  for i in 1..shelves.size { shelves[i] = try shelves[i].narrowed_to_overlap(shelves[i - 1]) }
-  for i in reverse 1..shelves.size { shelves[i - 1] = try shelves[i - 1].narrowed_to_overlap(shelves[i]) }
+  for i in 1..shelves.size {
+    shelves[i] = try shelves[i].narrowed_to_overlap(shelves[i - 1])
+  }
+
+  for i in reverse 1..shelves.size {
+    shelves[i - 1] = try shelves[i - 1].narrowed_to_overlap(shelves[i])
+  }
 
   var from = 0.0, to = F64(frame_width)
   for shelf in shelves {

@@ -1,23 +1,68 @@
 // Finds a shelf for each line, under the one before, in the room that the areas leave.
+//
+// The quick search here, `packed`, decides whether the lines have room, and nearly always where
+// they go. It pays little heed to left and right, so now and then its shelves can't be aligned.
+// Only then is the slow one in full_search.stet asked for others.
 import ./area { frame_height, frame_width }
+import ./full_search { FullSearch }
+import ./letter { Brief }
 import ./shelf { Shelf, aligned, shelves_at }
-import ./strip { Bounds, Stretch, Strip }
+import ./strip { Bounds, Strip, strips_of }
 
 // Puts each strip as high as it will go, with some part straight under the last and `leading`
 // pixels below it.
 pub fn shelve(strips: [Strip], bounds: Bounds, leading: F64) -> List<Shelf>? {
-  aligned(try highest_shelves(strips, bounds, leading, 0.0))
-    else Search(strips, bounds, leading).highest(0.0)
+  var shelver = Shelver { strips, bounds, leading }
+  shelver.highest(0.0)
 }
 
-// Whether the strips have room, though it may be off to the side of one another.
-pub fn have_room(strips: [Strip], bounds: Bounds) -> Bool {
-  highest_shelves(strips, bounds, 0.0, 0.0) is not none
+// Of all the heights, the one with the fewest jumps, then the closest lines, and then the nearest
+// to the middle of the frame.
+pub fn shelve_neatly(strips: [Strip], bounds: Bounds, leading: F64) -> List<Shelf>? {
+  var shelver = Shelver { strips, bounds, leading }, choices = List<List<Shelf>>()
+  for ceiling in bounds.margin..frame_height by 2 {
+    choices.push(shelver.highest(F64(ceiling)) else break)
+  }
+
+  last = strips.size - 1
+  choices.min_by(shelves => {
+    (top, bottom) = (shelves[0].y + strips[0].top, shelves[last].y + strips[last].bottom)
+    off_center = (top + bottom - F64(frame_height)).abs()
+    (shelves.sum(shelf => shelf.jumps), shelves[last].y - shelves[0].y, off_center)
+  })
 }
 
-// Puts each strip as high as it will go under `ceiling`. That's quick, and its lines nearly always
-// can be aligned.
-fn highest_shelves(strips: [Strip], bounds: Bounds, leading: F64, ceiling: F64) -> List<Shelf>? {
+// A large size at which `shelve` has a place for all the lines, or else `to_beat`.
+pub fn even_size(briefs: [Brief], bounds: Bounds, to_beat: Int) -> Int {
+  // These are the strips at each size above `to_beat`, for as long as they have room. Leaving them
+  // unaligned saves time, since the largest nearly always will do.
+  var roomy = List<List<Strip>>(), size = to_beat
+  while briefs.all(brief => size < brief.max_size) {
+    strips = strips_of(briefs, size + 1)
+    if packed(strips, bounds, 0.0, 0.0) is none { break }
+    roomy.push(strips)
+    size += 1
+  }
+
+  largest = roomy.pop() else return to_beat
+  if shelve(largest, bounds, 0.0) is not none { return size }
+
+  // Failing that, it's the size just below the first that can't be shelved.
+  to_beat + (roomy.find_where(strips => shelve(strips, bounds, 0.0) is none) else roomy.size)
+}
+
+// A full search is slow to set up, and does for any ceiling, so it's kept once it has been needed.
+data Shelver { strips: [Strip], bounds: read Bounds, leading: F64, full_search: FullSearch? = none }
+
+// The highest shelves under `ceiling` on which the lines are aligned.
+fn Shelver.highest(edit self, ceiling: F64) -> List<Shelf>? {
+  if aligned(try packed(@strips, @bounds, @leading, ceiling)) is some(shelves) { return shelves }
+  if @full_search is none { @full_search = FullSearch(@strips, @bounds, @leading) }
+  @full_search?.highest(ceiling)
+}
+
+// Puts each strip in turn on its highest shelf under `ceiling` and the strip before.
+fn packed(strips: [Strip], bounds: Bounds, leading: F64, ceiling: F64) -> List<Shelf>? {
   var shelves = List<Shelf>()
 
   // The highest baseline that's still worth trying for each strip.
@@ -44,83 +89,6 @@ fn highest_shelves(strips: [Strip], bounds: Bounds, leading: F64, ceiling: F64) 
   shelves
 }
 
-// Whether two shelves have no room in common. If they have some, their letters still may not
-// overlap.
-fn is_aside(shelf: Shelf, other: Shelf) -> Bool { not shelf.room().overlaps(other.room()) }
-
-// The slow way, for when the highest shelves are off to the side of one another. `options` has each
-// strip's shelves from the top down, cut to where the next strip can go under them.
-data Search { strips: [Strip], leading: F64, max_hole: F64?, options: List<List<Shelf>> }
-
-fn Search.new(strips: [Strip], bounds: Bounds, leading: F64) -> Search {
-  options = strips.map(strip => all_shelves(strip, bounds))
-  var search = Search { strips, leading, max_hole: bounds.max_hole, options }
-  for i in reverse 1..strips.size {
-    search.options[i - 1] = search.options[i - 1].filter_map(shelf => search.useful_part(shelf, i))
-  }
-
-  search
-}
-
-// The shelves of strip `i` that are at a height to come after this one.
-fn Search.after(self, above: Shelf, i: Size) -> [Shelf] {
-  touching = above.y + @strips[i - 1].bottom - @strips[i].top
-  lower = @options[i][@options[i].partition_point(shelf => shelf.y < touching + @leading)..]
-  most = @max_hole else return lower
-  lower[..lower.partition_point(shelf => shelf.y - touching <= most)]
-}
-
-// It's none if strip `next` can go under no part of the shelf.
-fn Search.useful_part(self, shelf: Shelf, next: Size) -> Shelf? {
-  var useful = Stretch { left: F64.infinity(), right: -F64.infinity() }
-  for below in @after(shelf, next) {
-    near = shelf.middles_to_overlap(below)
-    if near.right < shelf.middle or shelf.middle + shelf.spare < near.left { continue }
-    useful = Stretch { left: min(useful.left, near.left), right: max(useful.right, near.right) }
-  }
-
-  shelf.narrowed(useful)
-}
-
-// The first shelves under `ceiling` that can be aligned.
-fn Search.highest(self, ceiling: F64) -> List<Shelf>? {
-  for first in @options[0] {
-    if ceiling - @strips[0].top <= first.y and @finished([first]) is some(found) { return found }
-  }
-
-  none
-}
-
-fn Search.finished(self, shelves: [Shelf]) -> List<Shelf>? {
-  if shelves.size == @strips.size { return aligned(shelves) }
-  above = shelves[shelves.size - 1]
-  for shelf in @after(above, shelves.size) {
-    next = shelf.narrowed_to_overlap(above) else continue
-    if @finished(shelves + [next]) is some(found) { return found }
-  }
-
-  none
-}
-
-// Of all the heights, the one with the fewest jumps, then the closest lines, and then the nearest
-// to the middle of the frame.
-pub fn shelve_neatly(strips: [Strip], bounds: Bounds, leading: F64) -> List<Shelf>? {
-  var choices = List<List<Shelf>>(), search: Search? = none
-  for ceiling in bounds.margin..frame_height by 2 {
-    highest = highest_shelves(strips, bounds, leading, F64(ceiling)) else break
-    found = aligned(highest)
-    if found is none and search is none { search = Search(strips, bounds, leading) }
-    choices.push(found else search?.highest(F64(ceiling)) else break)
-  }
-
-  last = strips.size - 1
-  choices.min_by(shelves => {
-    (top, bottom) = (shelves[0].y + strips[0].top, shelves[last].y + strips[last].bottom)
-    off_center = (top + bottom - F64(frame_height)).abs()
-    (shelves.sum(shelf => shelf.jumps), shelves[last].y - shelves[0].y, off_center)
-  })
-}
-
 fn highest_shelf(strip: Strip, bounds: Bounds, from: F64, above: Shelf?) -> Shelf? {
   if strip.length > F64(frame_width) { return none }
   var y = from
@@ -136,15 +104,6 @@ fn highest_shelf(strip: Strip, bounds: Bounds, from: F64, above: Shelf?) -> Shel
   none
 }
 
-// From the top down, and at each height the best first.
-fn all_shelves(strip: Strip, bounds: Bounds) -> List<Shelf> {
-  var shelves = List<Shelf>(), y = (F64(bounds.margin) - strip.top).ceil()
-  while y + strip.bottom <= F64(frame_height - bounds.margin) {
-    var level = shelves_at(strip, bounds, y)
-    level.sort_with((a, b) => (a.jumps, -a.spare) < (b.jumps, -b.spare))
-    shelves.extend(level)
-    y += 1.0
-  }
-
-  shelves
-}
+// Whether two shelves have no room in common. If they have some, their letters still may not
+// overlap.
+fn is_aside(shelf: Shelf, other: Shelf) -> Bool { not shelf.room().overlaps(other.room()) }

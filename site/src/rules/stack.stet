@@ -9,8 +9,8 @@ import ./layout { Layout }
 import ./letter { Brief }
 import ./lines { level_path }
 import ./shape { Coordinate }
-import ./shelves { have_room, shelve, shelve_neatly }
-import ./strip { Bounds, Strip }
+import ./shelves { even_size, shelve, shelve_neatly }
+import ./strip { Bounds, Strip, strips_of }
 import ./words { Word, breakings, have_same_words, joined, words_of }
 
 // How many pixels the letters are kept from the frame's edges, unless nothing fits so.
@@ -216,26 +216,6 @@ fn with_texts(design: Design, texts: [Text]) -> Design {
   lines = List.filled_by(texts.size, i => Line { ..design.lines[min(i, last)], text: texts[i] })
   Design { ..design, lines }
 }
-
-// The largest size at which all the lines have room under one another, or else `to_beat`. That's
-// nearly always the largest at which they have room at all, which is quicker to find.
-fn even_size(briefs: [Brief], bounds: Bounds, to_beat: Int) -> Int {
-  var most = to_beat
-  while briefs.all(brief => most < brief.max_size)
-      and have_room(strips_of(briefs, most + 1), bounds) {
-    most += 1
-  }
-
-  if most == to_beat or shelve(strips_of(briefs, most), bounds, 0.0) is not none { return most }
-  var size = to_beat
-  while size + 1 < most and shelve(strips_of(briefs, size + 1), bounds, 0.0) is not none {
-    size += 1
-  }
-
-  size
-}
-
-fn strips_of(briefs: [Brief], size: Int) -> List<Strip> { briefs.map(brief => Strip(brief, size)) }
 
 // Gives paths to lines that all have room at this size. What room is left goes first to a little
 // air between them, and then to those that can grow.

@@ -14,7 +14,9 @@ const oval_reach = 1.006
 // Part of the way across, in pixels.
 pub data Stretch { left: F64, right: F64 }
 
-pub fn Stretch.overlaps(self, other: Stretch) -> Bool { @left < other.right and other.left < @right }
+pub fn Stretch.overlaps(self, other: Stretch) -> Bool {
+  @left < other.right and other.left < @right
+}
 
 // The room that a line takes at one size, in pixels from the start of a level path. It can jump
 // over an area between two of its pieces, but may land as much as a stride beyond it.
@@ -24,8 +26,7 @@ pub type Strip {
   pub readonly length: F64,
   pub readonly pieces: List<Stretch>,
   pub readonly stride: F64,
-}
-  where pieces.size > 0
+} where pieces.size > 0
 
 pub fn Strip.new(brief: Brief, size: Size) -> Strip {
   (setter, shadow) = (Setter(brief, size), brief.shadow_offset(size))
@@ -45,6 +46,10 @@ pub fn Strip.new(brief: Brief, size: Size) -> Strip {
 
   length = (setter.length_from(0) + hair).ceil()
   Strip { top: top - hair, bottom: bottom + hair, length, pieces, stride: word_step * F64(size) }
+}
+
+pub fn strips_of(briefs: [Brief], size: Int) -> List<Strip> {
+  briefs.map(brief => Strip(brief, size))
 }
 
 // Where strips may go: off the areas, and `margin` pixels or more from the frame's edges. With a
