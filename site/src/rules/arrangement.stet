@@ -3,19 +3,32 @@ import ./composition { Composition, are_lines_apart, compose }
 import ./fit { Fit, accept_whole, fit, max_characters, min_size }
 import ./layout { Layout }
 import ./letter { Brief }
+import ./reason { Reason }
 import ./sharing { Placing }
 
 // Lines that are clear of one another with this as their largest size are never refused.
 const modest_size = 30
 
-// In `unset`, `fits[line]` has the reason. A `crowded` line has room alone, but not beside those
-// before it. The rest of `fits` is only for the guides.
-pub type Arrangement =
-  | blank
-  | fitted(Composition)
-  | too_long(characters: Int)
-  | unset(line: Size, fits: List<Fit>)
-  | crowded(line: Size, fits: List<Fit>)
+pub type Arrangement = blank | fitted(Composition) | refused(Refusal)
+
+// The first line that can't be set, and why, which is what the verdict and the stage report. `fits`
+// has how each line fares, for the guides and the tools. A headline that's too long is so in every
+// line.
+pub data Refusal { line: Size, reason: Reason, fits: List<Fit> }
+
+pub fn Arrangement.refusal(self) -> read Refusal? {
+  if self is :refused(refusal) { refusal } else { none }
+}
+
+// What to blame, other than the room, when a tool finds no paths for these lines. It needn't be the
+// refusal's own reason, which may be of another line, or of a path that the tool would replace.
+pub fn Refusal.first_flaw(self, lines: [Size]) -> Reason? {
+  for line in lines {
+    if @fits[line] is :unset(reason) and reason.is_flaw() { return reason }
+  }
+
+  none
+}
 
 // Whether each line is laid out whole, within its sizes, or else is blank.
 pub spec fn are_layouts_of(layouts: [Layout?], briefs: [Brief]) -> Bool {
@@ -42,6 +55,20 @@ spec fn are_clear_at_30(briefs: [Brief]) -> Bool {
     and are_lines_apart(briefs.map(brief => fit_at_30(brief).layout()))
 }
 
+spec fn Refusal.is_true_of(self, briefs: [Brief]) -> Bool {
+  @line < briefs.size == @fits.size and match @reason {
+    :too_long(count) => count == character_count(briefs) and count > max_characters
+    :crowded => @line > 0
+    else => identical(fit(briefs[@line]), :unset(@reason))
+      and identical(@fits[@line], :unset(@reason))
+      and @fits[..@line].all(earlier => not earlier.is_problem())
+  }
+}
+
+// The reason that wins is the first of these:
+// 1. The headline is too long, as `fits_unless_too_long` has it.
+// 2. A line has a problem of its own, and is the first that does.
+// 3. A line is crowded by those before it.
 pub fn arrange(briefs: [Brief]) -> Arrangement {
   require briefs.all(brief => brief.max_size >= modest_size)
 
@@ -50,12 +77,7 @@ pub fn arrange(briefs: [Brief]) -> Arrangement {
     :blank => briefs.all(brief => brief.headline.is_all_blank())
     :fitted(composition) =>
       are_layouts_of(composition.layouts, briefs) and character_count(briefs) <= max_characters
-    :too_long(count) => count == character_count(briefs) and count > max_characters
-    :unset(line, fits) => line < briefs.size == fits.size
-      and identical(fits[line], fit(briefs[line]))
-      and fits[line].is_problem()
-      and fits[..line].all(earlier => not earlier.is_problem())
-    :crowded(line, _) => 0 < line < briefs.size
+    :refused(refusal) => refusal.is_true_of(briefs)
   }
 
   // Lines that are clear of one another when each is set alone are set just like that.
@@ -63,37 +85,74 @@ pub fn arrange(briefs: [Brief]) -> Arrangement {
     match result {
       :fitted(composition) =>
         identical(composition.layouts, briefs.map(brief => fit(brief).layout()))
-      :blank | :too_long(_) => true
-      :unset(_, _) | :crowded(_, _) => false
+      :blank => true
+      :refused(refusal) => refusal.reason is :too_long(_)
     }
   }
 
   // It never says "Won't fit" of lines that would be clear with a largest size of 30.
   tested claim if briefs.size > 1 and are_clear_at_30(briefs) {
-    result is not :unset(_, _) | :crowded(_, _)
+    result.refusal()?.reason is none | some(:too_long(_))
   }
 
-  count = character_count(briefs)
-  if briefs.all(brief => can_be_spelled(brief)) {
-    if briefs.all(brief => not brief.headline.has_ink()) { return :blank }
-    if count > max_characters { return :too_long(count) }
+  if briefs.all(brief => can_be_spelled(brief) and not brief.headline.has_ink()) { return :blank }
+  fits = fits_unless_too_long(briefs) else {
+    reason = Reason.too_long(character_count(briefs))
+    return :refused(Refusal { line: 0, reason, fits: briefs.map(_ => Fit.unset(reason)) })
   }
 
-  fits = briefs.map(brief => fit_alone(brief, is_only_line: briefs.size == 1))
   alone = fits.map(it => it.layout())
   prove if are_clear_alone(briefs) { identical(alone, briefs.map(brief => fit(brief).layout())) }
-  if fits.find_where(it => it.is_problem()) is some(line) {
-    if fits[line] is :too_long(_) { return :too_long(count) }
-    return :unset(line, with_layouts(fits, together(alone)?.layouts else alone))
+  if first_problem(fits) is some((line, reason)) {
+    shown = with_layouts(fits, together(alone)?.layouts else alone)
+    return :refused(Refusal { line, reason, fits: shown })
   }
 
   prove are_layouts_of(alone, briefs)
   if together(alone) is some(composition) { return :fitted(composition) }
-  for line in 1..alone.size - 1 {
-    if together(alone[..line + 1]) is none { return :crowded(line, fits) }
+  :refused(Refusal { line: first_crowded(alone), reason: :crowded, fits })
+}
+
+// Sets each line alone. Length is the reason for any headline over the limit, unless some line
+// can't be spelled. Then it's the reason only if the first line with a problem is too long by
+// itself.
+fn fits_unless_too_long(briefs: [Brief]) -> List<Fit>? {
+  require briefs.all(brief => brief.max_size >= modest_size)
+  claim match result {
+    some(found) => found.size == briefs.size
+      and (every i, brief in briefs { identical(found[i], fit_alone(brief, briefs.size == 1)) })
+      and (character_count(briefs) <= max_characters or found.any(it => it.is_problem()))
+    none => character_count(briefs) > max_characters
   }
 
-  :crowded(alone.size - 1, fits)
+  is_over = character_count(briefs) > max_characters
+  if is_over and briefs.all(brief => can_be_spelled(brief)) { return none }
+  fits = briefs.map(brief => fit_alone(brief, is_only_line: briefs.size == 1))
+  if first_problem(fits) is some((_, :too_long(_))) { none } else { fits }
+}
+
+fn first_problem(fits: [Fit]) -> (Size, Reason)? {
+  claim match result {
+    some((line, reason)) => line < fits.size
+      and identical(fits[line], :unset(reason))
+      and fits[..line].all(earlier => not earlier.is_problem())
+    none => fits.all(it => not it.is_problem())
+  }
+
+  for line, it in fits {
+    if it is :unset(reason) { return (line, reason) }
+  }
+
+  none
+}
+
+// Of lines that don't all have room together, the first that has none beside those before it.
+fn first_crowded(alone: [Layout?]) -> Size {
+  for line in 1..alone.size - 1 {
+    if together(alone[..line + 1]) is none { return line }
+  }
+
+  alone.size - 1
 }
 
 fn character_count(briefs: [Brief]) -> Int { briefs.sum(brief => brief.headline.glyphs.size) }
@@ -108,12 +167,12 @@ fn fit_alone(brief: Brief, is_only_line: Bool) -> Fit {
   require brief.max_size >= modest_size
   claim if not is_only_line and result.is_problem() { fit_at_30(brief).is_problem() }
   claim identical(result, fit(brief))
-    or (fit(brief) is :no_room(_)
+    or (fit(brief) is :unset(:no_room(_))
       and result is :fitted(layout)
       and identical(modest_layout(brief), some(layout)))
 
   outcome = fit(brief)
-  if is_only_line or outcome is not :no_room(_) { return outcome }
+  if is_only_line or outcome is not :unset(:no_room(_)) { return outcome }
   :fitted(modest_layout(brief) else return outcome)
 }
 

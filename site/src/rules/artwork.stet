@@ -1,7 +1,7 @@
 // A design, its font and its fit, kept in one value so that they can't be out of step. Whatever is
 // painted or exported comes from one of these.
 import ./area { apart_shape_is_off_the_area }
-import ./arrangement { Arrangement, arrange }
+import ./arrangement { Arrangement, Refusal, arrange }
 import ./composition { Composition }
 import ./design { Design }
 import ./font { Font, Measured, OwnFont, font_for }
@@ -16,7 +16,7 @@ pub type Artwork {
   pub readonly outcome: Arrangement,
 }
   claim if @outcome is :fitted(composition) { sets_every_line(composition.layouts, @design) }
-  claim if @outcome is :unset(line, fits) and fits.get(line) is some(:no_room(shortfall)) {
+  claim if @outcome is :refused(Refusal { line, reason: :no_room(shortfall), .. }) {
     line < @design.lines.size and shortfall.placed + shortfall.left_over == @design.lines[line].text
   }
 

@@ -1,6 +1,7 @@
 // Finds a large size at which the whole headline fits, or says what doesn't.
 import ./layout { Layout, accept, is_sound_start }
 import ./letter { Brief, Letter }
+import ./reason { Reason, Shortfall }
 import ./room { has_plain_room }
 import ./spacing { Setter, max_steps, start_step }
 
@@ -10,32 +11,24 @@ pub const min_size = 28
 // The search runs at each move of the pointer, so it has to have a limit.
 pub const max_characters = 150
 
-pub type Fit =
-  | blank
-  | fitted(Layout)
-  | no_room(Shortfall)
-  | too_long(characters: Int)
-  | undrawn(character: Text)
-  | right_to_left(letter: Char)
+pub type Fit = blank | fitted(Layout) | unset(Reason)
 
-pub fn Fit.is_problem(self) -> Bool { self is not :blank | :fitted(_) }
+pub fn Fit.is_problem(self) -> Bool { self is :unset(_) }
 
 pub fn Fit.layout(self) -> Layout? {
   if self is :fitted(accepted) { accepted } else { none }
 }
 
-// How far the headline gets at the smallest size. It's only for showing what went wrong.
-pub data Shortfall { letters: List<Letter>, placed: Text, left_over: Text }
-
 // The part that's placed really has room, something is left over, and together they're the
 // headline.
-pub spec fn Shortfall.is_true_of(self, brief: Brief) -> Bool {
-  is_sound_start(@letters, brief, min_size)
-    and @placed == @letters.map(letter => letter.text).join("")
-    and not @left_over.is_empty()
-    and @placed + @left_over == brief.headline.text
+spec fn is_shortfall_of(shortfall: Shortfall, brief: Brief) -> Bool {
+  is_sound_start(shortfall.letters, brief, min_size)
+    and shortfall.placed == shortfall.letters.map(letter => letter.text).join("")
+    and not shortfall.left_over.is_empty()
+    and shortfall.placed + shortfall.left_over == brief.headline.text
 }
 
+// If several reasons hold, it gives the one that comes first in Reason.
 pub fn fit(brief: Brief) -> Fit {
   require brief.max_size >= min_size
 
@@ -45,25 +38,26 @@ pub fn fit(brief: Brief) -> Fit {
     :fitted(layout) => identical(layout.brief, brief)
       and brief.headline.has_ink()
       and min_size <= layout.size <= brief.max_size
-    :no_room(shortfall) => shortfall.is_true_of(brief)
-    :too_long(count) => count == brief.headline.glyphs.size and count > max_characters
-    :undrawn(character) => brief.headline.first_undrawn() == character
-    :right_to_left(letter) => brief.headline.first_right_to_left() == letter
+    :unset(:no_room(shortfall)) => is_shortfall_of(shortfall, brief)
+    :unset(:too_long(count)) => count == brief.headline.glyphs.size and count > max_characters
+    :unset(:undrawn(character)) => brief.headline.first_undrawn() == character
+    :unset(:right_to_left(letter)) => brief.headline.first_right_to_left() == letter
+    :unset(:crowded) => false
   }
 
   // Right-to-left text is refused as that, whatever else is wrong with it.
-  claim (result is :right_to_left(_)) == not brief.headline.is_left_to_right()
+  claim (result is :unset(:right_to_left(_))) == not brief.headline.is_left_to_right()
 
   // It never says "Won't fit" of a headline that plainly has room at the smallest size.
-  claim if result is :no_room(_) {
+  claim if result is :unset(:no_room(_)) {
     every step in 0..max_steps { not has_plain_room(brief, min_size, F64(step * start_step)) }
   }
 
   glyphs = brief.headline.glyphs
-  if brief.headline.first_right_to_left() is some(letter) { return :right_to_left(letter) }
-  if brief.headline.first_undrawn() is some(character) { return :undrawn(character) }
+  if brief.headline.first_right_to_left() is some(letter) { return :unset(:right_to_left(letter)) }
+  if brief.headline.first_undrawn() is some(character) { return :unset(:undrawn(character)) }
   if not brief.headline.has_ink() { return :blank }
-  if glyphs.size > max_characters { return :too_long(glyphs.size) }
+  if glyphs.size > max_characters { return :unset(:too_long(glyphs.size)) }
   if largest_layout(brief) is some(layout) { return :fitted(layout) }
 
   // This draft gives up less readily than the search's, so it may just get to the end.
@@ -74,7 +68,7 @@ pub fn fit(brief: Brief) -> Fit {
     return :fitted(layout)
   }
 
-  :no_room(shortfall(brief, letters))
+  :unset(:no_room(shortfall(brief, letters)))
 }
 
 // A size can fit though a smaller one doesn't, so halving the range could miss the large ones. This
@@ -121,7 +115,7 @@ pub fn accept_whole(brief: Brief, size: Int, letters: [Letter]) -> Layout? {
 fn shortfall(brief: Brief, take letters: List<Letter>) -> Shortfall {
   proved require letters.size < brief.headline.glyphs.size
     and is_sound_start(letters, brief, min_size)
-  claim result.is_true_of(brief)
+  claim is_shortfall_of(result, brief)
 
   texts = brief.headline.glyphs.map(glyph => glyph.text)
   (placed, left_over) = (texts[..letters.size].join(""), texts[letters.size..].join(""))

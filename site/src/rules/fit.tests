@@ -26,11 +26,11 @@ test "a blocked area above the path keeps the letters short" {
 
 test "the smallest size is tried before giving up" {
   expect fitted(level_brief("A".repeat(59))).size == min_size
-  expect fit(level_brief("A".repeat(60))) is :no_room(_)
+  expect fit(level_brief("A".repeat(60))) is :unset(:no_room(_))
 }
 
 test "text that won't fit is reported, with the words that are left over" {
-  :no_room(report) = fit(brief_along([(100.0, 400.0), (250.0, 400.0)], "ONE TO THREE 4"))
+  :unset(:no_room(report)) = fit(brief_along([(100.0, 400.0), (250.0, 400.0)], "ONE TO THREE 4"))
     else panic("the path is too short")
   expect report.placed == "ONE TO " and report.left_over == "THREE 4"
 }
@@ -38,7 +38,7 @@ test "text that won't fit is reported, with the words that are left over" {
 test "a path with no length, or with no room, has all of the text left over" {
   covered = Brief { ..level_brief("HI YOU"), blocked: [blocked_box(0, 0, 1280, 720)] }
   for brief in [covered, brief_along([(5.0, 5.0), (5.0, 5.0)], "HI YOU")] {
-    expect fit(brief) is :no_room(report) and report.left_over == "HI YOU"
+    expect fit(brief) is :unset(:no_room(report)) and report.left_over == "HI YOU"
   }
 }
 
@@ -66,7 +66,7 @@ test "on an open, straight path at any angle, the size is what its length allows
   // Each letter takes 0.6 em.
   largest = min((length * 10 + 1) / (count * 6), 150)
   if largest < min_size {
-    expect fit(brief) is :no_room(_)
+    expect fit(brief) is :unset(:no_room(_))
   } else {
     expect fitted(brief).size == largest
   }
@@ -81,17 +81,18 @@ test "the deepest shadow fits on a straight path at any angle" (bearing: Bearing
 
 test "nothing to set, and too much to set" {
   expect fit(level_brief("")) is :blank and fit(level_brief("  ")) is :blank
-  expect fit(level_brief("e\u{301}".repeat(151))) is :too_long(151)
-  expect fit(level_brief("e\u{301}".repeat(150))) is :no_room(_)
+  expect fit(level_brief("e\u{301}".repeat(151))) is :unset(:too_long(151))
+  expect fit(level_brief("e\u{301}".repeat(150))) is :unset(:no_room(_))
 }
 
 test "a letter that the font leaves empty is reported, and isn't taken for a space" {
-  expect fit(level_brief("SØS")) is :undrawn("Ø") and fit(level_brief("Ø")) is :undrawn("Ø")
+  expect fit(level_brief("SØS")) is :unset(:undrawn("Ø"))
+    and fit(level_brief("Ø")) is :unset(:undrawn("Ø"))
 }
 
 test "the first right-to-left letter is named, before any other problem" {
-  expect fit(level_brief("Ø ש\u{5b8}ל{"A".repeat(150)}")) is :right_to_left('ש')
-  expect fit(level_brief("A \u{1e900}")) is :right_to_left('\u{1e900}')
+  expect fit(level_brief("Ø ש\u{5b8}ל{"A".repeat(150)}")) is :unset(:right_to_left('ש'))
+  expect fit(level_brief("A \u{1e900}")) is :unset(:right_to_left('\u{1e900}'))
   expect fit(level_brief("١٢؟ ℵ")) is :fitted(_)
 }
 
@@ -175,7 +176,7 @@ test "no ink or shadow lands on another letter's, on a blocked area or off the f
         }
       }
     }
-    :no_room(report) => expect not report.left_over.is_empty()
+    :unset(:no_room(report)) => expect not report.left_over.is_empty()
     else => expect text.is_blank()
   }
 }
@@ -184,7 +185,7 @@ test "no ink or shadow lands on another letter's, on a blocked area or off the f
 fn seen_of(outcome: Fit) -> (Int, List<Point>) {
   (size, letters) = match outcome {
     :fitted(layout) => (layout.size, layout.letters)
-    :no_room(report) => (0, report.letters)
+    :unset(:no_room(report)) => (0, report.letters)
     else => return (0, [])
   }
 
@@ -315,7 +316,8 @@ test "no area comes between words that no-break spaces join, and neither is left
       joined = layout.letters.filter(letter => letter.text is "C" | "D")
       expect joined.count(letter => letter.position.x < F64(left)) != 1
     }
-    :no_room(report) => expect report.left_over.contains("BC") == report.left_over.contains("DE")
+    :unset(:no_room(report)) =>
+      expect report.left_over.contains("BC") == report.left_over.contains("DE")
     else => panic("it's an ordinary headline")
   }
 }
@@ -323,6 +325,6 @@ test "no area comes between words that no-break spaces join, and neither is left
 test "joined words that only have room apart won't fit" {
   brief = Brief { ..level_brief("AB CD"), blocked: [blocked_box(160, 200, 1040, 600)] }
   expect fit(brief) is :fitted(_)
-  expect fit(Brief { ..brief, headline: block_headline("AB\u{a0}CD") }) is :no_room(report)
+  expect fit(Brief { ..brief, headline: block_headline("AB\u{a0}CD") }) is :unset(:no_room(report))
     and report.left_over == "AB\u{a0}CD"
 }

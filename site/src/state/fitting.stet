@@ -1,5 +1,5 @@
 // The layout, which follows the design and the font's measurements.
-import ../rules/arrangement { Arrangement }
+import ../rules/arrangement { Arrangement, Refusal }
 import ../rules/artwork { Artwork }
 import ../rules/composition { Composition }
 import ./fonts
@@ -10,3 +10,4 @@ import ./studio
 pub live artwork = Artwork.of(studio.design, own_font.status, fonts.measured)
 pub live outcome: Arrangement? = @artwork?.outcome
 pub live composition: Composition? = @artwork?.composition()
+pub live refusal: Refusal? = @outcome?.refusal()

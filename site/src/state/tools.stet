@@ -4,7 +4,6 @@ import ../rules/area { Kind }
 import ../rules/artwork { measured_briefs }
 import ../rules/design { Route, max_areas, max_lines }
 import ../rules/editing
-import ../rules/flaw { flaw_of }
 import ../rules/headline { is_blank }
 import ../rules/lines
 import ../rules/paths
@@ -91,8 +90,8 @@ pub fn stack() {
 
 // Says why a tool couldn't set these lines. It blames the room only if nothing else is wrong.
 fn refuse(tried: [Size], no_room: Str) {
-  flaws = tried.filter_map(line => flaw_of(try fitting.outcome, line))
-  toasts.show(flaws.first().map(flaw => "{flaw.summary}.") else no_room, kind: :warning)
+  flaw = fitting.refusal?.first_flaw(tried)
+  toasts.show(flaw.map(it => "{it.summary()}.") else no_room, kind: :warning)
 }
 
 pub fn add_area(kind: Kind) {

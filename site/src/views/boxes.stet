@@ -26,7 +26,7 @@ pub view Unpainted(fit: Fit) {
       <g class="has-room"><Ghost letters={layout.letters} size={layout.size}/></g>
       <LetterBoxes layout={layout}/>
     }
-    :no_room(shortfall) => <Ghost letters={shortfall.letters} size={min_size}/>
+    :unset(:no_room(shortfall)) => <Ghost letters={shortfall.letters} size={min_size}/>
     else => {}
   }
 }

@@ -1,8 +1,6 @@
 // The thumbnail at full size, with the guides that are dragged to edit it.
 import ../rules/area { frame_height, frame_width }
-import ../rules/arrangement { Arrangement }
 import ../rules/editing { Handle }
-import ../rules/flaw { Flaw, flaw_of }
 import ../rules/point { Point }
 import ../state/backdrop
 import ../state/fitting
@@ -54,20 +52,10 @@ pub view Stage() {
     </svg>
     if tools.awaits_stroke {
       <p class="prompt">"Drag across the picture, from the first letter to the last."</p>
-    } else if fitting.outcome is some(outcome) and problem_with(outcome) is some(problem) {
-      <p class="prompt problem">{problem}</p>
+    } else if fitting.refusal is some(refusal) {
+      <p class="prompt problem">{refusal.reason.summary()}</p>
     }
   </div>
-}
-
-// The verdict, in short.
-fn problem_with(outcome: Arrangement) -> Text? {
-  match outcome {
-    :blank | :fitted(_) => none
-    :too_long(_) => Flaw.too_long.summary
-    :unset(line, _) | :crowded(line, _) =>
-      flaw_of(outcome, line)?.summary else "The headline doesn’t fit"
-  }
 }
 
 view Guides(on.press: Handle) {
@@ -76,8 +64,8 @@ view Guides(on.press: Handle) {
     some(:fitted(composition)) => {
       for (line, layout) in composition.lines() key line { <LetterBoxes layout={layout}/> }
     }
-    some(:unset(_, fits) | :crowded(_, fits)) => {
-      for line, fit in fits key line { <Unpainted fit={fit}/> }
+    some(:refused(refusal)) => {
+      for line, fit in refusal.fits key line { <Unpainted fit={fit}/> }
     }
     else => {}
   }

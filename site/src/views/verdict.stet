@@ -1,6 +1,7 @@
 import icons { Icon }
 import ../rules/composition { Composition }
-import ../rules/fit { Fit, max_characters, min_size, opened_by }
+import ../rules/fit { max_characters, min_size, opened_by }
+import ../rules/reason { Reason }
 import ../state/fitting
 import ../state/studio
 
@@ -11,45 +12,47 @@ pub view Verdict() {
       none => <p class="muted">"Measuring the letters…"</p>
       some(:blank) => <p class="muted">"Type a headline, and it will follow the path."</p>
       some(:fitted(composition)) => <Fits composition={composition}/>
-      some(:too_long(count)) => <Problem>
-        <strong>"Too long."</strong>
-        " It has {count.with_commas()} characters, and the most that can be set is {max_characters}."
-      </Problem>
-      some(:unset(line, fits)) => <Unset number={line + 1} reason={fits[line]}/>
-      some(:crowded(line, _)) => <Problem>
-        <strong>"Won’t fit."</strong>
-        " Even at {min_size} px, line {line + 1} runs into another line. Move their paths apart, or use fewer words."
-      </Problem>
+      some(:refused(refusal)) => <Problem number={refusal.line + 1} reason={refusal.reason}/>
     }
   </div>
 }
 
-view Unset(number: Int, reason: Fit) {
+view Problem(number: Int, reason: Reason) {
   on_line = if studio.has_several_lines { " on line {number}" } else { "" }
 
-  <Problem>
-    match reason {
-      :no_room(shortfall) => {
-        <strong>"Won’t fit."</strong>
-        " Even at {min_size} px there’s no room{on_line} for "
-        <mark>{shortfall.left_over}</mark>
-        ". Lengthen the path, move it clear of the blocked areas and the edges, or use fewer words."
+  <p class="problem">
+    <Icon name={icons.circle_x}/>
+    <span>
+      match reason {
+        :no_room(shortfall) => {
+          <strong>"Won’t fit."</strong>
+          " Even at {min_size} px there’s no room{on_line} for "
+          <mark>{shortfall.left_over}</mark>
+          ". Lengthen the path, move it clear of the blocked areas and the edges, or use fewer words."
+        }
+        :crowded => {
+          <strong>"Won’t fit."</strong>
+          " Even at {min_size} px, line {number} runs into another line. Move their paths apart, or use fewer words."
+        }
+        :undrawn(character) => {
+          <strong>"Missing from the font."</strong>
+          " It has no shape for "
+          <mark>{character}</mark>
+          " ({code_points(character)}){on_line}. Choose another font, or take that character out."
+        }
+        :right_to_left(letter) => {
+          <strong>"Can’t set right-to-left text."</strong>
+          " It has the letter "
+          <mark>"{letter}"</mark>
+          " ({code_points("{letter}")}){on_line}, and its words would come out backwards."
+        }
+        :too_long(count) => {
+          <strong>"Too long."</strong>
+          " It has {count.with_commas()} characters, and the most that can be set is {max_characters}."
+        }
       }
-      :undrawn(character) => {
-        <strong>"Missing from the font."</strong>
-        " It has no shape for "
-        <mark>{character}</mark>
-        " ({code_points(character)}){on_line}. Choose another font, or take that character out."
-      }
-      :right_to_left(letter) => {
-        <strong>"Can’t set right-to-left text."</strong>
-        " It has the letter "
-        <mark>"{letter}"</mark>
-        " ({code_points("{letter}")}){on_line}, and its words would come out backwards."
-      }
-      :blank | :fitted(_) | :too_long(_) => {}
-    }
-  </Problem>
+    </span>
+  </p>
 }
 
 // The character may not show in the page's own font either.
@@ -82,8 +85,4 @@ view Fits(composition: Composition) {
       }
     </span>
   </p>
-}
-
-view Problem(children: view()) {
-  <p class="problem"><Icon name={icons.circle_x}/><span>children()</span></p>
 }
