@@ -1,8 +1,8 @@
 // A drag on the stage, from the press until the pointer is let go.
 import ./design { Design }
 import ./editing { Handle, Step }
-import ./paths
 import ./point { Point }
+import ./tracing { from_stroke }
 
 pub type Intent = move(Handle) | draw_path(line: Size)
 
@@ -23,9 +23,7 @@ pub fn Gesture.design(self) -> Design {
   var design = @before
   match @intent {
     :move(handle) => editing.move(edit design, handle, Step.between(start, end))
-    :draw_path(line) => if paths.from_stroke(@trail) is some(path) {
-      design.lines[line].path = path
-    }
+    :draw_path(line) => if from_stroke(@trail) is some(path) { design.lines[line].path = path }
   }
 
   design

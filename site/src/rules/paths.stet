@@ -1,4 +1,4 @@
-// Ways to get a whole new path: ready-made, drawn by hand, or wrapped round the subject.
+// Ways to get a whole new path: ready-made, or wrapped round the subject.
 import ./area { Area, Pixel, frame_height, frame_width }
 import ./arrangement { together }
 import ./design { Design, Line, Route }
@@ -6,7 +6,6 @@ import ./fit { fit, min_size, opened_by }
 import ./layout { Layout }
 import ./letter { Brief, Letter }
 import ./point { Point }
-import ./tracing { gets_away, length_of, traced }
 
 pub table Preset | label: Str {
   arch           | "Arch"
@@ -27,17 +26,6 @@ pub fn Preset.path(self) -> Route {
 }
 
 fn at(x: area.X, y: area.Y) -> Pixel { Pixel { x, y } }
-
-// A stroke of fewer pixels than this is a slip of the hand.
-const shortest_stroke = 40.0
-
-pub fn from_stroke(stroke: [Point]) -> Route? {
-  // However much a tap wobbles, it isn't a path.
-  claim if stroke.all(point => (point - stroke[0]).length() < 20.0) { result is none }
-
-  if length_of(stroke) < shortest_stroke or not gets_away(stroke) { return none }
-  Route.of(traced(stroke))
-}
 
 // The subject is taken to be the largest area that isn't a badge.
 pub fn subject_of(design: Design) -> Area? {

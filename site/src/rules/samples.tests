@@ -39,6 +39,8 @@ pub fn blocked_box(left: X, top: Y, right: X, bottom: Y) -> Shape {
   Area { kind: :box, left, top, right, bottom }.shape()
 }
 
+pub fn at(x: X, y: Y) -> Pixel { Pixel { x, y } }
+
 pub fn level_line(text: Str, from: X, to: X, y: Y) -> Line {
   Line { text, path: [Pixel { x: from, y }, Pixel { x: to, y }] }
 }

@@ -2,10 +2,12 @@
 // would give.
 import ./area { Pixel, frame_height, frame_width }
 import ./curve { Piece, pieces_through }
-import ./design { max_points }
+import ./design { Route, max_points }
 import ./point { Point }
 
-// A stroke that stays nearer its start than this many pixels is a slip of the hand.
+// A stroke is a slip of the hand unless it's this many pixels long, and gets this far from its
+// start.
+const least_length = 40.0
 const least_reach = 20.0
 
 // A stroke and a curve are compared at places about `step` pixels apart. The tolerance leaves room
@@ -24,11 +26,20 @@ const least_bend = 15.0
 // How many places on each side are averaged to take the tremble out of one.
 const steadying = 3
 
-pub fn length_of(points: [Point]) -> F64 {
+// It's none for a slip.
+pub fn from_stroke(stroke: [Point]) -> Route? {
+  // However much a tap wobbles, it isn't a path.
+  claim if stroke.all(point => (point - stroke[0]).length() < 20.0) { result is none }
+
+  is_slip = length_of(stroke) < least_length or not gets_away(stroke)
+  if is_slip { none } else { Route.of(traced(stroke)) }
+}
+
+fn length_of(points: [Point]) -> F64 {
   List.filled_by(points.size, i => (points[i] - points[max(i - 1, 0)]).length()).sum()
 }
 
-pub fn gets_away(points: [Point]) -> Bool {
+fn gets_away(points: [Point]) -> Bool {
   points.any(point => (point - points[0]).length() >= least_reach)
 }
 
@@ -44,11 +55,10 @@ data Trial { places: List<Size>, strays: List<Stray> }
 
 // A few evenly spaced points do for a gentle stroke, and any other gets them where it bends. If it
 // finds none that follow the stroke, it gives as many as a path can have.
-pub fn traced(points: [Point]) -> List<Pixel> {
+fn traced(points: [Point]) -> List<Pixel> {
   require gets_away(points)
 
-  steady_length = length_of(Stroke(points, 1).steady)
-  pieces = (steady_length / stroke_per_point).ceil().to_int_clamped(1, max_points - 1)
+  pieces = gentle_pieces(points)
   stroke = Stroke(points, pieces)
   var trial = stroke.trial(List.filled_by(pieces + 1, n => stroke.last() / pieces * n))
   if not trial.follows() or not gets_away(trial.places.map(place => stroke.steady[place])) {
@@ -56,6 +66,14 @@ pub fn traced(points: [Point]) -> List<Pixel> {
   }
 
   stroke.pixels_at(trial.places)
+}
+
+// How many pieces the path gets if the stroke is gentle. A tremble adds to a stroke's length, so
+// this goes by its length once steadied. That takes a Stroke of its own, since the places of the
+// one that's traced depend on the answer.
+fn gentle_pieces(points: [Point]) -> Int {
+  steady_length = length_of(Stroke(points, 1).steady)
+  (steady_length / stroke_per_point).ceil().to_int_clamped(1, max_points - 1)
 }
 
 // Its places divide evenly into so many pieces. What's outside the frame is moved to the edge.
