@@ -6,8 +6,8 @@ import ../rules/design { Route, max_areas, max_lines }
 import ../rules/editing
 import ../rules/headline { is_blank }
 import ../rules/lines
-import ../rules/paths
 import ../rules/stack { stacked }
+import ../rules/wrap { around_subject, subject_of }
 import ./fitting
 import ./fonts
 import ./own_font
@@ -63,12 +63,12 @@ pub fn use_path(path: Route) {
 pub fn reverse_path() { use_path(studio.current_line.path.reversed()) }
 
 pub fn wrap_subject() {
-  if paths.subject_of(studio.design) is none {
+  if subject_of(studio.design) is none {
     return toasts.show("Block out the subject with an oval or a box first.")
   }
 
   briefs = measured_briefs(studio.design, own_font.status, fonts.measured) else return
-  match paths.around_subject(studio.design, briefs, studio.current) {
+  match around_subject(studio.design, briefs, studio.current) {
     some(path) => use_path(path)
     none => {
       what = if studio.has_several_lines { "line {studio.current + 1}" } else { "this headline" }

@@ -3,7 +3,7 @@ import ../helpers {
   choose_picture, level, open_design, saved, square, two_lines, verdict, wait_for_font,
 }
 import ../rules/design { Line, sample }
-import ../rules/paths { Preset }
+import ../rules/presets { Preset }
 
 with test_tabs
 

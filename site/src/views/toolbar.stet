@@ -1,6 +1,6 @@
 import icons { Icon }
 import widgets/menus
-import ../rules/paths { Preset }
+import ../rules/presets { Preset }
 import ../state/fitting
 import ../state/studio
 import ../state/tools

@@ -1,4 +1,4 @@
-// Ways to get a whole new path: ready-made, or wrapped round the subject.
+// Wrap subject, which tries many arcs round the subject and beside it.
 import ./area { Area, Pixel, frame_height, frame_width }
 import ./arrangement { together }
 import ./design { Design, Line, Route }
@@ -6,26 +6,6 @@ import ./fit { fit, min_size, opened_by }
 import ./layout { Layout }
 import ./letter { Brief, Letter }
 import ./point { Point }
-
-pub table Preset | label: Str {
-  arch           | "Arch"
-  smile          | "Smile"
-  wave           | "Wave"
-  climb          | "Climb"
-  straight       | "Straight"
-}
-
-pub fn Preset.path(self) -> Route {
-  match self {
-    :arch => [at(190, 640), at(640, 170), at(1090, 640)]
-    :smile => [at(60, 330), at(640, 600), at(1220, 330)]
-    :wave => [at(40, 290), at(330, 170), at(640, 200), at(950, 270), at(1240, 170)]
-    :climb => [at(50, 660), at(420, 250), at(1230, 150)]
-    :straight => [at(40, 180), at(1240, 180)]
-  }
-}
-
-fn at(x: area.X, y: area.Y) -> Pixel { Pixel { x, y } }
 
 // The subject is taken to be the largest area that isn't a badge.
 pub fn subject_of(design: Design) -> Area? {
@@ -35,44 +15,53 @@ pub fn subject_of(design: Design) -> Area? {
 // An arc beside the subject doesn't wrap it, so its score counts for only this much.
 const beside_weight = 0.75
 
-// Tries many arcs round the subject and beside it, and returns the one on which a line reads best.
-// It takes one that disturbs the other lines only if there's no other.
+// How well a line does on an arc. Leaving the other lines as they were counts before any score.
+data Rating { leaves_others: Bool = false, score: F64 = 0.0 }
+Rating is Ordered
+
+// The arc with the highest rating wins, and the first wins a tie.
 pub fn around_subject(design: Design, briefs: [Brief], line: Size) -> Route? {
   subject = try subject_of(design)
   arcs = arcs_around(subject).map(path => (path, 1.0))
     + arcs_beside(subject).map(path => (path, beside_weight))
-  headline = briefs[line].headline
-  ems = headline.glyphs.sum(glyph => glyph.metrics.advance)
-  var alone =
-    List.filled_by(briefs.size, i => if i == line { none } else { fit(briefs[i]).layout() })
-  others = together(alone)
-  taken = letters_except(line, others?.layouts else alone)
-
-  var best: Route? = none, best_score = 0.0, is_best_gentle = false
+  var others = Others(briefs, line), best: Route? = none, best_rating = Rating {}
   for (path, weight) in arcs {
-    brief = design.brief(Line { ..design.lines[line], path }, copy headline)
-    to_beat = if is_best_gentle { best_score } else { 0.0 }
-
-    // A score is never more than the size, so a short arc needn't be tried.
-    if weight * brief.curve.length() < to_beat * ems { continue }
-    var reached = weight * score(fit(brief.avoiding(taken)).layout() else continue)
-    var is_gentle = true
-    if reached <= to_beat { continue }
-
-    // Once the line is on this arc, the others may have to share their room with it.
-    if others is not none and not taken.is_empty() {
-      alone[line] = fit(brief).layout()
-      shared = together(alone)?.layouts else continue
-      reached = weight * score(shared[line] else continue)
-      is_gentle = letters_except(line, shared) == taken
-    }
-
-    if reached > to_beat and (is_gentle or (not is_best_gentle and reached > best_score)) {
-      (best, best_score, is_best_gentle) = (path, reached, is_gentle)
-    }
+    brief = design.brief(Line { ..design.lines[line], path }, copy briefs[line].headline)
+    to_beat = if best_rating.leaves_others { best_rating.score } else { 0.0 }
+    rating = others.rating_of(brief, weight, to_beat) else continue
+    if rating > best_rating { (best, best_rating) = (path, rating) }
   }
 
   best
+}
+
+// The lines other than `line`. `alone` has each as it's set by itself, and `letters` has where they
+// stand with one another. Only if they all have room can they be asked to share it.
+data Others { line: Size, alone: List<Layout?>, letters: List<Letter>, can_share: Bool }
+
+fn Others.new(briefs: [Brief], line: Size) -> Others {
+  alone = List.filled_by(briefs.size, i => if i == line { none } else { fit(briefs[i]).layout() })
+  composition = together(alone)
+  letters = letters_except(line, composition?.layouts else alone)
+  Others { line, alone, letters, can_share: composition is not none and not letters.is_empty() }
+}
+
+// It's none unless the line scores more than `to_beat`, both where it keeps off the others' letters
+// and as the page would set it among them.
+fn Others.rating_of(edit self, brief: Brief, weight: F64, to_beat: F64) -> Rating? {
+  // A score is never more than the size, so a short arc needn't be tried.
+  ems = brief.headline.glyphs.sum(glyph => glyph.metrics.advance)
+  if weight * brief.curve.length() < to_beat * ems { return none }
+
+  kept_off = weight * score(try fit(brief.avoiding(@letters)).layout())
+  if kept_off <= to_beat { return none }
+  if not @can_share { return Rating { leaves_others: true, score: kept_off } }
+
+  @alone[@line] = fit(brief).layout()
+  layouts = try together(@alone)?.layouts
+  shared = weight * score(try layouts[@line])
+  if shared <= to_beat { return none }
+  Rating { leaves_others: letters_except(@line, layouts) == @letters, score: shared }
 }
 
 fn letters_except(line: Size, layouts: [Layout?]) -> List<Letter> {
@@ -145,7 +134,7 @@ fn arcs_beside(subject: Area) -> List<Route> {
 
 // It still runs from left to right.
 fn mirrored(path: Route) -> Route {
-  path.reversed().map(pixel => at(frame_width - pixel.x, pixel.y))
+  path.reversed().map(pixel => Pixel { ..pixel, x: frame_width - pixel.x })
 }
 
 // These are for room that runs from the frame's left edge to a subject `width` pixels from it.

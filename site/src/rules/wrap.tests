@@ -1,6 +1,6 @@
 import ./arrangement { arrange }
 import ./headline { Headline }
-import ./samples { block_briefs, block_headline, level_line }
+import ./samples { at, block_briefs, block_headline, level_line }
 
 fn wrapped(design: Design, headline: Headline) -> Route? {
   around_subject(design, [design.brief(design.lines[0], headline)], 0)
