@@ -41,7 +41,7 @@ fn free_path(design: Design) -> Route {
   choices.min_by(path => {
     spots = spots_on(path)
     crowded = spots.count(spot => taken.any(other => (other - spot).length() < elbow_room))
-    blocked = spots.count(spot => is_near_an_area(design, Pixel.nearest(spot)))
+    blocked = spots.count(spot => is_in_an_area_rectangle(design, Pixel.nearest(spot)))
     (crowded * 100 / spots.size, 2 * blocked > spots.size, (path[0].y - lowest - usual_drop).abs())
   }) else panic("there are choices")
 }
@@ -57,7 +57,7 @@ fn spots_on(path: Route) -> List<Point> {
   List.filled_by(steps + 2, i => curve.at(curve.length() * F64(i) / F64(steps + 1)).position)
 }
 
-fn is_near_an_area(design: Design, pixel: Pixel) -> Bool {
+fn is_in_an_area_rectangle(design: Design, pixel: Pixel) -> Bool {
   design.areas.any(
     area => area.left <= pixel.x <= area.right and area.top <= pixel.y <= area.bottom
   )

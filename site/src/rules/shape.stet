@@ -58,7 +58,7 @@ fn has_gap_beside_an_edge(a: Shape, b: Shape) -> Bool {
     // Two corners from opposite sides of `a` rule out most axes, without a look at all the others.
     near = reach(from, axis)
     far = reach(a.corners[(i + 1 + a.corners.size / 2) % a.corners.size], axis)
-    (low, high) = shadow(b, axis)
+    (low, high) = projection(b, axis)
     if low <= max(near, far) and min(near, far) <= high { continue }
     if has_gap_along(a, b, axis) { return true }
   }
@@ -69,13 +69,13 @@ fn has_gap_beside_an_edge(a: Shape, b: Shape) -> Bool {
 fn has_gap_along(a: Shape, b: Shape, axis: Axis) -> Bool {
   claim if result { is_before(a, b, axis) or is_before(b, a, axis) }
 
-  (a_low, a_high) = shadow(a, axis)
-  (b_low, b_high) = shadow(b, axis)
+  (a_low, a_high) = projection(a, axis)
+  (b_low, b_high) = projection(b, axis)
   a_high < b_low or b_high < a_low
 }
 
 // The stretch of the axis that the shape covers.
-fn shadow(shape: Shape, axis: Axis) -> (Reach, Reach) {
+fn projection(shape: Shape, axis: Axis) -> (Reach, Reach) {
   claim every corner in shape.corners { result.0 <= reach(corner, axis) <= result.1 }
 
   var low = reach(shape.corners[0], axis), high = low

@@ -26,7 +26,7 @@ data Stacking { design: Design, size: Int }
 // Whether it has that design's words and that size, keeps the margin, and reads in order.
 spec fn Stacking.is_of(self, design: Design, measured: Map<Text, Metrics>, margin: Size) -> Bool {
   have_same_words(@design.texts(), design.texts())
-    and smallest_size(@design, measured, margin) == @size
+    and checked_size(@design, measured, margin) == @size
     and fits_inside(@design, measured, margin)
     and reads_in_order(@design, measured)
 }
@@ -92,7 +92,7 @@ pub fn stacked(design: Design, measured: Map<Text, Metrics>) -> Design? {
   claim if largest(design, measured, inside, min_size) is some(loose) {
     result is some(found)
       and fits_inside(found, measured, 24)
-      and smallest_size(found, measured, 24) is some(size)
+      and checked_size(found, measured, 24) is some(size)
       and 10 * size >= 9 * loose.size
   }
 
@@ -134,16 +134,16 @@ fn largest(
   var best: Stacking? = none
   for count in 1..=max_lines {
     found = best_with(count, words, design, measured, bounds, at_least) else continue
-    size = smallest_size(found, measured, bounds.margin) else continue
+    size = checked_size(found, measured, bounds.margin) else continue
     if size > (best?.size else at_least - 1) { best = Stacking { design: found, size } }
   }
 
   best
 }
 
-// It's none unless the lines, as the page sets them, fit, keep the margin and are under one
-// another.
-fn smallest_size(design: Design, measured: Map<Text, Metrics>, margin: Size) -> Int? {
+// The check on which Stack's proofs rest. The lines, as the page sets them, have to fit, keep the
+// margin, and each overlap the one before from side to side. If so, it gives the smallest's size.
+fn checked_size(design: Design, measured: Map<Text, Metrics>, margin: Size) -> Int? {
   claim if result is not none {
     fits_inside(design, measured, margin) and reads_in_order(design, measured)
   }
@@ -152,23 +152,24 @@ fn smallest_size(design: Design, measured: Map<Text, Metrics>, margin: Size) -> 
   layouts = composition.layouts.filter_map(layout => layout)
   if layouts.any(layout => is_in_margin(layout, margin)) { return none }
   for i in 1..composition.layouts.size {
-    if not is_under(try composition.layouts[i], try composition.layouts[i - 1]) { return none }
+    (above, below) = (try composition.layouts[i - 1], try composition.layouts[i])
+    if not overlap_sideways(above, below) { return none }
   }
 
   layouts.map(layout => layout.size).min()
 }
 
-fn is_under(below: Layout, above: Layout) -> Bool {
+fn overlap_sideways(above: Layout, below: Layout) -> Bool {
   claim if result {
     starts_before_end_of(above, below) and starts_before_end_of(below, above)
   }
 
-  (some(one), some(other)) = (span_of(below), span_of(above)) else return false
+  (some(one), some(other)) = (left_and_right(below), left_and_right(above)) else return false
   one.0 < other.1 and other.0 < one.1
 }
 
-// From the leftmost of a line's boxes to the rightmost.
-fn span_of(layout: Layout) -> (Coordinate, Coordinate)? {
+// How far a line's boxes go on each side.
+fn left_and_right(layout: Layout) -> (Coordinate, Coordinate)? {
   xs = layout.letters.flat_map(letter => letter.box?.corners else []).map(corner => corner.x)
   (try xs.min(), try xs.max())
 }

@@ -134,7 +134,7 @@ test "lines that don't jump stay on one side of a subject in the middle" {
 }
 
 // The first and last x of each line's boxes.
-fn spans_of(design: Design) -> List<(Int, Int)> {
+fn sides_of(design: Design) -> List<(Int, Int)> {
   :fitted(composition) = arrange(block_briefs(design)) else panic("what Stack gives fits")
   composition.lines().map(((_, layout)) => {
     xs = layout.letters.flat_map(letter => letter.box?.corners else []).map(corner => Int(corner.x))
@@ -143,10 +143,10 @@ fn spans_of(design: Design) -> List<(Int, Int)> {
 }
 
 fn is_each_under_the_last(design: Design) -> Bool {
-  spans = spans_of(design)
+  sides = sides_of(design)
   List
-    .filled_by(spans.size - 1, i => i)
-    .all(i => max(spans[i].0, spans[i + 1].0) < min(spans[i].1, spans[i + 1].1))
+    .filled_by(sides.size - 1, i => i)
+    .all(i => max(sides[i].0, sides[i + 1].0) < min(sides[i].1, sides[i + 1].1))
 }
 
 type Slot = Int where 0 <= it <= 10

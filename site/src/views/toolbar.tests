@@ -257,7 +257,7 @@ test "Stack sets a long headline on three level lines over the sample's subject"
 }
 
 // From the leftmost of a line's boxes to the rightmost.
-fn span_of(document: Exported, line: Int) -> (F64, F64) {
+fn left_and_right(document: Exported, line: Int) -> (F64, F64) {
   xs = document.letters.filter(it => it.line == line).flat_map(it => it.box.map(corner => corner.0))
   (xs.min() else panic("it has letters"), xs.max() else panic("it has letters"))
 }
@@ -284,7 +284,7 @@ test "Stack doesn't put a short line off to the side of its neighbor" {
   tab.click("Stack")
   document = exported(tab)
   for line in 2..=saved(tab).lines.size {
-    (above, below) = (span_of(document, line - 1), span_of(document, line))
+    (above, below) = (left_and_right(document, line - 1), left_and_right(document, line))
     expect below.0 < above.1 and above.0 < below.1
   }
 
