@@ -14,11 +14,24 @@ const storage_key = "picture"
 
 pub type Source = last_used | chosen(File) | sample
 
-pub var image: ImageBitmap? = none
-pub var is_own = false
+// `unscaled` is the middle of a picture that needs no scaling for the thumbnail, where `scaled`
+// would blur it. The sample has no image until it has loaded.
+type Backdrop = sample(ImageBitmap?) | own(scaled: ImageBitmap, unscaled: ImageBitmap?)
 
-// For the thumbnail, the middle of a picture that needs no scaling. `image` would blur it.
-pub var unscaled: ImageBitmap? = none
+var shown = Backdrop.sample(none)
+
+pub live is_own = @shown is :own(_, _)
+
+pub live for_screen: ImageBitmap? = match @shown {
+  :sample(image) => image
+  :own(scaled, _) => scaled
+}
+
+pub live for_thumbnail = if @shown is :own(_, some(unscaled)) {
+  some(unscaled)
+} else {
+  @for_screen
+}
 
 task restore { show(:last_used) }
 live other_tabs = storage.watch(storage_key, on.outside_change: show(:last_used))
@@ -54,16 +67,14 @@ fn choose(file: File) {
 
 fn show_file(file: File) -> Bool {
   picture = await window.create_image_bitmap(file) catch _ { return false }
-  @unscaled = unscaled_middle(picture)
-  @image = filling_the_frame(picture)
-  @is_own = true
+  @shown = :own(scaled: filling_the_frame(picture), unscaled: unscaled_middle(picture))
+  picture.close()
   true
 }
 
 fn show_sample() {
-  @image = await sample_picture() catch _ { none }
-  @unscaled = none
-  @is_own = false
+  image = await sample_picture() catch _ { none }
+  @shown = :sample(image)
 }
 
 fn sample_picture() -> ImageBitmap? {
@@ -83,7 +94,6 @@ fn filling_the_frame(picture: ImageBitmap) -> ImageBitmap {
   pen.translate(width / 2, height / 2)
   pen.scale(scale, scale)
   pen.draw_image(picture, -own_width / 2.0, -own_height / 2.0, own_width, own_height)
-  picture.close()
   canvas.transfer_to_image_bitmap()
 }
 

@@ -67,7 +67,7 @@ fn save_text(text: Str, name: Str, media_type: Str) {
 pub fn save_thumbnail() {
   claim before save_png(scene, _) { belongs_to(scene.artwork, studio.design, own_font.status) }
 
-  save_png(Scene { ..painter.scene, image: backdrop.unscaled else backdrop.image }, "thumbnail.png")
+  save_png(Scene { ..painter.scene, image: backdrop.for_thumbnail }, "thumbnail.png")
 }
 
 pub fn save_letters() {

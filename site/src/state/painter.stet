@@ -13,7 +13,7 @@ import ./studio
 // All that a picture depends on. Letters can only come from a layout that has been accepted.
 pub data Scene { image: ImageBitmap?, artwork: Artwork?, badges: List<Area> = [] }
 
-pub live scene = Scene { image: backdrop.image, artwork: fitting.artwork }
+pub live scene = Scene { image: backdrop.for_screen, artwork: fitting.artwork }
 
 // A video site adds its own badge, so only the previews have one.
 pub live scene_with_badges = Scene {
