@@ -4,6 +4,7 @@ import browser
 import storage
 import widgets/toasts
 import ../rules/area { frame_height, frame_width }
+import ./offscreen { new_pen }
 
 // The stage has more pixels than the thumbnail, so that it's sharp on a fine screen. The picture is
 // scaled to match once, and not at every repaint.
@@ -88,21 +89,19 @@ fn sample_picture() -> ImageBitmap? {
 fn filling_the_frame(picture: ImageBitmap) -> ImageBitmap {
   (own_width, own_height) = (F64(picture.width), F64(picture.height))
   scale = max(F64(width) / own_width, F64(height) / own_height)
-  canvas = OffscreenCanvas(width, height)
-  pen = canvas.get_context("2d") else panic("a new canvas has a 2D context")
+  pen = new_pen(width, height)
   pen.image_smoothing_quality = :high
   pen.translate(width / 2, height / 2)
   pen.scale(scale, scale)
   pen.draw_image(picture, -own_width / 2.0, -own_height / 2.0, own_width, own_height)
-  canvas.transfer_to_image_bitmap()
+  pen.canvas.transfer_to_image_bitmap()
 }
 
 // It's none unless the picture just fills the frame, across or down. The crop is at whole pixels.
 fn unscaled_middle(picture: ImageBitmap) -> ImageBitmap? {
   (spare_width, spare_height) = (picture.width - frame_width, picture.height - frame_height)
   if min(spare_width, spare_height) != 0 { return none }
-  canvas = OffscreenCanvas(frame_width, frame_height)
-  pen = canvas.get_context("2d") else panic("a new canvas has a 2D context")
+  pen = new_pen(frame_width, frame_height)
   pen.draw_image(picture, -spare_width / 2, -spare_height / 2)
-  canvas.transfer_to_image_bitmap()
+  pen.canvas.transfer_to_image_bitmap()
 }

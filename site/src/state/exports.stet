@@ -8,6 +8,7 @@ import ../rules/font { OwnFont }
 import ../rules/report
 import ./backdrop
 import ./fitting
+import ./offscreen { new_pen }
 import ./own_font
 import ./painter { Scene }
 import ./studio
@@ -93,8 +94,7 @@ action save_png(scene: Scene, name: Text) {
 
 // Only an offscreen canvas has a way of doing this that can be waited for.
 fn png_of(canvas: HTMLCanvasElement) -> Blob {
-  offscreen = OffscreenCanvas(canvas.width, canvas.height)
-  pen = offscreen.get_context("2d") else panic("a new canvas has a 2D context")
+  pen = new_pen(canvas.width, canvas.height)
   pen.draw_image(canvas, 0, 0)
-  await offscreen.convert_to_blob(type: "image/png")
+  await pen.canvas.convert_to_blob(type: "image/png")
 }

@@ -3,6 +3,7 @@ import browser
 import ../rules/font { Font }
 import ../rules/headline { Ink, Metrics, is_blank, lesser_forms, loose_accents, without_accents }
 import ../rules/truetype { Drawing, bar, font_file }
+import ./offscreen { Pen, new_pen }
 
 // Letters are measured and painted at this one size, and scaled from it, so the two always agree.
 pub const em = 200.0
@@ -12,11 +13,8 @@ pub fn css_of(font: Font) -> Text { "{font.weight} {em}px {font.family}" }
 // The side, in pixels, of the square in which a character is painted to be looked at.
 const side = 512
 
-type Pen = OffscreenCanvasRenderingContext2D
-
 pub fn pen_for(font: Font) -> Pen {
-  pen = OffscreenCanvas(side, side).get_context("2d", will_read_frequently: true)
-    else panic("a new canvas has a 2D context")
+  pen = new_pen(side, side, will_read_frequently: true)
   pen.font = css_of(font)
   pen.text_align = :center
   pen
