@@ -55,15 +55,6 @@ pub data Area { kind: Kind, left: X, top: Y, right: X, bottom: Y }
 
 pub Area is Json
 
-// The area that has these as opposite corners, grown if need be to the smallest that's allowed.
-pub fn Area.between(kind: Kind, a: Pixel, b: Pixel) -> Area {
-  left = min(min(a.x, b.x), frame_width - min_side)
-  top = min(min(a.y, b.y), frame_height - min_side)
-  right = max(max(a.x, b.x), left + min_side)
-  bottom = max(max(a.y, b.y), top + min_side)
-  Area { kind, left, top, right, bottom }
-}
-
 pub fn Area.width(self) -> Int { @right - @left }
 pub fn Area.height(self) -> Int { @bottom - @top }
 

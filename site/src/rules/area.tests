@@ -1,3 +1,4 @@
+import ./samples { area_between }
 import ./shape { are_apart }
 
 fn speck(point: Point) -> Shape { Shape { corners: [corner_at(point)] } }
@@ -9,7 +10,7 @@ test "a box's shape is just the box" {
 }
 
 test "an oval's shape covers its whole rim, and little more" (a: Pixel, b: Pixel) {
-  oval = Area.between(:oval, a, b)
+  oval = area_between(:oval, a, b)
   shape = oval.shape()
   for degrees in 0..360 by 5 {
     direction = Point.toward(F64(degrees)) / 2.0
@@ -17,13 +18,6 @@ test "an oval's shape covers its whole rim, and little more" (a: Pixel, b: Pixel
     expect not are_apart(shape, speck(oval.center() + to_rim))
     expect are_apart(shape, speck(oval.center() + to_rim * 1.01))
   }
-}
-
-test "an area can be drawn from any corner, and is never too small to grab" {
-  expect Area.between(:box, Pixel { x: 300, y: 50 }, Pixel { x: 100, y: 200 })
-    == Area { kind: :box, left: 100, top: 50, right: 300, bottom: 200 }
-  expect Area.between(:box, Pixel { x: 1280, y: 720 }, Pixel { x: 1280, y: 720 })
-    == Area { kind: :box, left: 1256, top: 696, right: 1280, bottom: 720 }
 }
 
 test "a point that isn't a number is never in the frame" {

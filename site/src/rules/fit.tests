@@ -1,7 +1,9 @@
 import ./area { Area, Kind, Pixel }
 import ./design { Shadow }
 import ./point { Point }
-import ./samples { block_headline, block_metrics, blocked_box, brief_along, level_brief }
+import ./samples {
+  area_between, block_headline, block_metrics, blocked_box, brief_along, level_brief,
+}
 
 fn fitted(brief: Brief) -> Layout {
   :fitted(layout) = fit(brief) else panic("the headline should fit")
@@ -153,7 +155,7 @@ test "no ink or shadow lands on another letter's, on a blocked area or off the f
 ) {
   set_time_limit(120s)
   text = keys.map(key => key.text).join("")
-  areas = boxes.map(((kind, a, b)) => Area.between(kind, pixel_of(a), pixel_of(b)))
+  areas = boxes.map(((kind, a, b)) => area_between(kind, pixel_of(a), pixel_of(b)))
   brief = Brief {
     ..brief_along(path.map(cell => (F64(pixel_of(cell).x), F64(pixel_of(cell).y))), text),
     blocked: areas.map(area => area.shape()),
@@ -203,7 +205,7 @@ fn expect_unseen_to_change_nothing(
   points = path.map(cell => (F64(pixel_of(cell).x) * 1.00137, F64(pixel_of(cell).y) * 1.00291))
   pasted = Brief {
     ..brief_along(points, text),
-    blocked: [Area.between(:box, pixel_of(box.0), pixel_of(box.1)).shape()],
+    blocked: [area_between(:box, pixel_of(box.0), pixel_of(box.1)).shape()],
     outline: F64(outline) / 100.0,
     tracking: F64(tracking) / 30.0,
   }
@@ -266,7 +268,7 @@ test "blank characters at the ends change neither the size nor where any letter 
   points = path.map(cell => (F64(pixel_of(cell).x), F64(pixel_of(cell).y)))
   plain = Brief {
     ..brief_along(points, "A{keys.map(key => key.text).join("")}j"),
-    blocked: [Area.between(:box, pixel_of(box.0), pixel_of(box.1)).shape()],
+    blocked: [area_between(:box, pixel_of(box.0), pixel_of(box.1)).shape()],
     outline: F64(outline) / 100.0,
     tracking: F64(tracking) / 30.0,
     may_jump,

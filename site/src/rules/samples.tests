@@ -1,5 +1,5 @@
 // A font and some paths for which it's easy to work out answers.
-import ./area { Area, Pixel, X, Y }
+import ./area { Area, Kind, Pixel, X, Y, frame_height, frame_width, min_side }
 import ./curve { Curve }
 import ./design { Design, Line, Lines }
 import ./headline { Headline, Ink, Metrics, characters }
@@ -34,6 +34,22 @@ pub fn brief_along(points: [(F64, F64)], text: Str) -> Brief {
 
 // The text on a level line, which runs from x = 100 to x = 1100.
 pub fn level_brief(text: Str) -> Brief { brief_along([(100.0, 400.0), (1100.0, 400.0)], text) }
+
+// The area that has these as opposite corners, grown if need be to the smallest that's allowed.
+pub fn area_between(kind: Kind, a: Pixel, b: Pixel) -> Area {
+  left = min(min(a.x, b.x), frame_width - min_side)
+  top = min(min(a.y, b.y), frame_height - min_side)
+  right = max(max(a.x, b.x), left + min_side)
+  bottom = max(max(a.y, b.y), top + min_side)
+  Area { kind, left, top, right, bottom }
+}
+
+test "an area can be drawn from any corner, and is never too small to grab" {
+  expect area_between(:box, Pixel { x: 300, y: 50 }, Pixel { x: 100, y: 200 })
+    == Area { kind: :box, left: 100, top: 50, right: 300, bottom: 200 }
+  expect area_between(:box, Pixel { x: 1280, y: 720 }, Pixel { x: 1280, y: 720 })
+    == Area { kind: :box, left: 1256, top: 696, right: 1280, bottom: 720 }
+}
 
 pub fn blocked_box(left: X, top: Y, right: X, bottom: Y) -> Shape {
   Area { kind: :box, left, top, right, bottom }.shape()

@@ -3,7 +3,7 @@ import ./arrangement { arrange }
 import ./composition { compose }
 import ./design { Design, Line, Lines, SizeLimit }
 import ./fit { fit }
-import ./samples { block_briefs, level_line }
+import ./samples { area_between, block_briefs, level_line }
 
 fn layouts(lines: Lines) -> List<Layout> {
   :fitted(composition) = arrange(block_briefs(Design { lines, areas: [], outline: 0 }))
@@ -74,7 +74,7 @@ test "the smallest line is about as large as turning down every line's largest s
   may_jump: Bool,
 ) {
   set_time_limit(120s)
-  area = Area.between(blocked.0, pixel_of(blocked.1), pixel_of((3, 6)))
+  area = area_between(blocked.0, pixel_of(blocked.1), pixel_of((3, 6)))
   briefs = block_briefs(Design { lines: sketches.map(line_of), areas: [area], may_jump })
   smallest = match arrange(briefs) {
     :fitted(composition) => composition.layouts.filter_map(layout => layout?.size).min() else 0

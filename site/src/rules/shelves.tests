@@ -2,7 +2,7 @@ import ./area { Area, Kind, Pixel }
 import ./composition { compose }
 import ./design { Design, Line, Outline, Shadow, SizeLimit, Tracking }
 import ./fit { fit }
-import ./samples { block_briefs, level_brief, level_line }
+import ./samples { area_between, block_briefs, level_brief, level_line }
 
 // At size 100, each letter takes 60 pixels of the line, and its box is 52 wide and 72 high.
 fn paths(texts: [Text], areas: [Area], margin: Size = 0) -> List<(Int, Int, Int)>? {
@@ -44,7 +44,7 @@ const phrases = ["A", "Wj", "A BC", "AjA WAB C", "jAB\u{a0}C D"]
 
 fn barred(bars: [(Cell, Cell)]) -> List<Area> {
   bars.map(((top, height)) => {
-    Area.between(:box, Pixel { x: 0, y: top * 40 }, Pixel { x: 1280, y: top * 40 + height * 5 })
+    area_between(:box, Pixel { x: 0, y: top * 40 }, Pixel { x: 1280, y: top * 40 + height * 5 })
   })
 }
 
@@ -84,7 +84,7 @@ test "on their shelves, lines that are set alone get the size that was planned, 
   var design = Design {
     lines: picks.map(pick => Line { ..level_line(phrases[pick % 5], 0, 9, 9), max_size: size }),
     areas: blocked.map(((kind, left, top, right, bottom)) => {
-      Area.between(
+      area_between(
         kind,
         Pixel { x: left * 80, y: top * 45 },
         Pixel { x: right * 80, y: 720 - bottom * 45 },

@@ -1,7 +1,7 @@
 import ./area { Area, Kind, Pixel }
 import ./design { Lines, Outline, Shadow, SizeLimit }
 import ./headline { characters }
-import ./samples { block_briefs, block_metrics, design_of, level_line }
+import ./samples { area_between, block_briefs, block_metrics, design_of, level_line }
 
 fn stack(design: Design) -> Design? {
   used = design.texts().flat_map(text => characters(text)) + [" ", " \u{301}"]
@@ -216,7 +216,7 @@ test "whatever the words and the areas, the same words come back in order, insid
 
   // The areas leave the top of the frame open, so there's always room.
   areas = blocked.map(
-    ((kind, left, top, right, bottom)) => Area.between(
+    ((kind, left, top, right, bottom)) => area_between(
       kind,
       Pixel { x: left * 160, y: 160 + top * 70 },
       Pixel { x: 1280 - right * 160, y: 720 - bottom * 70 },

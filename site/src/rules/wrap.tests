@@ -1,6 +1,6 @@
 import ./arrangement { arrange }
 import ./headline { Headline }
-import ./samples { at, block_briefs, block_headline, level_line }
+import ./samples { area_between, at, block_briefs, block_headline, level_line }
 
 fn wrapped(design: Design, headline: Headline) -> Route? {
   around_subject(design, [design.brief(design.lines[0], headline)], 0)
@@ -30,7 +30,7 @@ test "if a headline fits on a level path beside the subject, it's wrapped at lea
   is_long: Bool,
 ) {
   set_time_limit(120s)
-  subject = Area.between(
+  subject = area_between(
     if is_oval { :oval } else { :box },
     Pixel { x: corners.0 * 80, y: corners.1 * 10 },
     Pixel { x: 1280 - corners.2 * 80, y: 720 - corners.3 * 10 },
