@@ -64,7 +64,9 @@ pub fn Shelf.narrowed_to_overlap(self, other: Shelf) -> Shelf? {
 // Every shelf that the strip has on one baseline, from left to right.
 pub fn shelves_at(strip: Strip, bounds: Bounds, y: F64) -> List<Shelf> {
   open = open_stretches(bounds, y + strip.top, y + strip.bottom)
-  List.filled_by(open.size, i => shelf_from(strip, open[i..], y)).filter_map(shelf => shelf)
+  var shelves = List<Shelf>()
+  for i in 0..open.size { shelves.push(shelf_from(strip, open[i..], y) else continue) }
+  shelves
 }
 
 // Starts the strip in the first of these stretches, and jumps to the later ones as it has to.
